@@ -1,0 +1,28 @@
+// A Session runs the view with no terminal.
+
+type Player { state: App = App {}, session: ui.Session = ui.Session.new((80, 24)) }
+
+// Types the keys, and returns the text on the screen.
+fn Player.press(edit self, keys: Str) -> Text {
+  @session.send_keys(keys)
+  @session.render((edit provider) => with ui.View = edit provider { show(edit @state) }).text()
+}
+
+fn Player.wait(edit self, beats: Int) -> Text {
+  for _ in 0..beats {
+    @session.advance(app.beat)
+    _ = @press("")
+  }
+
+  @press("")
+}
+
+test "the clock runs at the chosen speed, and Space stops it" {
+  var player = Player {}
+  expect player.press("").contains("1 Apr 00:00")
+  expect player.wait(10).contains("1 Apr 01:00")
+  expect player.press(" ").contains("paused")
+  expect player.wait(10).contains("1 Apr 01:00")
+  _ = player.press("3")
+  expect player.wait(3).contains("1 Apr 02:00")
+}
