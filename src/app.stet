@@ -1,5 +1,6 @@
 // The state of the interface, and what the player can do to it.
 import ./calendar { Minute }
+import ./seabed { Seabed }
 
 // How often the clock moves on the screen.
 pub const beat = 100ms
@@ -11,7 +12,12 @@ pub table Speed | minutes_per_beat: Int | mark: Str {
   racing        | 90                    | ">>>>"
 }
 
-pub data App { now: Minute = 0, speed: Speed = :steady, is_paused: Bool = false }
+pub data App {
+  seabed: Seabed = Seabed.inherited(),
+  now: Minute = 0,
+  speed: Speed = :steady,
+  is_paused: Bool = false,
+}
 
 pub fn App.is_running(self) -> Bool { not @is_paused }
 

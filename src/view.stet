@@ -1,16 +1,15 @@
 // What the screen shows, and what each key does.
 import extra/term_ui as ui
+import extra/tui { Frame }
 import ./app { App, Speed }
 import ./calendar
+import ./screen/map
+import ./screen/paint { bold, ink }
 import ./tide
 
 // This runs again after every key or timer, so the state only changes inside a handler.
 pub fn show(edit state: App) {
-  trend = if tide.is_rising(state.now) { "↑" } else { "↓" }
-  ui.label("{calendar.date(state.now)} {calendar.time_of_day(state.now)}")
-  ui.label("Tide {tide.meters(tide.height(state.now))} m {trend}")
-  ui.label(if state.is_paused { "paused" } else { state.speed.mark })
-
+  ui.canvas((edit frame) => draw(edit frame, state))
   if state.is_running() and ui.every("clock", app.beat) { state.run_one_beat() }
   if ui.is_pressed(:char(' ')) { state.is_paused = not state.is_paused }
   for index, key in "1234".char_list() {
@@ -18,4 +17,25 @@ pub fn show(edit state: App) {
   }
 
   if ui.is_pressed(:char('q')) { ui.quit() }
+}
+
+fn draw(edit frame: Frame, state: App) {
+  frame.put_frame(0, 0, paint.blank_frame(frame.columns, frame.rows))
+  draw_header(edit frame, state)
+
+  var picture = Frame.new((frame.columns, map.rows))
+  map.draw(edit picture, state.seabed, state.now)
+  frame.put_frame(0, 1, picture)
+}
+
+fn draw_header(edit frame: Frame, state: App) {
+  now = state.now
+  paint.fill_row(edit frame, 0, paint.panel)
+  clock = "{calendar.date(now)} {calendar.time_of_day(now)}"
+  frame.put(1, 0, clock.pad_start(12), bold(paint.bright, paint.panel))
+  pace = if state.is_paused { "paused" } else { state.speed.mark }
+  frame.put(14, 0, pace, ink(paint.plain, paint.panel))
+
+  trend = if tide.is_rising(now) { "↑" } else { "↓" }
+  frame.put(22, 0, "Tide {tide.meters(tide.height(now))} m {trend}", ink(paint.water, paint.panel))
 }

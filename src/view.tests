@@ -26,3 +26,10 @@ test "the clock runs at the chosen speed, and Space stops it" {
   _ = player.press("3")
   expect player.wait(3).contains("1 Apr 02:00")
 }
+
+test "the map names each channel with its depth, and each berth" {
+  var player = Player {}
+  screen = player.press("")
+  expect screen.contains("The Bar 7.0") and screen.contains("Town Reach 5.0")
+  expect screen.contains("Ore Jetty [ ]")
+}
