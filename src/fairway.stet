@@ -99,6 +99,24 @@ pub fn route(berth: Berth, way: Way) -> [Point] {
   }
 }
 
+fn path_from_sea(point: Point) -> List<Point> {
+  place = places[point]
+  copy path_through(place.channel)[..place.distance + 1]
+}
+
+// The points from one to another, including both.
+pub fn path(from: Point, to: Point) -> List<Point> {
+  (out, back) = (path_from_sea(from), path_from_sea(to))
+  shared = out.count(point => back.has(point))
+  out[shared - 1..].reversed() + back[shared..]
+}
+
+const steps: List<List<Size>> = List.filled_by(point_count, from => {
+  List.filled_by(point_count, to => Size(path(from, to).size - 1))
+})
+
+pub fn steps_between(from: Point, to: Point) -> Size { steps[from][to] }
+
 // The tide takes time to run up the harbor, so the Ore Jetty has high water 42 minutes late.
 pub fn tide_at(point: Point, minute: Minute) -> tide.Height {
   tide.height(minute - 2 * places[point].distance)

@@ -18,3 +18,8 @@ test "the inner harbor has the mouth's tide, later" (minute: u16) {
   expect tide_at(0, minute) == tide.height(minute)
   expect tide_at(Channel.long_reach.inner_end(), Int(minute) + 42) == tide.height(minute)
 }
+
+test "a path between the arms goes by the fork" {
+  expect path(13, 23) == [13, 12, 11, 22, 23] and steps_between(13, 23) == 4
+  expect path(4, 2) == [4, 3, 2] and path(7, 7) == [7]
+}

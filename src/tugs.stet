@@ -1,0 +1,62 @@
+// The three tugs, their stations, and the jobs that they run out to.
+import ./calendar { Minute }
+import ./fairway { Berth, Point, minutes_per_step }
+import ./passage { Passage }
+
+pub const count = 3
+pub type TugId = Int where 0 <= it < count
+
+pub const names: [Str; count] = ["Hector", "Mabel", "Titch"]
+
+pub table Station | title: Str {
+  bar             | "The Bar"
+  box_quay        | "Box Quay"
+  ore_jetty       | "Ore Jetty"
+  car_pier        | "Car Pier"
+  town_quay       | "Town Quay"
+}
+
+pub table mooring(station: Station) -> Point {
+  :bar       => 2
+  :box_quay  => Berth.box_quay.channel.inner_end()
+  :ore_jetty => Berth.ore_jetty.channel.inner_end()
+  :car_pier  => Berth.car_pier.channel.inner_end()
+  :town_quay => Berth.town_quay.channel.inner_end()
+}
+
+// Tugs draw so little that they can run at any tide.
+pub fn running_time(from: Point, to: Point) -> Size {
+  fairway.steps_between(from, to) * minutes_per_step
+}
+
+// A tug leaves her station, joins a ship, parts from her, and is back. She's booked for all of it.
+pub data Job { station: Station, leaves: Minute, joins: Minute, parts: Minute, back: Minute }
+
+// The job of helping with the steps of a passage from `first` to `last`. It's none if the tug would
+// have had to leave before the year began.
+pub fn Job.helping(helped: Passage, first: Size, last: Size, station: Station) -> Job? {
+  joins = helped.step_time(first)
+  parts = helped.step_time(last + 1)
+  leaves = try Minute.of(joins - running_time(mooring(station), helped.route()[first]))
+  back = parts + running_time(helped.route()[last], mooring(station))
+  Job { station, leaves, joins, parts, back }
+}
+
+// The minutes that she spends getting there and back.
+pub fn Job.running_minutes(self) -> Int { @joins - @leaves + @back - @parts }
+
+// Where the tug is, or none if she hasn't left or is back.
+pub fn Job.position(self, helped: Passage, minute: Minute) -> Point? {
+  if minute < @leaves or minute >= @back { return none }
+  if @joins <= minute < @parts { return helped.position(minute) }
+
+  home = mooring(@station)
+  if minute < @joins {
+    fairway.path(home, try helped.position(@joins))[(minute - @leaves) / minutes_per_step]
+  } else {
+    fairway.path(try helped.position(@parts - 1), home)[(minute - @parts) / minutes_per_step + 1]
+  }
+}
+
+// Each tug's part in a passage.
+pub type Crew = [Job?; count]
