@@ -1,0 +1,212 @@
+// The pilot's diary: every passage that's booked, and the seabed that it was booked for.
+//
+// Ships and tugs move only as the diary says, and only this module can write in it. So its claims
+// are the harbor's safety rules.
+import ./calendar { Minute }
+import ./fairway { Berth, Depth, Point, Way, minutes_per_step, places }
+import ./passage { Passage, stays_afloat }
+import ./seabed { Seabed }
+import ./ships { Ship }
+import ./tugs { Crew, TugId }
+
+// When a ship starts a passage, and the tugs that will help her.
+pub data Booking { start: Minute, crew: Crew }
+
+// The minute when the ship or the first of her tugs sets off. From then on it can't be withdrawn.
+pub fn Booking.begins(self) -> Minute {
+  claim result <= @start
+  claim every job in @crew {
+    if job is some(booked) { result <= booked.leaves }
+  }
+
+  var first = @start
+  for job in @crew {
+    if job is some(booked) { first = min(first, booked.leaves) }
+  }
+
+  first
+}
+
+// A berth stays booked while the departing ship is swung off it.
+pub const leaving_time = fairway.swinging_steps * minutes_per_step
+
+// A ship's passage in, and her passage out if the pilot has found one.
+pub data Visit { ship: Ship, inbound: Booking, outbound: Booking? = none }
+
+pub fn Visit.booking(self, way: Way) -> Booking? {
+  match way {
+    :inbound => @inbound
+    :outbound => @outbound
+  }
+}
+
+// Her berth is booked from when her passage in begins. If she has no passage out, it's for good.
+pub fn Visit.holds_berth(self, minute: Minute) -> Bool {
+  minute >= @inbound.begins()
+    and not (@outbound is some(out) and minute >= out.start + leaving_time)
+}
+
+pub fn Booking.holds_tug(self, tug: TugId, minute: Minute) -> Bool {
+  @crew[tug] is some(job) and job.leaves <= minute < job.back
+}
+
+pub fn Visit.holds_tug(self, tug: TugId, minute: Minute) -> Bool {
+  @inbound.holds_tug(tug, minute) or (@outbound is some(out) and out.holds_tug(tug, minute))
+}
+
+pub spec fn is_safe(visit: Visit, seabed: Seabed) -> Bool {
+  stays_afloat(Passage { ship: visit.ship, way: :inbound, start: visit.inbound.start }, seabed)
+    and if visit.outbound is some(out) {
+      stays_afloat(Passage { ship: visit.ship, way: :outbound, start: out.start }, seabed)
+    }
+}
+
+pub spec fn share_no_tug(a: Visit, b: Visit) -> Bool {
+  every tug: TugId, minute: Minute { not (a.holds_tug(tug, minute) and b.holds_tug(tug, minute)) }
+}
+
+pub spec fn share_no_berth(a: Visit, b: Visit) -> Bool {
+  a.ship.berth != b.ship.berth
+    or every minute: Minute { not (a.holds_berth(minute) and b.holds_berth(minute)) }
+}
+
+pub type Diary { pub readonly seabed: Seabed, pub readonly visits: List<Visit> }
+  // No ship runs aground.
+  claim every visit in @visits { is_safe(visit, @seabed) }
+
+  // No tug is booked for two ships in the same minute.
+  claim every i in 0..@visits.size, j in 0..i { share_no_tug(@visits[i], @visits[j]) }
+
+  // No berth is booked for two ships in the same minute.
+  claim every i in 0..@visits.size, j in 0..i { share_no_berth(@visits[i], @visits[j]) }
+
+pub fn Diary.new(seabed: Seabed) -> Diary { Diary { seabed, visits: [] } }
+
+pub fn Diary.visit_of(self, ship: Ship) -> Visit? {
+  @visits.first_where(visit => visit.ship.id == ship.id)
+}
+
+fn Booking.spares_tug(self, tug: TugId, from: Minute, until: Minute) -> Bool {
+  not (@crew[tug] is some(job) and job.leaves < until and from < job.back)
+}
+
+fn Visit.spares_tug(self, tug: TugId, from: Minute, until: Minute) -> Bool {
+  @inbound.spares_tug(tug, from, until)
+    and not (@outbound is some(out) and not out.spares_tug(tug, from, until))
+}
+
+// Whether every tug in the crew is free for the whole of her job.
+pub fn Diary.has_tugs_for(self, crew: Crew) -> Bool {
+  claim if result {
+    every visit in @visits, tug: TugId, minute: Minute {
+      not (visit.holds_tug(tug, minute)
+        and crew[tug] is some(job)
+        and job.leaves <= minute < job.back)
+    }
+  }
+
+  for tug, job in crew {
+    if job is some(wanted)
+        and not @visits.all(visit => visit.spares_tug(tug, wanted.leaves, wanted.back)) {
+      return false
+    }
+  }
+
+  true
+}
+
+// Whether a berth is free from one minute to just before another, or for good if `until` is none.
+pub fn Diary.has_berth(self, berth: Berth, from: Minute, until: Int?) -> Bool {
+  claim if result {
+    every visit in @visits, minute: Minute {
+      not (visit.ship.berth == berth
+        and visit.holds_berth(minute)
+        and from <= minute
+        and not (until is some(end) and minute >= end))
+    }
+  }
+
+  @visits.all(visit => {
+    visit.ship.berth != berth
+      or (until is some(end) and end <= visit.inbound.begins())
+      or (visit.outbound is some(out) and out.start + leaving_time <= from)
+  })
+}
+
+pub fn Diary.has_berth_for(self, visit: Visit) -> Bool {
+  until: Int? = if visit.outbound is some(out) { out.start + leaving_time } else { none }
+  @has_berth(visit.ship.berth, visit.inbound.begins(), until)
+}
+
+pub fn Diary.book(edit self, visit: Visit) {
+  proved require is_safe(visit, @seabed)
+  proved require @has_berth_for(visit)
+  proved require @has_tugs_for(visit.inbound.crew)
+  proved require if visit.outbound is some(out) { @has_tugs_for(out.crew) }
+
+  claim @visits == old @visits + [visit] and @seabed == old @seabed
+
+  @visits.push(visit)
+}
+
+// Gives a passage out to a ship that has none.
+pub fn Diary.book_outbound(edit self, index: Size, outbound: Booking) {
+  require index < @visits.size and @visits[index].outbound is none
+
+  proved require stays_afloat(
+    Passage { ship: @visits[index].ship, way: :outbound, start: outbound.start },
+    @seabed,
+  )
+  proved require @has_tugs_for(outbound.crew)
+
+  @visits[index].outbound = outbound
+}
+
+// Withdraws every booking that hasn't begun, so that the pilot can plan afresh.
+pub fn Diary.withdraw_unbegun(edit self, now: Minute) {
+  claim @seabed == old @seabed
+
+  begun = @visits.filter(visit => visit.inbound.begins() <= now)
+  prove every i in 0..begun.size, j in 0..i {
+    share_no_berth(begun[i].as_begun(now), begun[j].as_begun(now))
+  } by {
+    berth_stays_unshared(begun[i], begun[j], now)
+  }
+
+  @visits = begun.map(visit => visit.as_begun(now))
+}
+
+fn Visit.as_begun(self, now: Minute) -> Visit {
+  if @outbound is some(out) and out.begins() > now {
+    Visit { ..self, outbound: none }
+  } else {
+    self
+  }
+}
+
+// A ship that loses her passage out holds her berth for longer. That's safe because she holds it
+// now, so any other ship that has begun a visit to it has already left.
+proof fn berth_stays_unshared(a: Visit, b: Visit, now: Minute) {
+  require share_no_berth(a, b), a.inbound.begins() <= now, b.inbound.begins() <= now
+  claim share_no_berth(a.as_begun(now), b.as_begun(now))
+
+  prove a.ship.berth != b.ship.berth or not (a.holds_berth(now) and b.holds_berth(now))
+}
+
+// Forgets the ships that have sailed, once their tugs are home.
+pub fn Diary.forget_finished(edit self, now: Minute) {
+  @visits.retain(visit => not visit.is_finished(now))
+}
+
+fn Visit.is_finished(self, now: Minute) -> Bool {
+  out = @outbound else return false
+  Passage { ship: @ship, way: :outbound, start: out.start }.end() <= now
+    and out.crew.all(job => not (job is some(booked) and booked.back > now))
+}
+
+pub fn Diary.dredge(edit self, point: Point, target: Depth, now: Minute) {
+  require target <= places[point].channel.rock
+  claim @visits == old @visits
+
+  @seabed.dredge(point, target, now)
+}
