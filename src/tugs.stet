@@ -60,3 +60,11 @@ pub fn Job.position(self, helped: Passage, minute: Minute) -> Point? {
 
 // Each tug's part in a passage.
 pub type Crew = [Job?; count]
+
+pub data Tug { station: Station }
+
+pub type Fleet = [Tug; count]
+
+pub fn starting_fleet() -> Fleet {
+  [Tug { station: :bar }, Tug { station: :box_quay }, Tug { station: :town_quay }]
+}

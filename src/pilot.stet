@@ -1,0 +1,160 @@
+// The harbor pilot, who books each ship the earliest passage that's safe and that he has tugs for.
+import ./calendar { Minute, day }
+import ./diary { Booking, Diary, Visit, leaving_time }
+import ./passage { Passage, stays_afloat }
+import ./ships { Ship, slot }
+import ./tugs { Crew, Fleet, Job, TugId }
+import ./weather { Weather }
+
+// Why a passage can't start. It's the tide only if there'd be too little water even with no mud,
+// and the wind only if she'd need more tugs than the harbor has.
+pub type Obstacle = mud | berth | tugs | tide | wind
+
+// What was in a ship's way at each slot that the pilot passed over.
+pub type Reasons = Map<Minute, Obstacle>
+
+pub data Conditions { now: Minute, weather: Weather, fleet: Fleet }
+
+// How far he looks for a passage out. A ship that has none waits at her berth until he finds one.
+const outlook = 3 * day
+
+// What the water and the wind have against a passage, whatever else is booked.
+pub fn natural_obstacle(wanted: Passage, book: Diary, weather: Weather) -> Obstacle? {
+  claim if result is none { stays_afloat(wanted, book.seabed) }
+
+  if not wanted.has_water(book.seabed) {
+    return if wanted.has_tide() { :mud } else { :tide }
+  }
+
+  if wanted.tugs_needed(weather).any(need => need > tugs.count) { return :wind }
+  none
+}
+
+const pecking_orders: [[TugId; tugs.count]; 6] = [
+  [0, 1, 2],
+  [0, 2, 1],
+  [1, 0, 2],
+  [1, 2, 0],
+  [2, 0, 1],
+  [2, 1, 0],
+]
+
+// The first tug in `order` attends from the first step that needs a tug to the last, the second
+// from the first that needs two to the last, and so on. It's none if one can't get there in time.
+fn crew_in_order(wanted: Passage, order: [TugId], conditions: Conditions) -> Crew? {
+  needs = wanted.tugs_needed(conditions.weather)
+  var crew: Crew = [none; tugs.count]
+  for rank, tug in order {
+    first = needs.find_where(need => need > rank) else break
+    last = needs.find_last_where(need => need > rank) else panic("there's a first")
+    job = try Job.helping(wanted, first, last, conditions.fleet[tug].station)
+    if job.leaves <= conditions.now { return none }
+    crew[tug] = job
+  }
+
+  crew
+}
+
+fn running_minutes(crew: Crew) -> Int {
+  crew.sum(job => if job is some(booked) { booked.running_minutes() } else { 0 })
+}
+
+// Of the crews that are free, this is the one with the least running to do.
+fn best_crew(wanted: Passage, book: Diary, conditions: Conditions) -> Crew? {
+  claim if result is some(crew) { book.has_tugs_for(crew) }
+
+  pecking_orders
+    .filter_map(order => crew_in_order(wanted, order, conditions))
+    .filter(crew => book.has_tugs_for(crew))
+    .min_by(crew => running_minutes(crew))
+}
+
+// Fails with the obstacle, if there's one.
+fn arrange(wanted: Passage, book: Diary, conditions: Conditions) -> Booking {
+  claim if succeeds {
+    result.start == wanted.start
+      and stays_afloat(wanted, book.seabed)
+      and book.has_tugs_for(result.crew)
+  }
+
+  if natural_obstacle(wanted, book, conditions.weather) is some(obstacle) { fail obstacle }
+  crew = best_crew(wanted, book, conditions) else fail Obstacle.tugs
+  Booking { start: wanted.start, crew }
+}
+
+fn first_slot(ready: Minute, now: Minute) -> Minute { max(ready, now + 1).round_up(slot) }
+
+// When her cargo will be done, if she starts in at `start`.
+pub fn ready_to_sail(ship: Ship, start: Minute) -> Minute {
+  (Passage { ship, way: :inbound, start }.end() + ship.stay).round_up(slot)
+}
+
+fn find_outbound(
+  visit: Visit,
+  book: Diary,
+  conditions: Conditions,
+  edit reasons: Reasons,
+) -> Booking? {
+  claim if result is some(found) {
+    stays_afloat(Passage { ship: visit.ship, way: :outbound, start: found.start }, book.seabed)
+      and book.has_tugs_for(found.crew)
+  }
+
+  first = first_slot(ready_to_sail(visit.ship, visit.inbound.start), conditions.now)
+  for start in first..first + outlook by slot {
+    wanted = Passage { ship: visit.ship, way: :outbound, start }
+    return arrange(wanted, book, conditions) catch obstacle {
+      reasons[start] = obstacle
+      continue
+    }
+  }
+
+  none
+}
+
+// A visit that starts in at `start`. It has to be over before the berth's next booking.
+fn arrange_visit(
+  ship: Ship,
+  start: Minute,
+  book: Diary,
+  conditions: Conditions,
+  edit reasons: Reasons,
+) -> Visit {
+  claim if succeeds {
+    diary.is_safe(result, book.seabed)
+      and book.has_berth_for(result)
+      and book.has_tugs_for(result.inbound.crew)
+      and if result.outbound is some(out) { book.has_tugs_for(out.crew) }
+  }
+
+  // A taken berth is reported ahead of any other obstacle, since nothing else would help her.
+  if not book.has_berth(ship.berth, start, ready_to_sail(ship, start) + leaving_time) {
+    fail Obstacle.berth
+  }
+
+  inbound = arrange(Passage { ship, way: :inbound, start }, book, conditions)
+  outbound = find_outbound(Visit { ship, inbound }, book, conditions, edit reasons)
+  visit = Visit { ship, inbound, outbound }
+  if not book.has_berth_for(visit) { fail Obstacle.berth }
+  visit
+}
+
+// Books a ship in and out, if there's a passage in before she gives up.
+pub fn book_visit(edit book: Diary, ship: Ship, conditions: Conditions, edit reasons: Reasons) {
+  for start in first_slot(ship.arrives, conditions.now)..ship.gives_up_at() by slot {
+    visit = arrange_visit(ship, start, book, conditions, edit reasons) catch obstacle {
+      reasons[start] = obstacle
+      continue
+    }
+
+    return book.book(visit)
+  }
+}
+
+// Books a passage out, if the ship has one in and none out.
+pub fn book_departure(edit book: Diary, ship: Ship, conditions: Conditions, edit reasons: Reasons) {
+  index =
+    book.visits.find_where(visit => visit.ship.id == ship.id and visit.outbound is none) else return
+  outbound = find_outbound(book.visits[index], book, conditions, edit reasons) else return
+  book.book_outbound(index, outbound)
+}

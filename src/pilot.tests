@@ -1,0 +1,118 @@
+import ./fairway { Channel }
+import ./samples { blowing, calm, ship }
+import ./seabed { Seabed }
+import ./tugs { Station, Tug }
+
+// The sample ships all arrive at this minute, near low water.
+const arrival = 600
+
+type Desk {
+  book: Diary = Diary.new(Seabed.inherited()),
+  conditions: Conditions,
+  reasons: Reasons = Map(),
+}
+
+fn desk(weather: Weather = calm(), fleet: Fleet = tugs.starting_fleet()) -> Desk {
+  Desk { conditions: Conditions { now: 0, weather, fleet } }
+}
+
+fn all_at(station: Station) -> Fleet { [Tug { station }; tugs.count] }
+
+fn Desk.ask(edit self, caller: Ship) -> Visit? {
+  @reasons = Map()
+  book_visit(edit @book, caller, @conditions, edit @reasons)
+  @book.visit_of(caller)
+}
+
+fn Desk.booked(edit self, caller: Ship) -> Visit { @ask(caller) else panic("she wasn't booked") }
+
+fn tugs_in(booking: Booking) -> List<Int> { [0, 1, 2].filter(tug => booking.crew[tug] is not none) }
+
+test "a shallow ship goes straight in and out, with the nearest tug" {
+  var office = desk()
+  visit = office.booked(ship(:coaster, :town_quay))
+  expect visit.inbound.start == arrival and tugs_in(visit.inbound) == [2]
+  expect visit.outbound?.start == 1030
+  expect office.reasons.is_empty()
+}
+
+test "a deep ship waits for the first slot that has water" {
+  var office = desk()
+  ore = ship(:ore, :ore_jetty, 1000)
+  start = office.booked(ore).inbound.start
+  expect start > arrival
+    and Passage { ship: ore, way: :inbound, start }.has_water(office.book.seabed)
+  for earlier in arrival..start by slot {
+    expect not Passage { ship: ore, way: :inbound, start: earlier }.has_water(office.book.seabed)
+  }
+
+  expect office.reasons[arrival] == :tide and office.reasons[start - slot] == :mud
+}
+
+test "a ship that no tide can bring in isn't booked, until the channel is dredged" {
+  var office = desk()
+  grain = ship(:grain, :town_quay, 950)
+  expect office.ask(grain) is none and office.reasons.size == ships.patience / slot
+
+  for point in Channel.south_cut.points() + Channel.town_reach.points() {
+    office.book.dredge(point, 700, 0)
+  }
+
+  expect office.ask(grain) is not none
+}
+
+test "the second ship for a berth starts in when the first is swung off it" {
+  var office = desk()
+  _ = office.booked(ship(:coaster, :town_quay, id: 1))
+  expect office.booked(ship(:coaster, :town_quay, id: 2)).inbound.start == 1030 + leaving_time
+  expect office.reasons.values().all(obstacle => obstacle is :berth)
+}
+
+test "a ship slips in ahead of a later booking only if she'll be gone in time" {
+  var office = desk()
+  _ = office.booked(Ship { ..ship(:coaster, :town_quay, id: 1), arrives: 1050 })
+  expect office.booked(Ship { ..ship(:coaster, :town_quay, id: 2), stay: 310 }).inbound.start > 1050
+  expect office.booked(ship(:coaster, :town_quay, id: 3)).inbound.start == arrival
+}
+
+test "two ships that need two tugs each can't berth together" {
+  var office = desk()
+  expect office.booked(ship(:boxes, :box_quay, id: 1)).inbound.start == arrival
+  expect office.booked(ship(:liner, :car_pier, id: 2)).inbound.start > arrival
+  expect office.reasons[arrival] == :tugs
+}
+
+test "tugs that are stationed nearby are free again sooner" {
+  starts = [Station.box_quay, Station.ore_jetty].map(station => {
+    var office = desk(fleet: all_at(station))
+    _ = office.booked(ship(:boxes, :box_quay, id: 1))
+    office.booked(ship(:liner, :car_pier, id: 2)).inbound.start
+  })
+
+  expect starts == [650, 720]
+}
+
+test "a tug isn't booked for a job that she'd already have to be on her way to" {
+  var office = desk(blowing(:north, 16), all_at(:town_quay))
+  office.conditions.now = arrival - 1
+  inbound = office.booked(ship(:cars, :car_pier)).inbound
+  expect inbound.start == 710 and inbound.begins() == 605
+}
+
+test "a tall ship gets extra tugs in a crosswind, and waits if three aren't enough" {
+  var breezy = desk(blowing(:north, 26))
+  expect tugs_in(breezy.booked(ship(:boxes, :box_quay)).inbound) == [0, 1, 2]
+
+  var stormy = desk(blowing(:northwest, 30))
+  expect stormy.ask(ship(:boxes, :box_quay)) is none and stormy.reasons[arrival] == :wind
+  expect tugs_in(stormy.booked(ship(:ore, :ore_jetty)).inbound).size == 2
+}
+
+test "a withdrawn passage out is booked again" {
+  var office = desk()
+  visit = office.booked(ship(:coaster, :town_quay))
+  office.conditions.now = 800
+  office.book.withdraw_unbegun(800)
+  book_departure(edit office.book, visit.ship, office.conditions, edit office.reasons)
+  expect office.book.visits == [visit]
+}
