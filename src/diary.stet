@@ -7,7 +7,7 @@ import ./fairway { Berth, Depth, Point, Way, minutes_per_step, places }
 import ./passage { Passage, stays_afloat }
 import ./seabed { Seabed }
 import ./ships { Ship }
-import ./tugs { Crew, TugId }
+import ./tugs { Crew, Job, TugId }
 
 // When a ship starts a passage, and the tugs that will help her.
 pub data Booking { start: Minute, crew: Crew }
@@ -38,6 +38,10 @@ pub fn Visit.booking(self, way: Way) -> Booking? {
     :inbound => @inbound
     :outbound => @outbound
   }
+}
+
+pub fn Visit.passage(self, way: Way) -> Passage? {
+  Passage { ship: @ship, way, start: (try @booking(way)).start }
 }
 
 // Her berth is booked from when her passage in begins. If she has no passage out, it's for good.
@@ -80,10 +84,37 @@ pub type Diary { pub readonly seabed: Seabed, pub readonly visits: List<Visit> }
   // No berth is booked for two ships in the same minute.
   claim every i in 0..@visits.size, j in 0..i { share_no_berth(@visits[i], @visits[j]) }
 
+// Where the ship is, if she's under way. The map draws her there.
+pub fn Visit.position(self, minute: Minute) -> Point? {
+  @passage(:inbound)?.position(minute) else @passage(:outbound)?.position(minute)
+}
+
+pub proof fn no_ship_is_ever_aground(diary: Diary, index: Size, minute: Minute) {
+  require index < diary.visits.size
+  claim if diary.visits[index].position(minute) is some(point) {
+    diary.seabed.depth(point, minute) + fairway.tide_at(point, minute)
+      >= diary.visits[index].ship.depth
+  }
+}
+
 pub fn Diary.new(seabed: Seabed) -> Diary { Diary { seabed, visits: [] } }
 
 pub fn Diary.visit_of(self, ship: Ship) -> Visit? {
   @visits.first_where(visit => visit.ship.id == ship.id)
+}
+
+// The job that a tug is out on, and the passage that it's for.
+pub fn Diary.job_of(self, tug: TugId, minute: Minute) -> (Job, Passage)? {
+  for visit in @visits {
+    for way in Way.all {
+      booking = visit.booking(way) else continue
+      if booking.crew[tug] is some(job) and job.leaves <= minute < job.back {
+        return (job, Passage { ship: visit.ship, way, start: booking.start })
+      }
+    }
+  }
+
+  none
 }
 
 fn Booking.spares_tug(self, tug: TugId, from: Minute, until: Minute) -> Bool {

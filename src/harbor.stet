@@ -1,0 +1,84 @@
+// The whole harbor, and what happens in it from one minute to the next.
+import random
+import ./calendar { Minute, hour }
+import ./call { Call, Stage }
+import ./diary { Diary }
+import ./fairway { Point }
+import ./pilot { Conditions }
+import ./seabed { Seabed }
+import ./ships { Ship, Traffic, slot }
+import ./tugs { Fleet, TugId }
+import ./weather { Weather }
+
+// The pilot plans again at least this often, since his outlook moves on with the clock.
+const planning_interval = 6 * hour
+
+pub type Harbor {
+  pub readonly now: Minute = 0,
+  pub readonly weather: Weather,
+  pub readonly diary: Diary = Diary.new(Seabed.inherited()),
+  pub readonly fleet: Fleet = tugs.starting_fleet(),
+  // In the order that the ships arrive.
+  pub readonly calls: List<Call> = [],
+  traffic: Traffic,
+}
+
+pub fn Harbor.new(seed: Int) -> Harbor {
+  var rng = random.new(seed)
+  weather = Weather.roll(edit rng)
+  var harbor = Harbor { weather, traffic: Traffic.new(rng) }
+  _ = harbor.announce_ships()
+  harbor.replan()
+  harbor
+}
+
+pub fn Harbor.stage(self, ship: Ship) -> Stage { call.stage(ship, @diary.visit_of(ship), @now) }
+
+pub fn Harbor.tug_position(self, tug: TugId) -> Point {
+  (job, helped) = @diary.job_of(tug, @now) else return tugs.mooring(@fleet[tug].station)
+  job.position(helped, @now) else panic("she's out on this job")
+}
+
+pub fn Harbor.advance(edit self, minutes: Size) {
+  for _ in 0..minutes {
+    @now += 1
+    if @now % slot == 0 { @begin_slot() }
+  }
+}
+
+fn Harbor.begin_slot(edit self) {
+  @see_ships_off()
+  has_news = @announce_ships()
+  if has_news or @now % planning_interval == 0 { @replan() }
+}
+
+fn Harbor.see_ships_off(edit self) {
+  for index in reverse 0..@calls.size {
+    if @stage(@calls[index].ship) is :sailed | :gave_up { _ = @calls.remove(index) }
+  }
+
+  @diary.forget_finished(@now)
+}
+
+// Returns whether there were any.
+fn Harbor.announce_ships(edit self) -> Bool {
+  known = @calls.size
+  while @traffic.announce(@now) is some(ship) { @calls.push(Call { ship }) }
+  @calls.size > known
+}
+
+// Withdraws every passage that hasn't begun, and books them all again. Departures come first, since
+// they free the berths.
+fn Harbor.replan(edit self) {
+  conditions = Conditions { now: @now, weather: @weather, fleet: @fleet }
+  @diary.withdraw_unbegun(@now)
+  for edit caller in @calls {
+    pilot.book_departure(edit @diary, caller.ship, conditions, edit caller.reasons)
+  }
+
+  for edit caller in @calls {
+    if @diary.visit_of(caller.ship) is none {
+      pilot.book_visit(edit @diary, caller.ship, conditions, edit caller.reasons)
+    }
+  }
+}

@@ -1,0 +1,116 @@
+// A lookout watches a harbor minute by minute, and checks the rules against what he sees happen. He
+// doesn't use the pilot's tests of water, tugs or berths.
+import ./diary { Booking }
+import ./fairway { Berth, Point, Way, places }
+import ./harbor { Harbor }
+import ./ships { Ship }
+import ./tugs
+
+pub type Lookout {
+  ship_points: Map<Size, Point> = Map(),
+  tug_points: List<Point> = [],
+  begun: Map<(Size, Way), Booking> = Map(),
+  pub readonly sailed: Set<Size> = Set(),
+  pub readonly crosswind_minutes: Int = 0,
+}
+
+pub fn Lookout.new() -> Lookout { Lookout {} }
+
+pub fn Lookout.watch(edit self, edit harbor: Harbor, minutes: Int) {
+  for _ in 0..minutes {
+    harbor.advance(1)
+    @check_ships(harbor)
+    @check_tugs(harbor)
+    check_berths(harbor)
+    @check_begun_bookings(harbor)
+  }
+}
+
+fn Lookout.check_ships(edit self, harbor: Harbor) {
+  var points = Map<Size, Point>()
+  for visit in harbor.diary.visits {
+    ship = visit.ship
+    point = visit.position(harbor.now) else continue
+    expect harbor.diary.seabed.depth(point, harbor.now) + fairway.tide_at(point, harbor.now)
+      >= ship.depth
+    expect harbor.now >= ship.arrives and harbor.calls.any(caller => caller.ship == ship)
+
+    // She moves a point at a time, and only starts from the sea or her berth.
+    quay = ship.berth.channel.inner_end()
+    if @ship_points.get(ship.id) is some(last) {
+      expect fairway.steps_between(last, point) <= 1
+    } else {
+      expect point == 0 or point == quay
+      if point == quay { @sailed.add(ship.id) }
+    }
+
+    points[ship.id] = point
+    crosswind = if ship.kind.is_tall {
+      harbor.weather.wind(harbor.now).across(places[point].channel)
+    } else {
+      0
+    }
+
+    extra = if crosswind > 25 { 2 } else if crosswind > 15 { 1 } else { 0 }
+    berthing = if fairway.steps_between(point, quay) <= 2 { ship.kind.tugs } else { 0 }
+    expect helpers(harbor, ship, point) >= berthing + extra
+    if extra > 0 { @crosswind_minutes += 1 }
+  }
+
+  // She only stops at one end or the other.
+  for id, last in @ship_points {
+    expect points.has(id) or last == 0 or Berth.all.any(berth => berth.channel.inner_end() == last)
+  }
+
+  @ship_points = points
+}
+
+// The tugs that are working for a ship, and are really beside her.
+fn helpers(harbor: Harbor, ship: Ship, point: Point) -> Int {
+  [0, 1, 2].count(tug => {
+    harbor.diary.job_of(tug, harbor.now) is some((_, helped))
+      and helped.ship == ship
+      and harbor.tug_position(tug) == point
+  })
+}
+
+fn Lookout.check_tugs(edit self, harbor: Harbor) {
+  points = List.filled_by(tugs.count, tug => harbor.tug_position(tug))
+  for tug, last in @tug_points {
+    expect fairway.steps_between(last, points[tug]) <= 1
+    expect harbor.diary.visits.count(visit => visit.holds_tug(tug, harbor.now)) <= 1
+  }
+
+  @tug_points = points
+}
+
+fn check_berths(harbor: Harbor) {
+  users = harbor.calls.filter_map(caller => {
+    if harbor.stage(caller.ship) is :inbound | :working | :ready { caller.ship.berth } else { none }
+  })
+
+  expect Set.of(users).size == users.size
+}
+
+fn Lookout.check_begun_bookings(edit self, harbor: Harbor) {
+  var begun = Map<(Size, Way), Booking>()
+  for visit in harbor.diary.visits {
+    for way in Way.all {
+      if visit.booking(way) is some(booking) and booking.begins() <= harbor.now {
+        // None is backdated.
+        expect @begun.has((visit.ship.id, way)) or booking.begins() == harbor.now
+        begun[(visit.ship.id, way)] = booking
+      }
+    }
+  }
+
+  for key, booking in @begun {
+    if begun.get(key) is some(current) {
+      expect current == booking
+    } else {
+      expect @sailed.has(key.0)
+    }
+  }
+
+  @begun = begun
+}
