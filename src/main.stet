@@ -7,10 +7,15 @@ import screen_io { ScreenIo }
 import terminal
 import extra/term_ui as ui
 import ./app { App }
+import ./harbor { Harbor }
 import ./view
 
 // Run a tidal harbor for a year, with three tugs and a dredger.
-data Options is cli.Cli {}
+data Options {
+  seed: Int?,  // play the year of ships and weather that has this number
+}
+
+Options is cli.Cli { seed as "--seed N" }
 
 // How long the program has to finish after a signal such as SIGTERM.
 const time_to_stop = 5s
@@ -29,8 +34,8 @@ fn run_on_screen(edit app: App) -> ui.Ending {
 }
 
 fn main() -> u8 {
-  _ = cli.read<Options>("tugs") catch e { return cli.report(e) }
-  var app = App {}
+  options = cli.read<Options>("tugs") catch e { return cli.report(e) }
+  var app = App { harbor: Harbor.new(options.seed else Random.below(100_000)) }
   ending = run_on_screen(edit app) catch e {
     return io.report(1, "tugs: can't use the terminal: {e}")
   }

@@ -8,6 +8,9 @@ pub type TugId = Int where 0 <= it < count
 
 pub const names: [Str; count] = ["Hector", "Mabel", "Titch"]
 
+// It's in lower case, so that the map can't confuse a tug with a ship.
+pub fn initial(tug: TugId) -> Text { names[tug].first_bytes(1).lower_ascii() }
+
 pub table Station | title: Str {
   bar             | "The Bar"
   box_quay        | "Box Quay"

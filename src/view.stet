@@ -24,12 +24,12 @@ fn draw(edit frame: Frame, state: App) {
   draw_header(edit frame, state)
 
   var picture = Frame.new((frame.columns, map.rows))
-  map.draw(edit picture, state.seabed, state.now)
+  map.draw(edit picture, state.harbor)
   frame.put_frame(0, 1, picture)
 }
 
 fn draw_header(edit frame: Frame, state: App) {
-  now = state.now
+  now = state.harbor.now
   paint.fill_row(edit frame, 0, paint.panel)
   clock = "{calendar.date(now)} {calendar.time_of_day(now)}"
   frame.put(1, 0, clock.pad_start(12), bold(paint.bright, paint.panel))
@@ -38,4 +38,6 @@ fn draw_header(edit frame: Frame, state: App) {
 
   trend = if tide.is_rising(now) { "↑" } else { "↓" }
   frame.put(22, 0, "Tide {tide.meters(tide.height(now))} m {trend}", ink(paint.water, paint.panel))
+  wind = state.harbor.weather.wind(now)
+  frame.put(36, 0, "Wind {wind.from.mark} {wind.knots} kn", ink(paint.plain, paint.panel))
 }

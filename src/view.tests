@@ -1,6 +1,10 @@
 // A Session runs the view with no terminal.
+import ./harbor { Harbor }
 
-type Player { state: App = App {}, session: ui.Session = ui.Session.new((80, 24)) }
+type Player {
+  state: App = App { harbor: Harbor.new(1) },
+  session: ui.Session = ui.Session.new((80, 24)),
+}
 
 // Types the keys, and returns the text on the screen.
 fn Player.press(edit self, keys: Str) -> Text {
@@ -32,4 +36,17 @@ test "the map names each channel with its depth, and each berth" {
   screen = player.press("")
   expect screen.contains("The Bar 7.0") and screen.contains("Town Reach 5.0")
   expect screen.contains("Ore Jetty [ ]")
+}
+
+test "the map follows a ship in, to her berth and out again" {
+  var player = Player {}, seen = List<Text>()
+  for _ in 0..300 {
+    player.state.harbor.advance(10)
+    screen = player.press("")
+    for hull in [" A>", "[A]", "<A "] {
+      if screen.contains(hull) { seen.push_unique(hull) }
+    }
+  }
+
+  expect seen == [" A>", "[A]", "<A "]
 }

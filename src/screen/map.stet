@@ -3,8 +3,11 @@
 import extra/tui { Color, Frame }
 import ../calendar { Minute }
 import ../fairway { Berth, Channel, Point, places }
+import ../harbor { Harbor }
 import ../seabed { Seabed }
+import ../ships { Ship }
 import ../tide
+import ../tugs
 import ./paint { bold, ink }
 
 pub const columns = 80
@@ -99,11 +102,52 @@ fn draw_channels(edit frame: Frame, left: Int, bed: Seabed, now: Minute) {
   }
 }
 
+// Ships at anchor gather nearest the Bar first.
+fn anchorage(place: Size) -> (Int, Int) {
+  lanes = [4, 2, 6, 0, 8, 3, 5, 1, 7]
+  (8 - 4 * (place / lanes.size), lanes[place % lanes.size])
+}
+
+fn draw_ship(edit frame: Frame, left: Int, cell: (Int, Int), ship: Ship, hull: Str) {
+  frame.put(left + cell.0, cell.1, hull, bold(paint.night, paint.hull(ship.kind)))
+}
+
+fn draw_ships(edit frame: Frame, left: Int, harbor: Harbor) {
+  var anchored = 0
+  for caller in harbor.calls {
+    ship = caller.ship
+    letter = ship.letter()
+    stage = harbor.stage(ship)
+    if harbor.diary.visit_of(ship)?.position(harbor.now) is some(point) {
+      hull = if stage is :inbound { " {letter}>" } else { "<{letter} " }
+      draw_ship(edit frame, left, cell_of(point), ship, hull)
+    } else if stage is :working | :ready {
+      draw_ship(edit frame, left, berth_cell(ship.berth), ship, "[{letter}]")
+    } else if stage is :anchored {
+      draw_ship(edit frame, left, anchorage(anchored), ship, " {letter} ")
+      anchored += 1
+    }
+  }
+}
+
+// Each tug has a column of her own, in the water beside the channel.
+fn draw_tugs(edit frame: Frame, left: Int, harbor: Harbor) {
+  for tug in 0..tugs.count {
+    (column, row) = cell_of(harbor.tug_position(tug))
+    beside = if row <= rows / 2 { row + 1 } else { row - 1 }
+    is_out = harbor.diary.job_of(tug, harbor.now) is not none
+    style = if is_out { bold(paint.night, paint.tug) } else { bold(paint.tug, sea) }
+    frame.put(left + column + tug, beside, tugs.initial(tug), style)
+  }
+}
+
 // Fills the frame's width, with the harbor in the middle.
-pub fn draw(edit frame: Frame, bed: Seabed, now: Minute) {
+pub fn draw(edit frame: Frame, harbor: Harbor) {
   left = (frame.columns - columns) / 2
-  draw_coast(edit frame, left, now)
-  draw_channels(edit frame, left, bed, now)
+  draw_coast(edit frame, left, harbor.now)
+  draw_channels(edit frame, left, harbor.diary.seabed, harbor.now)
+  draw_tugs(edit frame, left, harbor)
+  draw_ships(edit frame, left, harbor)
 }
 
 expect coast.all(line => line.size == columns)

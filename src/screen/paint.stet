@@ -1,5 +1,6 @@
 // The colors that the screens share, and small helpers for drawing.
 import extra/tui { Color, Frame, Style }
+import ../ships { Kind }
 
 pub const night: Color = :numbered(233)
 pub const panel: Color = :numbered(237)
@@ -8,6 +9,17 @@ pub const faint: Color = :numbered(245)
 pub const bright: Color = :numbered(231)
 pub const water: Color = :numbered(39)
 pub const mud: Color = :numbered(137)
+
+pub const tug: Color = :numbered(220)
+
+pub table hull(kind: Kind) -> Color {
+  :coaster => :numbered(250)
+  :grain   => :numbered(186)
+  :cars    => :numbered(123)
+  :liner   => :numbered(231)
+  :boxes   => :numbered(213)
+  :ore     => :numbered(209)
+}
 
 pub fn ink(color: Color, background: Color = night) -> Style { Style { color, background } }
 
