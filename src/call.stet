@@ -1,10 +1,19 @@
 // One ship's call at the harbor, from her announcement until she's gone.
 import ./calendar { Minute }
 import ./diary { Visit }
-import ./pilot { Reasons }
-import ./ships { Ship }
+import ./ledger { Cause }
+import ./passage { Passage }
+import ./pilot { Obstacle, Reasons }
+import ./seabed { Seabed }
+import ./ships { Ship, slot }
 
-pub data Call { ship: Ship, reasons: Reasons = Map() }
+pub data Call {
+  ship: Ship,
+  reasons: Reasons = Map(),
+  // What her wait is being charged to, or none if she isn't waiting.
+  held_by: Cause? = none,
+  minutes_waited: Size = 0,
+}
 
 // A ship is `ready` when her cargo is done and she's waiting to sail.
 pub type Stage = expected | anchored | inbound | working | ready | outbound | sailed | gave_up
@@ -20,4 +29,30 @@ pub fn stage(ship: Ship, booked: Visit?, now: Minute) -> Stage {
 
   if visit.position(now) is not none { return :inbound }
   if now < pilot.ready_to_sail(ship, visit.inbound.start) { :working } else { :ready }
+}
+
+// A ship that misses her water has to sit out the low tide that follows. That wait is the fault of
+// whatever made her miss it.
+table is_knock_on(earlier: Obstacle, present: Obstacle) -> Bool {
+  :tugs or :wind | :mud or :tide => true
+  :mud           | :tide         => true
+  _              | _             => false
+}
+
+// Has her sit out the slot in which she'd have liked to start `missed`, and returns the cause.
+pub fn Call.wait(edit self, missed: Passage, seabed: Seabed) -> Cause {
+  obstacle =
+    @reasons.swap_remove(missed.start) else panic("the pilot tried every slot that she waits")
+  cause: Cause = match obstacle {
+    _ if @held_by is some(earlier) and is_knock_on(ledger.obstacle_of(earlier), obstacle) => earlier
+    :mud => :mud(missed.shallowest_channel(seabed))
+    :berth => :berth(@ship.berth)
+    :tugs => :tugs(@ship.berth)
+    :tide => :tide
+    :wind => :wind
+  }
+
+  @held_by = cause
+  @minutes_waited += slot
+  cause
 }

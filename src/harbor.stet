@@ -3,7 +3,9 @@ import random
 import ./calendar { Minute, hour }
 import ./call { Call, Stage }
 import ./diary { Diary }
-import ./fairway { Point }
+import ./fairway { Point, Way }
+import ./ledger { Ledger }
+import ./passage { Passage }
 import ./pilot { Conditions }
 import ./seabed { Seabed }
 import ./ships { Ship, Traffic, slot }
@@ -20,6 +22,7 @@ pub type Harbor {
   pub readonly fleet: Fleet = tugs.starting_fleet(),
   // In the order that the ships arrive.
   pub readonly calls: List<Call> = [],
+  pub readonly ledger: Ledger = Ledger.new(),
   traffic: Traffic,
 }
 
@@ -43,21 +46,56 @@ pub fn Harbor.advance(edit self, minutes: Size) {
   for _ in 0..minutes {
     @now += 1
     if @now % slot == 0 { @begin_slot() }
+    @burn_fuel()
   }
 }
 
 fn Harbor.begin_slot(edit self) {
+  if @now % calendar.month == 0 { @ledger.close_month(calendar.month_of(@now)) }
   @see_ships_off()
+  @count_delays()
   has_news = @announce_ships()
   if has_news or @now % planning_interval == 0 { @replan() }
 }
 
 fn Harbor.see_ships_off(edit self) {
   for index in reverse 0..@calls.size {
-    if @stage(@calls[index].ship) is :sailed | :gave_up { _ = @calls.remove(index) }
+    ship = @calls[index].ship
+    match @stage(ship) {
+      :sailed => @ledger.record_sailing(ship)
+      :gave_up => @ledger.record_loss(ship)
+      else => continue
+    }
+
+    _ = @calls.remove(index)
   }
 
   @diary.forget_finished(@now)
+}
+
+fn Harbor.count_delays(edit self) {
+  for edit caller in @calls {
+    ship = caller.ship
+    way: Way = match call.stage(ship, @diary.visit_of(ship), @now) {
+      :anchored => :inbound
+      :ready => :outbound
+      else => {
+        caller.held_by = none
+        continue
+      }
+    }
+
+    @ledger.record_wait(ship, caller.wait(Passage { ship, way, start: @now }, @diary.seabed))
+  }
+}
+
+// A ship's dues cover her tugs while they're beside her.
+fn Harbor.burn_fuel(edit self) {
+  for tug in 0..tugs.count {
+    if @diary.job_of(tug, @now) is some((job, _)) and not job.is_alongside(@now) {
+      @ledger.pay(:fuel, ledger.fuel_per_minute)
+    }
+  }
 }
 
 // Returns whether there were any.

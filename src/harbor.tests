@@ -48,3 +48,52 @@ test "the rules hold in a busy harbor, in a stiff crosswind" {
   lookout.watch(edit harbor, 12 * day)
   expect lookout.sailed.size >= 20 and lookout.crosswind_minutes > 500
 }
+
+fn accounts_after(callers: [Ship], weather: Weather = calm()) -> ledger.Accounts {
+  var harbor = harbor_with(callers, weather)
+  harbor.advance(6 * day)
+  harbor.ledger.current
+}
+
+test "a ship that never waits pays her dues, and costs only her tug's fuel" {
+  accounts = accounts_after([ship(:coaster, :town_quay)])
+  expect accounts.ships_served == 1 and accounts.delays.is_empty()
+  expect accounts.closing() == accounts.opening + 1000 - 20 * ledger.fuel_per_minute
+}
+
+test "a ship that gives up over mud pays nothing, and the shallowest channel is named" {
+  accounts = accounts_after([ship(:grain, :town_quay, 950)])
+  expect accounts.ships_lost == 1 and accounts.dues == 0 and accounts.dues_lost == 1000
+  expect accounts.total_delay() == 2 * day and accounts.worst(:mud) == :mud(:town_reach)
+
+  // Until the first flood, she couldn't have come in even over bare rock.
+  expect 0 < accounts.delay_from(:tide) < 4 * hour
+}
+
+test "waiting behind another ship is charged to the berth" {
+  accounts = accounts_after([ship(:coaster, :town_quay, id: 1), ship(:coaster, :town_quay, id: 2)])
+  expect accounts.delays == Map.of_pairs([(ledger.Cause.berth(:town_quay), 450)])
+}
+
+test "a tide that's missed for want of tugs is charged to the tugs" {
+  late = Ship { ..ship(:ore, :ore_jetty, 950, id: 2), arrives: 990 }
+  expect accounts_after([late]).delay_from(:tugs) == 0
+
+  var harbor = harbor_with([Ship { ..ship(:liner, :car_pier, id: 1), arrives: 990 }, late])
+  while harbor.stage(late) is :expected | :anchored { harbor.advance(1) }
+  expect harbor.ledger.current.delays.keys() == [ledger.Cause.tugs(:ore_jetty)]
+  expect harbor.ledger.current.total_delay() > 8 * hour
+}
+
+test "a gale is charged to the wind" {
+  accounts = accounts_after([ship(:boxes, :box_quay)], blowing(:northwest, 40))
+  expect accounts.delays == Map.of_pairs([(ledger.Cause.wind, 2 * day)])
+}
+
+test "the books close after 30 days" {
+  var harbor = harbor_with([])
+  harbor.advance(30 * day - 1)
+  expect harbor.ledger.closed.is_empty()
+  harbor.advance(1)
+  expect harbor.ledger.closed.size == 1 and harbor.ledger.current.month is :may
+}

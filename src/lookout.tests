@@ -10,6 +10,8 @@ pub type Lookout {
   ship_points: Map<Size, Point> = Map(),
   tug_points: List<Point> = [],
   begun: Map<(Size, Way), Booking> = Map(),
+  berthed_at: Map<Size, Int> = Map(),
+  waited: Int = 0,
   pub readonly sailed: Set<Size> = Set(),
   pub readonly crosswind_minutes: Int = 0,
 }
@@ -23,6 +25,7 @@ pub fn Lookout.watch(edit self, edit harbor: Harbor, minutes: Int) {
     @check_tugs(harbor)
     check_berths(harbor)
     @check_begun_bookings(harbor)
+    @check_delays(harbor)
   }
 }
 
@@ -113,4 +116,28 @@ fn Lookout.check_begun_bookings(edit self, harbor: Harbor) {
   }
 
   @begun = begun
+}
+
+// Counts each minute that a ship lies still when she could be moving, and compares the books.
+fn Lookout.check_delays(edit self, harbor: Harbor) {
+  for caller in harbor.calls {
+    ship = caller.ship
+    if @ship_points.has(ship.id) {
+      @berthed_at[ship.id] = harbor.now + 1
+    } else if not @sailed.has(ship.id) {
+      ready = if @berthed_at.get(ship.id) is some(time) {
+        (time + ship.stay).round_up(10)
+      } else {
+        ship.arrives
+      }
+
+      if harbor.now >= ready { @waited += 1 }
+    }
+  }
+
+  if harbor.now % 10 == 9 {
+    books = harbor.ledger
+    expect books.closed.sum(accounts => accounts.total_delay()) + books.current.total_delay()
+      == @waited
+  }
 }

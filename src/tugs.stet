@@ -48,10 +48,12 @@ pub fn Job.helping(helped: Passage, first: Size, last: Size, station: Station) -
 // The minutes that she spends getting there and back.
 pub fn Job.running_minutes(self) -> Int { @joins - @leaves + @back - @parts }
 
+pub fn Job.is_alongside(self, minute: Minute) -> Bool { @joins <= minute < @parts }
+
 // Where the tug is, or none if she hasn't left or is back.
 pub fn Job.position(self, helped: Passage, minute: Minute) -> Point? {
   if minute < @leaves or minute >= @back { return none }
-  if @joins <= minute < @parts { return helped.position(minute) }
+  if @is_alongside(minute) { return helped.position(minute) }
 
   home = mooring(@station)
   if minute < @joins {

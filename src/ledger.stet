@@ -1,0 +1,98 @@
+// The harbor's money and delays, month by month.
+import ./calendar { Month }
+import ./fairway { Berth, Channel }
+import ./pilot { Obstacle }
+import ./ships { Ship, slot }
+
+const starting_purse = 80_000
+pub const monthly_upkeep = 110_000
+
+// A tug burns this much in each minute that she runs without a ship.
+pub const fuel_per_minute = 2
+
+// An obstacle, with the place to put it right: the shallowest channel, or the berth that the ship
+// wanted.
+pub type Cause = mud(Channel) | berth(Berth) | tugs(Berth) | tide | wind
+
+pub table obstacle_of(cause: Cause) -> Obstacle {
+  :mud(_)   => :mud
+  :berth(_) => :berth
+  :tugs(_)  => :tugs
+  :tide     => :tide
+  :wind     => :wind
+}
+
+pub type Expense = waiting | fuel | dredging | upkeep
+
+pub data Accounts {
+  month: Month,
+  opening: Int,
+  dues: Int = 0,
+  expenses: Map<Expense, Int> = Map(),
+  ships_served: Int = 0,
+  ships_lost: Int = 0,
+  dues_lost: Int = 0,
+  // The minutes that ships waited.
+  delays: Map<Cause, Int> = Map(),
+}
+
+pub fn Accounts.spent(self, expense: Expense) -> Int { @expenses.get(expense) else 0 }
+
+pub fn Accounts.closing(self) -> Int { @opening + @dues - @expenses.values().sum() }
+
+pub fn Accounts.total_delay(self) -> Int { @delays.values().sum() }
+
+pub fn Accounts.delay_from(self, obstacle: Obstacle) -> Int {
+  @delays
+    .filter_map((cause, minutes) => if obstacle_of(cause) == obstacle { minutes } else { none })
+    .sum()
+}
+
+// The cause of this kind that cost the most time.
+pub fn Accounts.worst(self, obstacle: Obstacle) -> Cause? {
+  @delays.keys().filter(cause => obstacle_of(cause) == obstacle).max_by(cause => @delays[cause])
+}
+
+pub type Ending = dismissed | year_complete
+
+pub type Ledger { pub readonly current: Accounts, pub readonly closed: List<Accounts> = [] }
+
+pub fn Ledger.new() -> Ledger {
+  Ledger { current: Accounts { month: :april, opening: starting_purse } }
+}
+
+pub fn Ledger.purse(self) -> Int { @current.closing() }
+
+pub fn Ledger.pay(edit self, expense: Expense, amount: Size) {
+  @current.expenses.get_or_insert(expense, 0) += amount
+}
+
+// The harbor pays a waiting ship about a hundredth of her dues for each hour.
+pub fn waiting_cost_per_slot(ship: Ship) -> Size { ship.dues.ceil_div(600) }
+
+pub fn Ledger.record_wait(edit self, ship: Ship, cause: Cause) {
+  @current.delays.get_or_insert(cause, 0) += slot
+  @pay(:waiting, waiting_cost_per_slot(ship))
+}
+
+pub fn Ledger.record_sailing(edit self, ship: Ship) {
+  @current.ships_served += 1
+  @current.dues += ship.dues
+}
+
+pub fn Ledger.record_loss(edit self, ship: Ship) {
+  @current.ships_lost += 1
+  @current.dues_lost += ship.dues
+}
+
+pub fn Ledger.close_month(edit self, next: Month) {
+  @pay(:upkeep, monthly_upkeep)
+  opening = @purse()
+  @closed.push(replace(edit @current, Accounts { month: next, opening }))
+}
+
+// The board puts up with one month that ends in debt, but not with two in a row.
+pub fn Ledger.ending(self) -> Ending? {
+  if @closed.last_items(2).count(accounts => accounts.closing() < 0) == 2 { return :dismissed }
+  if @closed.size >= Month.all.size { :year_complete } else { none }
+}
