@@ -29,7 +29,12 @@ pub type Harbor {
 pub fn Harbor.new(seed: Int) -> Harbor {
   var rng = random.new(seed)
   weather = Weather.roll(edit rng)
-  var harbor = Harbor { weather, traffic: Traffic.new(rng) }
+  Harbor.expecting([], weather, Traffic.new(rng))
+}
+
+// A harbor that these ships will call at, ahead of those that the traffic brings.
+pub fn Harbor.expecting(callers: [Ship], weather: Weather, take traffic: Traffic) -> Harbor {
+  var harbor = Harbor { weather, traffic, calls: callers.map(ship => Call { ship }) }
   _ = harbor.announce_ships()
   harbor.replan()
   harbor

@@ -1,15 +1,6 @@
 import ./calendar { day }
 import ./lookout { Lookout }
-import ./samples { blowing, calm, ship }
-
-// A harbor where only these ships call, for the first weeks.
-fn harbor_with(callers: [Ship], weather: Weather = calm()) -> Harbor {
-  var traffic = Traffic.new(random.new(0))
-  while traffic.announce(3 * calendar.month) is not none {}
-  var harbor = Harbor { weather, traffic, calls: callers.map(caller => Call { ship: caller }) }
-  harbor.replan()
-  harbor
-}
+import ./samples { blowing, calm, harbor_with, ship }
 
 // Each stage that a ship goes through, and the minute when it starts.
 fn story(caller: Ship) -> List<(Stage, Minute)> {

@@ -1,7 +1,9 @@
-// Ships and weather for the other tests to use.
+// Ships, weather and harbors for the other tests to use.
+import random
 import ./calendar { hour }
 import ./fairway { Berth, Depth }
-import ./ships { Kind, Ship }
+import ./harbor { Harbor }
+import ./ships { Kind, Ship, Traffic }
 import ./weather { Compass, Knots, Weather, Wind }
 
 pub fn ship(kind: Kind, berth: Berth, depth: Depth = 400, id: Size = 0) -> Ship {
@@ -11,3 +13,10 @@ pub fn ship(kind: Kind, berth: Berth, depth: Depth = 400, id: Size = 0) -> Ship 
 pub fn blowing(from: Compass, knots: Knots) -> Weather { Weather.steady(Wind { from, knots }) }
 
 pub fn calm() -> Weather { blowing(:west, 0) }
+
+// A harbor where only these ships call, for the first three months.
+pub fn harbor_with(callers: [Ship], weather: Weather = calm()) -> Harbor {
+  var traffic = Traffic.new(random.new(0))
+  while traffic.announce(3 * calendar.month) is not none {}
+  Harbor.expecting(callers, weather, traffic)
+}

@@ -3,9 +3,13 @@ import extra/term_ui as ui
 import extra/tui { Frame }
 import ./app { App, Speed }
 import ./calendar
+import ./screen/desk
 import ./screen/map
 import ./screen/paint { bold, ink }
 import ./tide
+
+const least_columns = map.columns
+const least_rows = 24
 
 // This runs again after every key or timer, so the state only changes inside a handler.
 pub fn show(edit state: App) {
@@ -16,16 +20,28 @@ pub fn show(edit state: App) {
     if ui.is_pressed(:char(key)) { state.set_speed(Speed.all[index]) }
   }
 
+  if ui.is_pressed(:up) { state.move_selection(-1) }
+  if ui.is_pressed(:down) { state.move_selection(1) }
   if ui.is_pressed(:char('q')) { ui.quit() }
 }
 
 fn draw(edit frame: Frame, state: App) {
   frame.put_frame(0, 0, paint.blank_frame(frame.columns, frame.rows))
+  if frame.columns < least_columns or frame.rows < least_rows {
+    frame.put(0, 0, "Needs {least_columns}x{least_rows}.", ink(paint.plain))
+    frame.put(0, 1, "Please enlarge the window.", ink(paint.plain))
+    return
+  }
+
   draw_header(edit frame, state)
 
   var picture = Frame.new((frame.columns, map.rows))
   map.draw(edit picture, state.harbor)
   frame.put_frame(0, 1, picture)
+
+  var lower = paint.blank_frame(frame.columns, frame.rows - map.rows - 2)
+  desk.draw(edit lower, state)
+  frame.put_frame(0, 1 + map.rows, lower)
 }
 
 fn draw_header(edit frame: Frame, state: App) {
@@ -40,4 +56,8 @@ fn draw_header(edit frame: Frame, state: App) {
   frame.put(22, 0, "Tide {tide.meters(tide.height(now))} m {trend}", ink(paint.water, paint.panel))
   wind = state.harbor.weather.wind(now)
   frame.put(36, 0, "Wind {wind.from.mark} {wind.knots} kn", ink(paint.plain, paint.panel))
+
+  purse = state.harbor.ledger.purse()
+  style = bold(if purse < 0 { paint.alarm } else { paint.open }, paint.panel)
+  frame.put(frame.columns - 13, 0, paint.money(purse).pad_start(12), style)
 }

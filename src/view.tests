@@ -1,6 +1,9 @@
 // A Session runs the view with no terminal.
 import ./harbor { Harbor }
 
+const up = "\x1b[A"
+const down = "\x1b[B"
+
 type Player {
   state: App = App { harbor: Harbor.new(1) },
   session: ui.Session = ui.Session.new((80, 24)),
@@ -49,4 +52,30 @@ test "the map follows a ship in, to her berth and out again" {
   }
 
   expect seen == [" A>", "[A]", "<A "]
+}
+
+fn line_with(screen: Str, words: Str) -> Text {
+  screen.lines().first_where(line => line.contains(words)) else panic("no {words} in\n{screen}")
+}
+
+test "the arrows move round the list of ships" {
+  var player = Player {}
+  expect line_with(player.press(""), "▸").contains("Albatross")
+  expect line_with(player.press(down), "▸").contains("Bonny Kate")
+  _ = player.press(up + up)
+  expect player.state.selected_call() == player.state.harbor.calls.size - 1
+}
+
+test "the selection stays on a ship when one above her leaves" {
+  var player = Player {}
+  _ = player.press(up)
+  name = player.state.harbor.calls[player.state.harbor.calls.size - 1].ship.name()
+  known = player.state.harbor.calls[0].ship
+  while player.state.harbor.calls[0].ship == known { player.state.harbor.advance(10) }
+  expect line_with(player.press(""), "▸").contains(name)
+}
+
+test "a window that's too small says so" {
+  var player = Player { session: ui.Session.new(each((79, 24), (80, 23), (12, 1))) }
+  expect player.press("").contains("Needs 80x24")
 }
