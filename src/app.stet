@@ -1,5 +1,6 @@
 // The state of the interface, and what the player can do to it.
 import ./harbor { Harbor }
+import ./priority { Policy }
 
 // How often the clock moves on the screen.
 pub const beat = 100ms
@@ -35,4 +36,14 @@ pub fn App.selected_call(self) -> Size? {
 pub fn App.move_selection(edit self, rows: Int) {
   index = @selected_call() else return
   @selected_ship = @harbor.calls[(index + rows).floor_mod(@harbor.calls.size)].ship.id
+}
+
+pub fn App.change_priority(edit self, is_up: Bool) {
+  index = @selected_call() else return
+  was = @harbor.calls[index].priority
+  @harbor.set_priority(index, if is_up { priority.raised(was) } else { priority.lowered(was) })
+}
+
+pub fn App.next_policy(edit self) {
+  @harbor.set_policy(Policy.all[(Int(@harbor.policy) + 1) % Policy.all.size])
 }

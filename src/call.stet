@@ -4,11 +4,13 @@ import ./diary { Visit }
 import ./ledger { Cause }
 import ./passage { Passage }
 import ./pilot { Obstacle, Reasons }
+import ./priority { Priority }
 import ./seabed { Seabed }
 import ./ships { Ship, slot }
 
 pub data Call {
   ship: Ship,
+  priority: Priority = :normal,
   reasons: Reasons = Map(),
   // What her wait is being charged to, or none if she isn't waiting.
   held_by: Cause? = none,

@@ -7,6 +7,7 @@ import ./fairway { Point, Way }
 import ./ledger { Ledger }
 import ./passage { Passage }
 import ./pilot { Conditions }
+import ./priority { Policy, Priority }
 import ./seabed { Seabed }
 import ./ships { Ship, Traffic, slot }
 import ./tugs { Fleet, TugId }
@@ -23,6 +24,7 @@ pub type Harbor {
   // In the order that the ships arrive.
   pub readonly calls: List<Call> = [],
   pub readonly ledger: Ledger = Ledger.new(),
+  pub readonly policy: Policy = :earliest,
   traffic: Traffic,
 }
 
@@ -45,6 +47,16 @@ pub fn Harbor.stage(self, ship: Ship) -> Stage { call.stage(ship, @diary.visit_o
 pub fn Harbor.tug_position(self, tug: TugId) -> Point {
   (job, helped) = @diary.job_of(tug, @now) else return tugs.mooring(@fleet[tug].station)
   job.position(helped, @now) else panic("she's out on this job")
+}
+
+pub fn Harbor.set_priority(edit self, index: Size, chosen: Priority) {
+  @calls[index].priority = chosen
+  @replan()
+}
+
+pub fn Harbor.set_policy(edit self, policy: Policy) {
+  @policy = policy
+  @replan()
 }
 
 pub fn Harbor.advance(edit self, minutes: Size) {
@@ -114,12 +126,18 @@ fn Harbor.announce_ships(edit self) -> Bool {
 // they free the berths.
 fn Harbor.replan(edit self) {
   conditions = Conditions { now: @now, weather: @weather, fleet: @fleet }
+  queue = List
+    .filled_by(@calls.size, index => index)
+    .sorted_by(index => priority.rank(@calls[index].ship, @calls[index].priority, @policy))
+
   @diary.withdraw_unbegun(@now)
-  for edit caller in @calls {
+  for index in queue {
+    edit caller = @calls[index]
     pilot.book_departure(edit @diary, caller.ship, conditions, edit caller.reasons)
   }
 
-  for edit caller in @calls {
+  for index in queue {
+    edit caller = @calls[index]
     if @diary.visit_of(caller.ship) is none {
       pilot.book_visit(edit @diary, caller.ship, conditions, edit caller.reasons)
     }

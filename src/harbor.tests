@@ -88,3 +88,44 @@ test "the books close after 30 days" {
   harbor.advance(1)
   expect harbor.ledger.closed.size == 1 and harbor.ledger.current.month is :may
 }
+
+// Four ships arrive together for one berth.
+fn four_rivals() -> Harbor {
+  usual = Ship { ..ship(:coaster, :town_quay), stay: 6 * hour }
+  harbor_with([
+    usual,
+    Ship { ..usual, id: 1, depth: 450 },
+    Ship { ..usual, id: 2, dues: 2000 },
+    Ship { ..usual, id: 3, stay: 5 * hour },
+  ])
+}
+
+fn order_in(harbor: Harbor) -> List<Size> {
+  harbor.diary.visits.sorted_by(visit => visit.inbound.start).map(visit => visit.ship.id)
+}
+
+test "the policy decides who gets a berth first" {
+  var harbor = four_rivals()
+  for policy in Policy.all {
+    harbor.set_policy(policy)
+    expect order_in(harbor) == match policy {
+      :earliest => [0, 1, 2, 3]
+      :deepest => [1, 0, 2, 3]
+      :richest => [2, 0, 1, 3]
+      :quickest => [3, 0, 1, 2]
+    }
+  }
+}
+
+test "a ship's own priority outranks the policy, but doesn't turn back a ship that has started" {
+  var harbor = four_rivals()
+  harbor.set_policy(:deepest)
+  harbor.set_priority(1, :last)
+  harbor.set_priority(2, :first)
+  expect order_in(harbor) == [2, 0, 3, 1]
+
+  harbor.advance(600)
+  harbor.set_priority(2, :last)
+  harbor.set_priority(3, :first)
+  expect order_in(harbor) == [2, 3, 0, 1]
+}

@@ -22,6 +22,9 @@ pub fn show(edit state: App) {
 
   if ui.is_pressed(:up) { state.move_selection(-1) }
   if ui.is_pressed(:down) { state.move_selection(1) }
+  if ui.is_pressed(:right) { state.change_priority(true) }
+  if ui.is_pressed(:left) { state.change_priority(false) }
+  if ui.is_pressed(:char('p')) { state.next_policy() }
   if ui.is_pressed(:char('q')) { ui.quit() }
 }
 

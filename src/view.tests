@@ -3,6 +3,8 @@ import ./harbor { Harbor }
 
 const up = "\x1b[A"
 const down = "\x1b[B"
+const right = "\x1b[C"
+const left = "\x1b[D"
 
 type Player {
   state: App = App { harbor: Harbor.new(1) },
@@ -78,4 +80,12 @@ test "the selection stays on a ship when one above her leaves" {
 test "a window that's too small says so" {
   var player = Player { session: ui.Session.new(each((79, 24), (80, 23), (12, 1))) }
   expect player.press("").contains("Needs 80x24")
+}
+
+test "Right and Left set a ship's priority, and p changes the policy" {
+  var player = Player {}
+  expect player.press(down + right).contains("▸+ Bonny Kate")
+  expect player.press(left + left).contains("▸- Bonny Kate")
+  expect player.press("p").contains("deepest first")
+  expect player.press("ppp").contains("first come")
 }

@@ -9,6 +9,7 @@ pub fn draw(edit frame: Frame, state: App) {
   tide_rows = (frame.rows / 4).clamp(3, 6)
   paint.fill_row(edit frame, tide_rows, paint.panel)
   chart.draw_tide(edit frame, tide_rows, state.harbor.now)
+  frame.put(1, 1, "Pilot: {state.harbor.policy.title}", ink(paint.plain))
 
   var list = paint.blank_frame(frame.columns, frame.rows - tide_rows - 2)
   ship_list.draw(edit list, state)

@@ -46,6 +46,7 @@ pub fn draw(edit frame: Frame, state: App) {
   for row, caller in calls[first..].first_items(frame.rows) {
     ship = caller.ship
     background = paint.start_row(edit frame, row, chart.left - 1, first + row == selected)
+    frame.put(1, row, caller.priority.mark, bold(paint.bright, background))
     frame.put(3, row, ship.name(), bold(paint.hull(ship.kind), background))
     wants = "{tide.meters(ship.depth).pad_start(4)}m {ship.berth.title.cut(' ').0}"
     frame.put(14, row, wants, ink(paint.plain, background))
