@@ -1,4 +1,5 @@
 // The state of the interface, and what the player can do to it.
+import ./fairway { Channel }
 import ./harbor { Harbor }
 import ./priority { Policy }
 
@@ -12,10 +13,17 @@ pub table Speed | minutes_per_beat: Size | mark: Str {
   racing        | 90                     | ">>>>"
 }
 
+pub table Tab | title: Str {
+  ships       | "Ships"
+  channels    | "Channels"
+}
+
 pub data App {
   harbor: Harbor,
   speed: Speed = :steady,
   is_paused: Bool = false,
+  tab: Tab = :ships,
+  selected_channel: Channel = :bar,
   // This is a ship's id, so that the selection stays on her when others leave the list.
   selected_ship: Size = 0,
 }
@@ -32,18 +40,39 @@ pub fn App.selected_call(self) -> Size? {
   calls.find_where(caller => caller.ship.id >= @selected_ship) else Size.of(calls.size - 1)
 }
 
-// Moves up or down the list, and round from one end to the other.
+// The item some steps along from this one, going round from one end to the other.
+fn cycled<T: Copy + Equal>(items: [T], item: T, steps: Int) -> T {
+  index = items.find(item) else panic("it's one of the items")
+  items[(index + steps).floor_mod(items.size)]
+}
+
+pub fn App.change_tab(edit self, steps: Int) { @tab = cycled(Tab.all, @tab, steps) }
+
 pub fn App.move_selection(edit self, rows: Int) {
-  index = @selected_call() else return
-  @selected_ship = @harbor.calls[(index + rows).floor_mod(@harbor.calls.size)].ship.id
+  match @tab {
+    :ships => if @selected_call() is some(index) {
+      ids = @harbor.calls.map(caller => caller.ship.id)
+      @selected_ship = cycled(ids, ids[index], rows)
+    }
+    :channels => @selected_channel = cycled(Channel.all, @selected_channel, rows)
+  }
 }
 
-pub fn App.change_priority(edit self, is_up: Bool) {
-  index = @selected_call() else return
-  was = @harbor.calls[index].priority
-  @harbor.set_priority(index, if is_up { priority.raised(was) } else { priority.lowered(was) })
+// Gives the order that Right or Left stands for, on the selected row.
+pub fn App.adjust(edit self, is_more: Bool) {
+  match @tab {
+    :ships => if @selected_call() is some(index) {
+      was = @harbor.calls[index].priority
+      @harbor.set_priority(
+        index,
+        if is_more { priority.raised(was) } else { priority.lowered(was) },
+      )
+    }
+    :channels if is_more => @harbor.order_deeper(@selected_channel)
+    :channels => @harbor.order_shallower(@selected_channel)
+  }
 }
 
-pub fn App.next_policy(edit self) {
-  @harbor.set_policy(Policy.all[(Int(@harbor.policy) + 1) % Policy.all.size])
-}
+pub fn App.hurry_order(edit self) { @harbor.hurry_order(@selected_channel) }
+
+pub fn App.next_policy(edit self) { @harbor.set_policy(cycled(Policy.all, @harbor.policy, 1)) }

@@ -3,7 +3,8 @@ import random
 import ./calendar { Minute, hour }
 import ./call { Call, Stage }
 import ./diary { Diary }
-import ./fairway { Point, Way }
+import ./dredger { Dredger }
+import ./fairway { Channel, Point, Way }
 import ./ledger { Ledger }
 import ./passage { Passage }
 import ./pilot { Conditions }
@@ -21,6 +22,7 @@ pub type Harbor {
   pub readonly weather: Weather,
   pub readonly diary: Diary = Diary.new(Seabed.inherited()),
   pub readonly fleet: Fleet = tugs.starting_fleet(),
+  pub readonly dredger: Dredger = Dredger.new(),
   // In the order that the ships arrive.
   pub readonly calls: List<Call> = [],
   pub readonly ledger: Ledger = Ledger.new(),
@@ -59,6 +61,16 @@ pub fn Harbor.set_policy(edit self, policy: Policy) {
   @replan()
 }
 
+pub fn Harbor.order_deeper(edit self, channel: Channel) {
+  @dredger.deepen(channel, @diary.seabed, @now)
+}
+
+pub fn Harbor.order_shallower(edit self, channel: Channel) {
+  @dredger.ease(channel, @diary.seabed, @now)
+}
+
+pub fn Harbor.hurry_order(edit self, channel: Channel) { @dredger.hurry(channel) }
+
 pub fn Harbor.advance(edit self, minutes: Size) {
   for _ in 0..minutes {
     @now += 1
@@ -71,8 +83,9 @@ fn Harbor.begin_slot(edit self) {
   if @now % calendar.month == 0 { @ledger.close_month(calendar.month_of(@now)) }
   @see_ships_off()
   @count_delays()
-  has_news = @announce_ships()
-  if has_news or @now % planning_interval == 0 { @replan() }
+  has_new_ships = @announce_ships()
+  has_new_depth = @now % hour == 0 and @dredge()
+  if has_new_ships or has_new_depth or @now % planning_interval == 0 { @replan() }
 }
 
 fn Harbor.see_ships_off(edit self) {
@@ -113,6 +126,14 @@ fn Harbor.burn_fuel(edit self) {
       @ledger.pay(:fuel, ledger.fuel_per_minute)
     }
   }
+}
+
+// Returns whether the dredger finished a point. The pilot counts only on what she has already dug.
+fn Harbor.dredge(edit self) -> Bool {
+  cut = @dredger.work(@diary.seabed, @now) else return false
+  @diary.dredge(cut.point, cut.depth, @now)
+  @ledger.pay(:dredging, cut.cost)
+  cut.finishes_point
 }
 
 // Returns whether there were any.

@@ -129,3 +129,25 @@ test "a ship's own priority outranks the policy, but doesn't turn back a ship th
   harbor.set_priority(3, :first)
   expect order_in(harbor) == [2, 3, 0, 1]
 }
+
+test "dredging in time saves a ship that would have given up" {
+  grain = Ship { ..ship(:grain, :town_quay, 950), arrives: 2 * day }
+  expect accounts_after([grain]).ships_lost == 1
+
+  var harbor = harbor_with([grain])
+  for channel in [Channel.south_cut, :south_cut, :town_reach, :town_reach] {
+    harbor.order_deeper(channel)
+  }
+
+  harbor.advance(6 * day)
+  expect harbor.ledger.current.ships_served == 1 and harbor.ledger.current.spent(:dredging) > 10_000
+}
+
+test "dredging costs what was quoted" {
+  var harbor = harbor_with([])
+  harbor.advance(25)
+  harbor.order_deeper(:bar)
+  quote = harbor.dredger.orders[0].estimate(harbor.diary.seabed, harbor.now)
+  harbor.advance(quote.hours * hour)
+  expect harbor.dredger.orders.is_empty() and harbor.ledger.current.spent(:dredging) == quote.cost
+}

@@ -1,7 +1,7 @@
 // What the screen shows, and what each key does.
 import extra/term_ui as ui
 import extra/tui { Frame }
-import ./app { App, Speed }
+import ./app { App, Speed, Tab }
 import ./calendar
 import ./screen/desk
 import ./screen/map
@@ -20,10 +20,13 @@ pub fn show(edit state: App) {
     if ui.is_pressed(:char(key)) { state.set_speed(Speed.all[index]) }
   }
 
+  if ui.is_pressed(:tab) { state.change_tab(1) }
+  if ui.is_pressed(:tab, mods: :shift) { state.change_tab(-1) }
   if ui.is_pressed(:up) { state.move_selection(-1) }
   if ui.is_pressed(:down) { state.move_selection(1) }
-  if ui.is_pressed(:right) { state.change_priority(true) }
-  if ui.is_pressed(:left) { state.change_priority(false) }
+  if ui.is_pressed(:right) { state.adjust(true) }
+  if ui.is_pressed(:left) { state.adjust(false) }
+  if state.tab is :channels and ui.is_pressed(:enter) { state.hurry_order() }
   if ui.is_pressed(:char('p')) { state.next_policy() }
   if ui.is_pressed(:char('q')) { ui.quit() }
 }
@@ -45,6 +48,23 @@ fn draw(edit frame: Frame, state: App) {
   var lower = paint.blank_frame(frame.columns, frame.rows - map.rows - 2)
   desk.draw(edit lower, state)
   frame.put_frame(0, 1 + map.rows, lower)
+  draw_keys(edit frame, keys_for(state.tab))
+}
+
+table keys_for(tab: Tab) -> Str {
+  :ships    => "Tab list|←→ priority|p policy|Space pause|1-4 speed"
+  :channels => "Tab list|←→ dredge|Enter first|Space pause|1-4 speed"
+}
+
+// Each entry is a key and what it does, and bars separate the entries.
+fn draw_keys(edit frame: Frame, entries: Str) {
+  paint.fill_row(edit frame, frame.rows - 1, paint.panel)
+  var column = 1
+  for entry in entries.split('|') {
+    frame.put(column, frame.rows - 1, entry, ink(paint.faint, paint.panel))
+    frame.put(column, frame.rows - 1, entry.cut(' ').0, bold(paint.bright, paint.panel))
+    column += entry.char_count() + 2
+  }
 }
 
 fn draw_header(edit frame: Frame, state: App) {

@@ -89,3 +89,16 @@ test "Right and Left set a ship's priority, and p changes the policy" {
   expect player.press("p").contains("deepest first")
   expect player.press("ppp").contains("first come")
 }
+
+test "Right orders a channel dredged, Enter hurries it, and Left cancels it" {
+  var player = Player {}
+  expect player.press("\t").contains("Dredging to 7.5m takes 24 h")
+  expect line_with(player.press(right + right), "▸").contains("8.0m #1")
+  expect line_with(player.press(down + right), "▸").contains("7.5m #2")
+  expect player.press("\r").contains("Dredger: Narrows, then 1 more")
+  expect player.press(left).contains("Dredger: The Bar")
+
+  player.state.harbor.advance(2 * calendar.day)
+  screen = player.press("")
+  expect screen.contains("The Bar 8.0") and screen.contains("Dredger: idle")
+}

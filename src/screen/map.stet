@@ -141,11 +141,19 @@ fn draw_tugs(edit frame: Frame, left: Int, harbor: Harbor) {
   }
 }
 
+fn draw_dredger(edit frame: Frame, left: Int, harbor: Harbor) {
+  point = harbor.dredger.position(harbor.diary.seabed, harbor.now) else return
+  (column, row) = cell_of(point)
+  bucket = if harbor.now / 20 % 2 == 0 { "╒▼╕" } else { "╒▲╕" }
+  frame.put(left + column, row, bucket, bold(paint.tug, deep))
+}
+
 // Fills the frame's width, with the harbor in the middle.
 pub fn draw(edit frame: Frame, harbor: Harbor) {
   left = (frame.columns - columns) / 2
   draw_coast(edit frame, left, harbor.now)
   draw_channels(edit frame, left, harbor.diary.seabed, harbor.now)
+  draw_dredger(edit frame, left, harbor)
   draw_tugs(edit frame, left, harbor)
   draw_ships(edit frame, left, harbor)
 }
