@@ -2,6 +2,7 @@
 import ./fairway { Channel }
 import ./harbor { Harbor }
 import ./priority { Policy }
+import ./tugs { Station, TugId }
 
 // How often the clock moves on the screen.
 pub const beat = 100ms
@@ -16,6 +17,7 @@ pub table Speed | minutes_per_beat: Size | mark: Str {
 pub table Tab | title: Str {
   ships       | "Ships"
   channels    | "Channels"
+  tugs        | "Tugs"
 }
 
 pub data App {
@@ -24,6 +26,7 @@ pub data App {
   is_paused: Bool = false,
   tab: Tab = :ships,
   selected_channel: Channel = :bar,
+  selected_tug: TugId = 0,
   // This is a ship's id, so that the selection stays on her when others leave the list.
   selected_ship: Size = 0,
 }
@@ -55,6 +58,7 @@ pub fn App.move_selection(edit self, rows: Int) {
       @selected_ship = cycled(ids, ids[index], rows)
     }
     :channels => @selected_channel = cycled(Channel.all, @selected_channel, rows)
+    :tugs => @selected_tug = (@selected_tug + rows).floor_mod(tugs.count)
   }
 }
 
@@ -70,6 +74,10 @@ pub fn App.adjust(edit self, is_more: Bool) {
     }
     :channels if is_more => @harbor.order_deeper(@selected_channel)
     :channels => @harbor.order_shallower(@selected_channel)
+    :tugs => {
+      was = @harbor.fleet[@selected_tug].station
+      @harbor.station_tug(@selected_tug, cycled(Station.all, was, if is_more { 1 } else { -1 }))
+    }
   }
 }
 

@@ -117,6 +117,14 @@ pub fn Diary.job_of(self, tug: TugId, minute: Minute) -> (Job, Passage)? {
   none
 }
 
+// When a tug will be back from the last job that has begun, or 0 if there's none.
+pub fn Diary.committed_until(self, tug: TugId, now: Minute) -> Minute {
+  begun = @visits
+    .flat_map(visit => Way.all.filter_map(way => visit.booking(way)))
+    .filter(booking => booking.begins() <= now)
+  begun.filter_map(booking => booking.crew[tug]?.back).max() else 0
+}
+
 fn Booking.spares_tug(self, tug: TugId, from: Minute, until: Minute) -> Bool {
   not (@crew[tug] is some(job) and job.leaves < until and from < job.back)
 }

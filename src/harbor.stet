@@ -11,7 +11,7 @@ import ./pilot { Conditions }
 import ./priority { Policy, Priority }
 import ./seabed { Seabed }
 import ./ships { Ship, Traffic, slot }
-import ./tugs { Fleet, TugId }
+import ./tugs { Fleet, Station, TugId }
 import ./weather { Weather }
 
 // The pilot plans again at least this often, since his outlook moves on with the clock.
@@ -47,7 +47,7 @@ pub fn Harbor.expecting(callers: [Ship], weather: Weather, take traffic: Traffic
 pub fn Harbor.stage(self, ship: Ship) -> Stage { call.stage(ship, @diary.visit_of(ship), @now) }
 
 pub fn Harbor.tug_position(self, tug: TugId) -> Point {
-  (job, helped) = @diary.job_of(tug, @now) else return tugs.mooring(@fleet[tug].station)
+  (job, helped) = @diary.job_of(tug, @now) else return @fleet[tug].position(@now)
   job.position(helped, @now) else panic("she's out on this job")
 }
 
@@ -58,6 +58,11 @@ pub fn Harbor.set_priority(edit self, index: Size, chosen: Priority) {
 
 pub fn Harbor.set_policy(edit self, policy: Policy) {
   @policy = policy
+  @replan()
+}
+
+pub fn Harbor.station_tug(edit self, tug: TugId, station: Station) {
+  @fleet[tug].send(station, @now, @diary.committed_until(tug, @now))
   @replan()
 }
 
@@ -122,9 +127,8 @@ fn Harbor.count_delays(edit self) {
 // A ship's dues cover her tugs while they're beside her.
 fn Harbor.burn_fuel(edit self) {
   for tug in 0..tugs.count {
-    if @diary.job_of(tug, @now) is some((job, _)) and not job.is_alongside(@now) {
-      @ledger.pay(:fuel, ledger.fuel_per_minute)
-    }
+    is_running = @diary.job_of(tug, @now) is some((job, _)) and not job.is_alongside(@now)
+    if is_running or @fleet[tug].is_moving(@now) { @ledger.pay(:fuel, ledger.fuel_per_minute) }
   }
 }
 

@@ -151,3 +151,65 @@ test "dredging costs what was quoted" {
   harbor.advance(quote.hours * hour)
   expect harbor.dredger.orders.is_empty() and harbor.ledger.current.spent(:dredging) == quote.cost
 }
+
+test "a tug finishes her job before she changes station" {
+  var harbor = harbor_with([ship(:coaster, :town_quay)])
+  harbor.advance(700)
+  harbor.station_tug(2, :bar)
+  expect harbor.fleet[2].moves == [tugs.Move { from: :town_quay, to: :bar, leaves: 725 }]
+  harbor.advance(2 * hour)
+  expect harbor.tug_position(2) == tugs.mooring(:bar)
+  expect harbor.ledger.current.spent(:fuel) == (10 + 95) * ledger.fuel_per_minute
+}
+
+type Meddling =
+  | station(TugId, Station)
+  | prioritize(u8, Priority)
+  | policy(Policy)
+  | deeper(Channel)
+  | shallower(Channel)
+  | hurry(Channel)
+
+fn Harbor.meddle(edit self, order: Meddling) {
+  match order {
+    :station(tug, station) => @station_tug(tug, station)
+    :prioritize(index, chosen) => if @calls.size > 0 { @set_priority(index % @calls.size, chosen) }
+    :policy(policy) => @set_policy(policy)
+    :deeper(channel) => @order_deeper(channel)
+    :shallower(channel) => @order_shallower(channel)
+    :hurry(channel) => @hurry_order(channel)
+  }
+}
+
+type Orders = List<(Meddling, u8)> where it.size <= 24
+
+test "the rules hold whatever orders are given, and whenever" (seed: u8, orders: Orders) {
+  set_time_limit(120s)
+  var harbor = Harbor.new(seed), lookout = Lookout.new()
+  lookout.watch(edit harbor, 12 * hour)
+  for (order, pause) in orders {
+    harbor.meddle(order)
+    lookout.watch(edit harbor, pause)
+  }
+
+  lookout.watch(edit harbor, 6 * hour)
+}
+
+test "the rules hold through a month of gales and constant meddling" {
+  set_time_limit(120s)
+  var rng = random.new(each(1, 2)), lookout = Lookout.new()
+  var harbor = Harbor { ..Harbor.new(rng.below(1000)), weather: blowing(:north, 26) }
+  harbor.replan()
+  while harbor.now < 32 * day {
+    harbor.meddle(match rng.below(8) {
+      0 => :deeper(Channel.all[rng.below(6)])
+      1 => :policy(Policy.all[rng.below(4)])
+      2 | 3 | 4 => :prioritize(u8(rng.below(256)), Priority.all[rng.below(3)])
+      else => :station(rng.below(3), Station.all[rng.below(5)])
+    })
+
+    lookout.watch(edit harbor, rng.below(120))
+  }
+
+  expect lookout.sailed.size >= 50
+}

@@ -48,7 +48,7 @@ fn crew_in_order(wanted: Passage, order: [TugId], conditions: Conditions) -> Cre
     first = needs.find_where(need => need > rank) else break
     last = needs.find_last_where(need => need > rank) else panic("there's a first")
     job = try Job.helping(wanted, first, last, conditions.fleet[tug].station)
-    if job.leaves <= conditions.now { return none }
+    if job.leaves <= conditions.now or job.leaves < conditions.fleet[tug].ready_at() { return none }
     crew[tug] = job
   }
 

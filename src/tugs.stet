@@ -66,7 +66,40 @@ pub fn Job.position(self, helped: Passage, minute: Minute) -> Point? {
 // Each tug's part in a passage.
 pub type Crew = [Job?; count]
 
-pub data Tug { station: Station }
+// A tug's run from one station to another.
+pub data Move { from: Station, to: Station, leaves: Minute }
+
+fn Move.arrives(self) -> Int { @leaves + running_time(mooring(@from), mooring(@to)) }
+
+// `station` is where she'll be once she has made her `moves`.
+pub data Tug { station: Station, moves: List<Move> = [] }
+
+// The first minute at which she can leave her station for a new job.
+pub fn Tug.ready_at(self) -> Int { @moves.last()?.arrives() else 0 }
+
+pub fn Tug.is_moving(self, minute: Minute) -> Bool {
+  @moves.any(move => move.leaves <= minute < move.arrives())
+}
+
+// Where she is, if she isn't out on a job.
+pub fn Tug.position(self, minute: Minute) -> Point {
+  move = @moves.first_where(next => minute < next.arrives()) else return mooring(@station)
+  fairway.path(mooring(move.from), mooring(move.to))[
+    max(minute - move.leaves, 0) / minutes_per_step
+  ]
+}
+
+// Sends her to a new station, after any move that she has begun and no sooner than `free_at`. A
+// move that she hasn't begun is forgotten, so the player can change their mind at no cost.
+pub fn Tug.send(edit self, to: Station, now: Minute, free_at: Minute) {
+  from = @moves.first_where(move => move.leaves > now)?.from else @station
+  @moves.retain(move => move.leaves <= now < move.arrives())
+  if from != to {
+    @moves.push(Move { from, to, leaves: max(max(now + 1, free_at), @ready_at()) })
+  }
+
+  @station = to
+}
 
 pub type Fleet = [Tug; count]
 

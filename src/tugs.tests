@@ -30,3 +30,16 @@ test "a tug goes out and home without jumping" {
 
   expect last == mooring(station)
 }
+
+test "a move that hasn't begun is replaced, and one that has is finished first" {
+  var tug = Tug { station: :bar }
+  tug.send(:town_quay, 0, 0)
+  tug.send(:bar, 0, 0)
+  expect tug == Tug { station: :bar }
+
+  tug.send(:box_quay, 0, 30)
+  expect tug.position(29) == mooring(:bar) and tug.ready_at() == 90
+  tug.send(:car_pier, 40, 0)
+  expect tug.position(90) == mooring(:box_quay) and tug.ready_at() == 120
+  expect tug.position(120) == mooring(:car_pier)
+}

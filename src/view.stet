@@ -54,6 +54,7 @@ fn draw(edit frame: Frame, state: App) {
 table keys_for(tab: Tab) -> Str {
   :ships    => "Tab list|←→ priority|p policy|Space pause|1-4 speed"
   :channels => "Tab list|←→ dredge|Enter first|Space pause|1-4 speed"
+  :tugs     => "Tab list|←→ station|Space pause|1-4 speed"
 }
 
 // Each entry is a key and what it does, and bars separate the entries.

@@ -102,3 +102,10 @@ test "Right orders a channel dredged, Enter hurries it, and Left cancels it" {
   screen = player.press("")
   expect screen.contains("The Bar 8.0") and screen.contains("Dredger: idle")
 }
+
+test "Right and Left change a tug's station" {
+  var player = Player {}
+  expect line_with(player.press("\t\t" + down), "▸").contains("Mabel   Box Quay   idle")
+  expect line_with(player.press(right), "▸").contains("Mabel   Ore Jetty  moving")
+  expect player.press(left + left).contains("Bar 0, Box 60, Ore 95, Car 60, Town 95")
+}

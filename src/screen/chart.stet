@@ -28,6 +28,7 @@ pub fn draw_tide(edit frame: Frame, height: Int, now: Minute) {
       frame.put(left + column, height - 1 - level, paint.block(eighths - 8 * level), style)
     }
 
+    if column + "|30 Apr".size > hours(frame) + 1 { continue }
     if start % day == 0 {
       frame.put(left + column, height, "|{calendar.date(start)}", ink(paint.plain, paint.panel))
     } else if start % day == 12 * hour {

@@ -5,6 +5,7 @@ import ./channel_list
 import ./chart
 import ./paint { bold, ink }
 import ./ship_list
+import ./tug_list
 
 fn draw_tabs(edit frame: Frame, open: Tab) {
   var column = 1
@@ -49,6 +50,10 @@ pub fn draw(edit frame: Frame, state: App) {
       paint.fill_row(edit frame, heading_row, paint.panel)
       frame.put(chart.left, heading_row, channel_list.scale, ink(paint.faint, paint.panel))
       (channel_list.heading, channel_list.detail(state))
+    }
+    :tugs => {
+      tug_list.draw(edit list, state)
+      (tug_list.heading, tug_list.detail(state))
     }
   }
 
