@@ -1,4 +1,5 @@
 // The state of the interface, and what the player can do to it.
+import ./calendar { month }
 import ./fairway { Channel }
 import ./harbor { Harbor }
 import ./priority { Policy }
@@ -20,10 +21,15 @@ pub table Tab | title: Str {
   tugs        | "Tugs"
 }
 
+// A report is known by the number of months before its own.
+pub type Page = harbor | report(Size)
+
 pub data App {
   harbor: Harbor,
   speed: Speed = :steady,
   is_paused: Bool = false,
+  is_quitting: Bool = false,
+  page: Page = :harbor,
   tab: Tab = :ships,
   selected_channel: Channel = :bar,
   selected_tug: TugId = 0,
@@ -31,9 +37,23 @@ pub data App {
   selected_ship: Size = 0,
 }
 
-pub fn App.is_running(self) -> Bool { not @is_paused }
+pub fn App.is_over(self) -> Bool { @harbor.ledger.ending() is not none }
 
-pub fn App.run_one_beat(edit self) { @harbor.advance(@speed.minutes_per_beat) }
+// Time stands still on every page but the harbor's.
+pub fn App.is_running(self) -> Bool { @page is :harbor and not @is_paused and not @is_quitting }
+
+// The clock stops exactly at the end of a month, for the report.
+pub fn App.run_one_beat(edit self) {
+  @harbor.advance(min(@speed.minutes_per_beat, month - @harbor.now % month))
+  if @harbor.now % month == 0 { @page = :report(@harbor.ledger.closed.size - 1) }
+}
+
+// Shows an earlier or a later report, if there's one.
+pub fn App.turn_report(edit self, months: Int) {
+  :report(index) = @page else return
+  latest = @harbor.ledger.closed.size - if @is_over() { 1 } else { 0 }
+  if 0 <= index + months <= latest { @page = :report(index + months) }
+}
 
 pub fn App.set_speed(edit self, speed: Speed) { (@speed, @is_paused) = (speed, false) }
 

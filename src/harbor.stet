@@ -78,16 +78,17 @@ pub fn Harbor.hurry_order(edit self, channel: Channel) { @dredger.hurry(channel)
 
 pub fn Harbor.advance(edit self, minutes: Size) {
   for _ in 0..minutes {
+    // Time is charged for as it passes, so a month that has just opened has nothing on its books.
+    if @now % slot == 0 { @count_delays() }
+    @burn_fuel()
     @now += 1
     if @now % slot == 0 { @begin_slot() }
-    @burn_fuel()
+    if @now % calendar.month == 0 { @ledger.close_month(calendar.month_of(@now)) }
   }
 }
 
 fn Harbor.begin_slot(edit self) {
-  if @now % calendar.month == 0 { @ledger.close_month(calendar.month_of(@now)) }
   @see_ships_off()
-  @count_delays()
   has_new_ships = @announce_ships()
   has_new_depth = @now % hour == 0 and @dredge()
   if has_new_ships or has_new_depth or @now % planning_interval == 0 { @replan() }

@@ -38,7 +38,9 @@ pub data Accounts {
 
 pub fn Accounts.spent(self, expense: Expense) -> Int { @expenses.get(expense) else 0 }
 
-pub fn Accounts.closing(self) -> Int { @opening + @dues - @expenses.values().sum() }
+pub fn Accounts.costs(self) -> Int { @expenses.values().sum() }
+
+pub fn Accounts.closing(self) -> Int { @opening + @dues - @costs() }
 
 pub fn Accounts.total_delay(self) -> Int { @delays.values().sum() }
 
@@ -62,6 +64,13 @@ pub fn Ledger.new() -> Ledger {
 }
 
 pub fn Ledger.purse(self) -> Int { @current.closing() }
+
+// The accounts of a month that's closed, or of the one after those.
+pub fn Ledger.month(self, index: Size) -> read Accounts {
+  require index <= @closed.size
+
+  if index == @closed.size { @current } else { @closed[index] }
+}
 
 pub fn Ledger.pay(edit self, expense: Expense, amount: Size) {
   @current.expenses.get_or_insert(expense, 0) += amount
@@ -95,4 +104,11 @@ pub fn Ledger.close_month(edit self, next: Month) {
 pub fn Ledger.ending(self) -> Ending? {
   if @closed.last_items(2).count(accounts => accounts.closing() < 0) == 2 { return :dismissed }
   if @closed.size >= Month.all.size { :year_complete } else { none }
+}
+
+// What the board calls a harbor master who ends the year with this much.
+pub fn title_for(purse: Int) -> Str {
+  if purse < 250_000 { return "Mudlark" }
+  if purse < 600_000 { return "Dock Hand" }
+  if purse < 900_000 { "Harbor Master" } else { "Admiral of the Tides" }
 }

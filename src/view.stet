@@ -1,11 +1,12 @@
 // What the screen shows, and what each key does.
 import extra/term_ui as ui
 import extra/tui { Frame }
-import ./app { App, Speed, Tab }
+import ./app { App, Speed }
 import ./calendar
 import ./screen/desk
 import ./screen/map
 import ./screen/paint { bold, ink }
+import ./screen/report
 import ./tide
 
 const least_columns = map.columns
@@ -15,6 +16,24 @@ const least_rows = 24
 pub fn show(edit state: App) {
   ui.canvas((edit frame) => draw(edit frame, state))
   if state.is_running() and ui.every("clock", app.beat) { state.run_one_beat() }
+
+  if state.is_quitting {
+    if ui.is_pressed(:char('y')) { ui.quit() }
+    if ui.is_pressed(:char('n')) or ui.is_pressed(:escape) { state.is_quitting = false }
+    return
+  }
+
+  if ui.is_pressed(:char('q')) {
+    if state.is_over() { ui.quit() } else { state.is_quitting = true }
+  }
+
+  match state.page {
+    :harbor => harbor_keys(edit state)
+    :report(_) => report_keys(edit state)
+  }
+}
+
+fn harbor_keys(edit state: App) {
   if ui.is_pressed(:char(' ')) { state.is_paused = not state.is_paused }
   for index, key in "1234".char_list() {
     if ui.is_pressed(:char(key)) { state.set_speed(Speed.all[index]) }
@@ -28,7 +47,17 @@ pub fn show(edit state: App) {
   if ui.is_pressed(:left) { state.adjust(false) }
   if state.tab is :channels and ui.is_pressed(:enter) { state.hurry_order() }
   if ui.is_pressed(:char('p')) { state.next_policy() }
-  if ui.is_pressed(:char('q')) { ui.quit() }
+  if ui.is_pressed(:char('r')) { state.page = :report(state.harbor.ledger.closed.size) }
+}
+
+fn is_closing(own_key: Char) -> Bool {
+  ui.is_pressed(:enter) or ui.is_pressed(:escape) or ui.is_pressed(:char(own_key))
+}
+
+fn report_keys(edit state: App) {
+  if ui.is_pressed(:left) { state.turn_report(-1) }
+  if ui.is_pressed(:right) { state.turn_report(1) }
+  if not state.is_over() and is_closing('r') { state.page = :harbor }
 }
 
 fn draw(edit frame: Frame, state: App) {
@@ -36,25 +65,45 @@ fn draw(edit frame: Frame, state: App) {
   if frame.columns < least_columns or frame.rows < least_rows {
     frame.put(0, 0, "Needs {least_columns}x{least_rows}.", ink(paint.plain))
     frame.put(0, 1, "Please enlarge the window.", ink(paint.plain))
-    return
+  } else {
+    draw_header(edit frame, state)
+    var page = paint.blank_frame(
+      if state.page is :harbor { frame.columns } else { least_columns },
+      frame.rows - 2,
+    )
+    match state.page {
+      :harbor => draw_harbor(edit page, state)
+      :report(index) => report.draw(edit page, state.harbor.ledger, index)
+    }
+
+    frame.put_frame((frame.columns - page.columns) / 2, 1, page)
   }
 
-  draw_header(edit frame, state)
-
-  var picture = Frame.new((frame.columns, map.rows))
-  map.draw(edit picture, state.harbor)
-  frame.put_frame(0, 1, picture)
-
-  var lower = paint.blank_frame(frame.columns, frame.rows - map.rows - 2)
-  desk.draw(edit lower, state)
-  frame.put_frame(0, 1 + map.rows, lower)
-  draw_keys(edit frame, keys_for(state.tab))
+  if frame.rows > 2 { draw_keys(edit frame, keys_for(state)) }
 }
 
-table keys_for(tab: Tab) -> Str {
-  :ships    => "Tab list|←→ priority|p policy|Space pause|1-4 speed"
-  :channels => "Tab list|←→ dredge|Enter first|Space pause|1-4 speed"
-  :tugs     => "Tab list|←→ station|Space pause|1-4 speed"
+fn draw_harbor(edit frame: Frame, state: App) {
+  map.draw(edit frame, state.harbor)
+  var lower = paint.blank_frame(frame.columns, frame.rows - map.rows)
+  desk.draw(edit lower, state)
+  frame.put_frame(0, map.rows, lower)
+}
+
+fn keys_for(state: App) -> Text {
+  if state.is_quitting { return "Quit? The game isn't saved.|y quit|n play on" }
+  match state.page {
+    :harbor => {
+      orders = match state.tab {
+        :ships => "←→ priority"
+        :channels => "←→ dredge"
+        :tugs => "←→ station"
+      }
+
+      "Tab list|{orders}|Space pause|1-4 speed|r report"
+    }
+    :report(_) if state.is_over() => "←→ month|q quit"
+    :report(_) => "←→ month|Enter back to the harbor"
+  }
 }
 
 // Each entry is a key and what it does, and bars separate the entries.
@@ -73,7 +122,7 @@ fn draw_header(edit frame: Frame, state: App) {
   paint.fill_row(edit frame, 0, paint.panel)
   clock = "{calendar.date(now)} {calendar.time_of_day(now)}"
   frame.put(1, 0, clock.pad_start(12), bold(paint.bright, paint.panel))
-  pace = if state.is_paused { "paused" } else { state.speed.mark }
+  pace = if state.is_running() { state.speed.mark } else { "paused" }
   frame.put(14, 0, pace, ink(paint.plain, paint.panel))
 
   trend = if tide.is_rising(now) { "↑" } else { "↓" }

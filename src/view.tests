@@ -1,6 +1,8 @@
 // A Session runs the view with no terminal.
 import ./harbor { Harbor }
+import ./pilot { Obstacle }
 
+const escape = "\x1b"
 const up = "\x1b[A"
 const down = "\x1b[B"
 const right = "\x1b[C"
@@ -108,4 +110,60 @@ test "Right and Left change a tug's station" {
   expect line_with(player.press("\t\t" + down), "▸").contains("Mabel   Box Quay   idle")
   expect line_with(player.press(right), "▸").contains("Mabel   Ore Jetty  moving")
   expect player.press(left + left).contains("Bar 0, Box 60, Ore 95, Car 60, Town 95")
+}
+
+test "q asks before it throws a game away" {
+  var player = Player {}
+  expect player.press("q").contains("isn't saved") and not player.session.has_quit()
+  expect not player.press(each("n", escape)).contains("isn't saved")
+  _ = player.press("y")
+  expect not player.session.has_quit()
+  _ = player.press("qy")
+  expect player.session.has_quit()
+}
+
+// Lets the clock run until it stops by itself.
+fn Player.finish_month(edit self) -> Text {
+  while @state.is_running() { @state.run_one_beat() }
+  @press("")
+}
+
+test "the clock stops at the month's end for a report, which has each kind of delay" {
+  var player = Player {}
+  _ = player.press("4")
+  screen = player.finish_month()
+  expect screen.contains("1 May 00:00") and screen.contains("Report for April\n")
+
+  april = player.state.harbor.ledger.closed[0]
+  for (title, obstacle) in [("Mud  ", Obstacle.mud), ("Berths", :berth), ("Busy tugs", :tugs)] {
+    hours = (april.delay_from(obstacle) + 30) / 60
+    expect hours > 0 and line_with(screen, title).contains(" {hours.with_commas()} h ")
+  }
+
+  expect line_with(screen, "Closing purse")
+    .contains(paint.money(player.state.harbor.ledger.purse()))
+  expect player.wait(5).contains("1 May 00:00")
+  expect player.press(right + right).contains("Report for May, so far")
+  expect player.press(left + left).contains("Report for April")
+  _ = player.press("\r")
+  expect player.wait(1).contains("1 May 01:30")
+}
+
+test "a report with no delays yet can be read" {
+  var player = Player {}
+  expect player.press("r").contains("Ships waited 0 h in all")
+}
+
+test "a harbor that's left to silt up ends in dismissal, and then only the reports can be read" {
+  set_time_limit(120s)
+  var player = Player {}, was_warned = false
+  while not player.state.is_over() {
+    was_warned = player.press("").contains("You're in debt")
+    _ = player.press("\r4")
+    _ = player.finish_month()
+  }
+
+  expect was_warned and player.press("\r r" + right).contains("The board has dismissed you")
+  _ = player.press("q")
+  expect player.session.has_quit()
 }

@@ -65,7 +65,7 @@ fn quote(harbor: Harbor, order: Order) -> Text {
 pub fn detail(state: App) -> Text {
   (harbor, channel) = (state.harbor, state.selected_channel)
   if harbor.dredger.order_for(channel) is some(order) {
-    return "Ordered: {quote(harbor, order)}. The rock is at {meters(channel.rock)}m."
+    return "Ordered: {quote(harbor, order)}. Enter puts it first."
   }
 
   target = dredger.first_target(channel, harbor.diary.seabed, harbor.now)
