@@ -1,6 +1,6 @@
 // The state of the interface, and what the player can do to it.
 import ./calendar { month }
-import ./fairway { Channel }
+import ./fairway { Berth, Channel, Depth }
 import ./harbor { Harbor }
 import ./priority { Policy }
 import ./tugs { Station, TugId }
@@ -21,21 +21,27 @@ pub table Tab | title: Str {
   tugs        | "Tugs"
 }
 
+// The ship that the tide table is worked out for.
+pub data Query { depth: Depth, berth: Berth }
+
 // A report is known by the number of months before its own.
-pub type Page = harbor | report(Size)
+pub type Page = help | harbor | report(Size) | tides(Query)
 
 pub data App {
+  seed: Int,
   harbor: Harbor,
   speed: Speed = :steady,
   is_paused: Bool = false,
   is_quitting: Bool = false,
-  page: Page = :harbor,
+  page: Page = :help,
   tab: Tab = :ships,
   selected_channel: Channel = :bar,
   selected_tug: TugId = 0,
   // This is a ship's id, so that the selection stays on her when others leave the list.
   selected_ship: Size = 0,
 }
+
+pub fn App.new(seed: Int) -> App { App { seed, harbor: Harbor.new(seed) } }
 
 pub fn App.is_over(self) -> Bool { @harbor.ledger.ending() is not none }
 
@@ -104,3 +110,21 @@ pub fn App.adjust(edit self, is_more: Bool) {
 pub fn App.hurry_order(edit self) { @harbor.hurry_order(@selected_channel) }
 
 pub fn App.next_policy(edit self) { @harbor.set_policy(cycled(Policy.all, @harbor.policy, 1)) }
+
+// The tide table opens on the selected ship, if there's one.
+pub fn App.open_tide_table(edit self) {
+  @page = :tides(
+    if @selected_call() is some(index) {
+      ship = @harbor.calls[index].ship
+      Query { depth: ship.depth, berth: ship.berth }
+    } else {
+      Query { depth: 900, berth: :ore_jetty }
+    }
+  )
+}
+
+pub fn App.change_query(edit self, centimeters: Int = 0, berths: Int = 0) {
+  :tides(query) = @page else return
+  depth = Depth.of(query.depth + centimeters) else return
+  @page = :tides(Query { depth, berth: cycled(Berth.all, query.berth, berths) })
+}

@@ -7,7 +7,6 @@ import screen_io { ScreenIo }
 import terminal
 import extra/term_ui as ui
 import ./app { App }
-import ./harbor { Harbor }
 import ./view
 
 // Run a tidal harbor for a year, with three tugs and a dredger.
@@ -35,7 +34,7 @@ fn run_on_screen(edit app: App) -> ui.Ending {
 
 fn main() -> u8 {
   options = cli.read<Options>("tugs") catch e { return cli.report(e) }
-  var app = App { harbor: Harbor.new(options.seed else Random.below(100_000)) }
+  var app = App.new(options.seed else Random.below(100_000))
   ending = run_on_screen(edit app) catch e {
     return io.report(1, "tugs: can't use the terminal: {e}")
   }

@@ -4,9 +4,11 @@ import extra/tui { Frame }
 import ./app { App, Speed }
 import ./calendar
 import ./screen/desk
+import ./screen/help
 import ./screen/map
 import ./screen/paint { bold, ink }
 import ./screen/report
+import ./screen/tide_table
 import ./tide
 
 const least_columns = map.columns
@@ -28,6 +30,8 @@ pub fn show(edit state: App) {
   }
 
   match state.page {
+    :help => if is_closing('?') { state.page = :harbor }
+    :tides(_) => tide_table_keys(edit state)
     :harbor => harbor_keys(edit state)
     :report(_) => report_keys(edit state)
   }
@@ -47,11 +51,21 @@ fn harbor_keys(edit state: App) {
   if ui.is_pressed(:left) { state.adjust(false) }
   if state.tab is :channels and ui.is_pressed(:enter) { state.hurry_order() }
   if ui.is_pressed(:char('p')) { state.next_policy() }
+  if ui.is_pressed(:char('t')) { state.open_tide_table() }
+  if ui.is_pressed(:char('?')) { state.page = :help }
   if ui.is_pressed(:char('r')) { state.page = :report(state.harbor.ledger.closed.size) }
 }
 
 fn is_closing(own_key: Char) -> Bool {
   ui.is_pressed(:enter) or ui.is_pressed(:escape) or ui.is_pressed(:char(own_key))
+}
+
+fn tide_table_keys(edit state: App) {
+  if ui.is_pressed(:up) { state.change_query(centimeters: 10) }
+  if ui.is_pressed(:down) { state.change_query(centimeters: -10) }
+  if ui.is_pressed(:right) { state.change_query(berths: 1) }
+  if ui.is_pressed(:left) { state.change_query(berths: -1) }
+  if is_closing('t') { state.page = :harbor }
 }
 
 fn report_keys(edit state: App) {
@@ -72,6 +86,8 @@ fn draw(edit frame: Frame, state: App) {
       frame.rows - 2,
     )
     match state.page {
+      :help => help.draw(edit page, state.seed)
+      :tides(query) => tide_table.draw(edit page, state.harbor, query)
       :harbor => draw_harbor(edit page, state)
       :report(index) => report.draw(edit page, state.harbor.ledger, index)
     }
@@ -92,6 +108,8 @@ fn draw_harbor(edit frame: Frame, state: App) {
 fn keys_for(state: App) -> Text {
   if state.is_quitting { return "Quit? The game isn't saved.|y quit|n play on" }
   match state.page {
+    :help => "Enter play|q quit"
+    :tides(_) => "↑↓ depth|←→ berth|Enter back to the harbor"
     :harbor => {
       orders = match state.tab {
         :ships => "←→ priority"
@@ -99,7 +117,7 @@ fn keys_for(state: App) -> Text {
         :tugs => "←→ station"
       }
 
-      "Tab list|{orders}|Space pause|1-4 speed|r report"
+      "Tab list|{orders}|Space pause|1-4 speed|t tides|r report|? help"
     }
     :report(_) if state.is_over() => "←→ month|q quit"
     :report(_) => "←→ month|Enter back to the harbor"

@@ -1,5 +1,4 @@
 // A Session runs the view with no terminal.
-import ./harbor { Harbor }
 import ./pilot { Obstacle }
 
 const escape = "\x1b"
@@ -9,7 +8,7 @@ const right = "\x1b[C"
 const left = "\x1b[D"
 
 type Player {
-  state: App = App { harbor: Harbor.new(1) },
+  state: App = App { ..App.new(1), page: :harbor },
   session: ui.Session = ui.Session.new((80, 24)),
 }
 
@@ -166,4 +165,43 @@ test "a harbor that's left to silt up ends in dismissal, and then only the repor
   expect was_warned and player.press("\r r" + right).contains("The board has dismissed you")
   _ = player.press("q")
   expect player.session.has_quit()
+}
+
+test "the game opens on its help, with the clock stopped" {
+  var player = Player { state: App.new(42) }
+  expect player.wait(5).contains("seed 42") and player.state.harbor.now == 0
+  expect player.press("\r").contains("The Bar")
+  expect player.press("?").contains("THREE TUGS AND A TIDE")
+}
+
+test "the tide table opens on the selected ship, and can be asked about others" {
+  var player = Player {}
+  ship = player.state.harbor.calls[1].ship
+  asked = "needs {tide.meters(ship.depth)}m can start in for the {ship.berth.title}"
+  expect player.press(down + "t").contains(asked)
+  expect not player.press(up + right).contains(asked) and player.press(down + left).contains(asked)
+  expect player.press("t").contains("The Bar")
+}
+
+test "the tide table shows a deep ship's chances at springs, and none at neaps" {
+  var player = Player {}
+  player.state.page = :tides(app.Query { depth: 1000, berth: :ore_jetty })
+  screen = player.press("")
+  expect line_with(screen, "springs").contains("·░") and line_with(screen, "springs").contains("░·")
+  expect line_with(screen, "neaps").contains("·") and not line_with(screen, "neaps").contains("░")
+}
+
+type Choices = List<u8> where it.size <= 30
+
+test "no run of keys makes the screen fail, at any size" (choices: Choices, columns: u8, rows: u8) {
+  set_time_limit(120s)
+  var player = Player {}
+  for choice in choices {
+    _ = player.wait(1)
+    events = player.session.active_events()
+    player.session.send_event(events[choice % events.size])
+  }
+
+  player.session.resize((columns, rows))
+  _ = player.press("")
 }

@@ -28,7 +28,9 @@ fn main() {
   :started(child) = exec.start(program, options) else panic("it didn't start")
   terminal = Exec.stream(child, :input) else panic("it has no terminal")
   var screen = tui.Pane.new(80, 24, 0)
-  wait_for(terminal, edit screen, "Tide")
+  wait_for(terminal, edit screen, "THREE TUGS")
+  terminal.add("\r".bytes)
+  wait_for(terminal, edit screen, "1 Apr 01:")
   terminal.add(" ".bytes)
   wait_for(terminal, edit screen, "paused")
   terminal.add("qy".bytes)

@@ -41,11 +41,20 @@ pub fn draw_tide(edit frame: Frame, height: Int, now: Minute) {
 }
 
 // What an hour offers a ship, from worst to best.
-pub table Chance | glyph: Str | style: Style {
-  too_low        | " "        | ink(paint.faint)
-  too_muddy      | "·"        | bold(paint.mud)
-  too_windy      | "w"        | bold(paint.wind)
-  open           | "░"        | ink(paint.open, paint.open_water)
+pub table Chance | glyph: Str | style: Style                      | meaning: Str {
+  too_low        | " "        | ink(paint.faint)                  | "the tide is too low"
+  too_muddy      | "·"        | bold(paint.mud)                   | "only mud is in the way"
+  too_windy      | "w"        | bold(paint.wind)                  | "too much wind"
+  open           | "░"        | ink(paint.open, paint.open_water) | "enough water"
+}
+
+pub fn draw_legend(edit frame: Frame, first_column: Int, row: Int, chances: [Chance]) {
+  var column = first_column
+  for shown in chances {
+    frame.put(column, row, shown.glyph, shown.style)
+    frame.put(column + 2, row, shown.meaning, ink(paint.plain))
+    column += shown.meaning.size + 5
+  }
 }
 
 // The best that any passage starting in this hour can do. Slots that are past don't count.
