@@ -47,7 +47,7 @@ pub fn Call.wait(edit self, missed: Passage, seabed: Seabed) -> Cause {
     @reasons.swap_remove(missed.start) else panic("the pilot tried every slot that she waits")
   cause: Cause = match obstacle {
     _ if @held_by is some(earlier) and is_knock_on(ledger.obstacle_of(earlier), obstacle) => earlier
-    :mud => :mud(missed.shallowest_channel(seabed))
+    :mud => :mud(missed.worst_shoal(seabed))
     :berth => :berth(@ship.berth)
     :tugs => :tugs(@ship.berth)
     :tide => :tide

@@ -49,12 +49,17 @@ pub fn Passage.has_tide(self) -> Bool {
   true
 }
 
-// The channel where she'd have the least water.
-pub fn Passage.shallowest_channel(self, seabed: Seabed) -> Channel {
+// The channel with the shallowest place where she'd run aground, or the shallowest of all if the
+// dredger has just cleared her way. It goes by the seabed and not by the water, or a falling tide
+// would always blame the end of her route.
+pub fn Passage.worst_shoal(self, seabed: Seabed) -> Channel {
   points = @route()
-  waters = List.filled_by(points.size, step => seabed.water(points[step], @step_time(step)))
-  step = waters.find_min_by(water => water) else panic("a route has points")
-  places[points[step]].channel
+  offset = List.filled_by(@end() - @start, index => index).min_by(index => {
+    (point, minute) = (points[index / minutes_per_step], @start + index)
+    (seabed.water(point, minute) >= @ship.depth, seabed.depth(point, minute))
+  }) else panic("a route has points")
+
+  places[points[offset / minutes_per_step]].channel
 }
 
 pub fn Passage.step_time(self, step: Size) -> Minute { @start + step * minutes_per_step }

@@ -54,8 +54,11 @@ test "the deepest ships need high water even over bare rock" {
   expect not ore_carrier(1150, :inbound, 530).has_tide()
 }
 
-test "the shallowest channel is found" {
-  expect ore_carrier(900, :inbound, 220).shallowest_channel(Seabed.inherited()) == :long_reach
+test "the shallowest channel is blamed, even if the tide will be lower at another" {
+  var seabed = Seabed.inherited()
+  for point in Channel.north_cut.points() { seabed.dredge(point, 700, 0) }
+  expect ore_carrier(1000, each(Way.all), 300).worst_shoal(seabed) == :long_reach
+  expect ore_carrier(900, :inbound, 160).worst_shoal(seabed) == :long_reach
 }
 
 test "in a calm, a ship needs tugs only near her berth" {
