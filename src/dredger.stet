@@ -22,7 +22,7 @@ pub data Estimate { cost: Int = 0, hours: Int = 0 }
 // The deeper the mud lies, the more each centimeter costs to lift.
 fn price(channel: Channel, from: Size, to: Size) -> Size {
   var total = 0
-  for depth in from..to { total += 10 + (depth - channel.shoal) / 10 }
+  for depth in from..to { total += 8 + (depth - channel.shoal).pow(2) / 1200 }
   total
 }
 

@@ -60,4 +60,4 @@ test "a channel that's dug to the rock takes no more orders" {
   expect site.dredger.orders.is_empty()
 }
 
-expect price(:bar, 500, 510) == 100 and price(:bar, 900, 910) == 500
+expect price(:bar, 500, 510) == 80 and price(:bar, 900, 901) == 141

@@ -14,8 +14,8 @@ import ./ships { Ship, Traffic, slot }
 import ./tugs { Fleet, Station, TugId }
 import ./weather { Weather }
 
-// The pilot plans again at least this often, since his outlook moves on with the clock.
-const planning_interval = 6 * hour
+// The pilot plans again at least this often, so that each ship is ranked before she arrives.
+const planning_interval = priority.nearly_here
 
 pub type Harbor {
   pub readonly now: Minute = 0,
@@ -154,7 +154,7 @@ fn Harbor.replan(edit self) {
   conditions = Conditions { now: @now, weather: @weather, fleet: @fleet }
   queue = List
     .filled_by(@calls.size, index => index)
-    .sorted_by(index => priority.rank(@calls[index].ship, @calls[index].priority, @policy))
+    .sorted_by(index => priority.rank(@calls[index].ship, @calls[index].priority, @policy, @now))
 
   @diary.withdraw_unbegun(@now)
   for index in queue {

@@ -106,6 +106,7 @@ fn order_in(harbor: Harbor) -> List<Size> {
 
 test "the policy decides who gets a berth first" {
   var harbor = four_rivals()
+  harbor.advance(9 * hour)
   for policy in Policy.all {
     harbor.set_policy(policy)
     expect order_in(harbor) == match policy {
@@ -119,12 +120,13 @@ test "the policy decides who gets a berth first" {
 
 test "a ship's own priority outranks the policy, but doesn't turn back a ship that has started" {
   var harbor = four_rivals()
+  harbor.advance(9 * hour)
   harbor.set_policy(:deepest)
   harbor.set_priority(1, :last)
   harbor.set_priority(2, :first)
   expect order_in(harbor) == [2, 0, 3, 1]
 
-  harbor.advance(600)
+  harbor.advance(hour)
   harbor.set_priority(2, :last)
   harbor.set_priority(3, :first)
   expect order_in(harbor) == [2, 3, 0, 1]
@@ -197,7 +199,7 @@ test "the rules hold whatever orders are given, and whenever" (seed: u8, orders:
 
 test "the rules hold through a month of gales and constant meddling" {
   set_time_limit(120s)
-  var rng = random.new(each(1, 2)), lookout = Lookout.new()
+  var rng = random.new(each(1..=4)), lookout = Lookout.new()
   var harbor = Harbor { ..Harbor.new(rng.below(1000)), weather: blowing(:north, 26) }
   harbor.replan()
   while harbor.now < 32 * day {
@@ -212,4 +214,14 @@ test "the rules hold through a month of gales and constant meddling" {
   }
 
   expect lookout.sailed.size >= 50
+}
+
+test "a berth is kept empty for a ship that's far off only on the player's word" {
+  rich = Ship { ..ship(:coaster, :town_quay, id: 1), dues: 9000, arrives: 15 * hour }
+  var harbor = harbor_with([ship(:coaster, :town_quay), rich])
+  harbor.set_policy(:richest)
+  harbor.advance(9 * hour)
+  expect order_in(harbor) == [0, 1]
+  harbor.set_priority(1, :first)
+  expect order_in(harbor) == [1, 0]
 }

@@ -4,8 +4,8 @@ import ./fairway { Berth, Channel }
 import ./pilot { Obstacle }
 import ./ships { Ship, slot }
 
-const starting_purse = 80_000
-pub const monthly_upkeep = 110_000
+const starting_purse = 150_000
+pub const monthly_upkeep = 80_000
 
 // A tug burns this much in each minute that she runs without a ship.
 pub const fuel_per_minute = 2
@@ -108,7 +108,7 @@ pub fn Ledger.ending(self) -> Ending? {
 
 // What the board calls a harbor master who ends the year with this much.
 pub fn title_for(purse: Int) -> Str {
-  if purse < 250_000 { return "Mudlark" }
-  if purse < 600_000 { return "Dock Hand" }
-  if purse < 900_000 { "Harbor Master" } else { "Admiral of the Tides" }
+  if purse < 200_000 { return "Mudlark" }
+  if purse < 450_000 { return "Dock Hand" }
+  if purse < 700_000 { "Harbor Master" } else { "Admiral of the Tides" }
 }

@@ -57,12 +57,12 @@ pub fn Ship.gives_up_at(self) -> Minute { @arrives + patience }
 data Trade { share: F64, berth: Berth?, depth: Depth, hours: Int, dues: Int }
 
 table trade(kind: Kind) -> Trade {
-  :coaster => Trade { share: 5.0, berth: none, depth: 450, hours: 5, dues: 600 }
-  :grain   => Trade { share: 2.5, berth: :town_quay, depth: 700, hours: 11, dues: 1800 }
-  :cars    => Trade { share: 2.5, berth: :car_pier, depth: 700, hours: 7, dues: 1800 }
-  :liner   => Trade { share: 0.5, berth: :car_pier, depth: 800, hours: 6, dues: 3000 }
-  :boxes   => Trade { share: 3.0, berth: :box_quay, depth: 820, hours: 8, dues: 2600 }
-  :ore     => Trade { share: 2.0, berth: :ore_jetty, depth: 900, hours: 14, dues: 3600 }
+  :coaster => Trade { share: 4.0, berth: none, depth: 450, hours: 5, dues: 600 }
+  :grain   => Trade { share: 2.5, berth: :town_quay, depth: 700, hours: 7, dues: 1800 }
+  :cars    => Trade { share: 2.5, berth: :car_pier, depth: 700, hours: 5, dues: 1800 }
+  :liner   => Trade { share: 0.5, berth: :car_pier, depth: 800, hours: 5, dues: 3000 }
+  :boxes   => Trade { share: 3.0, berth: :box_quay, depth: 820, hours: 5, dues: 2600 }
+  :ore     => Trade { share: 2.0, berth: :ore_jetty, depth: 900, hours: 7, dues: 3600 }
 }
 
 // Each month, one trade brings more ships than usual.
@@ -86,9 +86,10 @@ pub table season(of: Month) -> Season {
 // The ship that arrives after one that came at `previous`. Ships get deeper as the year goes on,
 // and the deeper ones pay more.
 fn roll_ship(edit rng: random.Rng, id: Size, previous: Minute) -> Ship {
-  arrives = previous + slot * rng.between(6, 72)
+  // The first few come close together, so that the game opens on a busy harbor.
+  arrives = previous + slot * rng.between(6, if id < 4 { 9 } else { 72 })
   busy = season(calendar.month_of(arrives)).busy
-  shares = Kind.all.map(kind => trade(kind).share + if kind == busy { 4.0 } else { 0.0 })
+  shares = Kind.all.map(kind => trade(kind).share + if kind == busy { 3.0 } else { 0.0 })
   kind = Kind.all[rng.weighted(shares) else panic("every trade has a share")]
   usual = trade(kind)
   growth = arrives % calendar.year / month
@@ -99,7 +100,7 @@ fn roll_ship(edit rng: random.Rng, id: Size, previous: Minute) -> Ship {
     depth: usual.depth + extra_depth,
     berth: usual.berth else Berth.all[rng.below(Berth.all.size)],
     arrives,
-    stay: hour * (usual.hours + rng.between(0, 4)),
+    stay: hour * (usual.hours + rng.between(0, 3)),
     dues: (usual.dues + usual.dues * extra_depth / 250).round_up(50),
   }
 }

@@ -89,13 +89,15 @@ pub fn Tug.position(self, minute: Minute) -> Point {
   ]
 }
 
-// Sends her to a new station, after any move that she has begun and no sooner than `free_at`. A
-// move that she hasn't begun is forgotten, so the player can change their mind at no cost.
+// Sends her to a new station, after any move that she has begun and no sooner than `free_at`, when
+// she'll be back from the jobs that she's committed to. A move that she hasn't begun is forgotten,
+// so the player can change their mind at no cost, unless one of those jobs starts from its end.
 pub fn Tug.send(edit self, to: Station, now: Minute, free_at: Minute) {
-  from = @moves.first_where(move => move.leaves > now)?.from else @station
-  @moves.retain(move => move.leaves <= now < move.arrives())
+  earliest = max(now + 1, free_at)
+  from = @moves.first_where(move => move.leaves >= earliest)?.from else @station
+  @moves.retain(move => move.leaves < earliest and now < move.arrives())
   if from != to {
-    @moves.push(Move { from, to, leaves: max(max(now + 1, free_at), @ready_at()) })
+    @moves.push(Move { from, to, leaves: max(earliest, @ready_at()) })
   }
 
   @station = to

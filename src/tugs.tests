@@ -43,3 +43,10 @@ test "a move that hasn't begun is replaced, and one that has is finished first" 
   expect tug.position(90) == mooring(:box_quay) and tug.ready_at() == 120
   expect tug.position(120) == mooring(:car_pier)
 }
+
+test "a move is kept if a job that she's committed to starts from its end" {
+  var tug = Tug { station: :bar }
+  tug.send(:box_quay, 0, 30)
+  tug.send(:bar, 10, 200)
+  expect tug.position(100) == mooring(:box_quay) and tug.ready_at() == 260
+}
