@@ -97,6 +97,20 @@ pub proof fn no_ship_is_ever_aground(diary: Diary, index: Size, minute: Minute) 
   }
 }
 
+// This doesn't go by what's booked. A ship needs her berth from starting in until she starts out.
+pub proof fn no_ship_finds_her_berth_taken(diary: Diary, i: Size, j: Size, minute: Minute) {
+  require j < i < diary.visits.size
+
+  spec (a, b) = (diary.visits[i], diary.visits[j])
+  claim if a.ship.berth == b.ship.berth { not (is_in_port(a, minute) and is_in_port(b, minute)) }
+
+  prove a.ship.berth != b.ship.berth or not (a.holds_berth(minute) and b.holds_berth(minute))
+}
+
+spec fn is_in_port(visit: Visit, minute: Minute) -> Bool {
+  visit.inbound.start <= minute and if visit.outbound is some(out) { minute <= out.start }
+}
+
 pub fn Diary.new(seabed: Seabed) -> Diary { Diary { seabed, visits: [] } }
 
 pub fn Diary.visit_of(self, ship: Ship) -> Visit? {
@@ -204,6 +218,19 @@ pub fn Diary.book_outbound(edit self, index: Size, outbound: Booking) {
 // Withdraws every booking that hasn't begun, so that the pilot can plan afresh.
 pub fn Diary.withdraw_unbegun(edit self, now: Minute) {
   claim @seabed == old @seabed
+
+  // A passage that has begun is kept as it was.
+  claim every was in old @visits {
+    if was.inbound.begins() <= now {
+      any visit in @visits {
+        visit.ship == was.ship
+          and visit.inbound == was.inbound
+          and if was.outbound is some(out) and out.begins() <= now {
+            visit.outbound == was.outbound
+          }
+      }
+    }
+  }
 
   begun = @visits.filter(visit => visit.inbound.begins() <= now)
   prove every i in 0..begun.size, j in 0..i {
