@@ -14,10 +14,16 @@ import ./tide
 const least_columns = map.columns
 const least_rows = 24
 
+fn has_room(columns: Int, rows: Int) -> Bool { columns >= least_columns and rows >= least_rows }
+
 // This runs again after every key or timer, so the state only changes inside a handler.
 pub fn show(edit state: App) {
-  ui.canvas((edit frame) => draw(edit frame, state))
-  if state.is_running() and ui.every("clock", app.beat) { state.run_one_beat() }
+  ui.with_size((columns, rows) => {
+    ui.canvas((edit frame) => draw(edit frame, state))
+    if has_room(columns, rows) and state.is_running() and ui.every("clock", app.beat) {
+      state.run_one_beat()
+    }
+  })
 
   if state.is_quitting {
     if ui.is_pressed(:char('y')) { ui.quit() }
@@ -76,7 +82,7 @@ fn report_keys(edit state: App) {
 
 fn draw(edit frame: Frame, state: App) {
   frame.put_frame(0, 0, paint.blank_frame(frame.columns, frame.rows))
-  if frame.columns < least_columns or frame.rows < least_rows {
+  if not has_room(frame.columns, frame.rows) {
     frame.put(0, 0, "Needs {least_columns}x{least_rows}.", ink(paint.plain))
     frame.put(0, 1, "Please enlarge the window.", ink(paint.plain))
   } else {

@@ -78,9 +78,11 @@ test "the selection stays on a ship when one above her leaves" {
   expect line_with(player.press(""), "▸").contains(name)
 }
 
-test "a window that's too small says so" {
+test "a window that's too small says so, and stops the clock" {
   var player = Player { session: ui.Session.new(each((79, 24), (80, 23), (12, 1))) }
   expect player.press("").contains("Needs 80x24")
+  _ = player.wait(5)
+  expect player.state.harbor.now == 0
 }
 
 test "Right and Left set a ship's priority, and p changes the policy" {
