@@ -36,3 +36,9 @@ test "it says so if there's no terminal" {
   Terminal.attached = false
   expect main() == 1 and Log.lines.any(line => line.contains("can't use the terminal"))
 }
+
+test "--seed chooses the year" with Env = FakeEnv { arguments: ["--seed", "-7"] } {
+  run_as_written()
+  Stdin.after(1s, "qy")
+  expect main() == 0 and Stdout.out.contains("seed -7")
+}

@@ -1,5 +1,8 @@
 // A Session runs the view with no terminal.
+import ./ledger
 import ./pilot { Obstacle }
+import ./samples
+import ./ships { Ship }
 
 const escape = "\x1b"
 const up = "\x1b[A"
@@ -206,4 +209,18 @@ test "no run of keys makes the screen fail, at any size" (choices: Choices, colu
 
   player.session.resize((columns, rows))
   _ = player.press("")
+}
+
+test "the twelfth report gives the board's verdict" {
+  var books = ledger.Ledger.new()
+  for month in calendar.Month.all[1..] + [calendar.Month.april] {
+    books.record_sailing(Ship { ..samples.ship(:ore, :ore_jetty), dues: 130_000 })
+    books.close_month(month)
+  }
+
+  var frame = Frame.new((80, 22))
+  report.draw(edit frame, books, 11)
+  expect frame.text().contains("Report for March")
+    and frame.text().contains("with $750,000 in the purse")
+  expect frame.text().contains("Admiral of the Tides")
 }

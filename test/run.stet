@@ -31,8 +31,10 @@ fn main() {
   wait_for(terminal, edit screen, "THREE TUGS")
   terminal.add("\r".bytes)
   wait_for(terminal, edit screen, "1 Apr 01:")
-  terminal.add(" ".bytes)
-  wait_for(terminal, edit screen, "paused")
+  terminal.add("\t\x1b[C4".bytes)
+  wait_for(terminal, edit screen, "The Bar 7.5")
+  terminal.add("r".bytes)
+  wait_for(terminal, edit screen, "Report for April, so far")
   terminal.add("qy".bytes)
 
   // Read to the end, since it can't end while the terminal's buffer is full.
