@@ -20,7 +20,8 @@ const outlook = 3 * day
 
 // What the water and the wind have against a passage, whatever else is booked.
 pub fn natural_obstacle(wanted: Passage, book: Diary, weather: Weather) -> Obstacle? {
-  claim if result is none { stays_afloat(wanted, book.seabed) }
+  // She's turned down for depth if, and only if, she'd run aground.
+  claim (result is some(:mud | :tide)) == not stays_afloat(wanted, book.seabed)
 
   if not wanted.has_water(book.seabed) {
     return if wanted.has_tide() { :mud } else { :tide }
