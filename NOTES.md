@@ -13,3 +13,21 @@
 5. **A passage that has begun is never changed,** whatever orders I give.
 6. **The report tells the truth.** Every minute that a ship waits is charged to exactly one cause, and the money adds up.
 7. **Dredging never makes a channel shallower, and mud never makes it deeper.**
+
+## Other rules
+- Every month has 30 days, and the year runs from April to March. Each month has a busy trade, which the report before it announces. Ships get deeper as the year goes on.
+- The seed alone decides the ships and the wind. Forecasts of tide, wind and mud are exact.
+- A ship is announced a day ahead. She needs the same depth in and out, which includes room under her keel. She's always afloat at her berth.
+- Passages start on the ten minutes. Ships pass each other and the dredger freely, and tugs can run at any tide.
+- High water comes later the further in you go, by up to 42 minutes.
+- A ship needs one or two tugs near her berth. A tall one needs one more wherever the wind across the channel is 16 knots or more, and two more from 26.
+- The pilot picks the free tugs that have least running to do. Each goes back to her station after each job.
+- A passage has begun once the ship or any of her tugs has set off. A berth is booked from then until the ship has been swung off it again.
+- The pilot rebooks all that hasn't begun every three hours, and whenever a ship is announced, a point is dredged, or a priority, the policy or a station changes. He books departures before arrivals, and doesn't count on dredging that's only ordered.
+- The policy only ranks ships that are within three hours of arriving. A ship that's marked first is ranked ahead however far off she is.
+- The pilot will bring a ship in even if he sees no way out in the three days after her cargo is done. She then holds her berth, and is paid for waiting, until he finds one.
+- A tug finishes the jobs that have begun before she changes station.
+- Dredging is ordered in half meters, down to the rock at most, and costs more the deeper it goes. It's paid for by the hour, even in debt.
+- A wait is charged to the berth if that's taken, even by a ship that mud is holding there. Otherwise it's charged to the tide if there'd be too little water over bare rock, and then to mud, wind or tugs, in that order. But a ship that misses her water because of mud, wind or tugs charges the low tide that follows to the same cause.
+- A wait costs about 1% of the ship's dues an hour, even if she gives up in the end. Upkeep is $80,000 at each month's end, and the purse starts at $150,000.
+- The clock stops on every page but the harbor's, and while the window is too small.
