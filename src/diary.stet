@@ -103,8 +103,6 @@ pub proof fn no_ship_finds_her_berth_taken(diary: Diary, i: Size, j: Size, minut
 
   spec (a, b) = (diary.visits[i], diary.visits[j])
   claim if a.ship.berth == b.ship.berth { not (is_in_port(a, minute) and is_in_port(b, minute)) }
-
-  prove a.ship.berth != b.ship.berth or not (a.holds_berth(minute) and b.holds_berth(minute))
 }
 
 spec fn is_in_port(visit: Visit, minute: Minute) -> Bool {
@@ -255,8 +253,6 @@ fn Visit.as_begun(self, now: Minute) -> Visit {
 proof fn berth_stays_unshared(a: Visit, b: Visit, now: Minute) {
   require share_no_berth(a, b), a.inbound.begins() <= now, b.inbound.begins() <= now
   claim share_no_berth(a.as_begun(now), b.as_begun(now))
-
-  prove a.ship.berth != b.ship.berth or not (a.holds_berth(now) and b.holds_berth(now))
 }
 
 // Forgets the ships that have sailed, once their tugs are home.
