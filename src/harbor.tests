@@ -1,5 +1,6 @@
 import ./calendar { day }
 import ./lookout { Lookout }
+import ./pilot { Obstacle }
 import ./samples { blowing, calm, harbor_with, ship }
 
 // Each stage that a ship goes through, and the minute when it starts.
@@ -79,6 +80,54 @@ test "a tide that's missed for want of tugs is charged to the tugs" {
 test "a gale is charged to the wind" {
   accounts = accounts_after([ship(:boxes, :box_quay)], blowing(:northwest, 40))
   expect accounts.delays == Map.of_pairs([(ledger.Cause.wind, 2 * day)])
+}
+
+// Lets some time pass, and returns the minutes of waiting that were charged to an obstacle in it.
+fn Harbor.charged_in_next(edit self, minutes: Size, obstacle: Obstacle) -> Int {
+  before = @ledger.current.delay_from(obstacle)
+  @advance(minutes)
+  @ledger.current.delay_from(obstacle) - before
+}
+
+test "a ship that mud shuts in is charged to tugs for only 13 hours after they last stopped her" {
+  var harbor = Harbor.new(6)
+  harbor.advance(18 * day + 18 * hour + 20)
+  juno = harbor.calls.first_where(caller => caller.ship.name() == "Juno") else panic("she's in")
+  expect juno.reasons[harbor.now] == :tugs and juno.reasons[harbor.now + slot] == :mud
+
+  harbor.advance(12 * hour + 50)
+  expect calendar.date(harbor.now) == "20 Apr" and calendar.time_of_day(harbor.now) == "07:10"
+
+  // Other ships are waiting on mud too, so hers shows as a rise in its share.
+  var twin = copy harbor
+  others = twin.charged_in_next(slot, :mud)
+  expect twin.charged_in_next(slot, :mud) == others + slot
+  expect harbor.charged_in_next(slot, :tugs) == slot and harbor.charged_in_next(slot, :tugs) == 0
+}
+
+test "a gale that costs a ship her last high water isn't charged with the days of mud after it" {
+  tall = Ship { ..ship(:boxes, :box_quay, 980), arrives: 4 * day }
+  var harbor = harbor_with([tall])
+  while harbor.stage(tall) is not :working { harbor.advance(slot) }
+  harbor.weather = blowing(:northwest, 40)
+  harbor.replan()
+
+  last_chance = List
+      .filled_by(10 * day / slot, index => index * slot)
+      .last_where(
+        start => Passage { ship: tall, way: :outbound, start }.has_water(harbor.diary.seabed)
+      )
+    else panic("she had water to come in")
+  harbor.advance(last_chance - harbor.now)
+  expect harbor.stage(tall) is :ready and harbor.charged_in_next(slot, :wind) == slot
+
+  harbor.weather = calm()
+  harbor.replan()
+  expect harbor.charged_in_next(13 * hour - slot, :wind) == 13 * hour - slot
+
+  var twin = copy harbor
+  expect harbor.charged_in_next(5 * day, :wind) == 0 and harbor.stage(tall) is :ready
+  expect twin.charged_in_next(5 * day, :mud) == 5 * day
 }
 
 test "the books close after 30 days" {

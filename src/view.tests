@@ -153,6 +153,57 @@ test "the clock stops at the month's end for a report, which has each kind of de
   expect player.wait(1).contains("1 May 01:30")
 }
 
+// A player who gives no orders, and reads the report after this many months.
+fn report_when_idle(seed: Int, months: Int) -> Text {
+  var player = Player { state: App.new(seed) }, screen = ""
+  for _ in 0..months {
+    _ = player.press("\r4")
+    screen = player.finish_month()
+  }
+
+  screen
+}
+
+// The hours that a report gives to mud, berths, busy tugs, low tide and wind.
+fn hours_in(screen: Str) -> List<Text> {
+  ["Mud  ", "Berths  ", "Busy tugs  ", "Low tide  ", "Wind  "].map(title => {
+    "{line_with(screen, title).trim().trim_prefix(title).trim().cut(' ').0}"
+  })
+}
+
+test "the report charges weeks of mud to mud, though the ship first missed a tide for want of a tug" {
+  april = report_when_idle(6, 1)
+  expect line_with(april, "Closing purse").contains(" $43,137")
+  expect hours_in(april) == ["1,460", "1,968", "43", "24", "12"]
+}
+
+test "tugs that stopped a ship in April aren't charged in May" {
+  may = report_when_idle(6, 2)
+  expect line_with(may, "Closing purse").contains(" -$274,582")
+  expect hours_in(may)[..3] == ["2,368", "4,704", "0"]
+}
+
+test "the report takes from the tugs just the hours that came over a tide later" {
+  hours = hours_in(report_when_idle(2, 1))
+  expect hours[0] == "1,256" and hours[2] == "107"
+}
+
+test "the report leaves the blame with a cause for the one tide that follows" {
+  expect hours_in(report_when_idle(1, 1)) == ["899", "676", "136", "5", "1"]
+}
+
+test "a ship's row names the cause that's being charged, with all the hours that she has waited" {
+  var player = Player { state: App { ..App.new(6), page: :harbor } }
+  player.state.harbor.advance(19 * calendar.day + 7 * calendar.hour + 19)
+  expect line_with(player.press(""), "Juno ").contains(" tugs ")
+  player.state.harbor.advance(2)
+  expect line_with(player.press(""), "Juno ").contains(" mud ")
+
+  player.state.harbor.advance(26 * calendar.day - player.state.harbor.now)
+  screen = player.press("")
+  expect screen.contains("27 Apr 00:00") and line_with(screen, "Juno ").contains(" mud 197h")
+}
+
 test "a report with no delays yet can be read" {
   var player = Player {}
   expect player.press("r").contains("Ships waited 0 h in all")
