@@ -11,7 +11,7 @@
 3. **No berth is booked for two ships in the same minute.**
 4. **No ship moves without the tugs she needs,** including the extra ones that hold a tall ship in a crosswind.
 5. **A passage that has begun is never changed,** whatever orders I give.
-6. **The report tells the truth.** Every minute that a ship waits is charged to exactly one cause, and the money adds up.
+6. **The report tells the truth.** Every minute that a ship waits is charged to exactly one cause, and the money adds up. No wait is blamed on tugs, wind or mud unless that really stopped the ship in the last 13 hours.
 7. **Dredging never makes a channel shallower, and mud never makes it deeper.**
 
 ## Other rules
@@ -29,5 +29,7 @@
 - A tug finishes the jobs that have begun before she changes station.
 - Dredging is ordered in half meters, down to the rock at most, and costs more the deeper it goes. It's paid for by the hour, even in debt.
 - A wait is charged to the berth if that's taken, even by a ship that mud is holding there. Otherwise it's charged to the tide if there'd be too little water over bare rock, and then to mud, wind or tugs, in that order. But a ship that misses her water because of mud, wind or tugs charges the low tide that follows to the same cause.
+- That lasts one tide. A cause keeps the blame for 13 hours from the start of the last ten minutes in which it stopped her itself, at anchor or at the berth, and across a month's end. A wait that starts 13 hours or more after that is charged as if she had only just begun to wait.
+- A waiting ship's row names the cause that her latest ten minutes were charged to. Its hours are all that she has waited, for any cause.
 - A wait costs about 1% of the ship's dues an hour, even if she gives up in the end. Upkeep is $80,000 at each month's end, and the purse starts at $150,000.
 - The clock stops on every page but the harbor's, and while the window is too small.

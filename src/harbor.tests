@@ -265,6 +265,29 @@ test "the rules hold through a month of gales and constant meddling" {
   expect lookout.sailed.size >= 50
 }
 
+// Ships this deep have water for only part of a tide, and at neaps many have none.
+data DeepCaller { kind: ships.Kind, berth: fairway.Berth, depth: Deep, arrival_slot: u8 }
+type Deep = Int where 850 <= it <= 1050
+type DeepCallers = List<DeepCaller> where it.size <= 5
+
+test "the rules hold for deep ships as the neaps come on" (wind: weather.Wind, deep: DeepCallers) {
+  set_time_limit(120s)
+  var callers = List<Ship>(), lookout = Lookout.new()
+  for id, caller in deep.sorted_by(caller => caller.arrival_slot) {
+    arrives = 3 * day + slot * Int(caller.arrival_slot)
+    callers.push(Ship { ..ship(caller.kind, caller.berth, caller.depth, id), arrives })
+  }
+
+  var harbor = harbor_with(callers, Weather.steady(wind))
+  lookout.watch(edit harbor, 9 * day)
+}
+
+test "the rules hold for two months in a harbor that's left to silt up" {
+  set_time_limit(120s)
+  var harbor = Harbor.new(each(2, 6)), lookout = Lookout.new()
+  lookout.watch(edit harbor, 2 * calendar.month)
+}
+
 test "a berth is kept empty for a ship that's far off only on the player's word" {
   rich = Ship { ..ship(:coaster, :town_quay, id: 1), dues: 9000, arrives: 15 * hour }
   var harbor = harbor_with([ship(:coaster, :town_quay), rich])

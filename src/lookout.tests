@@ -1,9 +1,12 @@
 // A lookout watches a harbor minute by minute, and checks the rules against what he sees happen. He
 // doesn't use the pilot's tests of water, tugs or berths.
+import ./calendar { Minute, hour }
 import ./diary { Booking }
 import ./fairway { Berth, Point, Way, places }
 import ./harbor { Harbor }
-import ./ships { Ship }
+import ./ledger
+import ./pilot { Obstacle }
+import ./ships { Ship, slot }
 import ./tugs
 
 pub type Lookout {
@@ -12,6 +15,7 @@ pub type Lookout {
   begun: Map<(Size, Way), Booking> = Map(),
   berthed_at: Map<Size, Int> = Map(),
   waited: Int = 0,
+  last_stopped: Map<(Size, Obstacle), Minute> = Map(),
   pub readonly sailed: Set<Size> = Set(),
   pub readonly crosswind_minutes: Int = 0,
 }
@@ -20,7 +24,7 @@ pub fn Lookout.new() -> Lookout { Lookout {} }
 
 pub fn Lookout.watch(edit self, edit harbor: Harbor, minutes: Int) {
   for _ in 0..minutes {
-    harbor.advance(1)
+    if harbor.now % slot == 0 { @watch_charges(edit harbor) } else { harbor.advance(1) }
     @check_ships(harbor)
     @check_tugs(harbor)
     check_berths(harbor)
@@ -140,4 +144,29 @@ fn Lookout.check_delays(edit self, harbor: Harbor) {
     expect books.closed.sum(accounts => accounts.total_delay()) + books.current.total_delay()
       == @waited
   }
+}
+
+// Lets the first minute of a slot pass, which is when waits are charged. He asks the pilot what's
+// stopping each ship, and checks that neither her row nor the books blame anything else unfairly.
+fn Lookout.watch_charges(edit self, edit harbor: Harbor) {
+  start = harbor.now
+  var waiting = Set<Size>(), delays = copy harbor.ledger.current.delays
+  for caller in harbor.calls {
+    if harbor.stage(caller.ship) is :anchored | :ready {
+      waiting.add(caller.ship.id)
+      @last_stopped[(caller.ship.id, caller.reasons[start])] = start
+    }
+  }
+
+  harbor.advance(1)
+  for caller in harbor.calls {
+    expect (caller.held_by is not none) == waiting.has(caller.ship.id)
+    cause = caller.held_by else continue
+    blamed = ledger.obstacle_of(cause)
+    stopped = @last_stopped.get((caller.ship.id, blamed)) else panic("it never stopped her")
+    expect if blamed is :berth | :tide { stopped == start } else { start - stopped < 13 * hour }
+    delays.get_or_insert(cause, 0) += slot
+  }
+
+  expect harbor.ledger.current.delays == delays
 }
