@@ -31,9 +31,10 @@ A ship pays her dues when she has sailed. You pay her for each hour that she wai
 - No berth is booked for two ships in the same minute, and two ships for one berth are never in port together, from starting in to starting out.
 - When the pilot withdraws bookings to plan afresh, he keeps every one that has begun.
 - Dredging never makes any place shallower, and mud never makes one deeper.
+- When the cause of a ship's ten minutes of waiting is chosen, it's either what the pilot found in her way then, or the cause that she had already, if that's on record as having stopped her less than 13 hours before. Finding what's in her way, and carrying the cause to the report and her row, are only tested.
 
 ## What's only tested
-The proofs take the tide, the rate of silting, the routes and the tugs' running times as given, and those are tested. So is everything else: that the pilot does find the earliest passage, that each ship has the tugs she needs, the causes of delay, the money and the screens. A lookout in the tests watches harbors minute by minute while orders are given at random, and checks depths, tugs, berths and delays against what he sees. Other tests play whole years, to check that good judgment pays.
+The proofs take the tide, the rate of silting, the routes and the tugs' running times as given, and those are tested. So is everything else: that the pilot does find the earliest passage, that each ship has the tugs she needs, the rest of how delays get their causes, the money and the screens. A lookout in the tests watches harbors minute by minute while orders are given at random, and checks depths, tugs, berths and delays against what he sees. He also checks each ship's row and the books against what the pilot says has stopped her in the last 13 hours. Other tests play whole years, to check that good judgment pays.
 
 ## The code
 | In src/ | What it has |

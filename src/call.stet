@@ -1,5 +1,5 @@
 // One ship's call at the harbor, from her announcement until she's gone.
-import ./calendar { Minute }
+import ./calendar { Minute, hour }
 import ./diary { Visit }
 import ./ledger { Cause }
 import ./passage { Passage }
@@ -14,6 +14,8 @@ pub data Call {
   reasons: Reasons = Map(),
   // What her wait is being charged to, or none if she isn't waiting.
   held_by: Cause? = none,
+  // The start of the last slot in which that cause itself stopped her.
+  stopped_at: Minute = 0,
   minutes_waited: Size = 0,
 }
 
@@ -41,12 +43,32 @@ table is_knock_on(earlier: Obstacle, present: Obstacle) -> Bool {
   _              | _             => false
 }
 
+// A knock-on lasts for one tide, counted from when its cause last stopped her.
+const longest_knock_on = 13 * hour
+
 // Has her sit out the slot in which she'd have liked to start `missed`, and returns the cause.
 pub fn Call.wait(edit self, missed: Passage, seabed: Seabed) -> Cause {
+  claim @held_by == result and @minutes_waited == old @minutes_waited + slot
+
+  // The blame goes to what stops her now, or stays with what stopped her under 13 hours ago.
+  claim if (old @reasons).get(missed.start) == ledger.obstacle_of(result) {
+    @stopped_at == missed.start
+  } else {
+    old @held_by == result
+      and @stopped_at == old @stopped_at
+      and missed.start - @stopped_at < 13 * hour
+  }
+
   obstacle =
     @reasons.swap_remove(missed.start) else panic("the pilot tried every slot that she waits")
+  @minutes_waited += slot
+  if @held_by is some(earlier)
+      and is_knock_on(ledger.obstacle_of(earlier), obstacle)
+      and missed.start - @stopped_at < longest_knock_on {
+    return earlier
+  }
+
   cause: Cause = match obstacle {
-    _ if @held_by is some(earlier) and is_knock_on(ledger.obstacle_of(earlier), obstacle) => earlier
     :mud => :mud(missed.worst_shoal(seabed))
     :berth => :berth(@ship.berth)
     :tugs => :tugs(@ship.berth)
@@ -55,6 +77,6 @@ pub fn Call.wait(edit self, missed: Passage, seabed: Seabed) -> Cause {
   }
 
   @held_by = cause
-  @minutes_waited += slot
+  @stopped_at = missed.start
   cause
 }
