@@ -35,8 +35,8 @@ test "a ship that can't get in gives up after two days" {
 
 test "the rules hold in a busy harbor, in a stiff crosswind" {
   var harbor = Harbor { ..Harbor.new(each(1, 2)), weather: blowing(:north, 22) }
-  var lookout = Lookout.new()
   harbor.replan()
+  var lookout = Lookout.new(harbor)
   lookout.watch(edit harbor, 12 * day)
   expect lookout.sailed.size >= 20 and lookout.crosswind_minutes > 500
 }
@@ -221,25 +221,28 @@ type Meddling =
   | shallower(Channel)
   | hurry(Channel)
 
-fn Harbor.meddle(edit self, order: Meddling) {
+fn Harbor.meddle(edit self, order: Meddling, edit lookout: Lookout) {
   match order {
     :station(tug, station) => @station_tug(tug, station)
-    :prioritize(index, chosen) => if @calls.size > 0 { @set_priority(index % @calls.size, chosen) }
+    :prioritize(_, _) if @calls.is_empty() => return
+    :prioritize(index, chosen) => @set_priority(index % @calls.size, chosen)
     :policy(policy) => @set_policy(policy)
     :deeper(channel) => @order_deeper(channel)
     :shallower(channel) => @order_shallower(channel)
     :hurry(channel) => @hurry_order(channel)
   }
+
+  if order is :station(_, _) | :prioritize(_, _) | :policy(_) { lookout.note_plan(self) }
 }
 
 type Orders = List<(Meddling, u8)> where it.size <= 24
 
 test "the rules hold whatever orders are given, and whenever" (seed: u8, orders: Orders) {
   set_time_limit(120s)
-  var harbor = Harbor.new(seed), lookout = Lookout.new()
+  var harbor = Harbor.new(seed), lookout = Lookout.new(harbor)
   lookout.watch(edit harbor, 12 * hour)
   for (order, pause) in orders {
-    harbor.meddle(order)
+    harbor.meddle(order, edit lookout)
     lookout.watch(edit harbor, pause)
   }
 
@@ -248,17 +251,19 @@ test "the rules hold whatever orders are given, and whenever" (seed: u8, orders:
 
 test "the rules hold through a month of gales and constant meddling" {
   set_time_limit(120s)
-  var rng = random.new(each(1..=4)), lookout = Lookout.new()
+  var rng = random.new(each(1..=4))
   var harbor = Harbor { ..Harbor.new(rng.below(1000)), weather: blowing(:north, 26) }
   harbor.replan()
+  var lookout = Lookout.new(harbor)
   while harbor.now < 32 * day {
-    harbor.meddle(match rng.below(8) {
+    order: Meddling = match rng.below(8) {
       0 => :deeper(Channel.all[rng.below(6)])
       1 => :policy(Policy.all[rng.below(4)])
       2 | 3 | 4 => :prioritize(u8(rng.below(256)), Priority.all[rng.below(3)])
       else => :station(rng.below(3), Station.all[rng.below(5)])
-    })
+    }
 
+    harbor.meddle(order, edit lookout)
     lookout.watch(edit harbor, rng.below(120))
   }
 
@@ -272,19 +277,19 @@ type DeepCallers = List<DeepCaller> where it.size <= 5
 
 test "the rules hold for deep ships as the neaps come on" (wind: weather.Wind, deep: DeepCallers) {
   set_time_limit(120s)
-  var callers = List<Ship>(), lookout = Lookout.new()
+  var callers = List<Ship>()
   for id, caller in deep.sorted_by(caller => caller.arrival_slot) {
     arrives = 3 * day + slot * Int(caller.arrival_slot)
     callers.push(Ship { ..ship(caller.kind, caller.berth, caller.depth, id), arrives })
   }
 
-  var harbor = harbor_with(callers, Weather.steady(wind))
+  var harbor = harbor_with(callers, Weather.steady(wind)), lookout = Lookout.new(harbor)
   lookout.watch(edit harbor, 9 * day)
 }
 
 test "the rules hold for two months in a harbor that's left to silt up" {
   set_time_limit(120s)
-  var harbor = Harbor.new(each(2, 6)), lookout = Lookout.new()
+  var harbor = Harbor.new(each(2, 6)), lookout = Lookout.new(harbor)
   lookout.watch(edit harbor, 2 * calendar.month)
 }
 

@@ -6,6 +6,8 @@ import ./fairway { Berth, Point, Way, places }
 import ./harbor { Harbor }
 import ./ledger
 import ./pilot { Obstacle }
+import ./samples { calm }
+import ./second_opinion
 import ./ships { Ship, slot }
 import ./tugs
 
@@ -16,15 +18,28 @@ pub type Lookout {
   berthed_at: Map<Size, Int> = Map(),
   waited: Int = 0,
   last_stopped: Map<(Size, Obstacle), Minute> = Map(),
+  // The harbor as it was each time that the pilot planned lately, oldest first.
+  plans: List<Harbor>,
   pub readonly sailed: Set<Size> = Set(),
   pub readonly crosswind_minutes: Int = 0,
 }
 
-pub fn Lookout.new() -> Lookout { Lookout {} }
+pub fn Lookout.new(harbor: Harbor) -> Lookout { Lookout { plans: [harbor] } }
+
+// Tells him that the pilot must have planned again, as after an order. He sees the other times.
+pub fn Lookout.note_plan(edit self, harbor: Harbor) {
+  @plans.retain(plan => plan.now >= harbor.now - 6 * hour)
+  @plans.push(harbor)
+}
 
 pub fn Lookout.watch(edit self, edit harbor: Harbor, minutes: Int) {
   for _ in 0..minutes {
-    if harbor.now % slot == 0 { @watch_charges(edit harbor) } else { harbor.advance(1) }
+    match harbor.now % slot {
+      0 => @watch_charges(edit harbor)
+      9 => @watch_planning(edit harbor)
+      else => harbor.advance(1)
+    }
+
     @check_ships(harbor)
     @check_tugs(harbor)
     check_berths(harbor)
@@ -52,16 +67,9 @@ fn Lookout.check_ships(edit self, harbor: Harbor) {
     }
 
     points[ship.id] = point
-    crosswind = if ship.kind.is_tall {
-      harbor.weather.wind(harbor.now).across(places[point].channel)
-    } else {
-      0
-    }
-
-    extra = if crosswind > 25 { 2 } else if crosswind > 15 { 1 } else { 0 }
-    berthing = if fairway.steps_between(point, quay) <= 2 { ship.kind.tugs } else { 0 }
-    expect helpers(harbor, ship, point) >= berthing + extra
-    if extra > 0 { @crosswind_minutes += 1 }
+    wanted = second_opinion.tugs_wanted(ship, point, harbor.weather.wind(harbor.now))
+    expect helpers(harbor, ship, point) >= wanted
+    if wanted > second_opinion.tugs_wanted(ship, point, calm().wind(0)) { @crosswind_minutes += 1 }
   }
 
   // She only stops at one end or the other.
@@ -146,15 +154,47 @@ fn Lookout.check_delays(edit self, harbor: Harbor) {
   }
 }
 
-// Lets the first minute of a slot pass, which is when waits are charged. He asks the pilot what's
+// Lets the last minute of a slot pass, and sees whether the pilot is due to plan again.
+fn Lookout.watch_planning(edit self, edit harbor: Harbor) {
+  (seabed, dredger) = (copy harbor.diary.seabed, copy harbor.dredger)
+  known = harbor.calls.map(caller => caller.ship.id)
+  harbor.advance(1)
+
+  var is_due =
+    harbor.now % (3 * hour) == 0 or harbor.calls.any(caller => not known.has(caller.ship.id))
+  for order in dredger.orders {
+    for point in order.channel.points() {
+      depth = harbor.diary.seabed.depth(point, harbor.now)
+      if seabed.depth(point, harbor.now) < depth and depth == order.target { is_due = true }
+    }
+  }
+
+  if is_due { @note_plan(harbor) }
+}
+
+// What stops a ship from starting now. It was settled by the last plan that could have sent her.
+fn Lookout.obstacle(self, ship: Ship, way: Way, now: Minute) -> Obstacle {
+  plan = @plans.last_where(plan => {
+    plan.now < now
+      and not (plan.diary.visit_of(ship)?.booking(way) is some(booked)
+        and booked.begins() <= plan.now)
+  }) else panic("the pilot plans every three hours")
+
+  second_opinion.obstacle(plan, ship, way, now) else panic("{ship.name()} could have gone at {now}")
+}
+
+// Lets the first minute of a slot pass, which is when waits are charged. He works out what's
 // stopping each ship, and checks that neither her row nor the books blame anything else unfairly.
 fn Lookout.watch_charges(edit self, edit harbor: Harbor) {
   start = harbor.now
   var waiting = Set<Size>(), delays = copy harbor.ledger.current.delays
   for caller in harbor.calls {
-    if harbor.stage(caller.ship) is :anchored | :ready {
+    stage = harbor.stage(caller.ship)
+    if stage is :anchored | :ready {
+      found = @obstacle(caller.ship, if stage is :anchored { :inbound } else { :outbound }, start)
+      expect caller.reasons[start] == found
       waiting.add(caller.ship.id)
-      @last_stopped[(caller.ship.id, caller.reasons[start])] = start
+      @last_stopped[(caller.ship.id, found)] = start
     }
   }
 
