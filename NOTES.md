@@ -1,6 +1,7 @@
 # Notes
 
 ## Open questions about the spec
+- **Should idle tugs be blamed when it's only too late to send them?** Say that a ship is refused because her berth is booked later in her stay, so no tug is sent. If the pilot then plans again just before that slot, no tug can reach her in time, and he names tugs, though the berth would still have stopped her. That's about 1% of the hours charged to tugs, and most of a small month's if the tide that follows goes with it. It stands, because the figures given for seed 1 in April include it: blaming the berth would make them Berths 677 h and Busy tugs 135 h, and not 676 h and 136 h.
 - **How many tugs?** The title says three, and the player only stations them. So there are always three, and none can be bought.
 - **Are mud, berths and tugs the only causes of delay?** A ship can also wait for a tide that no dredging would spare her, or for a wind that three tugs can't hold. The report lists those two separately, so that they don't inflate the three that the spec names.
 - **Does the game end, and is it saved?** The spec says neither. A game lasts a year, and isn't saved.
@@ -21,14 +22,18 @@
 - Passages start on the ten minutes. Ships pass each other and the dredger freely, and tugs can run at any tide.
 - High water comes later the further in you go, by up to 42 minutes.
 - A ship needs one or two tugs near her berth. A tall one needs one more wherever the wind across the channel is 16 knots or more, and two more from 26.
-- The pilot picks the free tugs that have least running to do. Each goes back to her station after each job.
+- The pilot picks the free tugs that have least running to do. The first stays from when the ship first needs a tug to when she last does, the second likewise for two, and so on. Each goes back to her station after each job.
 - A passage has begun once the ship or any of her tugs has set off. A berth is booked from then until the ship has been swung off it again.
 - The pilot rebooks all that hasn't begun every three hours, and whenever a ship is announced, a point is dredged, or a priority, the policy or a station changes. He books departures before arrivals, and doesn't count on dredging that's only ordered.
 - The policy only ranks ships that are within three hours of arriving. A ship that's marked first is ranked ahead however far off she is.
 - The pilot will bring a ship in even if he sees no way out in the three days after her cargo is done. She then holds her berth, and is paid for waiting, until he finds one.
 - A tug finishes the jobs that have begun before she changes station.
 - Dredging is ordered in half meters, down to the rock at most, and costs more the deeper it goes. It's paid for by the hour, even in debt.
-- A wait is charged to the berth if that's taken, even by a ship that mud is holding there. Otherwise it's charged to the tide if there'd be too little water over bare rock, and then to mud, wind or tugs, in that order. But a ship that misses her water because of mud, wind or tugs charges the low tide that follows to the same cause.
+- What stops a ship is what the pilot found when he last planned for her, among the bookings that had begun or that he made before hers. So a half-dug point, or a ship that he books after her, only counts from his next plan.
+- A wait at anchor is charged to the berth if that's booked at any time in the shortest stay that she could make, from starting in to being swung off. So it may be empty while she waits, or hold a ship that mud is keeping there.
+- Otherwise a wait is charged to the tide if there'd be too little water over bare rock, and then to mud, wind or tugs, in that order. It's tugs if too few are free of other jobs and changes of station, and near enough to reach her in time.
+- If none of those stops her, it's the berth again: that's booked at some time from when her first tug would set off to when her first passage out would clear it, or at any later time if the pilot sees no way out.
+- A ship that misses her water because of mud, wind or tugs charges the low tide that follows to the same cause.
 - That lasts one tide. A cause keeps the blame for 13 hours from the start of the last ten minutes in which it stopped her itself, at anchor or at the berth, and across a month's end. A wait that starts 13 hours or more after that is charged as if she had only just begun to wait.
 - A waiting ship's row names the cause that her latest ten minutes were charged to. Its hours are all that she has waited, for any cause.
 - A wait costs about 1% of the ship's dues an hour, even if she gives up in the end. Upkeep is $80,000 at each month's end, and the purse starts at $150,000.

@@ -67,6 +67,30 @@ test "waiting behind another ship is charged to the berth" {
   expect accounts.delays == Map.of_pairs([(ledger.Cause.berth(:town_quay), 450)])
 }
 
+// What the first ship's wait is charged to at a minute, if her berth is kept for one that's `due`.
+fn charge_ahead_of(early: Ship, due: Minute, minute: Minute) -> ledger.Cause? {
+  favored = Ship { ..ship(:coaster, early.berth, id: 1), arrives: due }
+  var harbor = harbor_with([early, favored])
+  harbor.set_priority(1, :first)
+  harbor.advance(minute + 1)
+  expect harbor.stage(favored) is :expected
+  harbor.calls[0].held_by
+}
+
+test "an empty berth is charged if it's booked before the ship's cargo would be done" {
+  coaster = ship(:coaster, :ore_jetty)
+  expect charge_ahead_of(coaster, 1040, 600) == :berth(:ore_jetty)
+  expect charge_ahead_of(coaster, 1050, 600) is none
+}
+
+test "an empty berth is charged if it's booked before the ship would have water to sail" {
+  // She has water to come in at 850. Her cargo would be done at 1280, and she could sail at 1670.
+  ore = ship(:ore, :ore_jetty, 1000)
+  expect charge_ahead_of(ore, 1680, 840) is some(:mud(_))
+  expect charge_ahead_of(ore, 1680, 850) == :berth(:ore_jetty)
+  expect charge_ahead_of(ore, 1690, 850) is none
+}
+
 test "a tide that's missed for want of tugs is charged to the tugs" {
   late = Ship { ..ship(:ore, :ore_jetty, 950, id: 2), arrives: 990 }
   expect accounts_after([late]).delay_from(:tugs) == 0
