@@ -1,11 +1,13 @@
 // A lookout watches a harbor minute by minute, and checks the rules against what he sees happen. He
 // doesn't use the pilot's tests of water, tugs or berths.
-import ./calendar { Minute, hour }
+import ./calendar { Minute, day, hour }
 import ./diary { Booking }
 import ./fairway { Berth, Point, Way, places }
 import ./harbor { Harbor }
 import ./ledger
+import ./passage { Passage }
 import ./pilot { Obstacle }
+import ./purser { Purser }
 import ./samples { calm }
 import ./second_opinion
 import ./ships { Ship, slot }
@@ -20,11 +22,18 @@ pub type Lookout {
   last_stopped: Map<(Size, Obstacle), Minute> = Map(),
   // The harbor as it was each time that the pilot planned lately, oldest first.
   plans: List<Harbor>,
+  // The passage that each tug was towing a minute ago.
+  tows: List<Passage?> = [],
+  // The ships that have been announced, and have neither sailed nor given up.
+  callers: Set<Ship> = Set(),
+  purser: Purser,
   pub readonly sailed: Set<Size> = Set(),
   pub readonly crosswind_minutes: Int = 0,
 }
 
-pub fn Lookout.new(harbor: Harbor) -> Lookout { Lookout { plans: [harbor] } }
+pub fn Lookout.new(harbor: Harbor) -> Lookout {
+  Lookout { plans: [harbor], purser: Purser.new(harbor) }
+}
 
 // Tells him that the pilot must have planned again, as after an order. He sees the other times.
 pub fn Lookout.note_plan(edit self, harbor: Harbor) {
@@ -45,6 +54,7 @@ pub fn Lookout.watch(edit self, edit harbor: Harbor, minutes: Int) {
     check_berths(harbor)
     @check_begun_bookings(harbor)
     @check_delays(harbor)
+    if harbor.now % slot == 0 { @check_money(harbor) }
   }
 }
 
@@ -91,12 +101,20 @@ fn helpers(harbor: Harbor, ship: Ship, point: Point) -> Int {
 
 fn Lookout.check_tugs(edit self, harbor: Harbor) {
   points = List.filled_by(tugs.count, tug => harbor.tug_position(tug))
+  tows = List.filled_by(tugs.count, tug => tow(harbor, tug))
   for tug, last in @tug_points {
+    is_towing = tows[tug] is not none and tows[tug] == @tows[tug]
+    if last != points[tug] and not is_towing { @purser.see_light_step() }
     expect fairway.steps_between(last, points[tug]) <= 1
     expect harbor.diary.visits.count(visit => visit.holds_tug(tug, harbor.now)) <= 1
   }
 
-  @tug_points = points
+  (@tug_points, @tows) = (points, tows)
+}
+
+fn tow(harbor: Harbor, tug: tugs.TugId) -> Passage? {
+  (job, helped) = try harbor.diary.job_of(tug, harbor.now)
+  if job.joins <= harbor.now < job.parts { helped } else { none }
 }
 
 fn check_berths(harbor: Harbor) {
@@ -143,7 +161,10 @@ fn Lookout.check_delays(edit self, harbor: Harbor) {
         ship.arrives
       }
 
-      if harbor.now >= ready { @waited += 1 }
+      if harbor.now >= ready {
+        @waited += 1
+        if harbor.now % 10 == 9 { @purser.see_slot_waited(ship) }
+      }
     }
   }
 
@@ -152,6 +173,25 @@ fn Lookout.check_delays(edit self, harbor: Harbor) {
     expect books.closed.sum(accounts => accounts.total_delay()) + books.current.total_delay()
       == @waited
   }
+}
+
+// A ship pays once he has seen her out to sea, and is lost if she hasn't stirred in two days.
+fn Lookout.check_money(edit self, harbor: Harbor) {
+  listed = Set.of(harbor.calls.map(caller => caller.ship))
+  for ship in @callers {
+    has_sailed = @sailed.has(ship.id) and not @ship_points.has(ship.id)
+    is_lost = not @berthed_at.has(ship.id) and harbor.now >= ship.arrives + 2 * day
+    if has_sailed { @purser.see_sailing(ship) }
+    if is_lost { @purser.see_loss(ship) }
+    expect listed.has(ship) == not (has_sailed or is_lost)
+  }
+
+  @callers = listed
+  are_tugs_home = [0, 1, 2].all(tug => {
+    harbor.diary.job_of(tug, harbor.now) is none and harbor.fleet[tug].ready_at() <= harbor.now
+  })
+
+  @purser.audit(harbor, are_tugs_home)
 }
 
 // Lets the last minute of a slot pass, and sees whether the pilot is due to plan again.
