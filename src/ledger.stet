@@ -45,9 +45,8 @@ pub fn Accounts.closing(self) -> Int { @opening + @dues - @costs() }
 pub fn Accounts.total_delay(self) -> Int { @delays.values().sum() }
 
 pub fn Accounts.delay_from(self, obstacle: Obstacle) -> Int {
-  @delays
-    .filter_map((cause, minutes) => if obstacle_of(cause) == obstacle { minutes } else { none })
-    .sum()
+  @delays.entry_list()
+    .sum(entry => if obstacle_of(entry.key) == obstacle { entry.value } else { 0 })
 }
 
 // The cause of this kind that cost the most time.
@@ -57,13 +56,46 @@ pub fn Accounts.worst(self, obstacle: Obstacle) -> Cause? {
 
 pub type Ending = dismissed | year_complete
 
+pub spec fn profit(accounts: Accounts) -> Int { accounts.dues - accounts.expenses.values().sum() }
+
+pub spec fn balance(accounts: Accounts) -> Int { accounts.opening + profit(accounts) }
+
+pub spec fn purse_after(months: [Accounts]) -> Int {
+  starting_purse + months.sum(accounts => profit(accounts))
+}
+
 pub type Ledger { pub readonly current: Accounts, pub readonly closed: List<Accounts> = [] }
+  // Each month opens with the starting purse, plus all the dues so far, less all the costs.
+  claim every index, accounts in @closed { accounts.opening == purse_after(@closed[..index]) }
+  claim @current.opening == purse_after(@closed)
+
+  // A month that's closed is never changed.
+  claim every method { (old @closed).is_prefix_of(@closed) }
+
+// The report has a line for each expense and each obstacle, and a total of each.
+pub proof fn the_lines_add_up(accounts: Accounts) {
+  claim accounts.costs()
+    == accounts.spent(:waiting)
+      + accounts.spent(:fuel)
+      + accounts.spent(:dredging)
+      + accounts.spent(:upkeep)
+  claim accounts.total_delay()
+    == accounts.delay_from(:mud)
+      + accounts.delay_from(:berth)
+      + accounts.delay_from(:tugs)
+      + accounts.delay_from(:tide)
+      + accounts.delay_from(:wind)
+}
 
 pub fn Ledger.new() -> Ledger {
   Ledger { current: Accounts { month: :april, opening: starting_purse } }
 }
 
-pub fn Ledger.purse(self) -> Int { @current.closing() }
+pub fn Ledger.purse(self) -> Int {
+  claim result == balance(@current)
+
+  @current.closing()
+}
 
 // The accounts of a month that's closed, or of the one after those.
 pub fn Ledger.month(self, index: Size) -> read Accounts {
@@ -73,6 +105,11 @@ pub fn Ledger.month(self, index: Size) -> read Accounts {
 }
 
 pub fn Ledger.pay(edit self, expense: Expense, amount: Size) {
+  claim balance(@current) == balance(old @current) - amount
+  claim every kind: Expense {
+    @current.spent(kind) == (old @current).spent(kind) + if kind == expense { amount } else { 0 }
+  }
+
   @current.expenses.get_or_insert(expense, 0) += amount
 }
 
@@ -80,21 +117,36 @@ pub fn Ledger.pay(edit self, expense: Expense, amount: Size) {
 pub fn waiting_cost_per_slot(ship: Ship) -> Size { ship.dues.ceil_div(600) }
 
 pub fn Ledger.record_wait(edit self, ship: Ship, cause: Cause) {
+  claim balance(@current) == balance(old @current) - waiting_cost_per_slot(ship)
+
+  // The slot is charged to this cause, and to no other.
+  claim every any_cause: Cause {
+    (@current.delays.get(any_cause) else 0)
+      == ((old @current).delays.get(any_cause) else 0) + if any_cause == cause { slot } else { 0 }
+  }
+
   @current.delays.get_or_insert(cause, 0) += slot
   @pay(:waiting, waiting_cost_per_slot(ship))
 }
 
 pub fn Ledger.record_sailing(edit self, ship: Ship) {
+  claim balance(@current) == balance(old @current) + ship.dues
+
   @current.ships_served += 1
   @current.dues += ship.dues
 }
 
 pub fn Ledger.record_loss(edit self, ship: Ship) {
+  claim balance(@current) == balance(old @current)
+
   @current.ships_lost += 1
   @current.dues_lost += ship.dues
 }
 
 pub fn Ledger.close_month(edit self, next: Month) {
+  claim balance(@current) == balance(old @current) - monthly_upkeep
+  claim @closed.size == (old @closed).size + 1
+
   @pay(:upkeep, monthly_upkeep)
   opening = @purse()
   @closed.push(replace(edit @current, Accounts { month: next, opening }))

@@ -153,6 +153,27 @@ test "the clock stops at the month's end for a report, which has each kind of de
   expect player.wait(1).contains("1 May 01:30")
 }
 
+test "the report shows each sum of money beside its own title" {
+  var player = Player {}
+  player.state.harbor.order_deeper(:bar)
+  _ = player.press("4")
+  screen = player.finish_month()
+  april = player.state.harbor.ledger.closed[0]
+  (title, amount) = each(
+    ("Opening purse", 150_000),
+    ("Harbor dues", april.dues),
+    ("Costs", april.closing() - april.opening - april.dues),
+    ("Closing purse", april.closing()),
+    ("Paid for delays", -april.spent(:waiting)),
+    ("Tug fuel", -april.spent(:fuel)),
+    ("Dredging", -april.spent(:dredging)),
+    ("Upkeep", -80_000),
+  )
+
+  shown = line_with(screen, title).cut_text(title).1?.words().first()
+  expect amount != 0 and shown == paint.money(amount)
+}
+
 // A player who gives no orders, and reads the report after this many months.
 fn report_when_idle(seed: Int, months: Int) -> Text {
   var player = Player { state: App.new(seed) }, screen = ""
