@@ -101,7 +101,7 @@ pub fn App.adjust(edit self, is_more: Bool) {
     :channels if is_more => @harbor.order_deeper(@selected_channel)
     :channels => @harbor.order_shallower(@selected_channel)
     :tugs => {
-      was = @harbor.fleet[@selected_tug].station
+      was = @harbor.diary.fleet[@selected_tug].station
       @harbor.station_tug(@selected_tug, cycled(Station.all, was, if is_more { 1 } else { -1 }))
     }
   }

@@ -1,4 +1,5 @@
-// The pilot's diary: every passage that's booked, and the seabed that it was booked for.
+// The pilot's diary: every passage that's booked, and the seabed, weather and tugs that it was
+// booked for.
 //
 // Ships and tugs move only as the diary says, and only this module can write in it. So its claims
 // are the harbor's safety rules.
@@ -7,7 +8,8 @@ import ./fairway { Berth, Depth, Point, Way, minutes_per_step, places }
 import ./passage { Passage, stays_afloat }
 import ./seabed { Seabed }
 import ./ships { Ship }
-import ./tugs { Crew, Job, TugId }
+import ./tugs { Crew, Fleet, Job, Station, TugId }
+import ./weather { Weather }
 
 // When a ship starts a passage, and the tugs that will help her.
 pub data Booking { start: Minute, crew: Crew }
@@ -74,7 +76,12 @@ pub spec fn share_no_berth(a: Visit, b: Visit) -> Bool {
     or every minute: Minute { not (a.holds_berth(minute) and b.holds_berth(minute)) }
 }
 
-pub type Diary { pub readonly seabed: Seabed, pub readonly visits: List<Visit> }
+pub type Diary {
+  pub readonly seabed: Seabed,
+  pub readonly weather: Weather,
+  pub readonly fleet: Fleet,
+  pub readonly visits: List<Visit>,
+}
   // No ship runs aground.
   claim every visit in @visits { is_safe(visit, @seabed) }
 
@@ -109,7 +116,9 @@ spec fn is_in_port(visit: Visit, minute: Minute) -> Bool {
   visit.inbound.start <= minute and if visit.outbound is some(out) { minute <= out.start }
 }
 
-pub fn Diary.new(seabed: Seabed) -> Diary { Diary { seabed, visits: [] } }
+pub fn Diary.new(weather: Weather, fleet: Fleet = tugs.starting_fleet()) -> Diary {
+  Diary { seabed: Seabed.inherited(), weather, fleet, visits: [] }
+}
 
 pub fn Diary.visit_of(self, ship: Ship) -> Visit? {
   @visits.first_where(visit => visit.ship.id == ship.id)
@@ -130,7 +139,7 @@ pub fn Diary.job_of(self, tug: TugId, minute: Minute) -> (Job, Passage)? {
 }
 
 // When a tug will be back from the last job that has begun, or 0 if there's none.
-pub fn Diary.committed_until(self, tug: TugId, now: Minute) -> Minute {
+fn Diary.committed_until(self, tug: TugId, now: Minute) -> Minute {
   begun = @visits
     .flat_map(visit => Way.all.filter_map(way => visit.booking(way)))
     .filter(booking => booking.begins() <= now)
@@ -253,6 +262,13 @@ fn Visit.as_begun(self, now: Minute) -> Visit {
 proof fn berth_stays_unshared(a: Visit, b: Visit, now: Minute) {
   require share_no_berth(a, b), a.inbound.begins() <= now, b.inbound.begins() <= now
   claim share_no_berth(a.as_begun(now), b.as_begun(now))
+}
+
+// The tug finishes the jobs that have begun. Her others would start from the wrong station, so all
+// that hasn't begun is withdrawn.
+pub fn Diary.station_tug(edit self, tug: TugId, station: Station, now: Minute) {
+  @withdraw_unbegun(now)
+  @fleet[tug].send(station, now, @committed_until(tug, now))
 }
 
 // Forgets the ships that have sailed, once their tugs are home.

@@ -1,4 +1,4 @@
-import ./samples { ship }
+import ./samples { calm, ship }
 import ./tugs { Job }
 
 // A booking in which the first tug is out from `leaves` to just before `back`.
@@ -9,7 +9,7 @@ fn booking(start: Minute, leaves: Minute, back: Minute) -> Booking {
 
 // A coaster holds the Box Quay from 90 to 520, and the first tug from 90 to 200 and 480 to 600.
 fn with_one_visit() -> Diary {
-  var diary = Diary.new(Seabed.inherited())
+  var diary = Diary.new(calm())
   (inbound, outbound) = (booking(100, 90, 200), booking(500, 480, 600))
   diary.book(Visit { ship: ship(:coaster, :box_quay), inbound, outbound })
   diary

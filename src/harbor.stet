@@ -7,11 +7,10 @@ import ./dredger { Dredger }
 import ./fairway { Channel, Point, Way }
 import ./ledger { Ledger }
 import ./passage { Passage }
-import ./pilot { Conditions }
+import ./pilot
 import ./priority { Policy, Priority }
-import ./seabed { Seabed }
 import ./ships { Ship, Traffic, slot }
-import ./tugs { Fleet, Station, TugId }
+import ./tugs { Station, TugId }
 import ./weather { Weather }
 
 // The pilot plans again at least this often, so that each ship is ranked before she arrives.
@@ -19,9 +18,7 @@ const planning_interval = priority.nearly_here
 
 pub type Harbor {
   pub readonly now: Minute = 0,
-  pub readonly weather: Weather,
-  pub readonly diary: Diary = Diary.new(Seabed.inherited()),
-  pub readonly fleet: Fleet = tugs.starting_fleet(),
+  pub readonly diary: Diary,
   pub readonly dredger: Dredger = Dredger.new(),
   // In the order that the ships arrive.
   pub readonly calls: List<Call> = [],
@@ -38,7 +35,12 @@ pub fn Harbor.new(seed: Int) -> Harbor {
 
 // A harbor that these ships will call at, ahead of those that the traffic brings.
 pub fn Harbor.expecting(callers: [Ship], weather: Weather, take traffic: Traffic) -> Harbor {
-  var harbor = Harbor { weather, traffic, calls: callers.map(ship => Call { ship }) }
+  var harbor = Harbor {
+    diary: Diary.new(weather),
+    traffic,
+    calls: callers.map(ship => Call { ship }),
+  }
+
   _ = harbor.announce_ships()
   harbor.replan()
   harbor
@@ -47,7 +49,7 @@ pub fn Harbor.expecting(callers: [Ship], weather: Weather, take traffic: Traffic
 pub fn Harbor.stage(self, ship: Ship) -> Stage { call.stage(ship, @diary.visit_of(ship), @now) }
 
 pub fn Harbor.tug_position(self, tug: TugId) -> Point {
-  (job, helped) = @diary.job_of(tug, @now) else return @fleet[tug].position(@now)
+  (job, helped) = @diary.job_of(tug, @now) else return @diary.fleet[tug].position(@now)
   job.position(helped, @now) else panic("she's out on this job")
 }
 
@@ -62,7 +64,7 @@ pub fn Harbor.set_policy(edit self, policy: Policy) {
 }
 
 pub fn Harbor.station_tug(edit self, tug: TugId, station: Station) {
-  @fleet[tug].send(station, @now, @diary.committed_until(tug, @now))
+  @diary.station_tug(tug, station, @now)
   @replan()
 }
 
@@ -129,7 +131,9 @@ fn Harbor.count_delays(edit self) {
 fn Harbor.burn_fuel(edit self) {
   for tug in 0..tugs.count {
     is_running = @diary.job_of(tug, @now) is some((job, _)) and not job.is_alongside(@now)
-    if is_running or @fleet[tug].is_moving(@now) { @ledger.pay(:fuel, ledger.fuel_per_minute) }
+    if is_running or @diary.fleet[tug].is_moving(@now) {
+      @ledger.pay(:fuel, ledger.fuel_per_minute)
+    }
   }
 }
 
@@ -151,7 +155,6 @@ fn Harbor.announce_ships(edit self) -> Bool {
 // Withdraws every passage that hasn't begun, and books them all again. Departures come first, since
 // they free the berths.
 fn Harbor.replan(edit self) {
-  conditions = Conditions { now: @now, weather: @weather, fleet: @fleet }
   queue = List
     .filled_by(@calls.size, index => index)
     .sorted_by(index => priority.rank(@calls[index].ship, @calls[index].priority, @policy, @now))
@@ -159,13 +162,13 @@ fn Harbor.replan(edit self) {
   @diary.withdraw_unbegun(@now)
   for index in queue {
     edit caller = @calls[index]
-    pilot.book_departure(edit @diary, caller.ship, conditions, edit caller.reasons)
+    pilot.book_departure(edit @diary, caller.ship, @now, edit caller.reasons)
   }
 
   for index in queue {
     edit caller = @calls[index]
     if @diary.visit_of(caller.ship) is none {
-      pilot.book_visit(edit @diary, caller.ship, conditions, edit caller.reasons)
+      pilot.book_visit(edit @diary, caller.ship, @now, edit caller.reasons)
     }
   }
 }

@@ -34,7 +34,7 @@ test "a ship that can't get in gives up after two days" {
 }
 
 test "the rules hold in a busy harbor, in a stiff crosswind" {
-  var harbor = Harbor { ..Harbor.new(each(1, 2)), weather: blowing(:north, 22) }
+  var harbor = Harbor { ..Harbor.new(each(1, 2)), diary: Diary.new(blowing(:north, 22)) }
   harbor.replan()
   var lookout = Lookout.new(harbor)
   lookout.watch(edit harbor, 12 * day)
@@ -133,20 +133,22 @@ test "a gale that costs a ship her last high water isn't charged with the days o
   tall = Ship { ..ship(:boxes, :box_quay, 980), arrives: 4 * day }
   var harbor = harbor_with([tall])
   while harbor.stage(tall) is not :working { harbor.advance(slot) }
-  harbor.weather = blowing(:northwest, 40)
-  harbor.replan()
-
   last_chance = List
       .filled_by(10 * day / slot, index => index * slot)
       .last_where(
         start => Passage { ship: tall, way: :outbound, start }.has_water(harbor.diary.seabed)
       )
     else panic("she had water to come in")
-  harbor.advance(last_chance - harbor.now)
-  expect harbor.stage(tall) is :ready and harbor.charged_in_next(slot, :wind) == slot
 
-  harbor.weather = calm()
-  harbor.replan()
+  // She comes in again in a calm, but it then blows until her last chance has gone.
+  winds = List.filled_by(20 * 24, index => {
+    is_gale = harbor.now < index * hour <= last_chance
+    weather.Wind { from: :northwest, knots: if is_gale { 40 } else { 0 } }
+  })
+
+  harbor = harbor_with([tall], Weather.hourly(winds))
+  harbor.advance(last_chance)
+  expect harbor.stage(tall) is :ready and harbor.charged_in_next(slot, :wind) == slot
   expect harbor.charged_in_next(13 * hour - slot, :wind) == 13 * hour - slot
 
   var twin = copy harbor
@@ -231,7 +233,7 @@ test "a tug finishes her job before she changes station" {
   var harbor = harbor_with([ship(:coaster, :town_quay)])
   harbor.advance(700)
   harbor.station_tug(2, :bar)
-  expect harbor.fleet[2].moves == [tugs.Move { from: :town_quay, to: :bar, leaves: 725 }]
+  expect harbor.diary.fleet[2].moves == [tugs.Move { from: :town_quay, to: :bar, leaves: 725 }]
   harbor.advance(2 * hour)
   expect harbor.tug_position(2) == tugs.mooring(:bar)
   expect harbor.ledger.current.spent(:fuel) == (10 + 95) * ledger.fuel_per_minute
@@ -276,7 +278,7 @@ test "the rules hold whatever orders are given, and whenever" (seed: u8, orders:
 test "the rules hold through a month of gales and constant meddling" {
   set_time_limit(120s)
   var rng = random.new(each(1..=4))
-  var harbor = Harbor { ..Harbor.new(rng.below(1000)), weather: blowing(:north, 26) }
+  var harbor = Harbor { ..Harbor.new(rng.below(1000)), diary: Diary.new(blowing(:north, 26)) }
   harbor.replan()
   var lookout = Lookout.new(harbor)
   while harbor.now < 32 * day {

@@ -77,7 +77,7 @@ fn Lookout.check_ships(edit self, harbor: Harbor) {
     }
 
     points[ship.id] = point
-    wanted = second_opinion.tugs_wanted(ship, point, harbor.weather.wind(harbor.now))
+    wanted = second_opinion.tugs_wanted(ship, point, harbor.diary.weather.wind(harbor.now))
     expect helpers(harbor, ship, point) >= wanted
     if wanted > second_opinion.tugs_wanted(ship, point, calm().wind(0)) { @crosswind_minutes += 1 }
   }
@@ -188,7 +188,8 @@ fn Lookout.check_money(edit self, harbor: Harbor) {
 
   @callers = listed
   are_tugs_home = [0, 1, 2].all(tug => {
-    harbor.diary.job_of(tug, harbor.now) is none and harbor.fleet[tug].ready_at() <= harbor.now
+    harbor.diary.job_of(tug, harbor.now) is none
+      and harbor.diary.fleet[tug].ready_at() <= harbor.now
   })
 
   @purser.audit(harbor, are_tugs_home)

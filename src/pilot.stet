@@ -3,8 +3,7 @@ import ./calendar { Minute, day }
 import ./diary { Booking, Diary, Visit, leaving_time }
 import ./passage { Passage, stays_afloat }
 import ./ships { Ship, slot }
-import ./tugs { Crew, Fleet, Job, TugId }
-import ./weather { Weather }
+import ./tugs { Crew, Job, TugId }
 
 // Why a passage can't start. It's the tide only if there'd be too little water even with no mud,
 // and the wind only if she'd need more tugs than the harbor has.
@@ -13,13 +12,11 @@ pub type Obstacle = mud | berth | tugs | tide | wind
 // What was in a ship's way at each slot that the pilot passed over.
 pub type Reasons = Map<Minute, Obstacle>
 
-pub data Conditions { now: Minute, weather: Weather, fleet: Fleet }
-
 // How far he looks for a passage out. A ship that has none waits at her berth until he finds one.
 const outlook = 3 * day
 
 // What the water and the wind have against a passage, whatever else is booked.
-pub fn natural_obstacle(wanted: Passage, book: Diary, weather: Weather) -> Obstacle? {
+pub fn natural_obstacle(wanted: Passage, book: Diary) -> Obstacle? {
   // She's turned down for depth if, and only if, she'd run aground.
   claim (result is some(:mud | :tide)) == not stays_afloat(wanted, book.seabed)
 
@@ -27,7 +24,7 @@ pub fn natural_obstacle(wanted: Passage, book: Diary, weather: Weather) -> Obsta
     return if wanted.has_tide() { :mud } else { :tide }
   }
 
-  if wanted.tugs_needed(weather).any(need => need > tugs.count) { return :wind }
+  if wanted.tugs_needed(book.weather).any(need => need > tugs.count) { return :wind }
   none
 }
 
@@ -42,14 +39,14 @@ const pecking_orders: [[TugId; tugs.count]; 6] = [
 
 // The first tug in `order` attends from the first step that needs a tug to the last, the second
 // from the first that needs two to the last, and so on. It's none if one can't get there in time.
-fn crew_in_order(wanted: Passage, order: [TugId], conditions: Conditions) -> Crew? {
-  needs = wanted.tugs_needed(conditions.weather)
+fn crew_in_order(wanted: Passage, order: [TugId], book: Diary, now: Minute) -> Crew? {
+  needs = wanted.tugs_needed(book.weather)
   var crew: Crew = [none; tugs.count]
   for rank, tug in order {
     first = needs.find_where(need => need > rank) else break
     last = needs.find_last_where(need => need > rank) else panic("there's a first")
-    job = try Job.helping(wanted, first, last, conditions.fleet[tug].station)
-    if job.leaves <= conditions.now or job.leaves < conditions.fleet[tug].ready_at() { return none }
+    job = try Job.helping(wanted, first, last, book.fleet[tug].station)
+    if job.leaves <= now or job.leaves < book.fleet[tug].ready_at() { return none }
     crew[tug] = job
   }
 
@@ -61,25 +58,25 @@ fn running_minutes(crew: Crew) -> Int {
 }
 
 // Of the crews that are free, this is the one with the least running to do.
-fn best_crew(wanted: Passage, book: Diary, conditions: Conditions) -> Crew? {
+fn best_crew(wanted: Passage, book: Diary, now: Minute) -> Crew? {
   claim if result is some(crew) { book.has_tugs_for(crew) }
 
   pecking_orders
-    .filter_map(order => crew_in_order(wanted, order, conditions))
+    .filter_map(order => crew_in_order(wanted, order, book, now))
     .filter(crew => book.has_tugs_for(crew))
     .min_by(crew => running_minutes(crew))
 }
 
 // Fails with the obstacle, if there's one.
-fn arrange(wanted: Passage, book: Diary, conditions: Conditions) -> Booking {
+fn arrange(wanted: Passage, book: Diary, now: Minute) -> Booking {
   claim if succeeds {
     result.start == wanted.start
       and stays_afloat(wanted, book.seabed)
       and book.has_tugs_for(result.crew)
   }
 
-  if natural_obstacle(wanted, book, conditions.weather) is some(obstacle) { fail obstacle }
-  crew = best_crew(wanted, book, conditions) else fail Obstacle.tugs
+  if natural_obstacle(wanted, book) is some(obstacle) { fail obstacle }
+  crew = best_crew(wanted, book, now) else fail Obstacle.tugs
   Booking { start: wanted.start, crew }
 }
 
@@ -90,21 +87,16 @@ pub fn ready_to_sail(ship: Ship, start: Minute) -> Minute {
   (Passage { ship, way: :inbound, start }.end() + ship.stay).round_up(slot)
 }
 
-fn find_outbound(
-  visit: Visit,
-  book: Diary,
-  conditions: Conditions,
-  edit reasons: Reasons,
-) -> Booking? {
+fn find_outbound(visit: Visit, book: Diary, now: Minute, edit reasons: Reasons) -> Booking? {
   claim if result is some(found) {
     stays_afloat(Passage { ship: visit.ship, way: :outbound, start: found.start }, book.seabed)
       and book.has_tugs_for(found.crew)
   }
 
-  first = first_slot(ready_to_sail(visit.ship, visit.inbound.start), conditions.now)
+  first = first_slot(ready_to_sail(visit.ship, visit.inbound.start), now)
   for start in first..first + outlook by slot {
     wanted = Passage { ship: visit.ship, way: :outbound, start }
-    return arrange(wanted, book, conditions) catch obstacle {
+    return arrange(wanted, book, now) catch obstacle {
       reasons[start] = obstacle
       continue
     }
@@ -118,7 +110,7 @@ fn arrange_visit(
   ship: Ship,
   start: Minute,
   book: Diary,
-  conditions: Conditions,
+  now: Minute,
   edit reasons: Reasons,
 ) -> Visit {
   claim if succeeds {
@@ -133,17 +125,17 @@ fn arrange_visit(
     fail Obstacle.berth
   }
 
-  inbound = arrange(Passage { ship, way: :inbound, start }, book, conditions)
-  outbound = find_outbound(Visit { ship, inbound }, book, conditions, edit reasons)
+  inbound = arrange(Passage { ship, way: :inbound, start }, book, now)
+  outbound = find_outbound(Visit { ship, inbound }, book, now, edit reasons)
   visit = Visit { ship, inbound, outbound }
   if not book.has_berth_for(visit) { fail Obstacle.berth }
   visit
 }
 
 // Books a ship in and out, if there's a passage in before she gives up.
-pub fn book_visit(edit book: Diary, ship: Ship, conditions: Conditions, edit reasons: Reasons) {
-  for start in first_slot(ship.arrives, conditions.now)..ship.gives_up_at() by slot {
-    visit = arrange_visit(ship, start, book, conditions, edit reasons) catch obstacle {
+pub fn book_visit(edit book: Diary, ship: Ship, now: Minute, edit reasons: Reasons) {
+  for start in first_slot(ship.arrives, now)..ship.gives_up_at() by slot {
+    visit = arrange_visit(ship, start, book, now, edit reasons) catch obstacle {
       reasons[start] = obstacle
       continue
     }
@@ -153,9 +145,9 @@ pub fn book_visit(edit book: Diary, ship: Ship, conditions: Conditions, edit rea
 }
 
 // Books a passage out, if the ship has one in and none out.
-pub fn book_departure(edit book: Diary, ship: Ship, conditions: Conditions, edit reasons: Reasons) {
+pub fn book_departure(edit book: Diary, ship: Ship, now: Minute, edit reasons: Reasons) {
   index =
     book.visits.find_where(visit => visit.ship.id == ship.id and visit.outbound is none) else return
-  outbound = find_outbound(book.visits[index], book, conditions, edit reasons) else return
+  outbound = find_outbound(book.visits[index], book, now, edit reasons) else return
   book.book_outbound(index, outbound)
 }

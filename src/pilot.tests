@@ -1,26 +1,22 @@
 import ./fairway { Channel }
 import ./samples { blowing, calm, ship }
-import ./seabed { Seabed }
-import ./tugs { Station, Tug }
+import ./tugs { Fleet, Station, Tug }
+import ./weather { Weather }
 
 // The sample ships all arrive at this minute, near low water.
 const arrival = 600
 
-type Desk {
-  book: Diary = Diary.new(Seabed.inherited()),
-  conditions: Conditions,
-  reasons: Reasons = Map(),
-}
+type Desk { book: Diary, now: Minute = 0, reasons: Reasons = Map() }
 
 fn desk(weather: Weather = calm(), fleet: Fleet = tugs.starting_fleet()) -> Desk {
-  Desk { conditions: Conditions { now: 0, weather, fleet } }
+  Desk { book: Diary.new(weather, fleet) }
 }
 
 fn all_at(station: Station) -> Fleet { [Tug { station }; tugs.count] }
 
 fn Desk.ask(edit self, caller: Ship) -> Visit? {
   @reasons = Map()
-  book_visit(edit @book, caller, @conditions, edit @reasons)
+  book_visit(edit @book, caller, @now, edit @reasons)
   @book.visit_of(caller)
 }
 
@@ -94,7 +90,7 @@ test "tugs that are stationed nearby are free again sooner" {
 
 test "a tug isn't booked for a job that she'd already have to be on her way to" {
   var office = desk(blowing(:north, 16), all_at(:town_quay))
-  office.conditions.now = arrival - 1
+  office.now = arrival - 1
   inbound = office.booked(ship(:cars, :car_pier)).inbound
   expect inbound.start == 710 and inbound.begins() == 605
 }
@@ -111,8 +107,8 @@ test "a tall ship gets extra tugs in a crosswind, and waits if three aren't enou
 test "a withdrawn passage out is booked again" {
   var office = desk()
   visit = office.booked(ship(:coaster, :town_quay))
-  office.conditions.now = 800
+  office.now = 800
   office.book.withdraw_unbegun(800)
-  book_departure(edit office.book, visit.ship, office.conditions, edit office.reasons)
+  book_departure(edit office.book, visit.ship, office.now, edit office.reasons)
   expect office.book.visits == [visit]
 }

@@ -92,7 +92,7 @@ fn Inquiry.set_off_times(self, way: Way, start: Minute) -> List<Int> {
 
   if is_muddy { fail Obstacle.mud }
   for offset, point in track {
-    needs.push(tugs_wanted(@ship, point, @plan.weather.wind(start + offset)))
+    needs.push(tugs_wanted(@ship, point, @plan.diary.weather.wind(start + offset)))
   }
 
   if needs.any(need => need > 3) { fail Obstacle.wind }
@@ -111,7 +111,7 @@ fn Inquiry.free_crews(self, track: [Point], needs: [Int], start: Minute) -> List
     last = needs.find_last_where(need => need >= size) else break
     var larger = List<FreeCrew>()
     for tug in 0..3 {
-      home = tugs.mooring(@plan.fleet[tug].station)
+      home = tugs.mooring(@plan.diary.fleet[tug].station)
       out = 5 * fairway.steps_between(home, track[first])
       back = 5 * fairway.steps_between(track[last], home)
       leaves = start + first - out
@@ -133,7 +133,7 @@ fn Inquiry.free_crews(self, track: [Point], needs: [Int], start: Minute) -> List
 
 fn Inquiry.is_free(self, tug: TugId, from: Int, until: Int) -> Bool {
   if from <= @plan.now { return false }
-  for move in @plan.fleet[tug].moves {
+  for move in @plan.diary.fleet[tug].moves {
     run = 5 * fairway.steps_between(tugs.mooring(move.from), tugs.mooring(move.to))
     if from < move.leaves + run { return false }
   }

@@ -151,7 +151,7 @@ fn draw_header(edit frame: Frame, state: App) {
 
   trend = if tide.is_rising(now) { "↑" } else { "↓" }
   frame.put(22, 0, "Tide {tide.meters(tide.height(now))} m {trend}", ink(paint.water, paint.panel))
-  wind = state.harbor.weather.wind(now)
+  wind = state.harbor.diary.weather.wind(now)
   frame.put(36, 0, "Wind {wind.from.mark} {wind.knots} kn", ink(paint.plain, paint.panel))
 
   purse = state.harbor.ledger.purse()

@@ -55,7 +55,13 @@ table strongest(month: Month) -> Knots {
 // There's one wind for each hour, and the hours repeat when they run out.
 pub type Weather { hours: Frozen<List<Wind>> } where hours.size > 0
 
-pub fn Weather.steady(wind: Wind) -> Weather { Weather { hours: Frozen.of([wind]) } }
+pub fn Weather.hourly(take winds: List<Wind>) -> Weather {
+  require winds.size > 0
+
+  Weather { hours: Frozen.of(winds) }
+}
+
+pub fn Weather.steady(wind: Wind) -> Weather { Weather.hourly([wind]) }
 
 // In each spell, the wind shifts a little, and then rises or falls smoothly to a new strength.
 pub fn Weather.roll(edit rng: random.Rng) -> Weather {
@@ -72,7 +78,7 @@ pub fn Weather.roll(edit rng: random.Rng) -> Weather {
     wind = Wind { from, knots: wind.knots + change }
   }
 
-  Weather { hours: Frozen.of(hours) }
+  Weather.hourly(hours)
 }
 
 pub fn Weather.wind(self, minute: Minute) -> Wind { @hours[minute / hour % @hours.size] }

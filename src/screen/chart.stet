@@ -63,7 +63,7 @@ fn chance(harbor: Harbor, caller: Call, way: Way, from: Minute) -> Chance {
   for start in from..from + hour by slot {
     if start + slot <= harbor.now { continue }
     wanted = Passage { ship: caller.ship, way, start }
-    found: Chance = match pilot.natural_obstacle(wanted, harbor.diary, harbor.weather) {
+    found: Chance = match pilot.natural_obstacle(wanted, harbor.diary) {
       none => return :open
       some(:wind) => :too_windy
       some(:mud) => :too_muddy

@@ -14,7 +14,7 @@ pub const heading = "  Tug     Station    Now"
 
 fn status(harbor: Harbor, tug: TugId) -> Text {
   (job, helped) = harbor.diary.job_of(tug, harbor.now) else {
-    return if harbor.fleet[tug].ready_at() > harbor.now { "moving" } else { "idle" }
+    return if harbor.diary.fleet[tug].ready_at() > harbor.now { "moving" } else { "idle" }
   }
 
   if harbor.now < job.joins { return "run to {helped.ship.letter()}" }
@@ -42,7 +42,7 @@ pub fn draw(edit frame: Frame, state: App) {
   for tug in 0..tugs.count {
     background = paint.start_row(edit frame, tug, chart.left - 1, tug == state.selected_tug)
     frame.put(1, tug, "{tugs.initial(tug)} {tugs.names[tug]}", bold(paint.tug, background))
-    frame.put(11, tug, harbor.fleet[tug].station.title, ink(paint.plain, background))
+    frame.put(11, tug, harbor.diary.fleet[tug].station.title, ink(paint.plain, background))
     frame.put(22, tug, status(harbor, tug), ink(paint.plain, background))
     draw_bookings(edit frame, tug, harbor, (visit, minute) => visit.holds_tug(tug, minute))
   }
@@ -58,7 +58,7 @@ pub fn draw(edit frame: Frame, state: App) {
 
 // A line about how far the selected tug's station is from the others.
 pub fn detail(state: App) -> Text {
-  home = tugs.mooring(state.harbor.fleet[state.selected_tug].station)
+  home = tugs.mooring(state.harbor.diary.fleet[state.selected_tug].station)
   runs = tugs.Station.all.map(station => {
     "{station.title.trim_prefix("The ").cut(' ').0} {tugs.running_time(home, tugs.mooring(station))}"
   })
