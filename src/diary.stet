@@ -8,7 +8,7 @@ import ./fairway { Berth, Depth, Point, Way, minutes_per_step, places }
 import ./passage { Passage, stays_afloat }
 import ./seabed { Seabed }
 import ./ships { Ship }
-import ./tugs { Crew, Fleet, Job, Station, TugId }
+import ./tugs { Crew, Fleet, Job, Station, TugId, is_crewed }
 import ./weather { Weather }
 
 // When a ship starts a passage, and the tugs that will help her.
@@ -67,6 +67,14 @@ pub spec fn is_safe(visit: Visit, seabed: Seabed) -> Bool {
     }
 }
 
+pub spec fn has_her_tugs(visit: Visit, weather: Weather) -> Bool {
+  every way: Way {
+    if visit.booking(way) is some(booked) {
+      is_crewed(Passage { ship: visit.ship, way, start: booked.start }, booked.crew, weather)
+    }
+  }
+}
+
 pub spec fn share_no_tug(a: Visit, b: Visit) -> Bool {
   every tug: TugId, minute: Minute { not (a.holds_tug(tug, minute) and b.holds_tug(tug, minute)) }
 }
@@ -85,6 +93,9 @@ pub type Diary {
   // No ship runs aground.
   claim every visit in @visits { is_safe(visit, @seabed) }
 
+  // No ship moves without the tugs she needs.
+  claim every visit in @visits { has_her_tugs(visit, @weather) }
+
   // No tug is booked for two ships in the same minute.
   claim every i in 0..@visits.size, j in 0..i { share_no_tug(@visits[i], @visits[j]) }
 
@@ -102,6 +113,12 @@ pub proof fn no_ship_is_ever_aground(diary: Diary, index: Size, minute: Minute) 
     diary.seabed.depth(point, minute) + fairway.tide_at(point, minute)
       >= diary.visits[index].ship.depth
   }
+}
+
+// This doesn't go by the rule for how many she needs.
+pub proof fn no_ship_leaves_her_berth_alone(diary: Diary, index: Size) {
+  require index < diary.visits.size
+  claim if diary.visits[index].outbound is some(out) { tugs.tugs_beside(out.crew, out.start) > 0 }
 }
 
 // This doesn't go by what's booked. A ship needs her berth from starting in until she starts out.
@@ -198,11 +215,22 @@ pub fn Diary.has_berth_for(self, visit: Visit) -> Bool {
   @has_berth(visit.ship.berth, visit.inbound.begins(), until)
 }
 
+// All that a passage needs before it's booked, apart from a berth.
+pub spec fn allows(diary: Diary, ship: Ship, way: Way, booking: Booking) -> Bool {
+  wanted = Passage { ship, way, start: booking.start }
+  stays_afloat(wanted, diary.seabed)
+    and is_crewed(wanted, booking.crew, diary.weather)
+    and diary.has_tugs_for(booking.crew)
+}
+
+pub spec fn allows_visit(diary: Diary, visit: Visit) -> Bool {
+  diary.has_berth_for(visit)
+    and allows(diary, visit.ship, :inbound, visit.inbound)
+    and if visit.outbound is some(out) { allows(diary, visit.ship, :outbound, out) }
+}
+
 pub fn Diary.book(edit self, visit: Visit) {
-  proved require is_safe(visit, @seabed)
-  proved require @has_berth_for(visit)
-  proved require @has_tugs_for(visit.inbound.crew)
-  proved require if visit.outbound is some(out) { @has_tugs_for(out.crew) }
+  proved require allows_visit(self, visit)
 
   claim @visits == old @visits + [visit] and @seabed == old @seabed
 
@@ -213,11 +241,7 @@ pub fn Diary.book(edit self, visit: Visit) {
 pub fn Diary.book_outbound(edit self, index: Size, outbound: Booking) {
   require index < @visits.size and @visits[index].outbound is none
 
-  proved require stays_afloat(
-    Passage { ship: @visits[index].ship, way: :outbound, start: outbound.start },
-    @seabed,
-  )
-  proved require @has_tugs_for(outbound.crew)
+  proved require allows(self, @visits[index].ship, :outbound, outbound)
 
   @visits[index].outbound = outbound
 }

@@ -2,7 +2,7 @@
 import ./calendar { Minute }
 import ./fairway { Channel, Point, Way, minutes_per_step, places }
 import ./seabed { Seabed }
-import ./ships { Ship }
+import ./ships { Ship, slot }
 import ./weather { Weather }
 
 // A ship's way in or out, and when she sets off.
@@ -74,8 +74,34 @@ pub table extra_tugs(crosswind: Int) -> Size {
   else    => 2
 }
 
+// The tugs that the rules give her in one minute: her own for the half hour nearest her berth, and
+// more if she's tall and the wind is across her.
+pub spec fn tugs_due(passage: Passage, weather: Weather, minute: Minute) -> Int {
+  point = passage.position(minute) else return 0
+  is_near_berth = match passage.way {
+    :inbound => minute >= passage.end() - 30
+    :outbound => minute < passage.start + 30
+  }
+
+  own = if is_near_berth { passage.ship.kind.tugs } else { 0 }
+  crosswind = weather.wind(minute).across(places[point].channel)
+  if not passage.ship.kind.is_tall or crosswind < 16 { return own }
+  own + if crosswind < 26 { 1 } else { 2 }
+}
+
 // How many tugs she needs at each step of her route.
 pub fn Passage.tugs_needed(self, weather: Weather) -> List<Size> {
+  claim result.size == @route().size
+
+  // The wind changes on the hour, so it holds for each whole step if she starts on a slot.
+  claim if @start % slot == 0 {
+    every minute: Minute {
+      if @start <= minute < @end() {
+        result[(minute - @start) / minutes_per_step] == tugs_due(self, weather, minute)
+      }
+    }
+  }
+
   points = @route()
   List.filled_by(points.size, step => {
     from_berth = if @way is :outbound { step } else { points.size - 1 - step }

@@ -1,9 +1,9 @@
 // The harbor pilot, who books each ship the earliest passage that's safe and that he has tugs for.
 import ./calendar { Minute, day }
-import ./diary { Booking, Diary, Visit, leaving_time }
+import ./diary { Booking, Diary, Visit, allows, leaving_time }
 import ./passage { Passage, stays_afloat }
 import ./ships { Ship, slot }
-import ./tugs { Crew, Job, TugId }
+import ./tugs { Crew, Job, TugId, is_crewed }
 
 // Why a passage can't start. It's the tide only if there'd be too little water even with no mud,
 // and the wind only if she'd need more tugs than the harbor has.
@@ -15,10 +15,16 @@ pub type Reasons = Map<Minute, Obstacle>
 // How far he looks for a passage out. A ship that has none waits at her berth until he finds one.
 const outlook = 3 * day
 
+spec fn can_be_held(wanted: Passage, book: Diary) -> Bool {
+  wanted.start % slot == 0
+    and every minute: Minute { passage.tugs_due(wanted, book.weather, minute) <= tugs.count }
+}
+
 // What the water and the wind have against a passage, whatever else is booked.
 pub fn natural_obstacle(wanted: Passage, book: Diary) -> Obstacle? {
   // She's turned down for depth if, and only if, she'd run aground.
   claim (result is some(:mud | :tide)) == not stays_afloat(wanted, book.seabed)
+  claim if result is none and wanted.start % slot == 0 { can_be_held(wanted, book) }
 
   if not wanted.has_water(book.seabed) {
     return if wanted.has_tide() { :mud } else { :tide }
@@ -28,7 +34,9 @@ pub fn natural_obstacle(wanted: Passage, book: Diary) -> Obstacle? {
   none
 }
 
-const pecking_orders: [[TugId; tugs.count]; 6] = [
+type PeckingOrder = [TugId; tugs.count] where it[0] != it[1] and it[0] != it[2] and it[1] != it[2]
+
+const pecking_orders: [PeckingOrder; 6] = [
   [0, 1, 2],
   [0, 2, 1],
   [1, 0, 2],
@@ -39,10 +47,22 @@ const pecking_orders: [[TugId; tugs.count]; 6] = [
 
 // The first tug in `order` attends from the first step that needs a tug to the last, the second
 // from the first that needs two to the last, and so on. It's none if one can't get there in time.
-fn crew_in_order(wanted: Passage, order: [TugId], book: Diary, now: Minute) -> Crew? {
+fn crew_in_order(wanted: Passage, order: PeckingOrder, book: Diary, now: Minute) -> Crew? {
+  claim if result is some(crew) and can_be_held(wanted, book) {
+    is_crewed(wanted, crew, book.weather)
+  }
+
   needs = wanted.tugs_needed(book.weather)
   var crew: Crew = [none; tugs.count]
   for rank, tug in order {
+    invariant every done in 0..rank, step in 0..needs.size {
+      if needs[step] > done {
+        crew[order[done]] is some(job)
+          and job.joins <= wanted.start + step * 5
+          and wanted.start + step * 5 + 5 <= job.parts
+      }
+    }
+
     first = needs.find_where(need => need > rank) else break
     last = needs.find_last_where(need => need > rank) else panic("there's a first")
     job = try Job.helping(wanted, first, last, book.fleet[tug].station)
@@ -59,7 +79,11 @@ fn running_minutes(crew: Crew) -> Int {
 
 // Of the crews that are free, this is the one with the least running to do.
 fn best_crew(wanted: Passage, book: Diary, now: Minute) -> Crew? {
-  claim if result is some(crew) { book.has_tugs_for(crew) }
+  proved require can_be_held(wanted, book)
+
+  claim if result is some(crew) {
+    book.has_tugs_for(crew) and is_crewed(wanted, crew, book.weather)
+  }
 
   pecking_orders
     .filter_map(order => crew_in_order(wanted, order, book, now))
@@ -69,10 +93,10 @@ fn best_crew(wanted: Passage, book: Diary, now: Minute) -> Crew? {
 
 // Fails with the obstacle, if there's one.
 fn arrange(wanted: Passage, book: Diary, now: Minute) -> Booking {
+  proved require wanted.start % slot == 0
+
   claim if succeeds {
-    result.start == wanted.start
-      and stays_afloat(wanted, book.seabed)
-      and book.has_tugs_for(result.crew)
+    result.start == wanted.start and allows(book, wanted.ship, wanted.way, result)
   }
 
   if natural_obstacle(wanted, book) is some(obstacle) { fail obstacle }
@@ -88,10 +112,7 @@ pub fn ready_to_sail(ship: Ship, start: Minute) -> Minute {
 }
 
 fn find_outbound(visit: Visit, book: Diary, now: Minute, edit reasons: Reasons) -> Booking? {
-  claim if result is some(found) {
-    stays_afloat(Passage { ship: visit.ship, way: :outbound, start: found.start }, book.seabed)
-      and book.has_tugs_for(found.crew)
-  }
+  claim if result is some(found) { allows(book, visit.ship, :outbound, found) }
 
   first = first_slot(ready_to_sail(visit.ship, visit.inbound.start), now)
   for start in first..first + outlook by slot {
@@ -113,12 +134,9 @@ fn arrange_visit(
   now: Minute,
   edit reasons: Reasons,
 ) -> Visit {
-  claim if succeeds {
-    diary.is_safe(result, book.seabed)
-      and book.has_berth_for(result)
-      and book.has_tugs_for(result.inbound.crew)
-      and if result.outbound is some(out) { book.has_tugs_for(out.crew) }
-  }
+  proved require start % slot == 0
+
+  claim if succeeds { diary.allows_visit(book, result) }
 
   // A taken berth is reported ahead of any other obstacle, since nothing else would help her.
   if not book.has_berth(ship.berth, start, ready_to_sail(ship, start) + leaving_time) {

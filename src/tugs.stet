@@ -1,7 +1,8 @@
 // The three tugs, their stations, and the jobs that they run out to.
 import ./calendar { Minute }
 import ./fairway { Berth, Point, minutes_per_step }
-import ./passage { Passage }
+import ./passage { Passage, tugs_due }
+import ./weather { Weather }
 
 pub const count = 3
 pub type TugId = Int where 0 <= it < count
@@ -65,6 +66,16 @@ pub fn Job.position(self, helped: Passage, minute: Minute) -> Point? {
 
 // Each tug's part in a passage.
 pub type Crew = [Job?; count]
+
+pub spec fn tugs_beside(crew: Crew, minute: Minute) -> Int {
+  crew.count(job => job is some(booked) and booked.joins <= minute < booked.parts)
+}
+
+pub spec fn is_crewed(helped: Passage, crew: Crew, weather: Weather) -> Bool {
+  every minute: Minute {
+    tugs_beside(crew, minute) >= tugs_due(helped, weather, minute)
+  }
+}
 
 // A tug's run from one station to another.
 pub data Move { from: Station, to: Station, leaves: Minute }
