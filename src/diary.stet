@@ -21,6 +21,8 @@ pub fn Booking.begins(self) -> Minute {
     if job is some(booked) { result <= booked.leaves }
   }
 
+  claim result == @start or any job in @crew { job?.leaves == result }
+
   var first = @start
   for job in @crew {
     if job is some(booked) { first = min(first, booked.leaves) }
@@ -75,6 +77,11 @@ pub spec fn has_her_tugs(visit: Visit, weather: Weather) -> Bool {
   }
 }
 
+pub spec fn has_done_her_cargo(visit: Visit, minute: Minute) -> Bool {
+  arrival = Passage { ship: visit.ship, way: :inbound, start: visit.inbound.start }
+  minute >= arrival.end() + visit.ship.stay
+}
+
 pub spec fn share_no_tug(a: Visit, b: Visit) -> Bool {
   every tug: TugId, minute: Minute { not (a.holds_tug(tug, minute) and b.holds_tug(tug, minute)) }
 }
@@ -96,6 +103,11 @@ pub type Diary {
   // No ship moves without the tugs she needs.
   claim every visit in @visits { has_her_tugs(visit, @weather) }
 
+  // No ship sails before her cargo is done.
+  claim every visit in @visits {
+    if visit.outbound is some(out) { has_done_her_cargo(visit, out.start) }
+  }
+
   // No tug is booked for two ships in the same minute.
   claim every i in 0..@visits.size, j in 0..i { share_no_tug(@visits[i], @visits[j]) }
 
@@ -112,6 +124,16 @@ pub proof fn no_ship_is_ever_aground(diary: Diary, index: Size, minute: Minute) 
   claim if diary.visits[index].position(minute) is some(point) {
     diary.seabed.depth(point, minute) + fairway.tide_at(point, minute)
       >= diary.visits[index].ship.depth
+  }
+}
+
+// A ship's tugs are all home from her passage in before any sets off for her passage out.
+pub proof fn jobs_in_and_out_never_overlap(diary: Diary, index: Size, tug: TugId) {
+  require index < diary.visits.size
+
+  spec visit = diary.visits[index]
+  claim if visit.inbound.crew[tug] is some(job) and visit.outbound is some(out) {
+    job.back <= out.begins()
   }
 }
 
@@ -226,7 +248,9 @@ pub spec fn allows(diary: Diary, ship: Ship, way: Way, booking: Booking) -> Bool
 pub spec fn allows_visit(diary: Diary, visit: Visit) -> Bool {
   diary.has_berth_for(visit)
     and allows(diary, visit.ship, :inbound, visit.inbound)
-    and if visit.outbound is some(out) { allows(diary, visit.ship, :outbound, out) }
+    and if visit.outbound is some(out) {
+      allows(diary, visit.ship, :outbound, out) and has_done_her_cargo(visit, out.start)
+    }
 }
 
 pub fn Diary.book(edit self, visit: Visit) {
@@ -242,6 +266,7 @@ pub fn Diary.book_outbound(edit self, index: Size, outbound: Booking) {
   require index < @visits.size and @visits[index].outbound is none
 
   proved require allows(self, @visits[index].ship, :outbound, outbound)
+  proved require has_done_her_cargo(@visits[index], outbound.start)
 
   @visits[index].outbound = outbound
 }

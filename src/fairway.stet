@@ -111,11 +111,14 @@ pub fn path(from: Point, to: Point) -> List<Point> {
   out[shared - 1..].reversed() + back[shared..]
 }
 
-const steps: List<List<Size>> = List.filled_by(point_count, from => {
-  List.filled_by(point_count, to => Size(path(from, to).size - 1))
+// No two points are further apart than the sea and the innermost berths.
+pub type Steps = Int where 0 <= it <= 21
+
+const steps: List<List<Steps>> = List.filled_by(point_count, from => {
+  List.filled_by(point_count, to => Steps(path(from, to).size - 1))
 })
 
-pub fn steps_between(from: Point, to: Point) -> Size { steps[from][to] }
+pub fn steps_between(from: Point, to: Point) -> Steps { steps[from][to] }
 
 // The tide takes time to run up the harbor, so the Ore Jetty has high water 42 minutes late.
 pub fn tide_at(point: Point, minute: Minute) -> tide.Height {

@@ -55,6 +55,10 @@ fn crew_in_order(wanted: Passage, order: PeckingOrder, book: Diary, now: Minute)
   needs = wanted.tugs_needed(book.weather)
   var crew: Crew = [none; tugs.count]
   for rank, tug in order {
+    invariant every job in crew {
+      if job is some(booked) { tugs.fits(booked, wanted) }
+    }
+
     invariant every done in 0..rank, step in 0..needs.size {
       if needs[step] > done {
         crew[order[done]] is some(job)
@@ -112,7 +116,9 @@ pub fn ready_to_sail(ship: Ship, start: Minute) -> Minute {
 }
 
 fn find_outbound(visit: Visit, book: Diary, now: Minute, edit reasons: Reasons) -> Booking? {
-  claim if result is some(found) { allows(book, visit.ship, :outbound, found) }
+  claim if result is some(found) {
+    allows(book, visit.ship, :outbound, found) and diary.has_done_her_cargo(visit, found.start)
+  }
 
   first = first_slot(ready_to_sail(visit.ship, visit.inbound.start), now)
   for start in first..first + outlook by slot {

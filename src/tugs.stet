@@ -36,9 +36,24 @@ pub fn running_time(from: Point, to: Point) -> Size {
 // A tug leaves her station, joins a ship, parts from her, and is back. She's booked for all of it.
 pub data Job { station: Station, leaves: Minute, joins: Minute, parts: Minute, back: Minute }
 
+// She's alongside only while the ship is under way, and is booked for the run to where the ship
+// will be when she joins, and for the run home from where they part.
+pub spec fn fits(job: Job, helped: Passage) -> Bool {
+  home = mooring(job.station)
+  job.joins < job.parts
+    and helped.position(job.joins) is some(first)
+    and helped.position(job.parts - 1) is some(last)
+    and job.leaves == job.joins - running_time(home, first)
+    and job.back == job.parts + running_time(last, home)
+}
+
 // The job of helping with the steps of a passage from `first` to `last`. It's none if the tug would
 // have had to leave before the year began.
 pub fn Job.helping(helped: Passage, first: Size, last: Size, station: Station) -> Job? {
+  require first <= last
+
+  claim if result is some(job) { fits(job, helped) }
+
   joins = helped.step_time(first)
   parts = helped.step_time(last + 1)
   leaves = try Minute.of(joins - running_time(mooring(station), helped.route()[first]))
@@ -72,9 +87,12 @@ pub spec fn tugs_beside(crew: Crew, minute: Minute) -> Int {
 }
 
 pub spec fn is_crewed(helped: Passage, crew: Crew, weather: Weather) -> Bool {
-  every minute: Minute {
-    tugs_beside(crew, minute) >= tugs_due(helped, weather, minute)
-  }
+  (every job in crew {
+    if job is some(booked) { fits(booked, helped) }
+  })
+    and every minute: Minute {
+      tugs_beside(crew, minute) >= tugs_due(helped, weather, minute)
+    }
 }
 
 // A tug's run from one station to another.
