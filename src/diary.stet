@@ -86,6 +86,12 @@ pub spec fn share_no_tug(a: Visit, b: Visit) -> Bool {
   every tug: TugId, minute: Minute { not (a.holds_tug(tug, minute) and b.holds_tug(tug, minute)) }
 }
 
+pub spec fn spares_moves(visit: Visit, fleet: Fleet) -> Bool {
+  every tug: TugId, minute: Minute {
+    not (visit.holds_tug(tug, minute) and fleet[tug].is_moving(minute))
+  }
+}
+
 pub spec fn share_no_berth(a: Visit, b: Visit) -> Bool {
   a.ship.berth != b.ship.berth
     or every minute: Minute { not (a.holds_berth(minute) and b.holds_berth(minute)) }
@@ -110,6 +116,9 @@ pub type Diary {
 
   // No tug is booked for two ships in the same minute.
   claim every i in 0..@visits.size, j in 0..i { share_no_tug(@visits[i], @visits[j]) }
+
+  // No tug is booked for a ship while she's changing station.
+  claim every visit in @visits { spares_moves(visit, @fleet) }
 
   // No berth is booked for two ships in the same minute.
   claim every i in 0..@visits.size, j in 0..i { share_no_berth(@visits[i], @visits[j]) }
@@ -177,12 +186,16 @@ pub fn Diary.job_of(self, tug: TugId, minute: Minute) -> (Job, Passage)? {
   none
 }
 
-// When a tug will be back from the last job that has begun, or 0 if there's none.
-fn Diary.committed_until(self, tug: TugId, now: Minute) -> Minute {
-  begun = @visits
-    .flat_map(visit => Way.all.filter_map(way => visit.booking(way)))
-    .filter(booking => booking.begins() <= now)
-  begun.filter_map(booking => booking.crew[tug]?.back).max() else 0
+// When a tug will be back from the last job that's booked, or 0 if there's none.
+fn Diary.booked_until(self, tug: TugId) -> Minute {
+  claim every visit in @visits, minute: Minute {
+    if visit.holds_tug(tug, minute) { minute < result }
+  }
+
+  ends = @visits.map(
+    visit => max(visit.inbound.crew[tug]?.back else 0, visit.outbound?.crew[tug]?.back else 0)
+  )
+  ends.max() else 0
 }
 
 fn Booking.spares_tug(self, tug: TugId, from: Minute, until: Minute) -> Bool {
@@ -242,6 +255,7 @@ pub spec fn allows(diary: Diary, ship: Ship, way: Way, booking: Booking) -> Bool
   wanted = Passage { ship, way, start: booking.start }
   stays_afloat(wanted, diary.seabed)
     and is_crewed(wanted, booking.crew, diary.weather)
+    and tugs.starts_on_station(booking.crew, diary.fleet)
     and diary.has_tugs_for(booking.crew)
 }
 
@@ -317,7 +331,7 @@ proof fn berth_stays_unshared(a: Visit, b: Visit, now: Minute) {
 // that hasn't begun is withdrawn.
 pub fn Diary.station_tug(edit self, tug: TugId, station: Station, now: Minute) {
   @withdraw_unbegun(now)
-  @fleet[tug].send(station, now, @committed_until(tug, now))
+  @fleet[tug].send(station, now, @booked_until(tug))
 }
 
 // Forgets the ships that have sailed, once their tugs are home.

@@ -48,6 +48,7 @@ const pecking_orders: [PeckingOrder; 6] = [
 // The first tug in `order` attends from the first step that needs a tug to the last, the second
 // from the first that needs two to the last, and so on. It's none if one can't get there in time.
 fn crew_in_order(wanted: Passage, order: PeckingOrder, book: Diary, now: Minute) -> Crew? {
+  claim if result is some(crew) { tugs.starts_on_station(crew, book.fleet) }
   claim if result is some(crew) and can_be_held(wanted, book) {
     is_crewed(wanted, crew, book.weather)
   }
@@ -55,6 +56,7 @@ fn crew_in_order(wanted: Passage, order: PeckingOrder, book: Diary, now: Minute)
   needs = wanted.tugs_needed(book.weather)
   var crew: Crew = [none; tugs.count]
   for rank, tug in order {
+    invariant tugs.starts_on_station(crew, book.fleet)
     invariant every job in crew {
       if job is some(booked) { tugs.fits(booked, wanted) }
     }
@@ -86,7 +88,9 @@ fn best_crew(wanted: Passage, book: Diary, now: Minute) -> Crew? {
   proved require can_be_held(wanted, book)
 
   claim if result is some(crew) {
-    book.has_tugs_for(crew) and is_crewed(wanted, crew, book.weather)
+    book.has_tugs_for(crew)
+      and tugs.starts_on_station(crew, book.fleet)
+      and is_crewed(wanted, crew, book.weather)
   }
 
   pecking_orders

@@ -12,7 +12,7 @@ fn desk(weather: Weather = calm(), fleet: Fleet = tugs.starting_fleet()) -> Desk
   Desk { book: Diary.new(weather, fleet) }
 }
 
-fn all_at(station: Station) -> Fleet { [Tug { station }; tugs.count] }
+fn all_at(station: Station) -> Fleet { [Tug(station); tugs.count] }
 
 fn Desk.ask(edit self, caller: Ship) -> Visit? {
   @reasons = Map()

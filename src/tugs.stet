@@ -98,13 +98,21 @@ pub spec fn is_crewed(helped: Passage, crew: Crew, weather: Weather) -> Bool {
 // A tug's run from one station to another.
 pub data Move { from: Station, to: Station, leaves: Minute }
 
-fn Move.arrives(self) -> Int { @leaves + running_time(mooring(@from), mooring(@to)) }
+pub fn Move.arrives(self) -> Int { @leaves + running_time(mooring(@from), mooring(@to)) }
 
 // `station` is where she'll be once she has made her `moves`.
-pub data Tug { station: Station, moves: List<Move> = [] }
+pub type Tug { pub readonly station: Station, pub readonly moves: List<Move> = [] }
+  // She makes one move at a time.
+  claim every i in 0..@moves.size, j in 0..i { @moves[j].arrives() <= @moves[i].leaves }
+
+pub fn Tug.new(station: Station) -> Tug { Tug { station } }
 
 // The first minute at which she can leave her station for a new job.
-pub fn Tug.ready_at(self) -> Int { @moves.last()?.arrives() else 0 }
+pub fn Tug.ready_at(self) -> Int {
+  claim every move in @moves { move.arrives() <= result }
+
+  @moves.last()?.arrives() else 0
+}
 
 pub fn Tug.is_moving(self, minute: Minute) -> Bool {
   @moves.any(move => move.leaves <= minute < move.arrives())
@@ -122,6 +130,11 @@ pub fn Tug.position(self, minute: Minute) -> Point {
 // she'll be back from the jobs that she's committed to. A move that she hasn't begun is forgotten,
 // so the player can change their mind at no cost, unless one of those jobs starts from its end.
 pub fn Tug.send(edit self, to: Station, now: Minute, free_at: Minute) {
+  claim @station == to
+  claim every move in @moves {
+    (old @moves).has(move) or move.leaves >= max(now + 1, free_at)
+  }
+
   earliest = max(now + 1, free_at)
   from = @moves.first_where(move => move.leaves >= earliest)?.from else @station
   @moves.retain(move => move.leaves < earliest and now < move.arrives())
@@ -134,6 +147,14 @@ pub fn Tug.send(edit self, to: Station, now: Minute, free_at: Minute) {
 
 pub type Fleet = [Tug; count]
 
-pub fn starting_fleet() -> Fleet {
-  [Tug { station: :bar }, Tug { station: :box_quay }, Tug { station: :town_quay }]
+// Each job starts from its tug's station, once she has got there.
+pub spec fn starts_on_station(crew: Crew, fleet: Fleet) -> Bool {
+  every tug, job in crew {
+    if job is some(booked) {
+      booked.station == fleet[tug].station
+        and every move in fleet[tug].moves { move.arrives() <= booked.leaves }
+    }
+  }
 }
+
+pub fn starting_fleet() -> Fleet { [Tug(:bar), Tug(:box_quay), Tug(:town_quay)] }
