@@ -97,12 +97,48 @@ pub spec fn share_no_berth(a: Visit, b: Visit) -> Bool {
     or every minute: Minute { not (a.holds_berth(minute) and b.holds_berth(minute)) }
 }
 
+pub spec fn is_booked(visits: [Visit], ship: Ship, way: Way, booking: Booking) -> Bool {
+  any visit in visits { visit.ship == ship and visit.booking(way) == booking }
+}
+
+// The ship has stopped, and her tugs are home.
+pub spec fn is_over(ship: Ship, way: Way, booking: Booking, now: Minute) -> Bool {
+  Passage { ship, way, start: booking.start }.end() <= now and every job in booking.crew {
+    if job is some(booked) { booked.back <= now }
+  }
+}
+
+// Each passage that had begun by `then` is still booked just as it was, unless it's over by `now`.
+pub spec fn keeps_begun(was: [Visit], then: Minute, visits: [Visit], now: Minute) -> Bool {
+  every visit in was, way: Way {
+    if visit.booking(way) is some(booking) and booking.begins() <= then {
+      is_booked(visits, visit.ship, way, booking) or is_over(visit.ship, way, booking, now)
+    }
+  }
+}
+
+// Nothing has been booked since `then` that would already have had to begin.
+pub spec fn backdates_nothing(was: [Visit], then: Minute, visits: [Visit]) -> Bool {
+  every visit in visits, way: Way {
+    if visit.booking(way) is some(booking) and booking.begins() <= then {
+      is_booked(was, visit.ship, way, booking)
+    }
+  }
+}
+
+pub spec fn respects_begun(was: [Visit], then: Minute, visits: [Visit], now: Minute) -> Bool {
+  then <= now and keeps_begun(was, then, visits, now) and backdates_nothing(was, then, visits)
+}
+
 pub type Diary {
   pub readonly seabed: Seabed,
   pub readonly weather: Weather,
   pub readonly fleet: Fleet,
   pub readonly visits: List<Visit>,
 }
+  // No ship has a second visit that could stand in for her first.
+  claim every i in 0..@visits.size, j in 0..i { @visits[i].ship.id != @visits[j].ship.id }
+
   // No ship runs aground.
   claim every visit in @visits { is_safe(visit, @seabed) }
 
@@ -268,7 +304,7 @@ pub spec fn allows_visit(diary: Diary, visit: Visit) -> Bool {
 }
 
 pub fn Diary.book(edit self, visit: Visit) {
-  proved require allows_visit(self, visit)
+  proved require @visit_of(visit.ship) is none and allows_visit(self, visit)
 
   claim @visits == old @visits + [visit] and @seabed == old @seabed
 
@@ -282,12 +318,15 @@ pub fn Diary.book_outbound(edit self, index: Size, outbound: Booking) {
   proved require allows(self, @visits[index].ship, :outbound, outbound)
   proved require has_done_her_cargo(@visits[index], outbound.start)
 
+  claim @visits == (old @visits).with_item_at(index, Visit { ..(old @visits)[index], outbound })
+
   @visits[index].outbound = outbound
 }
 
 // Withdraws every booking that hasn't begun, so that the pilot can plan afresh.
 pub fn Diary.withdraw_unbegun(edit self, now: Minute) {
   claim @seabed == old @seabed
+  claim respects_begun(old @visits, now, @visits, now)
 
   // A passage that has begun is kept as it was.
   claim every was in old @visits {
@@ -330,12 +369,21 @@ proof fn berth_stays_unshared(a: Visit, b: Visit, now: Minute) {
 // The tug finishes the jobs that have begun. Her others would start from the wrong station, so all
 // that hasn't begun is withdrawn.
 pub fn Diary.station_tug(edit self, tug: TugId, station: Station, now: Minute) {
+  claim respects_begun(old @visits, now, @visits, now)
+
   @withdraw_unbegun(now)
   @fleet[tug].send(station, now, @booked_until(tug))
 }
 
 // Forgets the ships that have sailed, once their tugs are home.
 pub fn Diary.forget_finished(edit self, now: Minute) {
+  claim respects_begun(old @visits, now, @visits, now)
+
+  // A ship at her berth isn't forgotten, though her passage in is over.
+  claim every was in old @visits {
+    @visits.has(was) or (was.outbound is some(out) and is_over(was.ship, :outbound, out, now))
+  }
+
   @visits.retain(visit => not visit.is_finished(now))
 }
 

@@ -2,7 +2,7 @@
 import random
 import ./calendar { Minute, hour }
 import ./call { Call, Stage }
-import ./diary { Diary }
+import ./diary { Diary, respects_begun }
 import ./dredger { Dredger }
 import ./fairway { Channel, Point, Way }
 import ./ledger { Ledger }
@@ -26,6 +26,10 @@ pub type Harbor {
   pub readonly policy: Policy = :earliest,
   traffic: Traffic,
 }
+  // A passage that has begun is never changed, by any order or by the passing of time.
+  claim every method {
+    respects_begun((old @diary).visits, old @now, @diary.visits, @now)
+  }
 
 pub fn Harbor.new(seed: Int) -> Harbor {
   var rng = random.new(seed)

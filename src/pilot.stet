@@ -1,6 +1,7 @@
 // The harbor pilot, who books each ship the earliest passage that's safe and that he has tugs for.
 import ./calendar { Minute, day }
-import ./diary { Booking, Diary, Visit, allows, leaving_time }
+import ./diary { Booking, Diary, Visit, allows, leaving_time, respects_begun }
+import ./fairway { Way }
 import ./passage { Passage, stays_afloat }
 import ./ships { Ship, slot }
 import ./tugs { Crew, Job, TugId, is_crewed }
@@ -18,6 +19,12 @@ const outlook = 3 * day
 spec fn can_be_held(wanted: Passage, book: Diary) -> Bool {
   wanted.start % slot == 0
     and every minute: Minute { passage.tugs_due(wanted, book.weather, minute) <= tugs.count }
+}
+
+spec fn sets_off_after(crew: Crew, now: Minute) -> Bool {
+  every job in crew {
+    if job is some(booked) { booked.leaves > now }
+  }
 }
 
 // What the water and the wind have against a passage, whatever else is booked.
@@ -48,7 +55,10 @@ const pecking_orders: [PeckingOrder; 6] = [
 // The first tug in `order` attends from the first step that needs a tug to the last, the second
 // from the first that needs two to the last, and so on. It's none if one can't get there in time.
 fn crew_in_order(wanted: Passage, order: PeckingOrder, book: Diary, now: Minute) -> Crew? {
-  claim if result is some(crew) { tugs.starts_on_station(crew, book.fleet) }
+  claim if result is some(crew) {
+    tugs.starts_on_station(crew, book.fleet) and sets_off_after(crew, now)
+  }
+
   claim if result is some(crew) and can_be_held(wanted, book) {
     is_crewed(wanted, crew, book.weather)
   }
@@ -56,7 +66,7 @@ fn crew_in_order(wanted: Passage, order: PeckingOrder, book: Diary, now: Minute)
   needs = wanted.tugs_needed(book.weather)
   var crew: Crew = [none; tugs.count]
   for rank, tug in order {
-    invariant tugs.starts_on_station(crew, book.fleet)
+    invariant tugs.starts_on_station(crew, book.fleet) and sets_off_after(crew, now)
     invariant every job in crew {
       if job is some(booked) { tugs.fits(booked, wanted) }
     }
@@ -89,6 +99,7 @@ fn best_crew(wanted: Passage, book: Diary, now: Minute) -> Crew? {
 
   claim if result is some(crew) {
     book.has_tugs_for(crew)
+      and sets_off_after(crew, now)
       and tugs.starts_on_station(crew, book.fleet)
       and is_crewed(wanted, crew, book.weather)
   }
@@ -101,10 +112,12 @@ fn best_crew(wanted: Passage, book: Diary, now: Minute) -> Crew? {
 
 // Fails with the obstacle, if there's one.
 fn arrange(wanted: Passage, book: Diary, now: Minute) -> Booking {
-  proved require wanted.start % slot == 0
+  proved require wanted.start % slot == 0 and wanted.start > now
 
   claim if succeeds {
-    result.start == wanted.start and allows(book, wanted.ship, wanted.way, result)
+    result.start == wanted.start
+      and result.begins() > now
+      and allows(book, wanted.ship, wanted.way, result)
   }
 
   if natural_obstacle(wanted, book) is some(obstacle) { fail obstacle }
@@ -121,7 +134,9 @@ pub fn ready_to_sail(ship: Ship, start: Minute) -> Minute {
 
 fn find_outbound(visit: Visit, book: Diary, now: Minute, edit reasons: Reasons) -> Booking? {
   claim if result is some(found) {
-    allows(book, visit.ship, :outbound, found) and diary.has_done_her_cargo(visit, found.start)
+    found.begins() > now
+      and allows(book, visit.ship, :outbound, found)
+      and diary.has_done_her_cargo(visit, found.start)
   }
 
   first = first_slot(ready_to_sail(visit.ship, visit.inbound.start), now)
@@ -144,9 +159,14 @@ fn arrange_visit(
   now: Minute,
   edit reasons: Reasons,
 ) -> Visit {
-  proved require start % slot == 0
+  proved require start % slot == 0 and start > now
 
-  claim if succeeds { diary.allows_visit(book, result) }
+  claim if succeeds { result.ship == ship and diary.allows_visit(book, result) }
+  claim if succeeds {
+    every way: Way {
+      if result.booking(way) is some(booked) { booked.begins() > now }
+    }
+  }
 
   // A taken berth is reported ahead of any other obstacle, since nothing else would help her.
   if not book.has_berth(ship.berth, start, ready_to_sail(ship, start) + leaving_time) {
@@ -162,6 +182,10 @@ fn arrange_visit(
 
 // Books a ship in and out, if there's a passage in before she gives up.
 pub fn book_visit(edit book: Diary, ship: Ship, now: Minute, edit reasons: Reasons) {
+  proved require book.visit_of(ship) is none
+
+  claim respects_begun((old book).visits, now, book.visits, now)
+
   for start in first_slot(ship.arrives, now)..ship.gives_up_at() by slot {
     visit = arrange_visit(ship, start, book, now, edit reasons) catch obstacle {
       reasons[start] = obstacle
@@ -174,6 +198,8 @@ pub fn book_visit(edit book: Diary, ship: Ship, now: Minute, edit reasons: Reaso
 
 // Books a passage out, if the ship has one in and none out.
 pub fn book_departure(edit book: Diary, ship: Ship, now: Minute, edit reasons: Reasons) {
+  claim respects_begun((old book).visits, now, book.visits, now)
+
   index =
     book.visits.find_where(visit => visit.ship.id == ship.id and visit.outbound is none) else return
   outbound = find_outbound(book.visits[index], book, now, edit reasons) else return
