@@ -9,6 +9,7 @@ import ./ledger { Ledger }
 import ./passage { Passage }
 import ./pilot
 import ./priority { Policy, Priority }
+import ./seabed { is_no_shallower }
 import ./ships { Ship, Traffic, slot }
 import ./tugs { Station, TugId }
 import ./weather { Weather }
@@ -29,6 +30,11 @@ pub type Harbor {
   // A passage that has begun is never changed, by any order or by the passing of time.
   claim every method {
     respects_begun((old @diary).visits, old @now, @diary.visits, @now)
+  }
+
+  // Nothing makes any place shallower than was predicted, or changes the forecast.
+  claim every method {
+    is_no_shallower(@diary.seabed, (old @diary).seabed) and @diary.weather == (old @diary).weather
   }
 
 pub fn Harbor.new(seed: Int) -> Harbor {

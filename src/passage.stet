@@ -39,8 +39,18 @@ pub fn Passage.has_water(self, seabed: Seabed) -> Bool {
   true
 }
 
+pub spec fn clears_the_rock(passage: Passage) -> Bool {
+  every minute: Minute {
+    if passage.position(minute) is some(point) {
+      places[point].channel.rock + fairway.tide_at(point, minute) >= passage.ship.depth
+    }
+  }
+}
+
 // Whether there would be enough water if all the mud were dredged away.
 pub fn Passage.has_tide(self) -> Bool {
+  claim result == clears_the_rock(self)
+
   for minute in @start..@end() {
     point = @position(minute) else panic("she's under way")
     if places[point].channel.rock + fairway.tide_at(point, minute) < @ship.depth { return false }
@@ -92,6 +102,7 @@ pub spec fn tugs_due(passage: Passage, weather: Weather, minute: Minute) -> Int 
 // How many tugs she needs at each step of her route.
 pub fn Passage.tugs_needed(self, weather: Weather) -> List<Size> {
   claim result.size == @route().size
+  claim every step, need in result { need == tugs_due(self, weather, @step_time(step)) }
 
   // The wind changes on the hour, so it holds for each whole step if she starts on a slot.
   claim if @start % slot == 0 {

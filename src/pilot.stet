@@ -31,7 +31,14 @@ spec fn sets_off_after(crew: Crew, now: Minute) -> Bool {
 pub fn natural_obstacle(wanted: Passage, book: Diary) -> Obstacle? {
   // She's turned down for depth if, and only if, she'd run aground.
   claim (result is some(:mud | :tide)) == not stays_afloat(wanted, book.seabed)
-  claim if result is none and wanted.start % slot == 0 { can_be_held(wanted, book) }
+
+  // That's put down to the tide only if no dredging would do, and otherwise to mud.
+  claim if result is some(:mud | :tide) { (result == :mud) == passage.clears_the_rock(wanted) }
+
+  // If she has water, she's turned down only for a wind that all the tugs together couldn't hold.
+  claim if stays_afloat(wanted, book.seabed) and wanted.start % slot == 0 {
+    if can_be_held(wanted, book) { result is none } else { result == :wind }
+  }
 
   if not wanted.has_water(book.seabed) {
     return if wanted.has_tide() { :mud } else { :tide }

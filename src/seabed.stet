@@ -38,6 +38,10 @@ pub fn Seabed.least_depth(self, channel: Channel, minute: Minute) -> Size {
   channel.points().map(point => @depth(point, minute)).min() else panic("a channel has points")
 }
 
+pub spec fn is_no_shallower(seabed: Seabed, was: Seabed) -> Bool {
+  every point: Point, minute: Minute { seabed.depth(point, minute) >= was.depth(point, minute) }
+}
+
 // Digs a point down to `target`, unless it's that deep already.
 pub fn Seabed.dredge(edit self, point: Point, target: Depth, now: Minute) {
   require target <= places[point].channel.rock
@@ -45,9 +49,7 @@ pub fn Seabed.dredge(edit self, point: Point, target: Depth, now: Minute) {
   claim @depth(point, now) == max((old self).depth(point, now), target)
 
   // Dredging never makes any place shallower, now or later.
-  claim every other: Point, minute: Minute {
-    @depth(other, minute) >= (old self).depth(other, minute)
-  }
+  claim is_no_shallower(self, old self)
 
   if @depth(point, now) >= target { return }
   silting = siltings[point]
