@@ -26,23 +26,49 @@ Beside each ship, the tide chart has a column for each coming hour: `░` enough
 A ship pays her dues when she has sailed. You pay her for each hour that she waits, and after two days at anchor she leaves. You also pay for dredging, for tugs' runs to and from their jobs, and for upkeep. End two months running in debt and you're dismissed. Last the year, and your purse earns you a title, from Mudlark up to Admiral of the Tides at $700,000.
 
 ## What's proved
+**Water**
 - At every minute of every booked passage, the predicted depth where the ship will be is at least what she needs. The pilot never turns a passage down for depth if it has that.
-- No tug is booked for two ships in the same minute, counting her run out and home.
+- No dredging or other order ever makes any place shallower, and mud never makes one deeper.
+
+**Tugs and berths**
+- At every minute of every booked passage, as many tugs are booked to be alongside as the ship needs: her own for the half hour nearest her berth, and one or two more if she's tall and that minute's crosswind calls for them. The forecast never changes.
+- Each job is alongside only while its ship is under way, and is booked for the whole run from its station and home again. When it's booked, that's the station that its tug was last sent to.
+- No tug is booked for two ships in the same minute, or for any ship while she's changing station. A ship's tugs are all home from her passage in before any sets off for her passage out.
 - No berth is booked for two ships in the same minute, and two ships for one berth are never in port together, from starting in to starting out.
-- When the pilot withdraws bookings to plan afresh, he keeps every one that has begun.
-- Dredging never makes any place shallower, and mud never makes one deeper.
-- When the cause of a ship's ten minutes of waiting is chosen, it's either what the pilot found in her way then, or the cause that she had already, if that's on record as having stopped her less than 13 hours before. Finding what's in her way, and carrying the cause to the report and her row, are only tested.
+- No ship has two visits booked, or sails before her cargo is done.
+
+**Passages that have begun**
+- Whatever order is given and however much time passes, a passage that has begun stays booked just as it was, until the ship has stopped and her tugs are home. None is booked that would already have had to begin.
+- Withdrawing bookings and forgetting finished visits both keep the visit of a ship that's at her berth.
+
+**Delays and money**
+- When the pilot weighs a passage's water and wind, he names the tide only if there'd be too little water even over bare rock, and mud for any other lack of water. If she has water, he names the wind exactly when three tugs wouldn't do.
+- When the cause of a ship's ten minutes of waiting is chosen, it's either what the pilot found in her way, or the cause that she had already, if that's on record as having stopped her less than 13 hours before. Entering it in the books adds ten minutes to that cause, and to no other.
+- Each month opens with the starting purse, plus all the dues on the books, less all the costs. Each entry changes the purse by just its own amount, and a closed month never changes.
+- A month's four kinds of cost add up to its costs, and its five kinds of delay to its whole delay.
+
+## Where the proofs stop
+- They take as given the tide, the rate of silting, the routes, the distances that tugs run, and how much of a wind blows across a channel. Those are tested.
+- They're about what's booked. That the tugs on the map follow their bookings, and never jump from one place to another, is only tested.
+- A pilot who booked nothing would keep every rule about bookings. That he finds the earliest passage is only tested, and so is that he names a berth or tugs only when they're in her way.
+- They're about entries once they're made. That the harbor makes the right ones, for each wait, sailing, tug's run and hour of dredging, is only tested. So is carrying a cause from the pilot to the report and her row.
+- They say nothing of a call that panics. The numbers' ranges, and that the pilot has a reason for every slot that a ship waits, are checked as the game runs.
 
 ## What's only tested
-The proofs take the tide, the rate of silting, the routes and the tugs' running times as given, and those are tested. So is everything else: that the pilot does find the earliest passage, that each ship has the tugs she needs, the rest of how delays get their causes, the money and the screens. A lookout in the tests watches harbors minute by minute while orders are given at random, and checks depths, tugs, berths and delays against what he sees. He also checks each ship's row and the books against what the pilot says has stopped her in the last 13 hours. Other tests play whole years, to check that good judgment pays.
+A lookout in the tests watches harbors minute by minute, through gales, neaps and orders given at random. He checks depths, tugs, berths and delays against what he sees.
+- For every ten minutes that a ship waits, he gets a second opinion from a slow model of the rules in NOTES.md. It has to find something in her way, and the same thing as the pilot. Her row and the books may only blame what it has found in the last 13 hours. The model shares the pilot's ranking of ships, which has tests of its own.
+- A purser keeps his own books from what the lookout sees, and compares the dues, each cost and the purse every ten minutes.
+
+Other tests check that blame isn't dropped early, read the screens, and play whole years to check that good judgment pays.
 
 ## The code
 | In src/ | What it has |
 |-|-|
 | calendar, tide, weather, fairway, seabed, ships | the world |
 | passage | the water and the tugs that a passage needs |
-| diary | the bookings, and the claims about them |
+| diary | the bookings, the seabed, weather and tugs that they're for, and the claims about them |
 | pilot, priority | the search for passages, and its order |
 | tugs, dredger, call, ledger | the harbor's boats, each ship's wait, and the books |
 | harbor | all of those, a minute at a time |
 | app, view, screen/, main | the interface |
+| lookout, second_opinion, purser (.tests) | the tests' own view of a running harbor |
