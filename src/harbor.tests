@@ -91,6 +91,18 @@ test "an empty berth is charged if it's booked before the ship would have water 
   expect charge_ahead_of(ore, 1690, 850) is none
 }
 
+test "idle tugs aren't blamed for a wait that her berth would have caused anyway" {
+  // Her berth is kept for another ship from before she'd have water to sail, so no tug is sent to
+  // meet her at the Bar. When the pilot plans again at 900, it's too late to send one for an hour.
+  favored = Ship { ..ship(:coaster, :box_quay, id: 1), arrives: 1600 }
+  var harbor = harbor_with([ship(:boxes, :box_quay, 1000), favored], blowing(:north, 16))
+  harbor.set_priority(1, :first)
+  harbor.station_tug(0, :box_quay)
+  harbor.advance(900)
+  expect harbor.charged_in_next(2 * hour, :berth) == 2 * hour
+  expect harbor.ledger.current.delay_from(:tugs) == 0
+}
+
 test "a tide that's missed for want of tugs is charged to the tugs" {
   late = Ship { ..ship(:ore, :ore_jetty, 950, id: 2), arrives: 990 }
   expect accounts_after([late]).delay_from(:tugs) == 0
