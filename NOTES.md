@@ -32,6 +32,7 @@
 - What stops a ship is what the pilot found when he last planned for her, among the bookings that had begun or that he made before hers. So a half-dug point, or a ship that he books after her, only counts from his next plan.
 - A wait at anchor is charged to the berth if that's booked at any time in the shortest stay that she could make, from starting in to being swung off. So it may be empty while she waits, or hold a ship that mud is keeping there.
 - Otherwise a wait is charged to the tide if there'd be too little water over bare rock, and then to mud, wind or tugs, in that order. It's tugs if too few are free of other jobs and changes of station, and near enough to reach her in time.
+- Free tugs aren't blamed for being too late to reach her, if her berth is booked at some time from her start until her first passage out would clear it. That wait is the berth's.
 - If none of those stops her, it's the berth again: that's booked at some time from when her first tug would set off to when her first passage out would clear it, or at any later time if the pilot sees no way out.
 - A ship that misses her water because of mud, wind or tugs charges the low tide that follows to the same cause.
 - That lasts one tide. A cause keeps the blame for 13 hours from the start of the last ten minutes in which it stopped her itself, at anchor or at the berth, and across a month's end. A wait that starts 13 hours or more after that is charged as if she had only just begun to wait.

@@ -325,6 +325,22 @@ test "the rules hold for deep ships as the neaps come on" (wind: weather.Wind, d
   lookout.watch(edit harbor, 9 * day)
 }
 
+// A tall ship in a crosswind needs a tug at the Bar, which may have to set off long before she
+// does.
+data Crossing { berth: fairway.Berth, depth: Deep, stations: [Station; 3], rival_slot: u8 }
+
+test "the rules hold for a tall ship whose berth is kept for another" (crossing: Crossing) {
+  set_time_limit(120s)
+  due = 10 * hour + slot * Int(crossing.rival_slot)
+  rival = Ship { ..ship(:coaster, crossing.berth, id: 1), arrives: due }
+  var harbor =
+    harbor_with([ship(:cars, crossing.berth, crossing.depth), rival], blowing(:north, 16))
+  harbor.set_priority(1, :first)
+  for tug, station in crossing.stations { harbor.station_tug(tug, station) }
+  var lookout = Lookout.new(harbor)
+  lookout.watch(edit harbor, 3 * day)
+}
+
 test "the rules hold for two months in a harbor that's left to silt up" {
   set_time_limit(120s)
   var harbor = Harbor.new(each(2, 6)), lookout = Lookout.new(harbor)

@@ -17,22 +17,30 @@ pub fn tugs_wanted(ship: Ship, point: Point, wind: Wind) -> Int {
   extra + if is_near_berth { ship.kind.tugs } else { 0 }
 }
 
-// The harbor just after the pilot planned, and what he had booked when he came to this ship.
-data Inquiry { plan: read Harbor, ship: Ship, ahead: List<Visit> }
+// The harbor just after the pilot planned, and what he had booked when he came to this ship. A tug
+// can only set off after she's `told`.
+data Inquiry { plan: read Harbor, ship: Ship, ahead: List<Visit>, told: Minute }
 
 // What stood in the way of a passage at `start` when `plan` was made, or none if she could have
 // gone.
 pub fn obstacle(plan: Harbor, ship: Ship, way: Way, start: Minute) -> Obstacle? {
-  inquiry = Inquiry { plan, ship, ahead: booked_ahead(plan, ship, way) }
+  inquiry = Inquiry { plan, ship, ahead: booked_ahead(plan, ship, way), told: plan.now }
   if way is :inbound and inquiry.is_berth_booked(start, inquiry.cargo_done(start) + 20) {
     return :berth
   }
 
-  set_off = inquiry.set_off_times(way, start) catch found { return found }
+  set_off = inquiry.set_off_times(way, start) catch found {
+    is_excused = found is :tugs
+      and way is :inbound
+      and inquiry.has_idle_crew(start)
+      and inquiry.is_berth_booked(start, inquiry.berth_cleared(start))
+    return if is_excused { :berth } else { found }
+  }
+
   if way is :outbound { return none }
 
   // The rules don't choose between crews with equal running to do, so the pilot may have either.
-  until = if inquiry.way_out(start) is some(out) { out + 20 } else { Int.max_value() }
+  until = inquiry.berth_cleared(start)
   if set_off.any(first => inquiry.is_berth_booked(first, until)) { :berth } else { none }
 }
 
@@ -70,13 +78,20 @@ fn Inquiry.is_berth_booked(self, from: Int, until: Int) -> Bool {
   })
 }
 
-fn Inquiry.way_out(self, start: Minute) -> Minute? {
+// When she'd be swung off her berth by her first passage out, if she started in at `start`.
+fn Inquiry.berth_cleared(self, start: Minute) -> Int {
   for out in @cargo_done(start)..@cargo_done(start) + 3 * day by 10 {
     _ = @set_off_times(:outbound, out) catch _ { continue }
-    return out
+    return out + 20
   }
 
-  none
+  Int.max_value()
+}
+
+// Whether tugs could have brought her in, if they'd been told in good time.
+fn Inquiry.has_idle_crew(self, start: Minute) -> Bool {
+  _ = Inquiry { ..self, told: 0 }.set_off_times(:inbound, start) catch _ { return false }
+  true
 }
 
 // When the passage would begin with each of the free crews that have least running to do. It fails
@@ -132,7 +147,7 @@ fn Inquiry.free_crews(self, track: [Point], needs: [Int], start: Minute) -> List
 }
 
 fn Inquiry.is_free(self, tug: TugId, from: Int, until: Int) -> Bool {
-  if from <= @plan.now { return false }
+  if from <= @told { return false }
   for move in @plan.diary.fleet[tug].moves {
     run = 5 * fairway.steps_between(tugs.mooring(move.from), tugs.mooring(move.to))
     if from < move.leaves + run { return false }
