@@ -1,7 +1,6 @@
 # Notes
 
 ## Open questions about the spec
-- **Should idle tugs be blamed when it's only too late to send them?** Say that a ship is refused because her berth is booked later in her stay, so no tug is sent. If the pilot then plans again just before that slot, no tug can reach her in time, and he names tugs, though the berth would still have stopped her. That's about 1% of the hours charged to tugs, and most of a small month's if the tide that follows goes with it. It stands, because the figures given for seed 1 in April include it: blaming the berth would make them Berths 677 h and Busy tugs 135 h, and not 676 h and 136 h.
 - **How many tugs?** The title says three, and the player only stations them. So there are always three, and none can be bought.
 - **Are mud, berths and tugs the only causes of delay?** A ship can also wait for a tide that no dredging would spare her, or for a wind that three tugs can't hold. The report lists those two separately, so that they don't inflate the three that the spec names.
 - **Does the game end, and is it saved?** The spec says neither. A game lasts a year, and isn't saved.

@@ -99,7 +99,9 @@ test "idle tugs aren't blamed for a wait that her berth would have caused anyway
   harbor.set_priority(1, :first)
   harbor.station_tug(0, :box_quay)
   harbor.advance(900)
-  expect harbor.charged_in_next(2 * hour, :berth) == 2 * hour
+
+  // Her water lasts until 980.
+  expect harbor.charged_in_next(80, :berth) == 80 and harbor.charged_in_next(40, :mud) == 40
   expect harbor.ledger.current.delay_from(:tugs) == 0
 }
 

@@ -158,6 +158,18 @@ fn find_outbound(visit: Visit, book: Diary, now: Minute, edit reasons: Reasons) 
   none
 }
 
+// Whether tugs are free for a passage in, but for being told too late, and her berth would have
+// stopped her wherever they lay.
+fn are_tugs_blameless(ship: Ship, start: Minute, book: Diary, now: Minute) -> Bool {
+  proved require start % slot == 0 and start > now
+
+  _ = arrange(Passage { ship, way: :inbound, start }, book, 0) catch _ { return false }
+  inbound = Booking { start, crew: [none; tugs.count] }
+  var unused = Reasons()
+  outbound = find_outbound(Visit { ship, inbound }, book, now, edit unused)
+  not book.has_berth_for(Visit { ship, inbound, outbound })
+}
+
 // A visit that starts in at `start`. It has to be over before the berth's next booking.
 fn arrange_visit(
   ship: Ship,
@@ -180,7 +192,11 @@ fn arrange_visit(
     fail Obstacle.berth
   }
 
-  inbound = arrange(Passage { ship, way: :inbound, start }, book, now)
+  inbound = arrange(Passage { ship, way: :inbound, start }, book, now) catch obstacle {
+    if obstacle is :tugs and are_tugs_blameless(ship, start, book, now) { fail Obstacle.berth }
+    fail obstacle
+  }
+
   outbound = find_outbound(Visit { ship, inbound }, book, now, edit reasons)
   visit = Visit { ship, inbound, outbound }
   if not book.has_berth_for(visit) { fail Obstacle.berth }
