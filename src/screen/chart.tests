@@ -28,3 +28,9 @@ test "a ship that's waiting for a berth shows the water that she can't use" {
   draw_ship(edit frame, 0, port, port.calls[1])
   expect frame.text().trim() == "░░░░░░░>>>════<<<"
 }
+
+test "water that will have gone before a ship arrives isn't shown as her chance" {
+  // The last passage on this tide starts at 16:10.
+  deep = ship(:boxes, :box_quay, 1000)
+  expect row_for(Ship { ..deep, arrives: 16 * hour + 20 }).trim().starts_with("·")
+}
