@@ -34,3 +34,33 @@ test "water that will have gone before a ship arrives isn't shown as her chance"
   deep = ship(:boxes, :box_quay, 1000)
   expect row_for(Ship { ..deep, arrives: 16 * hour + 20 }).trim().starts_with("·")
 }
+
+// A ship that isn't booked, and how long the game has run. Ships this deep are short of water for
+// part of a tide.
+data Unbooked { kind: ships.Kind, berth: fairway.Berth, depth: Deep, arrival_slot: u8, now: Early }
+type Deep = Int where 700 <= it <= 1250
+type Early = Int where 0 <= it < 2 * day
+
+// What an hour's cell has to show, going by the passages that she could still start in it.
+fn fair_glyph(caller: Ship, port: Harbor, from: Minute) -> Char {
+  leaves = caller.arrives + 2 * day
+  if from >= leaves {
+    return if from - leaves < hour { 'x' } else { ' ' }
+  }
+
+  passages = List
+    .filled_by(6, index => Passage { ship: caller, way: :inbound, start: from + 10 * index })
+    .filter(wanted => caller.arrives <= wanted.start < leaves and port.now < wanted.start + 10)
+  if passages.any(wanted => wanted.has_water(port.diary.seabed)) { return '░' }
+  if passages.any(wanted => wanted.has_tide()) { '·' } else { ' ' }
+}
+
+test "each hour shows the best of the passages that a ship could start in it" (drawn: Unbooked) {
+  arrives = slot * Int(drawn.arrival_slot)
+  caller = Ship { ..ship(drawn.kind, drawn.berth, drawn.depth), arrives }
+  var port = harbor_with([]), frame = Frame.new((left + 101, 1))
+  port.advance(drawn.now)
+  draw_ship(edit frame, 0, port, Call { ship: caller })
+  expect frame.text().trim_end().pad_end(left + 100).char_list()[left..]
+    == List.filled_by(100, column => fair_glyph(caller, port, (drawn.now / 60 + column) * 60))
+}

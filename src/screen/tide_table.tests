@@ -1,3 +1,4 @@
+import ../fairway
 import ../samples { harbor_with }
 
 // The table's cells for each day, as it's drawn at `now`.
@@ -13,4 +14,26 @@ test "water that has gone isn't shown as a chance" {
   query = Query { depth: 1000, berth: :box_quay }
   expect cells_at(16 * hour + 19, query)[0][32] == '░'
   expect cells_at(16 * hour + 20, query)[0][32] == '·'
+}
+
+// Ships this deep are short of water for part of a tide.
+data Reading { depth: Deep, berth: fairway.Berth, now: Early }
+type Deep = Int where 700 <= it <= 1250
+type Early = Int where 0 <= it < 2 * day
+
+test "each half hour shows the best of the passages that could still start in it" (drawn: Reading) {
+  caller = samples.ship(:coaster, drawn.berth, drawn.depth)
+  seabed = harbor_with([]).diary.seabed
+  rows = cells_at(drawn.now, Query { depth: drawn.depth, berth: drawn.berth })
+  expect rows.size == 16
+  for row, cells in rows {
+    expect cells == List.filled_by(48, column => {
+      from = (drawn.now / day + row) * day + 30 * column
+      passages = List
+        .filled_by(3, index => Passage { ship: caller, way: :inbound, start: from + 10 * index })
+        .filter(wanted => drawn.now < wanted.start + 10)
+      if passages.any(wanted => wanted.has_water(seabed)) { return '░' }
+      if passages.any(wanted => wanted.has_tide()) { '·' } else { ' ' }
+    })
+  }
 }
