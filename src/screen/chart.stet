@@ -7,7 +7,7 @@ import ../fairway { Way }
 import ../harbor { Harbor }
 import ../passage { Passage }
 import ../pilot
-import ../ships { slot }
+import ../ships { Ship, slot }
 import ../tide
 import ./paint { bold, ink }
 
@@ -57,12 +57,22 @@ pub fn draw_legend(edit frame: Frame, first_column: Int, row: Int, chances: [Cha
   }
 }
 
-// The best that any passage starting in this hour can do. Slots that are past don't count.
-fn chance(harbor: Harbor, caller: Call, way: Way, from: Minute) -> Chance {
+// The slots from one minute to just before another, apart from those that are over.
+pub fn coming_slots(from: Minute, until: Int, now: Minute) -> List<Minute> {
+  var starts = List<Minute>()
+  for start in from.round_up(slot)..until by slot {
+    if start + slot > now { starts.push(start) }
+  }
+
+  starts
+}
+
+// The best of the passages that she could start in this hour.
+fn chance(harbor: Harbor, ship: Ship, way: Way, from: Minute) -> Chance {
+  until = if way is :inbound { min(from + hour, ship.gives_up_at()) } else { from + hour }
   var best = Chance.too_low
-  for start in from..from + hour by slot {
-    if start + slot <= harbor.now { continue }
-    wanted = Passage { ship: caller.ship, way, start }
+  for start in coming_slots(max(from, ship.arrives), until, harbor.now) {
+    wanted = Passage { ship, way, start }
     found: Chance = match pilot.natural_obstacle(wanted, harbor.diary) {
       none => return :open
       some(:wind) => :too_windy
@@ -97,7 +107,7 @@ fn ship_cell(harbor: Harbor, caller: Call, booked: Visit?, from: Minute) -> (Str
     return (if from < ship.gives_up_at() + hour { "x" } else { " " }, bold(paint.alarm))
   }
 
-  offered = chance(harbor, caller, way, from)
+  offered = chance(harbor, ship, way, from)
   (offered.glyph, offered.style)
 }
 

@@ -1,5 +1,4 @@
 import ../samples { blowing, calm, harbor_with, ship }
-import ../ships { Ship }
 import ../weather { Weather }
 
 // The chart's row for a ship that arrives in its eleventh hour.
@@ -33,6 +32,15 @@ test "water that will have gone before a ship arrives isn't shown as her chance"
   // The last passage on this tide starts at 16:10.
   deep = ship(:boxes, :box_quay, 1000)
   expect row_for(Ship { ..deep, arrives: 16 * hour + 20 }).trim().starts_with("·")
+}
+
+test "a ship that's shut in at her berth doesn't give up, and her chances out go on" {
+  var port = Harbor.new(6), frame = Frame.new((left + 25, 1))
+  port.advance(26 * day)
+  juno = port.calls.first_where(caller => caller.ship.name() == "Juno") else panic("she's in")
+  draw_ship(edit frame, 0, port, juno)
+  expect port.stage(juno.ship) is :ready and port.now > juno.ship.gives_up_at()
+  expect frame.text().count("·") > 12
 }
 
 // A ship that isn't booked, and how long the game has run. Ships this deep are short of water for

@@ -33,7 +33,8 @@ fn trial(query: Query, start: Minute) -> Passage {
 }
 
 fn chance(harbor: Harbor, query: Query, from: Minute) -> Chance {
-  passages = List.filled_by(minutes_per_column / slot, index => trial(query, from + index * slot))
+  starts = chart.coming_slots(from, from + minutes_per_column, harbor.now)
+  passages = starts.map(start => trial(query, start))
   if passages.any(passage => passage.has_water(harbor.diary.seabed)) { return :open }
   if passages.any(passage => passage.has_tide()) { :too_muddy } else { :too_low }
 }
@@ -43,9 +44,7 @@ fn draw_day(edit frame: Frame, row: Int, harbor: Harbor, query: Query, midnight:
   frame.put(left - 1, row, "│", ink(paint.faint))
   frame.put(right - 1, row, "│", ink(paint.faint))
   for column in 0..day / minutes_per_column {
-    from = midnight + column * minutes_per_column
-    if from + minutes_per_column <= harbor.now { continue }
-    offered = chance(harbor, query, from)
+    offered = chance(harbor, query, midnight + column * minutes_per_column)
     frame.put(left + column, row, offered.glyph, offered.style)
   }
 
