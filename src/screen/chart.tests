@@ -34,6 +34,11 @@ test "water that will have gone before a ship arrives isn't shown as her chance"
   expect row_for(Ship { ..deep, arrives: 16 * hour + 20 }).trim().starts_with("·")
 }
 
+test "mud isn't shown as all that's in a ship's way, if a gale would stop her too" {
+  row = row_for(ship(:boxes, :box_quay, 1000), blowing(:northwest, 40))
+  expect row.contains("w") and not row.contains("·")
+}
+
 test "a ship that's shut in at her berth doesn't give up, and her chances out go on" {
   var port = Harbor.new(6), frame = Frame.new((left + 25, 1))
   port.advance(26 * day)
