@@ -53,6 +53,7 @@ test "a ship that's shut in at her berth doesn't give up, and her chances out go
 data Unbooked { kind: ships.Kind, berth: fairway.Berth, depth: Deep, arrival_slot: u8, now: Early }
 type Deep = Int where 700 <= it <= 1250
 type Early = Int where 0 <= it < 2 * day
+type Winds = List<weather.Wind> where 1 <= it.size <= 6
 
 // What an hour's cell has to show, going by the passages that she could still start in it.
 fn fair_glyph(caller: Ship, port: Harbor, from: Minute) -> Char {
@@ -64,14 +65,21 @@ fn fair_glyph(caller: Ship, port: Harbor, from: Minute) -> Char {
   passages = List
     .filled_by(6, index => Passage { ship: caller, way: :inbound, start: from + 10 * index })
     .filter(wanted => caller.arrives <= wanted.start < leaves and port.now < wanted.start + 10)
-  if passages.any(wanted => wanted.has_water(port.diary.seabed)) { return '░' }
-  if passages.any(wanted => wanted.has_tide()) { '·' } else { ' ' }
+  held = passages.filter(wanted => wanted.tugs_needed(port.diary.weather).all(need => need <= 3))
+  if held.any(wanted => wanted.has_water(port.diary.seabed)) { return '░' }
+
+  // Only mud is in the way if dredging would give her a passage.
+  if held.any(wanted => wanted.has_tide()) { return '·' }
+  if passages.any(wanted => wanted.has_tide()) { 'w' } else { ' ' }
 }
 
-test "each hour shows the best of the passages that a ship could start in it" (drawn: Unbooked) {
+test "each hour shows the best passage that a ship could start in it" (
+  drawn: Unbooked,
+  winds: Winds,
+) {
   arrives = slot * Int(drawn.arrival_slot)
   caller = Ship { ..ship(drawn.kind, drawn.berth, drawn.depth), arrives }
-  var port = harbor_with([]), frame = Frame.new((left + 101, 1))
+  var port = harbor_with([], Weather.hourly(winds)), frame = Frame.new((left + 101, 1))
   port.advance(drawn.now)
   draw_ship(edit frame, 0, port, Call { ship: caller })
   expect frame.text().trim_end().pad_end(left + 100).char_list()[left..]
