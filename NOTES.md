@@ -36,6 +36,7 @@
 - A ship that misses her water because of mud, wind or tugs charges the low tide that follows to the same cause.
 - That lasts one tide. A cause keeps the blame for 13 hours from the start of the last ten minutes in which it stopped her itself, at anchor or at the berth, and across a month's end. A wait that starts 13 hours or more after that is charged as if she had only just begun to wait.
 - A cell of the tide chart shows the best of the passages that the ship could start in that hour, from her arrival until she gives up. The ten minutes that are under way still count, there and in the tide table. Her `x` is in the first whole hour after she has gone.
+- The chart says that only mud is in the way just when dredging would give her water in a wind that the tugs can hold. Where mud and wind both stop her, it shows the wind, though the report charges the mud. Neither it nor the tide table allows for other ships, and the table doesn't allow for wind.
 - A waiting ship's row names the cause that her latest ten minutes were charged to. Its hours are all that she has waited, for any cause.
 - A wait costs about 1% of the ship's dues an hour, even if she gives up in the end. A tug costs $2 for each minute that she runs without a ship, even to a new station. Upkeep is $80,000 at each month's end, and the purse starts at $150,000.
 - The clock stops on every page but the harbor's, and while the window is too small.

@@ -27,6 +27,11 @@ spec fn sets_off_after(crew: Crew, now: Minute) -> Bool {
   }
 }
 
+// Whether she'd need more tugs than the harbor has.
+pub fn is_too_windy(wanted: Passage, book: Diary) -> Bool {
+  wanted.tugs_needed(book.weather).any(need => need > tugs.count)
+}
+
 // What the water and the wind have against a passage, whatever else is booked.
 pub fn natural_obstacle(wanted: Passage, book: Diary) -> Obstacle? {
   // She's turned down for depth if, and only if, she'd run aground.
@@ -44,7 +49,7 @@ pub fn natural_obstacle(wanted: Passage, book: Diary) -> Obstacle? {
     return if wanted.has_tide() { :mud } else { :tide }
   }
 
-  if wanted.tugs_needed(book.weather).any(need => need > tugs.count) { return :wind }
+  if is_too_windy(wanted, book) { return :wind }
   none
 }
 

@@ -40,11 +40,11 @@ pub fn draw_tide(edit frame: Frame, height: Int, now: Minute) {
   frame.put(left - 3, height - 1, "0m", ink(paint.faint))
 }
 
-// What an hour offers a ship, from worst to best.
+// What an hour offers a ship, from worst to best. Mud is better than wind, since it can be dredged.
 pub table Chance | glyph: Str | style: Style                      | meaning: Str {
   too_low        | " "        | ink(paint.faint)                  | "the tide is too low"
-  too_muddy      | "·"        | bold(paint.mud)                   | "only mud is in the way"
   too_windy      | "w"        | bold(paint.wind)                  | "too much wind"
+  too_muddy      | "·"        | bold(paint.mud)                   | "only mud is in the way"
   open           | "░"        | ink(paint.open, paint.open_water) | "enough water"
 }
 
@@ -76,7 +76,7 @@ fn chance(harbor: Harbor, ship: Ship, way: Way, from: Minute) -> Chance {
     found: Chance = match pilot.natural_obstacle(wanted, harbor.diary) {
       none => return :open
       some(:wind) => :too_windy
-      some(:mud) => :too_muddy
+      some(:mud) => if pilot.is_too_windy(wanted, harbor.diary) { :too_windy } else { :too_muddy }
       else => :too_low
     }
 
