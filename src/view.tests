@@ -204,6 +204,10 @@ test "tugs that stopped a ship in April aren't charged in May" {
   expect hours_in(may)[..3] == ["2,368", "4,704", "0"]
 }
 
+test "the report's advice is whole, even after a thousand hours at one berth" {
+  expect line_with(report_when_idle(4, 1), "ships out").ends_with("sooner.")
+}
+
 test "the report takes from the tugs just the hours that came over a tide later" {
   hours = hours_in(report_when_idle(2, 1))
   expect hours[0] == "1,256" and hours[2] == "107"
