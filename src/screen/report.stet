@@ -27,7 +27,7 @@ fn hours(minutes: Int) -> Text { "{((minutes + hour / 2) / hour).with_commas()} 
 fn advice(worst: Cause, minutes: Int) -> Text {
   match worst {
     :mud(channel) => "{channel.title} was worst, at {hours(minutes)}. Dredge it."
-    :berth(berth) => "{berth.title} was worst, at {hours(minutes)}. Get its ships out sooner."
+    :berth(berth) => "{berth.title} was worst, at {hours(minutes)}. Get ships out sooner."
     :tugs(berth) => "{berth.title} was worst, at {hours(minutes)}. Station a tug nearer."
     :tide => "Too little water even over bare rock."
     :wind => "More crosswind than three tugs can hold."
