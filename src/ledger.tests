@@ -39,3 +39,10 @@ test "two months running in debt end the game, and so does the twelfth" {
   expect ending_after([-1, 0, -1]) is none and ending_after([5, -1, -1]) == :dismissed
   expect ending_after([1; 11]) is none and ending_after([1; 12]) == :year_complete
 }
+
+test "each title starts at its own purse" {
+  expect [199_999, 200_000, 449_999].map(purse => title_for(purse))
+    == ["Mudlark", "Dock Hand", "Dock Hand"]
+  expect title_for(450_000) == "Harbor Master" and title_for(699_999) == "Harbor Master"
+  expect title_for(700_000) == "Admiral of the Tides"
+}

@@ -85,3 +85,17 @@ test "each hour shows the best passage that a ship could start in it" (
   expect frame.text().trim_end().pad_end(left + 100).char_list()[left..]
     == List.filled_by(100, column => fair_glyph(caller, port, (drawn.now / 60 + column) * 60))
 }
+
+test "the tide's curve is tallest in the hour of high water, and lowest in that of low water" {
+  var frame = Frame.new((left + 13, 3))
+  draw_tide(edit frame, 3, 0)
+  rows = frame.text().lines().map(line => line.pad_end(frame.columns).char_list())
+  eighths = List.filled_by(12, column => {
+    rows.sum(row => " ▁▂▃▄▅▆▇█".char_list().find(row[left + column]) else panic("it's a block"))
+  })
+
+  heights = List.filled_by(12 * hour, minute => tide.height(minute))
+  expect heights.find_max_by(height => height) is some(high)
+    and eighths[high / hour] == eighths.max()
+  expect heights.find_min_by(height => height) is some(low) and eighths[low / hour] == eighths.min()
+}

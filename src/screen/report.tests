@@ -15,3 +15,22 @@ fn delay_lines(delays: [(Cause, Minutes)]) -> List<Text> {
 test "every line about delays fits the smallest window" (delays: List<(Cause, Minutes)>) {
   for line in delay_lines(delays) { expect line.char_count() <= 80 }
 }
+
+test "each kind of delay has its own worst place and advice below it" {
+  lines = delay_lines([
+    (:mud(:bar), 60),
+    (:mud(:narrows), 120),
+    (:berth(:car_pier), 180),
+    (:tugs(:box_quay), 240),
+    (:tide, 300),
+    (:wind, 360),
+  ])
+
+  expect [2, 4, 6, 8, 10].map(row => "{lines[row].trim()}") == [
+    "Narrows was worst, at 2 h. Dredge it.",
+    "Car Pier was worst, at 3 h. Get ships out sooner.",
+    "Box Quay was worst, at 4 h. Station a tug nearer.",
+    "Too little water even over bare rock.",
+    "More crosswind than three tugs can hold.",
+  ]
+}

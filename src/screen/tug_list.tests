@@ -1,0 +1,14 @@
+import ../samples { harbor_with, ship }
+
+test "each tug's and berth's row shows the ship that has booked it" {
+  port = harbor_with([ship(:coaster, :town_quay), ship(:coaster, :box_quay, id: 1)])
+  var frame = Frame.new((chart.left + 25, 8))
+  draw(edit frame, App { seed: 0, harbor: port })
+
+  // The ships start in at 10:00, and Mabel sets off from the Box Quay at 10:50.
+  rows = frame.text().lines().map(line => {
+    "{line.replace("▸", " ").pad_end(frame.columns)[chart.left + 10..].trim_end()}"
+  })
+
+  expect rows == ["", "BB    BB", " AA    A", "", "BBBBBBB", "", "", "AAAAAAAA"]
+}
