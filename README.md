@@ -45,7 +45,7 @@ A ship pays her dues when she has sailed. You pay her for each hour that she wai
 - When the pilot weighs a passage's water and wind, he names the tide only if there'd be too little water even over bare rock, and mud for any other lack of water. If she has water, he names the wind exactly when three tugs wouldn't do.
 - When the cause of a ship's ten minutes of waiting is chosen, it's either what the pilot found in her way, or the cause that she had already, if that's on record as having stopped her less than 13 hours before. Entering it in the books adds ten minutes to that cause, and to no other.
 - Each month opens with the starting purse, plus all the dues on the books, less all the costs. Each entry changes the purse by just its own amount, and a closed month never changes.
-- A month's four kinds of cost add up to its costs, and its five kinds of delay to its whole delay.
+- A month's four kinds of cost add up to its costs, and the minutes of its five kinds of delay to its whole delay. The report rounds those to hours.
 
 ## Where the proofs stop
 - They take as given the tide, the rate of silting, the routes, the distances that tugs run, and how much of a wind blows across a channel. Those are tested.
@@ -59,7 +59,7 @@ A lookout in the tests watches harbors minute by minute, through gales, neaps an
 - For every ten minutes that a ship waits, he gets a second opinion from a slow model of the rules in NOTES.md. It has to find something in her way, and the same thing as the pilot. Her row and the books may only blame what it has found in the last 13 hours. The model shares the pilot's ranking of ships, which has tests of its own.
 - A purser keeps his own books from what the lookout sees, and compares the dues, each cost and the purse every ten minutes.
 
-Other tests check that blame isn't dropped early, read the screens, and play whole years to check that good judgment pays.
+Every cell of the tide table, and of the chart of a ship that isn't booked, is compared with the passages that could start in it, for ships, times and winds drawn at random. Other tests check that blame isn't dropped early, read the screens, and play whole years to check that good judgment pays.
 
 ## The code
 | In src/ | What it has |
