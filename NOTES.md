@@ -2,7 +2,7 @@
 
 ## Open questions about the spec
 - **Should a berth have to be free before a ship's tug may set off?** It does now, so a ship whose tug has far to run waits for an empty berth. That wait goes to the berth, or to the tugs if the pilot plans again too late to send one. With seed 1, Lodestar's berth is free from 16:00 on 3 April, and she's charged to tugs until 16:50 and then to the berth. Booking a berth from the ship's own start would end that, but would change bookings and money, and the figures given for seed 1 include it.
-- **Should a berth be charged for the low tide after it made a ship miss her water?** Only mud, wind and tugs are now. So that wait goes to mud or the tide, and is up to about 5% of their hours in a dredged harbor. Charging the berth would change the figures given for seeds 1, 2 and 6.
+- **Should a berth be charged for the low tide after it made a ship miss her water?** Only mud, wind and tugs are now. So that wait goes to mud or the tide, and is up to about 5% of their hours in a dredged harbor. The figures given for seeds 1, 2 and 6 follow today's rule.
 - **Should the pilot bring in a ship that has no way out?** He does, a few times a game. Her row is red, but the player can't refuse her. She may hold her berth for weeks, and the ships behind her are charged to the berth, though only dredging would help. He could leave her at anchor instead.
 - **May two ships in port share a name?** There are 52 names and 26 letters, used in turn. So a ship that's shut in for a week shares her letter on the map, and after two weeks her name. Names in use could be skipped, but they'd then depend on how the harbor is run.
 - **How many tugs?** The title says three, and the player only stations them. So there are always three, and none can be bought.
@@ -42,6 +42,6 @@
 - A cell of the tide chart shows the best of the passages that the ship could start in that hour, from her arrival until she gives up. The ten minutes that are under way still count, there and in the tide table. Her `x` is in the first whole hour after she has gone.
 - The chart says that only mud is in the way just when dredging would give her water in a wind that the tugs can hold. Where mud and wind both stop her, it shows the wind, though the report charges the mud. Neither it nor the tide table allows for other ships, and the table doesn't allow for wind.
 - A waiting ship's row names the cause that her latest ten minutes were charged to. Its hours are all that she has waited, for any cause.
-- Ten minutes of waiting cost a 600th of the ship's dues, rounded up to a dollar, even if she gives up in the end. That's about 1% an hour, and nearly 2% for the cheapest coasters. A tug costs $2 for each minute that she runs without a ship, even to a new station. Upkeep is $80,000 at each month's end, and the purse starts at $150,000.
+- Ten minutes of waiting cost a 600th of the ship's dues, rounded up to a dollar, even if she gives up in the end. That's about 1% an hour, but can be nearly 2% for a coaster. A tug costs $2 for each minute that she runs without a ship, even to a new station. Upkeep is $80,000 at each month's end, and the purse starts at $150,000.
 - The report rounds each line to the nearest hour, so its lines may not add up to its total exactly.
 - The clock stops on every page but the harbor's, and while the window is too small.
