@@ -128,40 +128,41 @@ fn Harbor.charged_in_next(edit self, minutes: Size, obstacle: Obstacle) -> Int {
 }
 
 test "a ship that mud shuts in is charged to tugs for only 13 hours after they last stopped her" {
-  var harbor = Harbor.new(6)
-  harbor.advance(18 * day + 18 * hour + 20)
-  juno = harbor.calls.first_where(caller => caller.ship.name() == "Juno") else panic("she's in")
-  expect juno.reasons[harbor.now] == :tugs and juno.reasons[harbor.now + slot] == :mud
+  var harbor = samples.shut_in()
+  expect harbor.charged_in_next(70, :tugs) == 0
+  reasons = harbor.calls[0].reasons
+  expect reasons[harbor.now] == :tugs and reasons[harbor.now + slot] == :mud
+  expect harbor.charged_in_next(13 * hour, :tugs) == 13 * hour
+  expect harbor.charged_in_next(5 * day, :mud) == 5 * day
+}
 
-  harbor.advance(12 * hour + 50)
-  expect calendar.date(harbor.now) == "20 Apr" and calendar.time_of_day(harbor.now) == "07:10"
-
-  // Other ships are waiting on mud too, so hers shows as a rise in its share.
-  var twin = copy harbor
-  others = twin.charged_in_next(slot, :mud)
-  expect twin.charged_in_next(slot, :mud) == others + slot
-  expect harbor.charged_in_next(slot, :tugs) == slot and harbor.charged_in_next(slot, :tugs) == 0
+test "a ship that loses her way out keeps her berth, and sails when there's water again" {
+  deep = samples.last_before_neaps()
+  var harbor = harbor_with([deep]), lookout = Lookout.new(harbor)
+  lookout.watch(edit harbor, samples.shut_in().now)
+  harbor.meddle(:station(0, :ore_jetty), edit lookout)
+  harbor.meddle(:station(2, :bar), edit lookout)
+  lookout.watch(edit harbor, 8 * day)
+  expect harbor.stage(deep) is :ready and not harbor.diary.has_berth(:box_quay, 0, harbor.now)
+  lookout.watch(edit harbor, day)
+  expect lookout.sailed.has(deep.id)
 }
 
 test "a gale that costs a ship her last high water isn't charged with the days of mud after it" {
-  tall = Ship { ..ship(:boxes, :box_quay, 980), arrives: 4 * day }
-  var harbor = harbor_with([tall])
-  while harbor.stage(tall) is not :working { harbor.advance(slot) }
-  last_chance = List
-      .filled_by(10 * day / slot, index => index * slot)
-      .last_where(
-        start => Passage { ship: tall, way: :outbound, start }.has_water(harbor.diary.seabed)
-      )
-    else panic("she had water to come in")
-
-  // She comes in again in a calm, but it then blows until her last chance has gone.
+  // She comes in a tide sooner than this sample does, and it blows on the sample's last chance.
+  tall = Ship { ..samples.last_before_neaps(), arrives: 4 * day + 12 * hour }
+  last_chance = 5 * day + 19 * hour + 20
   winds = List.filled_by(20 * 24, index => {
-    is_gale = harbor.now < index * hour <= last_chance
+    is_gale = last_chance - 6 * hour < index * hour <= last_chance
     weather.Wind { from: :northwest, knots: if is_gale { 40 } else { 0 } }
   })
 
-  harbor = harbor_with([tall], Weather.hourly(winds))
-  harbor.advance(last_chance)
+  // She loses the tide that she's booked out on, since her tugs are sent elsewhere.
+  var harbor = harbor_with([tall], Weather.hourly(winds))
+  harbor.advance(5 * day + 5 * hour + 20)
+  harbor.station_tug(0, :ore_jetty)
+  harbor.station_tug(2, :bar)
+  harbor.advance(last_chance - harbor.now)
   expect harbor.stage(tall) is :ready and harbor.charged_in_next(slot, :wind) == slot
   expect harbor.charged_in_next(13 * hour - slot, :wind) == 13 * hour - slot
 

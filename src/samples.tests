@@ -1,6 +1,6 @@
 // Ships, weather and harbors for the other tests to use.
 import random
-import ./calendar { hour }
+import ./calendar { day, hour }
 import ./fairway { Berth, Depth }
 import ./harbor { Harbor }
 import ./ships { Kind, Ship, Traffic }
@@ -19,4 +19,17 @@ pub fn harbor_with(callers: [Ship], weather: Weather = calm()) -> Harbor {
   var traffic = Traffic.new(random.new(0))
   while traffic.announce(3 * calendar.month) is not none {}
   Harbor.expecting(callers, weather, traffic)
+}
+
+// She starts in at 05:30 on 6 April. Her only water to sail before the 15th is at 19:20 that day.
+pub fn last_before_neaps() -> Ship { Ship { ..ship(:boxes, :box_quay, 990), arrives: 5 * day } }
+
+// A harbor at 18:10 on 6 April, where that ship has just lost her passage out. Two tugs have been
+// sent to new stations, and can't reach her in time.
+pub fn shut_in() -> Harbor {
+  var harbor = harbor_with([last_before_neaps()])
+  harbor.advance(5 * day + 18 * hour + 10)
+  harbor.station_tug(0, :ore_jetty)
+  harbor.station_tug(2, :bar)
+  harbor
 }

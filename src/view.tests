@@ -204,10 +204,6 @@ test "tugs that stopped a ship in April aren't charged in May" {
   expect hours_in(may)[..3] == ["2,368", "4,704", "0"]
 }
 
-test "the report's advice is whole, even after a thousand hours at one berth" {
-  expect line_with(report_when_idle(4, 1), "ships out").ends_with("sooner.")
-}
-
 test "the report takes from the tugs just the hours that came over a tide later" {
   hours = hours_in(report_when_idle(2, 1))
   expect hours[0] == "1,256" and hours[2] == "107"
@@ -218,15 +214,17 @@ test "the report leaves the blame with a cause for the one tide that follows" {
 }
 
 test "a ship's row names the cause that's being charged, with all the hours that she has waited" {
-  var player = Player { state: App { ..App.new(6), page: :harbor } }
-  player.state.harbor.advance(19 * calendar.day + 7 * calendar.hour + 19)
-  expect line_with(player.press(""), "Juno ").contains(" tugs ")
+  var player = Player { state: App { seed: 0, harbor: samples.shut_in(), page: :harbor } }
+  player.state.harbor.advance(14 * calendar.hour + 9)
+  expect line_with(player.press(""), "Albatross ").contains(" tugs ")
   player.state.harbor.advance(2)
-  expect line_with(player.press(""), "Juno ").contains(" mud ")
+  expect line_with(player.press(""), "Albatross ").contains(" mud ")
 
-  player.state.harbor.advance(26 * calendar.day - player.state.harbor.now)
+  // She waited 5 h 30 min at anchor, and has been ready to sail since noon on 6 April.
+  player.state.harbor.advance(9 * calendar.day - player.state.harbor.now)
   screen = player.press("")
-  expect screen.contains("27 Apr 00:00") and line_with(screen, "Juno ").contains(" mud 197h")
+  expect screen.contains("10 Apr 00:00") and line_with(screen, "Albatross ").contains(" mud 89h")
+  expect screen.contains("In 6 Apr 05:30, but no way out yet!")
 }
 
 test "a report with no delays yet can be read" {

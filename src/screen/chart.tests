@@ -1,4 +1,4 @@
-import ../samples { blowing, calm, harbor_with, ship }
+import ../samples { blowing, calm, harbor_with, ship, shut_in }
 import ../weather { Weather }
 
 // The chart's row for a ship that arrives in its eleventh hour.
@@ -40,11 +40,11 @@ test "mud isn't shown as all that's in a ship's way, if a gale would stop her to
 }
 
 test "a ship that's shut in at her berth doesn't give up, and her chances out go on" {
-  var port = Harbor.new(6), frame = Frame.new((left + 25, 1))
-  port.advance(26 * day)
-  juno = port.calls.first_where(caller => caller.ship.name() == "Juno") else panic("she's in")
-  draw_ship(edit frame, 0, port, juno)
-  expect port.stage(juno.ship) is :ready and port.now > juno.ship.gives_up_at()
+  var port = shut_in(), frame = Frame.new((left + 25, 1))
+  port.advance(4 * day)
+  caller = port.calls[0]
+  draw_ship(edit frame, 0, port, caller)
+  expect port.stage(caller.ship) is :ready and port.now > caller.ship.gives_up_at()
   expect frame.text().count("·") > 12
 }
 

@@ -16,6 +16,13 @@ test "every line about delays fits the smallest window" (delays: List<(Cause, Mi
   for line in delay_lines(delays) { expect line.char_count() <= 80 }
 }
 
+test "the advice is whole, even after a thousand hours at one berth" {
+  var frame = Frame.new((80, 12)), accounts = Accounts { month: Month.april, opening: 0 }
+  accounts.delays[:berth(:ore_jetty)] = 1153 * hour
+  draw_delays(edit frame, 0, accounts)
+  expect frame.text().contains("Ore Jetty was worst, at 1,153 h. Get ships out sooner.")
+}
+
 test "each kind of delay has its own worst place and advice below it" {
   lines = delay_lines([
     (:mud(:bar), 60),

@@ -1,5 +1,5 @@
 import ../calendar { day, hour }
-import ../samples { harbor_with, ship }
+import ../samples { harbor_with, ship, shut_in }
 import ../ships { Ship }
 
 fn is_red(caller: Ship, now: Minute) -> Bool {
@@ -15,8 +15,7 @@ test "a ship is red if she has no way in, and not if she only has to wait" {
 }
 
 test "a ship that's booked in is red if she has no way out" {
-  var port = Harbor.new(6)
-  port.advance(26 * day)
-  juno = port.calls.first_where(caller => caller.ship.name() == "Juno") else panic("she's in")
-  expect port.stage(juno.ship) is :ready and status(port, juno).1 == paint.alarm
+  var port = shut_in()
+  port.advance(each(0, 4 * day))
+  expect port.stage(port.calls[0].ship) is :ready and status(port, port.calls[0]).1 == paint.alarm
 }
