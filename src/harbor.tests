@@ -33,6 +33,21 @@ test "a ship that can't get in gives up after two days" {
   expect harbor.calls.is_empty()
 }
 
+fn Harbor.ship_named(self, name: Str) -> Ship {
+  @calls.first_where(caller => caller.ship.name() == name)?.ship else panic("{name} isn't here")
+}
+
+test "a ship that would have no way out is left at anchor, and gives up" {
+  var harbor = Harbor.new(7)
+  dunlin = harbor.ship_named("Dunlin")
+  while harbor.now < dunlin.gives_up_at() {
+    expect harbor.diary.visit_of(dunlin) is none
+    harbor.advance(slot)
+  }
+
+  expect harbor.calls.all(caller => caller.ship != dunlin)
+}
+
 test "the rules hold in a busy harbor, in a stiff crosswind" {
   var harbor = Harbor { ..Harbor.new(each(1, 2)), diary: Diary.new(blowing(:north, 22)) }
   harbor.replan()
