@@ -3,7 +3,7 @@
 //
 // Ships and tugs move only as the diary says, and only this module can write in it. So its claims
 // are the harbor's safety rules.
-import ./calendar { Minute }
+import ./calendar { Minute, day }
 import ./fairway { Berth, Depth, Point, Way, minutes_per_step, places }
 import ./passage { Passage, stays_afloat }
 import ./seabed { Seabed }
@@ -80,6 +80,12 @@ pub spec fn has_her_tugs(visit: Visit, weather: Weather) -> Bool {
 pub spec fn has_done_her_cargo(visit: Visit, minute: Minute) -> Bool {
   arrival = Passage { ship: visit.ship, way: :inbound, start: visit.inbound.start }
   minute >= arrival.end() + visit.ship.stay
+}
+
+// She's booked to sail within the three days after her cargo is done.
+pub spec fn has_way_out(visit: Visit) -> Bool {
+  arrival = Passage { ship: visit.ship, way: :inbound, start: visit.inbound.start }
+  visit.outbound is some(out) and out.start < arrival.end() + visit.ship.stay + 3 * day
 }
 
 pub spec fn share_no_tug(a: Visit, b: Visit) -> Bool {
@@ -297,6 +303,7 @@ pub spec fn allows(diary: Diary, ship: Ship, way: Way, booking: Booking) -> Bool
 
 pub spec fn allows_visit(diary: Diary, visit: Visit) -> Bool {
   diary.has_berth_for(visit)
+    and has_way_out(visit)
     and allows(diary, visit.ship, :inbound, visit.inbound)
     and if visit.outbound is some(out) {
       allows(diary, visit.ship, :outbound, out) and has_done_her_cargo(visit, out.start)

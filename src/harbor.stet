@@ -2,7 +2,7 @@
 import random
 import ./calendar { Minute, hour }
 import ./call { Call, Stage }
-import ./diary { Diary, respects_begun }
+import ./diary { Diary, has_way_out, respects_begun }
 import ./dredger { Dredger }
 import ./fairway { Channel, Point, Way }
 import ./ledger { Ledger }
@@ -27,6 +27,9 @@ pub type Harbor {
   pub readonly policy: Policy = :earliest,
   traffic: Traffic,
 }
+  // No ship is booked in without being booked out. She can only lose that once she's on her way.
+  claim every visit in @diary.visits { has_way_out(visit) or visit.inbound.begins() <= @now }
+
   // A passage that has begun is never changed, by any order or by the passing of time.
   claim every method {
     respects_begun((old @diary).visits, old @now, @diary.visits, @now)

@@ -52,6 +52,7 @@ pub fn Lookout.watch(edit self, edit harbor: Harbor, minutes: Int) {
     @check_ships(harbor)
     @check_tugs(harbor)
     check_berths(harbor)
+    check_ways_out(harbor)
     @check_begun_bookings(harbor)
     @check_delays(harbor)
     if harbor.now % slot == 0 { @check_money(harbor) }
@@ -123,6 +124,17 @@ fn check_berths(harbor: Harbor) {
   })
 
   expect Set.of(users).size == users.size
+}
+
+// Any ship that could still be left at anchor is booked to sail within three days of her cargo.
+fn check_ways_out(harbor: Harbor) {
+  for visit in harbor.diary.visits {
+    if visit.inbound.begins() <= harbor.now { continue }
+    ship = visit.ship
+    out = visit.outbound else panic("{ship.name()} is booked in with no way out")
+    berthed = visit.inbound.start + 5 * fairway.route(ship.berth, :inbound).size
+    expect 0 <= out.start - (berthed + ship.stay) < 3 * day
+  }
 }
 
 fn Lookout.check_begun_bookings(edit self, harbor: Harbor) {
