@@ -3,7 +3,6 @@
 ## Open questions about the spec
 - **Should a berth have to be free before a ship's tug may set off?** It does now, so a ship whose tug has far to run waits for an empty berth. That wait goes to the berth, or to the tugs if the pilot plans again too late to send one. With seed 1, Lodestar's berth is free from 16:00 on 3 April, and she's charged to tugs until 16:50 and then to the berth. Booking a berth from the ship's own start would end that, but would change bookings and money, and the figures given for seed 1 include it.
 - **Should a berth be charged for the low tide after it made a ship miss her water?** Only mud, wind and tugs are now. So that wait goes to mud or the tide, and is up to about 5% of their hours in a dredged harbor. The figures given for seeds 1, 2 and 6 follow today's rule.
-- **Should the pilot bring in a ship that has no way out?** He does, a few times a game. Her row is red, but the player can't refuse her. She may hold her berth for weeks, and the ships behind her are charged to the berth, though only dredging would help. He could leave her at anchor instead.
 - **May two ships in port share a name?** There are 52 names and 26 letters, used in turn. So a ship that's shut in for a week shares her letter on the map, and after two weeks her name. Names in use could be skipped, but they'd then depend on how the harbor is run.
 - **How many tugs?** The title says three, and the player only stations them. So there are always three, and none can be bought.
 - **Are mud, berths and tugs the only causes of delay?** A ship can also wait for a tide that no dredging would spare her, or for a wind that three tugs can't hold. The report lists those two separately, so that they don't inflate the three that the spec names.
@@ -17,6 +16,7 @@
 5. **A passage that has begun is never changed,** whatever orders I give.
 6. **The report tells the truth.** Every minute that a ship waits is charged to exactly one cause, and the money adds up. No wait is blamed on tugs, wind or mud unless that really stopped the ship in the last 13 hours.
 7. **Dredging never makes a channel shallower, and mud never makes it deeper.**
+8. **The pilot never books a ship in without booking her out,** within the three days after her cargo is done. No priority or policy overrides this.
 
 ## Other rules
 - Every month has 30 days, and the year runs from April to March. Each month has a busy trade, which the report before it announces. Ships get deeper as the year goes on.
@@ -29,14 +29,17 @@
 - A passage has begun once the ship or any of her tugs has set off. A berth is booked from then until the ship has been swung off it again.
 - The pilot rebooks all that hasn't begun every three hours, and whenever a ship is announced, a point is dredged, or a priority, the policy or a station changes. He books departures before arrivals, and doesn't count on dredging that's only ordered.
 - The policy only ranks ships that are within three hours of arriving. A ship that's marked first is ranked ahead however far off she is.
-- The pilot will bring a ship in even if he sees no way out in the three days after her cargo is done. She then holds her berth, and is paid for waiting, until he finds one.
+- If a start would leave a ship no way out, the pilot tries her later ones. If none will do, she waits at anchor and gives up like any other. The three days are the 432 starts from when her cargo is done, so one at exactly 72 hours is too late.
+- Rebooking can take the way out from a ship whose passage in has begun. She then holds her berth, and is paid for waiting, until he finds one. He looks three days ahead for it.
 - A tug finishes the jobs that have begun before she changes station.
 - Dredging is ordered in half meters, down to the rock at most, and costs more the deeper it goes. It's paid for by the hour, even in debt.
 - What stops a ship is what the pilot found when he last planned for her, among the bookings that had begun or that he made before hers. So a half-dug point, or a ship that he books after her, only counts from his next plan.
 - A wait at anchor is charged to the berth if that's booked at any time in the shortest stay that she could make, from starting in to being swung off. So it may be empty while she waits, or hold a ship that mud is keeping there.
-- Otherwise a wait is charged to the tide if there'd be too little water over bare rock, and then to mud, wind or tugs, in that order. It's tugs if too few are free of other jobs and changes of station, and near enough to reach her in time.
+- Otherwise a wait is charged to the tide if there'd be too little water over bare rock, and then to mud or wind, in that order.
+- Otherwise, if she'd have no way out, it goes to what keeps her from sailing, even if the tugs are too busy to bring her in. That's tugs if some passage out in the three days lacks only tugs, else wind if one has water, else mud if one would have water over bare rock, and else the tide. Such mud is put down to the shallowest channel on her route, as it is when she'd have come in.
+- Otherwise it's tugs, if too few are free of other jobs and changes of station, and near enough to reach her in time.
 - Free tugs aren't blamed for being too late to reach her, if her berth is booked at some time from her start until her first passage out would clear it. That wait is the berth's.
-- If none of those stops her, it's the berth again: that's booked at some time from when her first tug would set off to when her first passage out would clear it, or at any later time if the pilot sees no way out.
+- If none of those stops her, it's the berth again: that's booked at some time from when her first tug would set off to when her first passage out would clear it.
 - A ship that misses her water because of mud, wind or tugs charges the low tide that follows to the same cause.
 - That lasts one tide. A cause keeps the blame for 13 hours from the start of the last ten minutes in which it stopped her itself, at anchor or at the berth, and across a month's end. A wait that starts 13 hours or more after that is charged as if she had only just begun to wait.
 - A cell of the tide chart shows the best of the passages that the ship could start in that hour, from her arrival until she gives up. The ten minutes that are under way still count, there and in the tide table. Her `x` is in the first whole hour after she has gone.

@@ -1,6 +1,6 @@
 # Three Tugs and a Tide
 
-A terminal game. You run a shallow port for a year, with three tugs and a dredger. Deep ships need high water, tall ones need extra tugs in a crosswind, and whatever you dredge silts up again. The pilot books every passage. You decide where to dig, where the tugs wait, and who goes first.
+A terminal game. You run a shallow port for a year, with three tugs and a dredger. Deep ships need high water, tall ones need extra tugs in a crosswind, and whatever you dredge silts up again. The pilot books every passage, and only brings in a ship that he can get out again. You decide where to dig, where the tugs wait, and who goes first.
 
     stet build -o tmp/tugs
     tmp/tugs              # a new year of ships and weather
@@ -37,6 +37,9 @@ A ship pays her dues when she has sailed. You pay her for each hour that she wai
 - No berth is booked for two ships in the same minute, and two ships for one berth are never in port together, from starting in to starting out.
 - No ship has two visits booked, or sails before her cargo is done.
 
+**A way out**
+- No ship is booked in without a passage out that starts within three days of when her cargo is done. Whatever order is given, she has one until her passage in begins. After that, rebooking can take it away.
+
 **Passages that have begun**
 - Whatever order is given and however much time passes, a passage that has begun stays booked just as it was, until the ship has stopped and her tugs are home. None is booked that would already have had to begin.
 - Withdrawing bookings and forgetting finished visits both keep the visit of a ship that's at her berth.
@@ -50,12 +53,12 @@ A ship pays her dues when she has sailed. You pay her for each hour that she wai
 ## Where the proofs stop
 - They take as given the tide, the rate of silting, the routes, the distances that tugs run, and how much of a wind blows across a channel. Those are tested.
 - They're about what's booked. That the tugs on the map follow their bookings, and never jump from one place to another, is only tested.
-- A pilot who booked nothing would keep every rule about bookings. That he finds the earliest passage is only tested, and so is that he names a berth or tugs only when they're in her way.
+- A pilot who booked nothing would keep every rule about bookings. That he finds the earliest passage is only tested, and so is that he names a berth or tugs only when they're in her way. So are his refusing a start for lack of a way out only when there's none, and the cause that he names for that.
 - They're about entries once they're made. That the harbor makes the right ones, for each wait, sailing, tug's run and hour of dredging, is only tested. So is carrying a cause from the pilot to the report and her row.
 - They say nothing of a call that panics. The numbers' ranges, and that the pilot has a reason for every slot that a ship waits, are checked as the game runs.
 
 ## What's only tested
-A lookout in the tests watches harbors minute by minute, through gales, neaps and orders given at random. He checks depths, tugs, berths and delays against what he sees.
+A lookout in the tests watches harbors minute by minute, through gales, neaps and orders given at random. He checks depths, tugs, berths, ways out and delays against what he sees.
 - For every ten minutes that a ship waits, he gets a second opinion from a slow model of the rules in NOTES.md. It has to find something in her way, and the same thing as the pilot. Her row and the books may only blame what it has found in the last 13 hours. The model shares the pilot's ranking of ships, which has tests of its own.
 - A purser keeps his own books from what the lookout sees, and compares the dues, each cost and the purse every ten minutes.
 

@@ -28,10 +28,11 @@ fn play(depths: [Int], stations: [Station]) -> Ledger {
   harbor.ledger
 }
 
-test "steady dredging and tugs near the work make a Harbor Master" {
+test "steady dredging and tugs near the work make an Admiral of the Tides" {
   set_time_limit(120s)
   books = play(sensible_depths, sensible_stations)
-  expect books.ending() == :year_complete and ledger.title_for(books.purse()) == "Harbor Master"
+  expect books.ending() == :year_complete
+    and ledger.title_for(books.purse()) == "Admiral of the Tides"
   for accounts in books.closed {
     expect accounts.delay_from(:mud) > 0
       and accounts.delay_from(:berth) > 0

@@ -88,6 +88,11 @@ pub spec fn has_way_out(visit: Visit) -> Bool {
   visit.outbound is some(out) and out.start < arrival.end() + visit.ship.stay + 3 * day
 }
 
+// Only a ship whose passage in has begun can be without a way out.
+pub spec fn strands_nobody(visits: [Visit], now: Minute) -> Bool {
+  every visit in visits { has_way_out(visit) or visit.inbound.begins() <= now }
+}
+
 pub spec fn share_no_tug(a: Visit, b: Visit) -> Bool {
   every tug: TugId, minute: Minute { not (a.holds_tug(tug, minute) and b.holds_tug(tug, minute)) }
 }

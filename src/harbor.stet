@@ -2,7 +2,7 @@
 import random
 import ./calendar { Minute, hour }
 import ./call { Call, Stage }
-import ./diary { Diary, has_way_out, respects_begun }
+import ./diary { Diary, respects_begun, strands_nobody }
 import ./dredger { Dredger }
 import ./fairway { Channel, Point, Way }
 import ./ledger { Ledger }
@@ -28,7 +28,7 @@ pub type Harbor {
   traffic: Traffic,
 }
   // No ship is booked in without being booked out. She can only lose that once she's on her way.
-  claim every visit in @diary.visits { has_way_out(visit) or visit.inbound.begins() <= @now }
+  claim strands_nobody(@diary.visits, @now)
 
   // A passage that has begun is never changed, by any order or by the passing of time.
   claim every method {
@@ -174,11 +174,15 @@ fn Harbor.replan(edit self) {
 
   @diary.withdraw_unbegun(@now)
   for index in queue {
+    invariant strands_nobody(@diary.visits, @now)
+
     edit caller = @calls[index]
     pilot.book_departure(edit @diary, caller.ship, @now, edit caller.reasons)
   }
 
   for index in queue {
+    invariant strands_nobody(@diary.visits, @now)
+
     edit caller = @calls[index]
     if @diary.visit_of(caller.ship) is none {
       pilot.book_visit(edit @diary, caller.ship, @now, edit caller.reasons)

@@ -37,6 +37,22 @@ fn Harbor.ship_named(self, name: Str) -> Ship {
   @calls.first_where(caller => caller.ship.name() == name)?.ship else panic("{name} isn't here")
 }
 
+// Lets a ship wait until she starts in or gives up, and returns what each slot was charged to.
+fn Harbor.wait_at_anchor(edit self, waiting: Ship) -> Map<Minute, ledger.Cause> {
+  var charges = Map<Minute, ledger.Cause>()
+  while @stage(waiting) is :expected | :anchored {
+    start = @now
+    @advance(1)
+    if @calls.first_where(caller => caller.ship == waiting)?.held_by is some(cause) {
+      charges[start] = cause
+    }
+
+    @advance(slot - 1)
+  }
+
+  charges
+}
+
 test "a ship that would have no way out is left at anchor, and gives up" {
   var harbor = Harbor.new(7)
   dunlin = harbor.ship_named("Dunlin")
@@ -46,6 +62,48 @@ test "a ship that would have no way out is left at anchor, and gives up" {
   }
 
   expect harbor.calls.all(caller => caller.ship != dunlin)
+}
+
+test "her wait goes to the mud that would shut her in, unless her berth is taken" {
+  var harbor = Harbor.new(7)
+  charges = harbor.wait_at_anchor(harbor.ship_named("Dunlin")).values()
+  expect charges.size * slot == 48 * hour
+  expect charges.count(cause => cause is :mud(_)) * slot == 43 * hour + 20
+  expect charges.count(cause => cause is :berth(_)) * slot == 4 * hour + 40
+}
+
+test "mud that would shut a ship in is put down to the shallowest channel on her route" {
+  var harbor = Harbor.new(7)
+  dunlin = harbor.ship_named("Dunlin")
+  start = day + 3 * hour + 20
+  expect Passage { ship: dunlin, way: :inbound, start }.has_water(harbor.diary.seabed)
+  depths = [Channel.bar, :narrows, :north_cut, :long_reach].map(channel => {
+    harbor.diary.seabed.least_depth(channel, start)
+  })
+
+  expect depths.min() == depths[2] and harbor.wait_at_anchor(dunlin)[start] == :mud(:north_cut)
+}
+
+test "no priority or policy brings in a ship that has no way out" {
+  var harbor = Harbor.new(7)
+  dunlin = harbor.ship_named("Dunlin")
+  harbor.set_priority(dunlin.id, each(Priority.all))
+  harbor.set_policy(each(Policy.all))
+  _ = harbor.wait_at_anchor(dunlin)
+  expect harbor.stage(dunlin) is :gave_up
+}
+
+test "once dredging has opened a way out, the next plan books her" {
+  var harbor = Harbor.new(7)
+  dunlin = harbor.ship_named("Dunlin")
+  harbor.order_deeper(:long_reach)
+  expect harbor.dredger.orders[0].target == 700
+  while harbor.diary.visit_of(dunlin) is none and harbor.now < 2 * day { harbor.advance(1) }
+
+  visit = harbor.diary.visit_of(dunlin) else panic("she wasn't booked")
+  expect harbor.now == day + 3 * hour and visit.inbound.start == day + 3 * hour + 20
+  harbor.advance(13 * hour)
+  expect harbor.diary.visit_of(dunlin)?.outbound?.start == day + 15 * hour + 50
 }
 
 test "the rules hold in a busy harbor, in a stiff crosswind" {
@@ -167,13 +225,9 @@ test "a gale that costs a ship her last high water isn't charged with the days o
   // She comes in a tide sooner than this sample does, and it blows on the sample's last chance.
   tall = Ship { ..samples.last_before_neaps(), arrives: 4 * day + 12 * hour }
   last_chance = 5 * day + 19 * hour + 20
-  winds = List.filled_by(20 * 24, index => {
-    is_gale = last_chance - 6 * hour < index * hour <= last_chance
-    weather.Wind { from: :northwest, knots: if is_gale { 40 } else { 0 } }
-  })
 
   // She loses the tide that she's booked out on, since her tugs are sent elsewhere.
-  var harbor = harbor_with([tall], Weather.hourly(winds))
+  var harbor = harbor_with([tall], samples.gale_between(last_chance - 6 * hour, last_chance + 1))
   harbor.advance(5 * day + 5 * hour + 20)
   harbor.station_tug(0, :ore_jetty)
   harbor.station_tug(2, :bar)

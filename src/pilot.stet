@@ -1,6 +1,6 @@
 // The harbor pilot, who books each ship the earliest passage that's safe and that he has tugs for.
 import ./calendar { Minute, day }
-import ./diary { Booking, Diary, Visit, allows, leaving_time, respects_begun }
+import ./diary { Booking, Diary, Visit, allows, leaving_time, respects_begun, strands_nobody }
 import ./fairway { Way }
 import ./passage { Passage, stays_afloat }
 import ./ships { Ship, slot }
@@ -13,7 +13,8 @@ pub type Obstacle = mud | berth | tugs | tide | wind
 // What was in a ship's way at each slot that the pilot passed over.
 pub type Reasons = Map<Minute, Obstacle>
 
-// How far he looks for a passage out. A ship that has none waits at her berth until he finds one.
+// How far he looks for a passage out. He brings a ship in only if he finds one. If she then loses
+// it to rebooking, she waits at her berth until he finds another.
 const outlook = 3 * day
 
 spec fn can_be_held(wanted: Passage, book: Diary) -> Bool {
@@ -144,18 +145,27 @@ pub fn ready_to_sail(ship: Ship, start: Minute) -> Minute {
   (Passage { ship, way: :inbound, start }.end() + ship.stay).round_up(slot)
 }
 
-fn find_outbound(visit: Visit, book: Diary, now: Minute, edit reasons: Reasons) -> Booking? {
+// The first passage out for a ship that starts in at `start_in`. `refused` has those that he has
+// turned down since the diary last changed, so he needn't try them again, and he adds to it.
+fn find_outbound(
+  ship: Ship,
+  start_in: Minute,
+  book: Diary,
+  now: Minute,
+  edit refused: Reasons,
+) -> Booking? {
+  spec earliest = first_slot(ready_to_sail(ship, start_in), now)
   claim if result is some(found) {
     found.begins() > now
-      and allows(book, visit.ship, :outbound, found)
-      and diary.has_done_her_cargo(visit, found.start)
+      and allows(book, ship, :outbound, found)
+      and earliest <= found.start <= earliest + outlook - slot
   }
 
-  first = first_slot(ready_to_sail(visit.ship, visit.inbound.start), now)
+  first = first_slot(ready_to_sail(ship, start_in), now)
   for start in first..first + outlook by slot {
-    wanted = Passage { ship: visit.ship, way: :outbound, start }
-    return arrange(wanted, book, now) catch obstacle {
-      reasons[start] = obstacle
+    if refused.has(start) { continue }
+    return arrange(Passage { ship, way: :outbound, start }, book, now) catch obstacle {
+      refused[start] = obstacle
       continue
     }
   }
@@ -163,16 +173,21 @@ fn find_outbound(visit: Visit, book: Diary, now: Minute, edit reasons: Reasons) 
   none
 }
 
+// What keeps a ship from sailing, when every passage out from `ready` on has been refused. It's
+// what stopped the one that came nearest to going.
+fn what_shuts_her_in(ready: Minute, refused: Reasons) -> Obstacle {
+  obstacles = List.filled_by(outlook / slot, index => refused[ready + index * slot])
+  [Obstacle.tugs, :wind, :mud].first_where(obstacle => obstacles.has(obstacle)) else :tide
+}
+
 // Whether tugs are free for a passage in, but for being told too late, and her berth would have
 // stopped her wherever they lay.
-fn are_tugs_blameless(ship: Ship, start: Minute, book: Diary, now: Minute) -> Bool {
-  proved require start % slot == 0 and start > now
+fn are_tugs_blameless(wanted: Passage, outbound: Booking, book: Diary) -> Bool {
+  proved require wanted.start % slot == 0 and wanted.start > 0
 
-  _ = arrange(Passage { ship, way: :inbound, start }, book, 0) catch _ { return false }
-  inbound = Booking { start, crew: [none; tugs.count] }
-  var unused = Reasons()
-  outbound = find_outbound(Visit { ship, inbound }, book, now, edit unused)
-  not book.has_berth_for(Visit { ship, inbound, outbound })
+  _ = arrange(wanted, book, 0) catch _ { return false }
+  inbound = Booking { start: wanted.start, crew: [none; tugs.count] }
+  not book.has_berth_for(Visit { ship: wanted.ship, inbound, outbound })
 }
 
 // A visit that starts in at `start`. It has to be over before the berth's next booking.
@@ -181,7 +196,7 @@ fn arrange_visit(
   start: Minute,
   book: Diary,
   now: Minute,
-  edit reasons: Reasons,
+  edit refused_out: Reasons,
 ) -> Visit {
   proved require start % slot == 0 and start > now
 
@@ -193,29 +208,38 @@ fn arrange_visit(
   }
 
   // A taken berth is reported ahead of any other obstacle, since nothing else would help her.
-  if not book.has_berth(ship.berth, start, ready_to_sail(ship, start) + leaving_time) {
-    fail Obstacle.berth
+  ready = ready_to_sail(ship, start)
+  if not book.has_berth(ship.berth, start, ready + leaving_time) { fail Obstacle.berth }
+
+  wanted = Passage { ship, way: :inbound, start }
+  if natural_obstacle(wanted, book) is some(obstacle) { fail obstacle }
+
+  // This comes before her tugs in, since free ones wouldn't help a ship that has no way out.
+  outbound = find_outbound(ship, start, book, now, edit refused_out)
+    else fail what_shuts_her_in(ready, refused_out)
+
+  crew = best_crew(wanted, book, now) else {
+    fail if are_tugs_blameless(wanted, outbound, book) { Obstacle.berth } else { Obstacle.tugs }
   }
 
-  inbound = arrange(Passage { ship, way: :inbound, start }, book, now) catch obstacle {
-    if obstacle is :tugs and are_tugs_blameless(ship, start, book, now) { fail Obstacle.berth }
-    fail obstacle
-  }
-
-  outbound = find_outbound(Visit { ship, inbound }, book, now, edit reasons)
-  visit = Visit { ship, inbound, outbound }
+  visit = Visit { ship, inbound: Booking { start, crew }, outbound }
   if not book.has_berth_for(visit) { fail Obstacle.berth }
   visit
 }
 
-// Books a ship in and out, if there's a passage in before she gives up.
+// Books a ship both in and out, if he can do so with a start before she gives up. He notes the
+// reasons for her wait at anchor. Those for her wait to sail come from his later plans.
 pub fn book_visit(edit book: Diary, ship: Ship, now: Minute, edit reasons: Reasons) {
   proved require book.visit_of(ship) is none
 
   claim respects_begun((old book).visits, now, book.visits, now)
 
+  // He never books her in without booking her out.
+  claim every visit in book.visits { (old book).visits.has(visit) or diary.has_way_out(visit) }
+
+  var refused_out = Reasons()
   for start in first_slot(ship.arrives, now)..ship.gives_up_at() by slot {
-    visit = arrange_visit(ship, start, book, now, edit reasons) catch obstacle {
+    visit = arrange_visit(ship, start, book, now, edit refused_out) catch obstacle {
       reasons[start] = obstacle
       continue
     }
@@ -227,9 +251,13 @@ pub fn book_visit(edit book: Diary, ship: Ship, now: Minute, edit reasons: Reaso
 // Books a passage out, if the ship has one in and none out.
 pub fn book_departure(edit book: Diary, ship: Ship, now: Minute, edit reasons: Reasons) {
   claim respects_begun((old book).visits, now, book.visits, now)
+  claim if strands_nobody((old book).visits, now) { strands_nobody(book.visits, now) }
 
   index =
     book.visits.find_where(visit => visit.ship.id == ship.id and visit.outbound is none) else return
-  outbound = find_outbound(book.visits[index], book, now, edit reasons) else return
-  book.book_outbound(index, outbound)
+  visit = book.visits[index]
+  var refused = Reasons()
+  found = find_outbound(visit.ship, visit.inbound.start, book, now, edit refused)
+  for start, obstacle in refused { reasons[start] = obstacle }
+  if found is some(outbound) { book.book_outbound(index, outbound) }
 }

@@ -1,5 +1,6 @@
+import ./calendar { hour }
 import ./fairway { Channel }
-import ./samples { blowing, calm, ship }
+import ./samples { blowing, calm, gale_between, last_before_neaps, ship }
 import ./tugs { Fleet, Station, Tug }
 import ./weather { Weather }
 
@@ -111,4 +112,45 @@ test "a withdrawn passage out is booked again" {
   office.book.withdraw_unbegun(800)
   book_departure(edit office.book, visit.ship, office.now, edit office.reasons)
   expect office.book.visits == [visit]
+}
+
+test "a ship waits at anchor until her cargo would be done within three days of a way out" {
+  // Her cargo is done 390 minutes after she starts in.
+  var office = desk(gale_between(16 * hour, 90 * hour))
+  visit = office.booked(ship(:boxes, :box_quay))
+  expect visit.inbound.start == 90 * hour - (3 * day - slot) - 390
+  expect visit.outbound?.start == 90 * hour
+  expect office.reasons.size == 10 and office.reasons.values().all(obstacle => obstacle is :wind)
+}
+
+test "what would shut a ship in is named, even if the tugs are too busy to bring her in" {
+  var calm_office = desk(), office = desk(gale_between(16 * hour, 10 * day))
+  _ = calm_office.booked(ship(:ore, :car_pier, id: 1))
+  _ = office.booked(ship(:ore, :car_pier, id: 1))
+  expect calm_office.ask(ship(:boxes, :box_quay)) is not none
+    and calm_office.reasons[arrival] == :tugs
+  expect office.ask(ship(:boxes, :box_quay)) is none and office.reasons[arrival] == :wind
+}
+
+test "tugs shut a ship in if one passage out lacks only them, though wind stops others" {
+  // She has water to come in from 6780, and to sail from 7590 to 7630 and at 8360.
+  var office = desk(gale_between(7500, 7800))
+  deep = Ship { ..last_before_neaps(), arrives: 6480 }
+  _ = office.booked(Ship { ..ship(:ore, :car_pier, id: 1), arrives: 8300 })
+  expect office.ask(deep) is none and office.reasons[6780] == :tugs
+}
+
+test "wind shuts a ship in if one passage out has water, though mud stops others" {
+  var office = desk(gale_between(8300, 8500))
+  expect office.ask(last_before_neaps()) is none and office.reasons[7530] == :wind
+}
+
+test "the tide shuts a ship in only if no passage out would have water over bare rock" {
+  // The tides are falling off. She has water to come in at 7530, with all the channels just dug.
+  (depth, obstacle) = each((1091, Obstacle.mud), (1092, Obstacle.tide))
+  var office = desk()
+  deep = Ship { ..ship(:grain, :town_quay, depth), arrives: 5 * day, stay: day }
+  for point, place in fairway.places { office.book.dredge(point, place.channel.rock, 5 * day) }
+  expect Passage { ship: deep, way: :inbound, start: 7530 }.has_water(office.book.seabed)
+  expect office.ask(deep) is none and office.reasons[7530] == obstacle
 }

@@ -1,6 +1,6 @@
 // Ships, weather and harbors for the other tests to use.
 import random
-import ./calendar { day, hour }
+import ./calendar { Minute, day, hour }
 import ./fairway { Berth, Depth }
 import ./harbor { Harbor }
 import ./ships { Kind, Ship, Traffic }
@@ -13,6 +13,13 @@ pub fn ship(kind: Kind, berth: Berth, depth: Depth = 400, id: Size = 0) -> Ship 
 pub fn blowing(from: Compass, knots: Knots) -> Weather { Weather.steady(Wind { from, knots }) }
 
 pub fn calm() -> Weather { blowing(:west, 0) }
+
+// A calm month, but for the hours that start in this time. Three tugs can't hold a tall ship then.
+pub fn gale_between(from: Minute, until: Minute) -> Weather {
+  Weather.hourly(List.filled_by(30 * 24, index => {
+    Wind { from: :northwest, knots: if from <= index * hour < until { 40 } else { 0 } }
+  }))
+}
 
 // A harbor where only these ships call, for the first three months.
 pub fn harbor_with(callers: [Ship], weather: Weather = calm()) -> Harbor {

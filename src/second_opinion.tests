@@ -25,22 +25,18 @@ data Inquiry { plan: read Harbor, ship: Ship, ahead: List<Visit>, told: Minute }
 // gone.
 pub fn obstacle(plan: Harbor, ship: Ship, way: Way, start: Minute) -> Obstacle? {
   inquiry = Inquiry { plan, ship, ahead: booked_ahead(plan, ship, way), told: plan.now }
-  if way is :inbound and inquiry.is_berth_booked(start, inquiry.cargo_done(start) + 20) {
-    return :berth
-  }
+  found = inquiry.against(way, start)
+  if way is :outbound { return found }
+  if inquiry.is_berth_booked(start, inquiry.cargo_done(start) + 20) { return :berth }
+  if found is some(:tide | :mud | :wind) { return found }
 
-  set_off = inquiry.set_off_times(way, start) catch found {
-    is_excused = found is :tugs
-      and way is :inbound
-      and inquiry.has_idle_crew(start)
-      and inquiry.is_berth_booked(start, inquiry.berth_cleared(start))
-    return if is_excused { :berth } else { found }
+  until = inquiry.berth_cleared(start) catch shut_in_by { return shut_in_by }
+  set_off = inquiry.set_off_times(way, start) catch _ {
+    is_excused = inquiry.has_idle_crew(start) and inquiry.is_berth_booked(start, until)
+    return if is_excused { :berth } else { :tugs }
   }
-
-  if way is :outbound { return none }
 
   // The rules don't choose between crews with equal running to do, so the pilot may have either.
-  until = inquiry.berth_cleared(start)
   if set_off.any(first => inquiry.is_berth_booked(first, until)) { :berth } else { none }
 }
 
@@ -78,14 +74,23 @@ fn Inquiry.is_berth_booked(self, from: Int, until: Int) -> Bool {
   })
 }
 
-// When she'd be swung off her berth by her first passage out, if she started in at `start`.
+// What there is against a passage, apart from the berth.
+fn Inquiry.against(self, way: Way, start: Minute) -> Obstacle? {
+  _ = @set_off_times(way, start) catch found { return found }
+  none
+}
+
+// When she'd be swung off her berth by her first passage out, if she started in at `start`. If
+// there's none in three days, it fails with what keeps her from sailing.
 fn Inquiry.berth_cleared(self, start: Minute) -> Int {
+  var seen = Set<Obstacle>()
   for out in @cargo_done(start)..@cargo_done(start) + 3 * day by 10 {
-    _ = @set_off_times(:outbound, out) catch _ { continue }
-    return out + 20
+    seen.add(@against(:outbound, out) else return out + 20)
   }
 
-  Int.max_value()
+  if seen.has(:tugs) { fail Obstacle.tugs }
+  if seen.has(:wind) { fail Obstacle.wind }
+  fail if seen.has(:mud) { Obstacle.mud } else { Obstacle.tide }
 }
 
 // Whether tugs could have brought her in, if they'd been told in good time.

@@ -174,15 +174,11 @@ test "the report shows each sum of money beside its own title" {
   expect amount != 0 and shown == paint.money(amount)
 }
 
-// A player who gives no orders, and reads the report after this many months.
-fn report_when_idle(seed: Int, months: Int) -> Text {
-  var player = Player { state: App.new(seed) }, screen = ""
-  for _ in 0..months {
-    _ = player.press("\r4")
-    screen = player.finish_month()
-  }
-
-  screen
+// April's report, for a player who gives no orders.
+fn report_when_idle(seed: Int) -> Text {
+  var player = Player { state: App.new(seed) }
+  _ = player.press("\r4")
+  player.finish_month()
 }
 
 // The hours that a report gives to mud, berths, busy tugs, low tide and wind.
@@ -192,25 +188,25 @@ fn hours_in(screen: Str) -> List<Text> {
   })
 }
 
-test "the report charges weeks of mud to mud, though the ship first missed a tide for want of a tug" {
-  april = report_when_idle(6, 1)
-  expect line_with(april, "Closing purse").contains(" $43,137")
-  expect hours_in(april) == ["1,460", "1,968", "43", "24", "12"]
+test "April's report has no weeks of waiting behind a ship that was brought in with no way out" {
+  (seed, ships, hours, purse) = each(
+    (7, "90 ships sailed. 21 gave up", "1,204 849 39 18 15", " $140,866"),
+    (6, "79 ships sailed. 18 gave up", "785 607 45 29 25", " $143,530"),
+  )
+
+  april = report_when_idle(seed)
+  expect april.contains(ships) and hours_in(april).join(" ") == hours
+  expect line_with(april, "Closing purse").contains(purse)
 }
 
-test "tugs that stopped a ship in April aren't charged in May" {
-  may = report_when_idle(6, 2)
-  expect line_with(may, "Closing purse").contains(" -$274,582")
-  expect hours_in(may)[..3] == ["2,368", "4,704", "0"]
-}
-
-test "the report takes from the tugs just the hours that came over a tide later" {
-  hours = hours_in(report_when_idle(2, 1))
-  expect hours[0] == "1,256" and hours[2] == "107"
+test "the report doesn't blame busy tugs for a ship that mud would have shut in" {
+  april = report_when_idle(2)
+  expect hours_in(april) == ["1,269", "639", "94", "11", "0"]
+  expect line_with(april, "Closing purse").contains(" $151,595")
 }
 
 test "the report leaves the blame with a cause for the one tide that follows" {
-  expect hours_in(report_when_idle(1, 1)) == ["899", "676", "136", "5", "1"]
+  expect hours_in(report_when_idle(1)) == ["899", "676", "136", "5", "1"]
 }
 
 test "a ship's row names the cause that's being charged, with all the hours that she has waited" {
