@@ -44,6 +44,7 @@
 - That lasts one tide. A cause keeps the blame for 13 hours from the start of the last ten minutes in which it stopped her itself, at anchor or at the berth, and across a month's end. A wait that starts 13 hours or more after that is charged as if she had only just begun to wait.
 - A cell of the tide chart shows the best of the passages that the ship could start in that hour, from her arrival until she gives up. The ten minutes that are under way still count, there and in the tide table. Her `x` is in the first whole hour after she has gone.
 - The chart says that only mud is in the way just when dredging would give her water in a wind that the tugs can hold. Where mud and wind both stop her, it shows the wind, though the report charges the mud. Neither it nor the tide table allows for other ships, and the table doesn't allow for wind.
+- The line of a ship that isn't booked says "No way out!" if the pilot's latest plan refused a start for lack of one, and that start is still to come. One that was due in this very minute has gone. Otherwise it says "No way in!". Either way, her tide chart shows her water for coming in.
 - A waiting ship's row names the cause that her latest ten minutes were charged to. Its hours are all that she has waited, for any cause.
 - Ten minutes of waiting cost a 600th of the ship's dues, rounded up to a dollar, even if she gives up in the end. That's about 1% an hour, but can be nearly 2% for a coaster. A tug costs $2 for each minute that she runs without a ship, even to a new station. Upkeep is $80,000 at each month's end, and the purse starts at $150,000.
 - The report rounds each line to the nearest hour, so its lines may not add up to its total exactly.

@@ -12,6 +12,8 @@ pub data Call {
   ship: Ship,
   priority: Priority = :normal,
   reasons: Reasons = Map(),
+  // The last start that the pilot refused for lack of a way out, when he last planned for her.
+  last_dead_end: Minute? = none,
   // What her wait is being charged to, or none if she isn't waiting.
   held_by: Cause? = none,
   // The start of the last slot in which that cause itself stopped her.

@@ -185,7 +185,7 @@ fn Harbor.replan(edit self) {
 
     edit caller = @calls[index]
     if @diary.visit_of(caller.ship) is none {
-      pilot.book_visit(edit @diary, caller.ship, @now, edit caller.reasons)
+      caller.last_dead_end = pilot.book_visit(edit @diary, caller.ship, @now, edit caller.reasons)
     }
   }
 }

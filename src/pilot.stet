@@ -13,6 +13,9 @@ pub type Obstacle = mud | berth | tugs | tide | wind
 // What was in a ship's way at each slot that the pilot passed over.
 pub type Reasons = Map<Minute, Obstacle>
 
+// A start that he refuses because she'd have no way out, and what would keep her from sailing.
+type NoWayOut { obstacle: Obstacle }
+
 // How far he looks for a passage out. He brings a ship in only if he finds one. If she then loses
 // it to rebooking, she waits at her berth until he finds another.
 const outlook = 3 * day
@@ -216,7 +219,7 @@ fn arrange_visit(
 
   // This comes before her tugs in, since free ones wouldn't help a ship that has no way out.
   outbound = find_outbound(ship, start, book, now, edit refused_out)
-    else fail what_shuts_her_in(ready, refused_out)
+    else fail NoWayOut { obstacle: what_shuts_her_in(ready, refused_out) }
 
   crew = best_crew(wanted, book, now) else {
     fail if are_tugs_blameless(wanted, outbound, book) { Obstacle.berth } else { Obstacle.tugs }
@@ -229,7 +232,9 @@ fn arrange_visit(
 
 // Books a ship both in and out, if he can do so with a start before she gives up. He notes the
 // reasons for her wait at anchor. Those for her wait to sail come from his later plans.
-pub fn book_visit(edit book: Diary, ship: Ship, now: Minute, edit reasons: Reasons) {
+//
+// Returns the last start that he refused for lack of a way out.
+pub fn book_visit(edit book: Diary, ship: Ship, now: Minute, edit reasons: Reasons) -> Minute? {
   proved require book.visit_of(ship) is none
 
   claim respects_begun((old book).visits, now, book.visits, now)
@@ -237,15 +242,22 @@ pub fn book_visit(edit book: Diary, ship: Ship, now: Minute, edit reasons: Reaso
   // He never books her in without booking her out.
   claim every visit in book.visits { (old book).visits.has(visit) or diary.has_way_out(visit) }
 
-  var refused_out = Reasons()
+  var refused_out = Reasons(), last_dead_end: Minute? = none
   for start in first_slot(ship.arrives, now)..ship.gives_up_at() by slot {
-    visit = arrange_visit(ship, start, book, now, edit refused_out) catch obstacle {
-      reasons[start] = obstacle
+    visit = arrange_visit(ship, start, book, now, edit refused_out) catch refusal {
+      match refusal {
+        Obstacle(obstacle) => reasons[start] = obstacle
+        NoWayOut(found) => (reasons[start], last_dead_end) = (found.obstacle, start)
+      }
+
       continue
     }
 
-    return book.book(visit)
+    book.book(visit)
+    break
   }
+
+  last_dead_end
 }
 
 // Books a passage out, if the ship has one in and none out.

@@ -17,7 +17,7 @@ fn all_at(station: Station) -> Fleet { [Tug(station); tugs.count] }
 
 fn Desk.ask(edit self, caller: Ship) -> Visit? {
   @reasons = Map()
-  book_visit(edit @book, caller, @now, edit @reasons)
+  _ = book_visit(edit @book, caller, @now, edit @reasons)
   @book.visit_of(caller)
 }
 

@@ -21,6 +21,11 @@ test "a ship with no way in shows why, and when she'll give up" {
   expect row_for(ship(:boxes, :box_quay), blowing(:northwest, 40)) == "w".repeat(48) + "x"
 }
 
+test "a ship with no way out still shows her water for coming in" {
+  gale = samples.gale_between(16 * hour, 30 * day)
+  expect row_for(ship(:boxes, :box_quay), gale) == "░".repeat(5) + "w".repeat(43) + "x"
+}
+
 test "a ship that's waiting for a berth shows the water that she can't use" {
   port = harbor_with([ship(:coaster, :town_quay, id: 1), ship(:coaster, :town_quay, id: 2)])
   var frame = Frame.new((left + 30, 1))

@@ -65,8 +65,11 @@ fn when(minute: Minute) -> Text { "{calendar.date(minute)} {calendar.time_of_day
 
 // A line about the selected ship, and the pilot's plan for her.
 pub fn detail(state: App) -> Text {
-  ship = state.harbor.calls[state.selected_call() else return "No ships are expected."].ship
+  caller = state.harbor.calls[state.selected_call() else return "No ships are expected."]
+  ship = caller.ship
   plan = match state.harbor.diary.visit_of(ship) {
+    none if caller.last_dead_end is some(start) and start > state.harbor.now =>
+      "No way out! She gives up {when(ship.gives_up_at())}."
     none => "No way in! She gives up {when(ship.gives_up_at())}."
     some(visit) if visit.outbound is some(out) =>
       "In {when(visit.inbound.start)}, out {when(out.start)}."

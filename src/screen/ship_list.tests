@@ -1,5 +1,5 @@
 import ../calendar { day, hour }
-import ../samples { harbor_with, ship, shut_in }
+import ../samples { gale_between, harbor_with, ship, shut_in }
 import ../ships { Ship }
 
 fn is_red(caller: Ship, now: Minute) -> Bool {
@@ -18,4 +18,39 @@ test "a ship that's booked in is red if she has no way out" {
   var port = shut_in()
   port.advance(each(0, 4 * day))
   expect port.stage(port.calls[0].ship) is :ready and status(port, port.calls[0]).1 == paint.alarm
+}
+
+fn line_for(port: Harbor, id: Size) -> Text {
+  detail(App { seed: 0, harbor: port, selected_ship: id })
+}
+
+test "a ship that's refused for lack of a way out is red, and her line says so" {
+  port = Harbor.new(7)
+  dunlin = port.calls[3]
+  expect dunlin.ship.name() == "Dunlin" and status(port, dunlin).1 == paint.alarm
+  expect line_for(port, 3).ends_with("No way out! She gives up 3 Apr 04:50.")
+}
+
+test "a ship that never has water to come in has no way in" {
+  port = Harbor.new(11)
+  expect port.calls[1].ship.name() == "Bonny Kate"
+  expect line_for(port, 1).ends_with("No way in! She gives up 3 Apr 02:50.")
+}
+
+test "her line says that there's no way out only while such a start is still to come" {
+  // A gale sets in at 16:00 for good. She can start in until 14:30, and the pilot plans at 15:00.
+  var port = harbor_with([ship(:boxes, :box_quay)], gale_between(16 * hour, 30 * day))
+  port.advance(14 * hour + 29)
+  expect line_for(port, 0).contains("No way out!")
+  port.advance(each(1, hour))
+  expect line_for(port, 0).contains("No way in!") and status(port, port.calls[0]).1 == paint.alarm
+}
+
+test "her line goes by the pilot's latest plan" {
+  // Once the coaster is put first, the berth is taken for every start that the gale leaves her.
+  callers = [ship(:boxes, :box_quay), ship(:coaster, :box_quay, id: 1)]
+  var port = harbor_with(callers, gale_between(16 * hour, 30 * day))
+  expect line_for(port, 0).contains("No way out!")
+  port.set_priority(1, :first)
+  expect line_for(port, 0).contains("No way in!")
 }
