@@ -178,6 +178,18 @@ test "idle tugs aren't blamed for a wait that her berth would have caused anyway
   expect harbor.ledger.current.delay_from(:tugs) == 0
 }
 
+test "free tugs aren't blamed for not setting off while her berth was still taken" {
+  // Her berth is free from 16:00 on 3 April, but a tug would have had to set off before that. At
+  // 17:20 the tugs are really busy, with Kittiwake and Nereid.
+  var harbor = Harbor.new(1)
+  freed = 2 * day + 16 * hour
+  harbor.advance(freed)
+  lodestar = harbor.ship_named("Lodestar")
+  charges = harbor.wait_at_anchor(lodestar).values()
+  expect charges[..8].all(cause => cause == :berth(:box_quay)) and charges[8] == :tugs(:box_quay)
+  expect harbor.stage(lodestar) is :inbound and harbor.now == freed + 90
+}
+
 test "a tide that's missed for want of tugs is charged to the tugs" {
   late = Ship { ..ship(:ore, :ore_jetty, 950, id: 2), arrives: 990 }
   expect accounts_after([late]).delay_from(:tugs) == 0
