@@ -425,6 +425,33 @@ test "the rules hold for a tall ship whose berth is kept for another" (crossing:
   lookout.watch(edit harbor, 3 * day)
 }
 
+// A tall ship in a crosswind follows a coaster to her berth.
+data Following { berth: fairway.Berth, depth: Middling, stations: [Station; 3], lag: Lag }
+type Middling = Int where 400 <= it <= 950
+type Lag = Int where 0 <= it <= 60
+
+test "a wait is charged to the same cause, whenever the pilot plans again" (drawn: Following) {
+  set_time_limit(120s)
+  arrives = 10 * hour + slot * drawn.lag
+  tall = Ship { ..ship(:cars, drawn.berth, drawn.depth, id: 1), arrives }
+  var harbor = harbor_with([ship(:coaster, drawn.berth), tall], blowing(:north, 16))
+  for tug, station in drawn.stations { harbor.station_tug(tug, station) }
+  var steady = copy harbor
+  usual = steady.wait_at_anchor(tall)
+
+  // He plans in the last minute before each slot. He may send her sooner, with a nearer tug.
+  harbor.advance(slot - 1)
+  while harbor.stage(tall) is :expected | :anchored {
+    harbor.replan()
+    start = harbor.now + 1
+    harbor.advance(slot)
+    if harbor.calls.first_where(caller => caller.ship == tall)?.held_by is some(cause)
+        and usual.has(start) {
+      expect cause == usual[start]
+    }
+  }
+}
+
 test "the rules hold for two months in a harbor that's left to silt up" {
   set_time_limit(120s)
   var harbor = Harbor.new(each(2, 6)), lookout = Lookout.new(harbor)

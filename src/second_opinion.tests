@@ -31,13 +31,13 @@ pub fn obstacle(plan: Harbor, ship: Ship, way: Way, start: Minute) -> Obstacle? 
   if found is some(:tide | :mud | :wind) { return found }
 
   until = inquiry.berth_cleared(start) catch shut_in_by { return shut_in_by }
-  set_off = inquiry.set_off_times(way, start) catch _ {
-    is_excused = inquiry.has_idle_crew(start) and inquiry.is_berth_booked(start, until)
-    return if is_excused { :berth } else { :tugs }
+  set_off = inquiry.set_off_time(way, start) catch _ {
+    // It's the berth if that would have stopped the crew that he'd pick with time enough.
+    in_good_time = Inquiry { ..inquiry, told: 0 }.set_off_time(way, start) catch _ { return :tugs }
+    return if inquiry.is_berth_booked(in_good_time, until) { :berth } else { :tugs }
   }
 
-  // The rules don't choose between crews with equal running to do, so the pilot may have either.
-  if set_off.any(first => inquiry.is_berth_booked(first, until)) { :berth } else { none }
+  if inquiry.is_berth_booked(set_off, until) { :berth } else { none }
 }
 
 // First comes all that has begun, then the departures by rank, and then whole visits by rank.
@@ -76,7 +76,7 @@ fn Inquiry.is_berth_booked(self, from: Int, until: Int) -> Bool {
 
 // What there is against a passage, apart from the berth.
 fn Inquiry.against(self, way: Way, start: Minute) -> Obstacle? {
-  _ = @set_off_times(way, start) catch found { return found }
+  _ = @set_off_time(way, start) catch found { return found }
   none
 }
 
@@ -93,15 +93,9 @@ fn Inquiry.berth_cleared(self, start: Minute) -> Int {
   fail if seen.has(:mud) { Obstacle.mud } else { Obstacle.tide }
 }
 
-// Whether tugs could have brought her in, if they'd been told in good time.
-fn Inquiry.has_idle_crew(self, start: Minute) -> Bool {
-  _ = Inquiry { ..self, told: 0 }.set_off_times(:inbound, start) catch _ { return false }
-  true
-}
-
-// When the passage would begin with each of the free crews that have least running to do. It fails
-// with what there is against it, apart from the berth.
-fn Inquiry.set_off_times(self, way: Way, start: Minute) -> List<Int> {
+// When the passage would begin, with the free crew that has least running to do. A tie goes to the
+// tugs that come first in the list. It fails with what there is against it, apart from the berth.
+fn Inquiry.set_off_time(self, way: Way, start: Minute) -> Int {
   track = fairway.route(@ship.berth, way).flat_map(point => List.filled(5, point))
   var is_muddy = false, needs = List<Int>()
   for offset, point in track {
@@ -117,8 +111,8 @@ fn Inquiry.set_off_times(self, way: Way, start: Minute) -> List<Int> {
 
   if needs.any(need => need > 3) { fail Obstacle.wind }
   crews = @free_crews(track, needs, start)
-  least = crews.map(crew => crew.running).min() else fail Obstacle.tugs
-  crews.filter(crew => crew.running == least).map(crew => crew.sets_off)
+  picked = crews.min_by(crew => (crew.running, crew.members[..])) else fail Obstacle.tugs
+  picked.sets_off
 }
 
 data FreeCrew { members: List<TugId>, running: Int, sets_off: Int }
