@@ -1,7 +1,6 @@
 # Notes
 
 ## Open questions about the spec
-- **Should a berth have to be free before a ship's tug may set off?** It does now, so a ship whose tug has far to run waits for an empty berth. That wait goes to the berth, or to the tugs if the pilot plans again too late to send one. With seed 1, Lodestar's berth is free from 16:00 on 3 April, and she's charged to tugs until 16:50 and then to the berth. Booking a berth from the ship's own start would end that, but would change bookings and money, and the figures given for seed 1 include it.
 - **Should a berth be charged for the low tide after it made a ship miss her water?** Only mud, wind and tugs are now. So that wait goes to mud or the tide, and is up to about 5% of their hours in a dredged harbor. The figures given for seeds 1, 2 and 6 follow today's rule.
 - **May two ships in port share a name?** There are 52 names and 26 letters, used in turn. So a ship that's shut in for a week shares her letter on the map, and after two weeks her name. Names in use could be skipped, but they'd then depend on how the harbor is run.
 - **How many tugs?** The title says three, and the player only stations them. So there are always three, and none can be bought.
@@ -25,8 +24,8 @@
 - Passages start on the ten minutes. Ships pass each other and the dredger freely, and tugs can run at any tide.
 - High water comes later the further in you go, by up to 42 minutes.
 - A ship needs one or two tugs near her berth. A tall one needs one more wherever the wind across the channel is 16 knots or more, and two more from 26.
-- The pilot picks the free tugs that have least running to do. The first stays from when the ship first needs a tug to when she last does, the second likewise for two, and so on. Each goes back to her station after each job.
-- A passage has begun once the ship or any of her tugs has set off. A berth is booked from then until the ship has been swung off it again.
+- The pilot picks the free tugs that have least running to do, and a tie goes to those that are first in the list. The first stays from when the ship first needs a tug to when she last does, the second likewise for two, and so on. Each goes back to her station after each job.
+- A passage has begun once the ship or any of her tugs has set off. A berth is booked from then until the ship has been swung off it again, so it has to be free before her tug sets off.
 - The pilot rebooks all that hasn't begun every three hours, and whenever a ship is announced, a point is dredged, or a priority, the policy or a station changes. He books departures before arrivals, and doesn't count on dredging that's only ordered.
 - The policy only ranks ships that are within three hours of arriving. A ship that's marked first is ranked ahead however far off she is.
 - If a start would leave a ship no way out, the pilot tries her later ones. If none will do, she waits at anchor and gives up like any other. The three days are the 432 starts from when her cargo is done, so one at exactly 72 hours is too late.
@@ -38,7 +37,7 @@
 - Otherwise a wait is charged to the tide if there'd be too little water over bare rock, and then to mud or wind, in that order.
 - Otherwise, if she'd have no way out, it goes to what keeps her from sailing, even if the tugs are too busy to bring her in. That's tugs if some passage out in the three days lacks only tugs, else wind if one has water, else mud if one would have water over bare rock, and else the tide. Such mud is put down to the shallowest channel on her route, as it is when she'd have come in.
 - Otherwise it's tugs, if too few are free of other jobs and changes of station, and near enough to reach her in time.
-- Free tugs aren't blamed for being too late to reach her, if her berth is booked at some time from her start until her first passage out would clear it. That wait is the berth's.
+- When free tugs are only too late to reach her, take the crew that the pilot would have picked with time enough. If her berth is booked at any time from when the first of them would have set off until her first passage out would clear it, the wait is the berth's. Otherwise it's the tugs'.
 - If none of those stops her, it's the berth again: that's booked at some time from when her first tug would set off to when her first passage out would clear it.
 - A ship that misses her water because of mud, wind or tugs charges the low tide that follows to the same cause.
 - That lasts one tide. A cause keeps the blame for 13 hours from the start of the last ten minutes in which it stopped her itself, at anchor or at the berth, and across a month's end. A wait that starts 13 hours or more after that is charged as if she had only just begun to wait.

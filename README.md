@@ -62,7 +62,7 @@ A lookout in the tests watches harbors minute by minute, through gales, neaps an
 - For every ten minutes that a ship waits, he gets a second opinion from a slow model of the rules in NOTES.md. It has to find something in her way, and the same thing as the pilot. Her row and the books may only blame what it has found in the last 13 hours. The model shares the pilot's ranking of ships, which has tests of its own.
 - A purser keeps his own books from what the lookout sees, and compares the dues, each cost and the purse every ten minutes.
 
-Every cell of the tide table, and of the chart of a ship that isn't booked, is compared with the passages that could start in it, for ships, times and winds drawn at random. Other tests check that blame isn't dropped early, read the screens, and play whole years to check that good judgment pays.
+Every cell of the tide table, and of the chart of a ship that isn't booked, is compared with the passages that could start in it, for ships, times and winds drawn at random. A tall ship is run twice, with the pilot planning at different times, and her wait has to be charged alike. Other tests check that blame isn't dropped early, read the screens, and play whole years to check that good judgment pays.
 
 ## The code
 | In src/ | What it has |

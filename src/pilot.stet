@@ -183,14 +183,14 @@ fn what_shuts_her_in(ready: Minute, refused: Reasons) -> Obstacle {
   [Obstacle.tugs, :wind, :mud].first_where(obstacle => obstacles.has(obstacle)) else :tide
 }
 
-// Whether tugs are free for a passage in, but for being told too late, and her berth would have
-// stopped her wherever they lay.
-fn are_tugs_blameless(wanted: Passage, outbound: Booking, book: Diary) -> Bool {
-  proved require wanted.start % slot == 0 and wanted.start > 0
+// What to blame when he can't get tugs for a passage in. If free ones are only too late to reach
+// her, it's the berth if that would have stopped the crew that he'd have picked with time enough.
+fn blame_for_no_crew(wanted: Passage, outbound: Booking, book: Diary) -> Obstacle {
+  proved require can_be_held(wanted, book)
 
-  _ = arrange(wanted, book, 0) catch _ { return false }
-  inbound = Booking { start: wanted.start, crew: [none; tugs.count] }
-  not book.has_berth_for(Visit { ship: wanted.ship, inbound, outbound })
+  crew = best_crew(wanted, book, now: 0) else return :tugs
+  visit = Visit { ship: wanted.ship, inbound: Booking { start: wanted.start, crew }, outbound }
+  if book.has_berth_for(visit) { :tugs } else { :berth }
 }
 
 // A visit that starts in at `start`. It has to be over before the berth's next booking.
@@ -221,10 +221,7 @@ fn arrange_visit(
   outbound = find_outbound(ship, start, book, now, edit refused_out)
     else fail NoWayOut { obstacle: what_shuts_her_in(ready, refused_out) }
 
-  crew = best_crew(wanted, book, now) else {
-    fail if are_tugs_blameless(wanted, outbound, book) { Obstacle.berth } else { Obstacle.tugs }
-  }
-
+  crew = best_crew(wanted, book, now) else fail blame_for_no_crew(wanted, outbound, book)
   visit = Visit { ship, inbound: Booking { start, crew }, outbound }
   if not book.has_berth_for(visit) { fail Obstacle.berth }
   visit

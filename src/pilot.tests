@@ -96,6 +96,15 @@ test "a tug isn't booked for a job that she'd already have to be on her way to" 
   expect inbound.start == 710 and inbound.begins() == 605
 }
 
+test "tugs that are too late are blamed, unless the berth was booked when they'd have set off" {
+  // The coaster is swung off at 1010. A tug has to leave 105 minutes before the tall ship starts.
+  var office = desk(blowing(:north, 16), all_at(:town_quay))
+  _ = office.booked(ship(:coaster, :car_pier, id: 1))
+  office.now = 1100
+  expect office.booked(ship(:cars, :car_pier)).inbound.start == 1210
+  expect office.reasons[1110] == :berth and office.reasons[1120] == :tugs
+}
+
 test "a tall ship gets extra tugs in a crosswind, and waits if three aren't enough" {
   var breezy = desk(blowing(:north, 26))
   expect tugs_in(breezy.booked(ship(:boxes, :box_quay)).inbound) == [0, 1, 2]

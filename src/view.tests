@@ -206,7 +206,9 @@ test "the report doesn't blame busy tugs for a ship that mud would have shut in"
 }
 
 test "the report leaves the blame with a cause for the one tide that follows" {
-  expect hours_in(report_when_idle(1)) == ["899", "676", "136", "5", "1"]
+  april = report_when_idle(1)
+  expect hours_in(april) == ["899", "677", "135", "5", "1"]
+  expect line_with(april, "Closing purse").contains(" $172,212")
 }
 
 test "a ship's row names the cause that's being charged, with all the hours that she has waited" {
