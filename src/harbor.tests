@@ -2,6 +2,7 @@ import ./calendar { day }
 import ./lookout { Lookout }
 import ./pilot { Obstacle }
 import ./samples { blowing, calm, harbor_with, ship }
+import ./weather { Wind }
 
 // Each stage that a ship goes through, and the minute when it starts.
 fn story(caller: Ship) -> List<(Stage, Minute)> {
@@ -188,6 +189,27 @@ test "free tugs aren't blamed for not setting off while her berth was still take
   charges = harbor.wait_at_anchor(lodestar).values()
   expect charges[..8].all(cause => cause == :berth(:box_quay)) and charges[8] == :tugs(:box_quay)
   expect harbor.stage(lodestar) is :inbound and harbor.now == freed + 90
+}
+
+test "a berth is still blamed after the ship that held it has gone to sea" {
+  // For the tall ship to start at 1110, a tug has to set off at 1005, and the coaster isn't swung
+  // off until 1010. A squall stops the next starts. The pilot plans at 1080, as the coaster leaves.
+  winds = List.filled_by(48, index => {
+    if index == 20 {
+      Wind { from: :northwest, knots: 40 }
+    } else {
+      Wind { from: :north, knots: 16 }
+    }
+  })
+
+  tall = ship(:boxes, :box_quay, id: 1)
+  var harbor = harbor_with([ship(:coaster, :box_quay), tall], Weather.hourly(winds))
+  for tug in 0..tugs.count { harbor.station_tug(tug, :town_quay) }
+  harbor.advance(1079)
+  expect harbor.calls[1].reasons[1110] == :berth
+  harbor.advance(1)
+  expect harbor.calls.size == 1
+  expect harbor.wait_at_anchor(tall)[1110] == :berth(:box_quay)
 }
 
 test "a tide that's missed for want of tugs is charged to the tugs" {
