@@ -396,6 +396,13 @@ pub fn Diary.forget_finished(edit self, now: Minute) {
     @visits.has(was) or (was.outbound is some(out) and is_over(was.ship, :outbound, out, now))
   }
 
+  // Nor is any booking that could have kept a tug from setting off for a passage that's to come.
+  claim every was in old @visits, tug: TugId, minute: Minute {
+    if minute > now - tugs.longest_run and (was.holds_berth(minute) or was.holds_tug(tug, minute)) {
+      @visits.has(was)
+    }
+  }
+
   @visits.retain(visit => not visit.is_finished(now))
 }
 

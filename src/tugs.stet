@@ -28,8 +28,13 @@ pub table mooring(station: Station) -> Point {
   :town_quay => Berth.town_quay.channel.inner_end()
 }
 
+// From the sea to one of the innermost berths.
+pub const longest_run = 21 * minutes_per_step
+
 // Tugs draw so little that they can run at any tide.
 pub fn running_time(from: Point, to: Point) -> Size {
+  claim result <= longest_run
+
   fairway.steps_between(from, to) * minutes_per_step
 }
 
