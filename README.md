@@ -42,7 +42,7 @@ A ship pays her dues when she has sailed. You pay her for each hour that she wai
 
 **Passages that have begun**
 - Whatever order is given and however much time passes, a passage that has begun stays booked just as it was, until the ship has stopped and her tugs are home. None is booked that would already have had to begin.
-- Withdrawing bookings and forgetting finished visits both keep the visit of a ship that's at her berth.
+- Withdrawing bookings and forgetting finished visits both keep the visit of a ship that's at her berth. No visit is forgotten while it has held a berth or a tug in the last 105 minutes, which is the longest run that a tug can have.
 
 **Delays and money**
 - When the pilot weighs a passage's water and wind, he names the tide only if there'd be too little water even over bare rock, and mud for any other lack of water. If she has water, he names the wind exactly when three tugs wouldn't do.

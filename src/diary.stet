@@ -387,7 +387,8 @@ pub fn Diary.station_tug(edit self, tug: TugId, station: Station, now: Minute) {
   @fleet[tug].send(station, now, @booked_until(tug))
 }
 
-// Forgets the ships that have sailed, once their tugs are home.
+// Forgets the ships that have sailed, once their tugs have been home for a while. Until then, the
+// pilot may have to look back at what kept a tug from setting off.
 pub fn Diary.forget_finished(edit self, now: Minute) {
   claim respects_begun(old @visits, now, @visits, now)
 
@@ -403,10 +404,11 @@ pub fn Diary.forget_finished(edit self, now: Minute) {
     }
   }
 
-  @visits.retain(visit => not visit.is_finished(now))
+  @visits.retain(visit => not visit.is_finished(now - tugs.longest_run))
 }
 
-fn Visit.is_finished(self, now: Minute) -> Bool {
+// Whether she has sailed, and her tugs are home.
+pub fn Visit.is_finished(self, now: Int) -> Bool {
   out = @outbound else return false
   Passage { ship: @ship, way: :outbound, start: out.start }.end() <= now
     and out.crew.all(job => not (job is some(booked) and booked.back > now))

@@ -43,10 +43,10 @@ test "a booking can be withdrawn until its first tug leaves" {
   expect diary.visits.is_empty()
 }
 
-test "a visit is kept until the ship is out and her tugs are home" {
+test "a visit is kept until her tugs have been home for as long as a tug's longest run" {
   var diary = with_one_visit()
-  diary.forget_finished(599)
+  diary.forget_finished(704)
   expect diary.visits.size == 1
-  diary.forget_finished(600)
+  diary.forget_finished(705)
   expect diary.visits.is_empty()
 }

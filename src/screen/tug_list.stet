@@ -6,6 +6,7 @@ import ../calendar { Minute, hour }
 import ../diary { Visit }
 import ../fairway { Berth }
 import ../harbor { Harbor }
+import ../ships { slot }
 import ../tugs { TugId }
 import ./chart
 import ./paint { bold, ink }
@@ -23,7 +24,7 @@ fn status(harbor: Harbor, tug: TugId) -> Text {
 
 // Marks each hour with the ship that holds something for most of it.
 fn draw_bookings(edit frame: Frame, row: Int, harbor: Harbor, holds: fn(Visit, Minute) -> Bool) {
-  visits = harbor.diary.visits
+  visits = harbor.diary.visits.filter(visit => not visit.is_finished(harbor.now / slot * slot))
   for column in 0..chart.hours(frame) {
     start = chart.hour_start(harbor.now, column)
     shares = visits.map(visit => {

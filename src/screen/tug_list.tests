@@ -1,4 +1,4 @@
-import ../samples { harbor_with, ship }
+import ../samples { blowing, harbor_with, ship }
 
 test "each tug's and berth's row shows the ship that has booked it" {
   port = harbor_with([ship(:coaster, :town_quay), ship(:coaster, :box_quay, id: 1)])
@@ -11,4 +11,14 @@ test "each tug's and berth's row shows the ship that has booked it" {
   })
 
   expect rows == ["", "BB    BB", " AA    A", "", "BBBBBBB", "", "", "AAAAAAAA"]
+}
+
+test "a ship's bookings go from the rows once she has sailed and her tugs are home" {
+  // The ship is out at 18:00, and Hector is home from the Bar at 18:10.
+  var port = harbor_with([ship(:boxes, :box_quay)], blowing(:north, 16))
+  (now, is_shown) = each((18 * hour + 9, true), (18 * hour + 10, false))
+  port.advance(now)
+  var frame = Frame.new((chart.left + 25, 8))
+  draw(edit frame, App { seed: 0, harbor: port })
+  expect frame.text().lines()[0].trim_end().ends_with(" A") == is_shown
 }
