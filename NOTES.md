@@ -1,11 +1,8 @@
 # Notes
 
 ## Open questions about the spec
-- **Should a berth be charged for the low tide after it made a ship miss her water?** Only mud, wind and tugs are now. So that wait goes to mud or the tide, and is up to about 5% of their hours in a dredged harbor. The figures given for seeds 1, 2 and 6 follow today's rule.
-- **May two ships in port share a name?** There are 52 names and 26 letters, used in turn. So a ship that's shut in for a week shares her letter on the map, and after two weeks her name. Names in use could be skipped, but they'd then depend on how the harbor is run.
-- **How many tugs?** The title says three, and the player only stations them. So there are always three, and none can be bought.
-- **Are mud, berths and tugs the only causes of delay?** A ship can also wait for a tide that no dredging would spare her, or for a wind that three tugs can't hold. The report lists those two separately, so that they don't inflate the three that the spec names.
-- **Does the game end, and is it saved?** The spec says neither. A game lasts a year, and isn't saved.
+- **Is the top title now too easy?** With no ships stranded, the plain strategy in balance.tests ends seed 1's year with $726,963, over the Admiral's $700,000. The titles stand, as the owner said.
+- **Should a game be saved?** The spec doesn't say. It isn't.
 
 ## Rules that must always hold
 1. **No ship runs aground.** The pilot starts a passage only when the predicted depth is enough at every point, at the time that the ship will be there.
@@ -18,6 +15,15 @@
 8. **The pilot never books a ship in without booking her out,** within the three days after her cargo is done. No priority or policy overrides this.
 
 ## Other rules
+The owner has settled these:
+- A berth must be free before a ship's tug sets off, so she can wait for an empty berth.
+- A berth isn't charged for the low tide after it made a ship miss her water. Mud or the tide really stops her then.
+- The 52 names and 26 letters are used in turn, even if two ships in port then share one.
+- There are always three tugs, and none can be bought.
+- There are five causes of delay. Beside mud, berths and tugs, the report lists a tide that no dredging would spare a ship, and a wind that three tugs can't hold.
+- A game lasts one year. The prices below and the titles stand.
+
+The rest:
 - Every month has 30 days, and the year runs from April to March. Each month has a busy trade, which the report before it announces. Ships get deeper as the year goes on.
 - The seed alone decides the ships and the wind. Forecasts of tide, wind and mud are exact.
 - A ship is announced a day ahead. She needs the same depth in and out, which includes room under her keel. She's always afloat at her berth.
@@ -25,10 +31,10 @@
 - High water comes later the further in you go, by up to 42 minutes.
 - A ship needs one or two tugs near her berth. A tall one needs one more wherever the wind across the channel is 16 knots or more, and two more from 26.
 - The pilot picks the free tugs that have least running to do, and a tie goes to those that are first in the list. The first stays from when the ship first needs a tug to when she last does, the second likewise for two, and so on. Each goes back to her station after each job.
-- A passage has begun once the ship or any of her tugs has set off. A berth is booked from then until the ship has been swung off it again, so it has to be free before her tug sets off.
+- A passage has begun once the ship or any of her tugs has set off. A berth is booked from then until the ship has been swung off it again.
 - The pilot rebooks all that hasn't begun every three hours, and whenever a ship is announced, a point is dredged, or a priority, the policy or a station changes. He books departures before arrivals, and doesn't count on dredging that's only ordered.
 - The policy only ranks ships that are within three hours of arriving. A ship that's marked first is ranked ahead however far off she is.
-- If a start would leave a ship no way out, the pilot tries her later ones. If none will do, she waits at anchor and gives up like any other. The three days are the 432 starts from when her cargo is done, so one at exactly 72 hours is too late.
+- If a start would leave a ship no way out, the pilot tries her later ones. If none will do, she waits at anchor and gives up like any other. A passage out that starts exactly 72 hours after her cargo is done is too late.
 - Rebooking can take the way out from a ship whose passage in has begun. She then holds her berth, and is paid for waiting, until he finds one. He looks three days ahead for it.
 - A tug finishes the jobs that have begun before she changes station.
 - Dredging is ordered in half meters, down to the rock at most, and costs more the deeper it goes. It's paid for by the hour, even in debt.
