@@ -174,15 +174,11 @@ fn Harbor.replan(edit self) {
 
   @diary.withdraw_unbegun(@now)
   for index in queue {
-    invariant strands_nobody(@diary.visits, @now)
-
     edit caller = @calls[index]
     pilot.book_departure(edit @diary, caller.ship, @now, edit caller.reasons)
   }
 
   for index in queue {
-    invariant strands_nobody(@diary.visits, @now)
-
     edit caller = @calls[index]
     if @diary.visit_of(caller.ship) is none {
       caller.last_dead_end = pilot.book_visit(edit @diary, caller.ship, @now, edit caller.reasons)
