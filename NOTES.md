@@ -1,18 +1,20 @@
 # Notes
 
 ## Open questions about the spec
-- **Is the top title now too easy?** With no ships stranded, the plain strategy in balance.tests ends seed 1's year with $726,963, over the Admiral's $700,000. The titles stand, as the owner said.
-- **Should a game be saved?** The spec doesn't say. It isn't.
+None.
 
 ## Rules that must always hold
 1. **No ship runs aground.** The pilot starts a passage only when the predicted depth is enough at every point, at the time that the ship will be there.
 2. **No tug is booked for two ships in the same minute.**
 3. **No berth is booked for two ships in the same minute.**
 4. **No ship moves without the tugs she needs,** including the extra ones that hold a tall ship in a crosswind.
-5. **A passage that has begun is never changed,** whatever orders I give.
+5. **A passage that has begun is never changed,** whatever orders I give. Going back to a month's start is the only thing that undoes one, or a closed month, and it changes nothing before that minute.
 6. **The report tells the truth.** Every minute that a ship waits is charged to exactly one cause, and the money adds up. No wait is blamed on tugs, wind or mud unless that really stopped the ship in the last 13 hours.
 7. **Dredging never makes a channel shallower, and mud never makes it deeper.**
 8. **The pilot never books a ship in without booking her out,** within the three days after her cargo is done. No priority or policy overrides this.
+9. **A resumed game goes on exactly as if it had never stopped:** the same passages, tugs, delays and money for the same orders.
+10. **A save that fails or is interrupted never costs me the last good one.**
+11. **No file, however it was made, starts a game that breaks the harbor's rules.**
 
 ## Other rules
 The owner has settled these:
@@ -22,6 +24,14 @@ The owner has settled these:
 - There are always three tugs, and none can be bought.
 - There are five causes of delay. Beside mud, berths and tugs, the report lists a tide that no dredging would spare a ship, and a wind that three tugs can't hold.
 - A game lasts one year. The prices below and the titles stand.
+- A game is saved at `s`, at each month's end, on going back, and on quitting by any means but SIGKILL. Saving doesn't hold up play.
+- A save that fails says why, and play goes on. After `q` it asks whether to quit anyway, and on any other exit it prints why.
+- A game resumes at the harbor, paused, with its minute and speed. A finished one opens on its last report, which mentions `--new`.
+- `--new` and `--seed` ask before they replace a saved game. Quitting at that question leaves the file untouched.
+- A file is refused, even with `--new`, if it's empty, cut short, damaged, unreadable, not a saved game, one that this version can't continue exactly, or in use by another running copy. That prints one line, exits with 1, and leaves it untouched.
+- Going back puts the harbor as it was at 00:00 on the 1st, before any order of that minute, and pauses. It works from any report, even after a dismissal.
+- Each going back counts one, and the count never falls. A finished game's last report shows it unless it's 0, and it doesn't affect the title.
+- Resuming or going back takes at most 15 seconds, even in March with a thousand orders given.
 
 The rest:
 - Every month has 30 days, and the year runs from April to March. Each month has a busy trade, which the report before it announces. Ships get deeper as the year goes on.
@@ -54,3 +64,9 @@ The rest:
 - Ten minutes of waiting cost a 600th of the ship's dues, rounded up to a dollar, even if she gives up in the end. That's about 1% an hour, but can be nearly 2% for a coaster. A tug costs $2 for each minute that she runs without a ship, even to a new station. Upkeep is $80,000 at each month's end, and the purse starts at $150,000.
 - The report rounds each line to the nearest hour, so its lines may not add up to its total exactly.
 - The clock stops on every page but the harbor's, and while the window is too small.
+- `s` works on every page, but not while a question is waiting. Only a save by `s` says "Saved", for two seconds. The reason for a failure stays until the next save is tried by `s`, or one works.
+- Esc answers no to any question.
+- A new game isn't written until its first save, so a game that it replaces is still there if the program is killed before then.
+- A game that's saved on the help, the tide table or a report resumes at the harbor too. The open list and the selected rows aren't saved.
+- Going back keeps the speed and the open list.
+- A running copy locks FILE.lock, an empty file beside the game's that's left there afterward. If that can't be made, as in a folder that's missing or read-only, the game still starts. Each save then tries for the lock again, and fails if it can't get it, or if the game's file has changed meanwhile.
