@@ -1,7 +1,7 @@
 // The state of the interface, and what the player can do to it.
 import ./calendar { month }
 import ./fairway { Berth, Channel, Depth }
-import ./harbor { Harbor }
+import ./game { Game }
 import ./priority { Policy }
 import ./tugs { Station, TugId }
 
@@ -28,8 +28,7 @@ pub data Query { depth: Depth, berth: Berth }
 pub type Page = help | harbor | report(Size) | tides(Query)
 
 pub data App {
-  seed: Int,
-  harbor: Harbor,
+  game: Game,
   speed: Speed = :steady,
   is_paused: Bool = false,
   is_quitting: Bool = false,
@@ -41,23 +40,21 @@ pub data App {
   selected_ship: Size = 0,
 }
 
-pub fn App.new(seed: Int) -> App { App { seed, harbor: Harbor.new(seed) } }
-
-pub fn App.is_over(self) -> Bool { @harbor.ledger.ending() is not none }
+pub fn App.new(seed: Int) -> App { App { game: Game.new(seed) } }
 
 // Time stands still on every page but the harbor's.
 pub fn App.is_running(self) -> Bool { @page is :harbor and not @is_paused and not @is_quitting }
 
 // The clock stops exactly at the end of a month, for the report.
 pub fn App.run_one_beat(edit self) {
-  @harbor.advance(min(@speed.minutes_per_beat, month - @harbor.now % month))
-  if @harbor.now % month == 0 { @page = :report(@harbor.ledger.closed.size - 1) }
+  @game.advance(@speed.minutes_per_beat)
+  if @game.harbor.now % month == 0 { @page = :report(@game.harbor.ledger.closed.size - 1) }
 }
 
 // Shows an earlier or a later report, if there's one.
 pub fn App.turn_report(edit self, months: Int) {
   :report(index) = @page else return
-  latest = @harbor.ledger.closed.size - if @is_over() { 1 } else { 0 }
+  latest = @game.harbor.ledger.closed.size - if @game.is_over() { 1 } else { 0 }
   if 0 <= index + months <= latest { @page = :report(index + months) }
 }
 
@@ -65,7 +62,7 @@ pub fn App.set_speed(edit self, speed: Speed) { (@speed, @is_paused) = (speed, f
 
 // The selected ship's place in the list. If she has left, it's the next ship's.
 pub fn App.selected_call(self) -> Size? {
-  calls = @harbor.calls
+  calls = @game.harbor.calls
   calls.find_where(caller => caller.ship.id >= @selected_ship) else Size.of(calls.size - 1)
 }
 
@@ -80,7 +77,7 @@ pub fn App.change_tab(edit self, steps: Int) { @tab = cycled(Tab.all, @tab, step
 pub fn App.move_selection(edit self, rows: Int) {
   match @tab {
     :ships => if @selected_call() is some(index) {
-      ids = @harbor.calls.map(caller => caller.ship.id)
+      ids = @game.harbor.calls.map(caller => caller.ship.id)
       @selected_ship = cycled(ids, ids[index], rows)
     }
     :channels => @selected_channel = cycled(Channel.all, @selected_channel, rows)
@@ -92,30 +89,29 @@ pub fn App.move_selection(edit self, rows: Int) {
 pub fn App.adjust(edit self, is_more: Bool) {
   match @tab {
     :ships => if @selected_call() is some(index) {
-      was = @harbor.calls[index].priority
-      @harbor.set_priority(
-        index,
-        if is_more { priority.raised(was) } else { priority.lowered(was) },
-      )
+      (id, was) = (@game.harbor.calls[index].ship.id, @game.harbor.calls[index].priority)
+      @game.give(:priority(id, if is_more { priority.raised(was) } else { priority.lowered(was) }))
     }
-    :channels if is_more => @harbor.order_deeper(@selected_channel)
-    :channels => @harbor.order_shallower(@selected_channel)
+    :channels if is_more => @game.give(:deeper(@selected_channel))
+    :channels => @game.give(:shallower(@selected_channel))
     :tugs => {
-      was = @harbor.diary.fleet[@selected_tug].station
-      @harbor.station_tug(@selected_tug, cycled(Station.all, was, if is_more { 1 } else { -1 }))
+      was = @game.harbor.diary.fleet[@selected_tug].station
+      @game.give(:station(@selected_tug, cycled(Station.all, was, if is_more { 1 } else { -1 })))
     }
   }
 }
 
-pub fn App.hurry_order(edit self) { @harbor.hurry_order(@selected_channel) }
+pub fn App.hurry_order(edit self) { @game.give(:hurry(@selected_channel)) }
 
-pub fn App.next_policy(edit self) { @harbor.set_policy(cycled(Policy.all, @harbor.policy, 1)) }
+pub fn App.next_policy(edit self) {
+  @game.give(:policy(cycled(Policy.all, @game.harbor.policy, 1)))
+}
 
 // The tide table opens on the selected ship, if there's one.
 pub fn App.open_tide_table(edit self) {
   @page = :tides(
     if @selected_call() is some(index) {
-      ship = @harbor.calls[index].ship
+      ship = @game.harbor.calls[index].ship
       Query { depth: ship.depth, berth: ship.berth }
     } else {
       Query { depth: 900, berth: :ore_jetty }

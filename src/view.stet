@@ -32,7 +32,7 @@ pub fn show(edit state: App) {
   }
 
   if ui.is_pressed(:char('q')) {
-    if state.is_over() { ui.quit() } else { state.is_quitting = true }
+    if state.game.is_over() { ui.quit() } else { state.is_quitting = true }
   }
 
   match state.page {
@@ -59,7 +59,7 @@ fn harbor_keys(edit state: App) {
   if ui.is_pressed(:char('p')) { state.next_policy() }
   if ui.is_pressed(:char('t')) { state.open_tide_table() }
   if ui.is_pressed(:char('?')) { state.page = :help }
-  if ui.is_pressed(:char('r')) { state.page = :report(state.harbor.ledger.closed.size) }
+  if ui.is_pressed(:char('r')) { state.page = :report(state.game.harbor.ledger.closed.size) }
 }
 
 fn is_closing(own_key: Char) -> Bool {
@@ -77,7 +77,7 @@ fn tide_table_keys(edit state: App) {
 fn report_keys(edit state: App) {
   if ui.is_pressed(:left) { state.turn_report(-1) }
   if ui.is_pressed(:right) { state.turn_report(1) }
-  if not state.is_over() and is_closing('r') { state.page = :harbor }
+  if not state.game.is_over() and is_closing('r') { state.page = :harbor }
 }
 
 fn draw(edit frame: Frame, state: App) {
@@ -92,10 +92,10 @@ fn draw(edit frame: Frame, state: App) {
       frame.rows - 2,
     )
     match state.page {
-      :help => help.draw(edit page, state.seed)
-      :tides(query) => tide_table.draw(edit page, state.harbor, query)
+      :help => help.draw(edit page, state.game.seed)
+      :tides(query) => tide_table.draw(edit page, state.game.harbor, query)
       :harbor => draw_harbor(edit page, state)
-      :report(index) => report.draw(edit page, state.harbor.ledger, index)
+      :report(index) => report.draw(edit page, state.game.harbor.ledger, index)
     }
 
     frame.put_frame((frame.columns - page.columns) / 2, 1, page)
@@ -105,7 +105,7 @@ fn draw(edit frame: Frame, state: App) {
 }
 
 fn draw_harbor(edit frame: Frame, state: App) {
-  map.draw(edit frame, state.harbor)
+  map.draw(edit frame, state.game.harbor)
   var lower = paint.blank_frame(frame.columns, frame.rows - map.rows)
   desk.draw(edit lower, state)
   frame.put_frame(0, map.rows, lower)
@@ -125,7 +125,7 @@ fn keys_for(state: App) -> Text {
 
       "Tab list|{orders}|Space pause|1-4 speed|t tides|r report|? help"
     }
-    :report(_) if state.is_over() => "←→ month|q quit"
+    :report(_) if state.game.is_over() => "←→ month|q quit"
     :report(_) => "←→ month|Enter back to the harbor"
   }
 }
@@ -142,7 +142,7 @@ fn draw_keys(edit frame: Frame, entries: Str) {
 }
 
 fn draw_header(edit frame: Frame, state: App) {
-  now = state.harbor.now
+  now = state.game.harbor.now
   paint.fill_row(edit frame, 0, paint.panel)
   clock = "{calendar.date(now)} {calendar.time_of_day(now)}"
   frame.put(1, 0, clock.pad_start(12), bold(paint.bright, paint.panel))
@@ -151,10 +151,10 @@ fn draw_header(edit frame: Frame, state: App) {
 
   trend = if tide.is_rising(now) { "↑" } else { "↓" }
   frame.put(22, 0, "Tide {tide.meters(tide.height(now))} m {trend}", ink(paint.water, paint.panel))
-  wind = state.harbor.diary.weather.wind(now)
+  wind = state.game.harbor.diary.weather.wind(now)
   frame.put(36, 0, "Wind {wind.from.mark} {wind.knots} kn", ink(paint.plain, paint.panel))
 
-  purse = state.harbor.ledger.purse()
+  purse = state.game.harbor.ledger.purse()
   style = bold(if purse < 0 { paint.alarm } else { paint.open }, paint.panel)
   frame.put(frame.columns - 13, 0, paint.money(purse).pad_start(12), style)
 }

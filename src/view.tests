@@ -1,4 +1,5 @@
 // A Session runs the view with no terminal.
+import ./game
 import ./ledger
 import ./pilot { Obstacle }
 import ./samples
@@ -50,7 +51,7 @@ test "the map names each channel with its depth, and each berth" {
 test "the map follows a ship in, to her berth and out again" {
   var player = Player {}, seen = List<Text>()
   for _ in 0..300 {
-    player.state.harbor.advance(10)
+    player.state.game.advance(10)
     screen = player.press("")
     for hull in [" A>", "[A]", "<A "] {
       if screen.contains(hull) { seen.push_unique(hull) }
@@ -69,15 +70,15 @@ test "the arrows move round the list of ships" {
   expect line_with(player.press(""), "▸").contains("Albatross")
   expect line_with(player.press(down), "▸").contains("Bonny Kate")
   _ = player.press(up + up)
-  expect player.state.selected_call() == player.state.harbor.calls.size - 1
+  expect player.state.selected_call() == player.state.game.harbor.calls.size - 1
 }
 
 test "the selection stays on a ship when one above her leaves" {
   var player = Player {}
   _ = player.press(up)
-  name = player.state.harbor.calls[player.state.harbor.calls.size - 1].ship.name()
-  known = player.state.harbor.calls[0].ship
-  while player.state.harbor.calls[0].ship == known { player.state.harbor.advance(10) }
+  name = player.state.game.harbor.calls[player.state.game.harbor.calls.size - 1].ship.name()
+  known = player.state.game.harbor.calls[0].ship
+  while player.state.game.harbor.calls[0].ship == known { player.state.game.advance(10) }
   expect line_with(player.press(""), "▸").contains(name)
 }
 
@@ -85,7 +86,7 @@ test "a window that's too small says so, and stops the clock" {
   var player = Player { session: ui.Session.new(each((79, 24), (80, 23), (12, 1))) }
   expect player.press("").contains("Needs 80x24")
   _ = player.wait(5)
-  expect player.state.harbor.now == 0
+  expect player.state.game.harbor.now == 0
 }
 
 test "Right and Left set a ship's priority, and p changes the policy" {
@@ -104,7 +105,7 @@ test "Right orders a channel dredged, Enter hurries it, and Left cancels it" {
   expect player.press("\r").contains("Dredger: Narrows, then 1 more")
   expect player.press(left).contains("Dredger: The Bar")
 
-  player.state.harbor.advance(2 * calendar.day)
+  player.state.game.advance(2 * calendar.day)
   screen = player.press("")
   expect screen.contains("The Bar 8.0") and screen.contains("Dredger: idle")
 }
@@ -138,14 +139,14 @@ test "the clock stops at the month's end for a report, which has each kind of de
   screen = player.finish_month()
   expect screen.contains("1 May 00:00") and screen.contains("Report for April\n")
 
-  april = player.state.harbor.ledger.closed[0]
+  april = player.state.game.harbor.ledger.closed[0]
   for (title, obstacle) in [("Mud  ", Obstacle.mud), ("Berths", :berth), ("Busy tugs", :tugs)] {
     hours = (april.delay_from(obstacle) + 30) / 60
     expect hours > 0 and line_with(screen, title).contains(" {hours.with_commas()} h ")
   }
 
   expect line_with(screen, "Closing purse")
-    .contains(paint.money(player.state.harbor.ledger.purse()))
+    .contains(paint.money(player.state.game.harbor.ledger.purse()))
   expect player.wait(5).contains("1 May 00:00")
   expect player.press(right + right).contains("Report for May, so far")
   expect player.press(left + left).contains("Report for April")
@@ -155,10 +156,10 @@ test "the clock stops at the month's end for a report, which has each kind of de
 
 test "the report shows each sum of money beside its own title" {
   var player = Player {}
-  player.state.harbor.order_deeper(:bar)
+  player.state.game.give(:deeper(:bar))
   _ = player.press("4")
   screen = player.finish_month()
-  april = player.state.harbor.ledger.closed[0]
+  april = player.state.game.harbor.ledger.closed[0]
   (title, amount) = each(
     ("Opening purse", 150_000),
     ("Harbor dues", april.dues),
@@ -212,14 +213,14 @@ test "the report leaves the blame with a cause for the one tide that follows" {
 }
 
 test "a ship's row names the cause that's being charged, with all the hours that she has waited" {
-  var player = Player { state: App { seed: 0, harbor: samples.shut_in(), page: :harbor } }
-  player.state.harbor.advance(14 * calendar.hour + 9)
+  var player = Player { state: App { game: game.around(samples.shut_in()), page: :harbor } }
+  player.state.game.advance(14 * calendar.hour + 9)
   expect line_with(player.press(""), "Albatross ").contains(" tugs ")
-  player.state.harbor.advance(2)
+  player.state.game.advance(2)
   expect line_with(player.press(""), "Albatross ").contains(" mud ")
 
   // She waited 5 h 30 min at anchor, and has been ready to sail since noon on 6 April.
-  player.state.harbor.advance(9 * calendar.day - player.state.harbor.now)
+  player.state.game.advance(9 * calendar.day - player.state.game.harbor.now)
   screen = player.press("")
   expect screen.contains("10 Apr 00:00") and line_with(screen, "Albatross ").contains(" mud 89h")
   expect screen.contains("In 6 Apr 05:30, but no way out yet!")
@@ -233,7 +234,7 @@ test "a report with no delays yet can be read" {
 test "a harbor that's left to silt up ends in dismissal, and then only the reports can be read" {
   set_time_limit(120s)
   var player = Player {}, was_warned = false
-  while not player.state.is_over() {
+  while not player.state.game.is_over() {
     was_warned = player.press("").contains("You're in debt")
     _ = player.press("\r4")
     _ = player.finish_month()
@@ -246,14 +247,14 @@ test "a harbor that's left to silt up ends in dismissal, and then only the repor
 
 test "the game opens on its help, with the clock stopped" {
   var player = Player { state: App.new(42) }
-  expect player.wait(5).contains("seed 42") and player.state.harbor.now == 0
+  expect player.wait(5).contains("seed 42") and player.state.game.harbor.now == 0
   expect player.press("\r").contains("The Bar")
   expect player.press("?").contains("THREE TUGS AND A TIDE")
 }
 
 test "the tide table opens on the selected ship, and can be asked about others" {
   var player = Player {}
-  ship = player.state.harbor.calls[1].ship
+  ship = player.state.game.harbor.calls[1].ship
   asked = "needs {tide.meters(ship.depth)}m can start in for the {ship.berth.title}"
   expect player.press(down + "t").contains(asked)
   expect not player.press(up + right).contains(asked) and player.press(down + left).contains(asked)

@@ -37,7 +37,7 @@ fn draw_gauge(edit frame: Frame, row: Int, channel: Channel, depth: Size, target
 }
 
 pub fn draw(edit frame: Frame, state: App) {
-  harbor = state.harbor
+  harbor = state.game.harbor
   for row, channel in Channel.all {
     background = paint.start_row(edit frame, row, chart.left - 1, channel == state.selected_channel)
     depth = harbor.diary.seabed.least_depth(channel, harbor.now)
@@ -63,7 +63,7 @@ fn quote(harbor: Harbor, order: Order) -> Text {
 
 // A line about the selected channel's order, or about the one that Right would give.
 pub fn detail(state: App) -> Text {
-  (harbor, channel) = (state.harbor, state.selected_channel)
+  (harbor, channel) = (state.game.harbor, state.selected_channel)
   if harbor.dredger.order_for(channel) is some(order) {
     return "Ordered: {quote(harbor, order)}. Enter puts it first."
   }

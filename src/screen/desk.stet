@@ -21,7 +21,7 @@ fn draw_tabs(edit frame: Frame, open: Tab) {
 }
 
 fn dredger_status(state: App) -> Text {
-  orders = state.harbor.dredger.orders
+  orders = state.game.harbor.dredger.orders
   order = orders.first() else return "idle"
   if orders.size == 1 {
     order.channel.title
@@ -32,12 +32,12 @@ fn dredger_status(state: App) -> Text {
 
 pub fn draw(edit frame: Frame, state: App) {
   draw_tabs(edit frame, state.tab)
-  frame.put(1, 1, "Pilot: {state.harbor.policy.title}", ink(paint.plain))
+  frame.put(1, 1, "Pilot: {state.game.harbor.policy.title}", ink(paint.plain))
   frame.put(1, 2, "Dredger: {dredger_status(state)}", ink(paint.plain))
 
   heading_row = (frame.rows / 4).clamp(3, 6)
   paint.fill_row(edit frame, heading_row, paint.panel)
-  chart.draw_tide(edit frame, heading_row, state.harbor.now)
+  chart.draw_tide(edit frame, heading_row, state.game.harbor.now)
 
   var list = paint.blank_frame(frame.columns, frame.rows - heading_row - 2)
   (heading, detail) = match state.tab {

@@ -40,7 +40,7 @@ fn status(harbor: Harbor, caller: Call) -> (Text, Color) {
 }
 
 pub fn draw(edit frame: Frame, state: App) {
-  calls = state.harbor.calls
+  calls = state.game.harbor.calls
   selected = state.selected_call() else return
   first = (selected - frame.rows / 2).clamp(0, max(calls.size - frame.rows, 0))
   for row, caller in calls[first..].first_items(frame.rows) {
@@ -50,9 +50,9 @@ pub fn draw(edit frame: Frame, state: App) {
     frame.put(3, row, ship.name(), bold(paint.hull(ship.kind), background))
     wants = "{tide.meters(ship.depth).pad_start(4)}m {ship.berth.title.cut(' ').0}"
     frame.put(14, row, wants, ink(paint.plain, background))
-    (words, color) = status(state.harbor, caller)
+    (words, color) = status(state.game.harbor, caller)
     frame.put(26, row, words, ink(color, background))
-    chart.draw_ship(edit frame, row, state.harbor, caller)
+    chart.draw_ship(edit frame, row, state.game.harbor, caller)
   }
 
   if first > 0 { frame.put(chart.left - 2, 0, "↑", ink(paint.faint)) }
@@ -65,10 +65,10 @@ fn when(minute: Minute) -> Text { "{calendar.date(minute)} {calendar.time_of_day
 
 // A line about the selected ship, and the pilot's plan for her.
 pub fn detail(state: App) -> Text {
-  caller = state.harbor.calls[state.selected_call() else return "No ships are expected."]
+  caller = state.game.harbor.calls[state.selected_call() else return "No ships are expected."]
   ship = caller.ship
-  plan = match state.harbor.diary.visit_of(ship) {
-    none if caller.last_dead_end is some(start) and start > state.harbor.now =>
+  plan = match state.game.harbor.diary.visit_of(ship) {
+    none if caller.last_dead_end is some(start) and start > state.game.harbor.now =>
       "No way out! She gives up {when(ship.gives_up_at())}."
     none => "No way in! She gives up {when(ship.gives_up_at())}."
     some(visit) if visit.outbound is some(out) =>

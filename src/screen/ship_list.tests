@@ -1,3 +1,4 @@
+import ../game
 import ../calendar { day, hour }
 import ../samples { gale_between, harbor_with, ship, shut_in }
 import ../ships { Ship }
@@ -21,7 +22,7 @@ test "a ship that's booked in is red if she has no way out" {
 }
 
 fn line_for(port: Harbor, id: Size) -> Text {
-  detail(App { seed: 0, harbor: port, selected_ship: id })
+  detail(App { game: game.around(port), selected_ship: id })
 }
 
 test "a ship that's refused for lack of a way out is red, and her line says so" {

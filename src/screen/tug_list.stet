@@ -39,7 +39,7 @@ fn draw_bookings(edit frame: Frame, row: Int, harbor: Harbor, holds: fn(Visit, M
 }
 
 pub fn draw(edit frame: Frame, state: App) {
-  harbor = state.harbor
+  harbor = state.game.harbor
   for tug in 0..tugs.count {
     background = paint.start_row(edit frame, tug, chart.left - 1, tug == state.selected_tug)
     frame.put(1, tug, "{tugs.initial(tug)} {tugs.names[tug]}", bold(paint.tug, background))
@@ -59,7 +59,7 @@ pub fn draw(edit frame: Frame, state: App) {
 
 // A line about how far the selected tug's station is from the others.
 pub fn detail(state: App) -> Text {
-  home = tugs.mooring(state.harbor.diary.fleet[state.selected_tug].station)
+  home = tugs.mooring(state.game.harbor.diary.fleet[state.selected_tug].station)
   runs = tugs.Station.all.map(station => {
     "{station.title.trim_prefix("The ").cut(' ').0} {tugs.running_time(home, tugs.mooring(station))}"
   })

@@ -1,9 +1,10 @@
+import ../game
 import ../samples { blowing, harbor_with, ship }
 
 test "each tug's and berth's row shows the ship that has booked it" {
   port = harbor_with([ship(:coaster, :town_quay), ship(:coaster, :box_quay, id: 1)])
   var frame = Frame.new((chart.left + 25, 8))
-  draw(edit frame, App { seed: 0, harbor: port })
+  draw(edit frame, App { game: game.around(port) })
 
   // The ships start in at 10:00, and Mabel sets off from the Box Quay at 10:50.
   rows = frame.text().lines().map(line => {
@@ -19,6 +20,6 @@ test "a ship's bookings go from the rows once she has sailed and her tugs are ho
   (now, is_shown) = each((18 * hour + 9, true), (18 * hour + 10, false))
   port.advance(now)
   var frame = Frame.new((chart.left + 25, 8))
-  draw(edit frame, App { seed: 0, harbor: port })
+  draw(edit frame, App { game: game.around(port) })
   expect frame.text().lines()[0].trim_end().ends_with(" A") == is_shown
 }
