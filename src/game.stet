@@ -22,9 +22,15 @@ pub type Game {
   pub readonly harbor: Harbor,
   // Oldest first.
   pub readonly orders: List<Given> = [],
+  pub readonly months_played_again: Size = 0,
+  // The harbor as each month began, before any order was given in that minute.
+  month_starts: List<Frozen<Harbor>>,
 }
 
-pub fn Game.new(seed: Int) -> Game { Game { seed, harbor: Harbor.new(seed) } }
+pub fn Game.new(seed: Int) -> Game {
+  harbor = Harbor.new(seed)
+  Game { seed, harbor, month_starts: [Frozen.of(harbor)] }
+}
 
 pub fn Game.is_over(self) -> Bool { @harbor.ledger.ending() is not none }
 
@@ -52,5 +58,17 @@ pub fn Game.give(edit self, order: Order) {
 pub fn Game.advance(edit self, minutes: Size) {
   require not @is_over()
 
-  @harbor.advance(min(minutes, month - @harbor.now % month))
+  month_end = (@harbor.now / month + 1) * month
+  @harbor.advance(min(minutes, month_end - @harbor.now))
+  if @harbor.now == month_end { @month_starts.push(Frozen.of(@harbor)) }
+}
+
+// Goes back to the start of the month that has `index` months before it.
+pub fn Game.go_back(edit self, index: Size) {
+  require index <= @harbor.ledger.closed.size
+
+  @harbor = @month_starts[index].value
+  @month_starts.truncate(index + 1)
+  @orders.retain(given => given.at < index * month)
+  @months_played_again += 1
 }
