@@ -27,11 +27,14 @@ pub data Query { depth: Depth, berth: Berth }
 // A report is known by the number of months before its own.
 pub type Page = help | harbor | report(Size) | tides(Query)
 
+// What the player has been asked, and has yet to answer.
+pub type Question = quit | go_back(Size)
+
 pub data App {
   game: Game,
   speed: Speed = :steady,
   is_paused: Bool = false,
-  is_quitting: Bool = false,
+  question: Question? = none,
   page: Page = :help,
   tab: Tab = :ships,
   selected_channel: Channel = :bar,
@@ -43,7 +46,7 @@ pub data App {
 pub fn App.new(seed: Int) -> App { App { game: Game.new(seed) } }
 
 // Time stands still on every page but the harbor's.
-pub fn App.is_running(self) -> Bool { @page is :harbor and not @is_paused and not @is_quitting }
+pub fn App.is_running(self) -> Bool { @page is :harbor and not @is_paused and @question is none }
 
 // The clock stops exactly at the end of a month, for the report.
 pub fn App.run_one_beat(edit self) {
@@ -56,6 +59,12 @@ pub fn App.turn_report(edit self, months: Int) {
   :report(index) = @page else return
   latest = @game.harbor.ledger.closed.size - if @game.is_over() { 1 } else { 0 }
   if 0 <= index + months <= latest { @page = :report(index + months) }
+}
+
+// The ships' ids go back too, so the selection starts again from the top.
+pub fn App.go_back(edit self, index: Size) {
+  @game.go_back(index)
+  (@page, @is_paused, @selected_ship) = (:harbor, true, 0)
 }
 
 pub fn App.set_speed(edit self, speed: Speed) { (@speed, @is_paused) = (speed, false) }

@@ -1,8 +1,8 @@
 // What the screen shows, and what each key does.
 import extra/term_ui as ui
 import extra/tui { Frame }
-import ./app { App, Speed }
-import ./calendar
+import ./app { App, Question, Speed }
+import ./calendar { Month }
 import ./screen/desk
 import ./screen/help
 import ./screen/map
@@ -25,21 +25,31 @@ pub fn show(edit state: App) {
     }
   })
 
-  if state.is_quitting {
-    if ui.is_pressed(:char('y')) { ui.quit() }
-    if ui.is_pressed(:char('n')) or ui.is_pressed(:escape) { state.is_quitting = false }
+  if state.question is some(question) {
+    question_keys(edit state, question)
     return
   }
 
   if ui.is_pressed(:char('q')) {
-    if state.game.is_over() { ui.quit() } else { state.is_quitting = true }
+    if state.game.is_over() { ui.quit() } else { state.question = :quit }
   }
 
   match state.page {
     :help => if is_closing('?') { state.page = :harbor }
     :tides(_) => tide_table_keys(edit state)
     :harbor => harbor_keys(edit state)
-    :report(_) => report_keys(edit state)
+    :report(index) => report_keys(edit state, index)
+  }
+}
+
+fn question_keys(edit state: App, question: Question) {
+  if ui.is_pressed(:char('n')) or ui.is_pressed(:escape) { state.question = none }
+  if ui.is_pressed(:char('y')) {
+    state.question = none
+    match question {
+      :quit => ui.quit()
+      :go_back(index) => state.go_back(index)
+    }
   }
 }
 
@@ -74,7 +84,8 @@ fn tide_table_keys(edit state: App) {
   if is_closing('t') { state.page = :harbor }
 }
 
-fn report_keys(edit state: App) {
+fn report_keys(edit state: App, index: Size) {
+  if ui.is_pressed(:char('b')) { state.question = :go_back(index) }
   if ui.is_pressed(:left) { state.turn_report(-1) }
   if ui.is_pressed(:right) { state.turn_report(1) }
   if not state.game.is_over() and is_closing('r') { state.page = :harbor }
@@ -95,7 +106,8 @@ fn draw(edit frame: Frame, state: App) {
       :help => help.draw(edit page, state.game.seed)
       :tides(query) => tide_table.draw(edit page, state.game.harbor, query)
       :harbor => draw_harbor(edit page, state)
-      :report(index) => report.draw(edit page, state.game.harbor.ledger, index)
+      :report(index) =>
+        report.draw(edit page, state.game.harbor.ledger, index, state.game.months_played_again)
     }
 
     frame.put_frame((frame.columns - page.columns) / 2, 1, page)
@@ -111,8 +123,16 @@ fn draw_harbor(edit frame: Frame, state: App) {
   frame.put_frame(0, map.rows, lower)
 }
 
+fn keys_for_question(question: Question) -> Text {
+  match question {
+    :quit => "Quit? The game isn't saved.|y quit|n play on"
+    :go_back(index) =>
+      "Go back to 1 {Month.all[index].title}, and lose all that came after?|y go back|n stay"
+  }
+}
+
 fn keys_for(state: App) -> Text {
-  if state.is_quitting { return "Quit? The game isn't saved.|y quit|n play on" }
+  if state.question is some(question) { return keys_for_question(question) }
   match state.page {
     :help => "Enter play|q quit"
     :tides(_) => "↑↓ depth|←→ berth|Enter back to the harbor"
@@ -125,8 +145,8 @@ fn keys_for(state: App) -> Text {
 
       "Tab list|{orders}|Space pause|1-4 speed|t tides|r report|? help"
     }
-    :report(_) if state.game.is_over() => "←→ month|q quit"
-    :report(_) => "←→ month|Enter back to the harbor"
+    :report(_) if state.game.is_over() => "←→ month|b play this month again|q quit"
+    :report(_) => "←→ month|b play this month again|Enter back to the harbor"
   }
 }
 

@@ -292,8 +292,47 @@ test "the twelfth report gives the board's verdict" {
   }
 
   var frame = Frame.new((80, 22))
-  report.draw(edit frame, books, 11)
+  report.draw(edit frame, books, 11, months_played_again: 12)
   expect frame.text().contains("Report for March")
     and frame.text().contains("with $750,000 in the purse")
   expect frame.text().contains("Admiral of the Tides")
+  expect frame.text().contains("Months played again: 12")
+}
+
+test "b asks before it goes back, and n changes nothing" {
+  var player = Player {}
+  _ = player.press("\t" + right)
+  _ = player.wait(10)
+  report = player.press("r")
+  expect player.press("b").contains("Go back to 1 April, and lose all that came after?")
+  expect player.press(each("n", escape)) == report
+  expect player.state.game.orders.size == 1 and player.state.game.months_played_again == 0
+
+  screen = player.press("by")
+  expect screen.contains("1 Apr 00:00 paused") and screen.contains("Dredger: idle")
+}
+
+// Plays with no orders until the game ends, and returns the last report.
+fn Player.finish_game(edit self) -> Text {
+  while not @state.game.is_over() {
+    _ = @press("\r4")
+    _ = @finish_month()
+  }
+
+  @press("")
+}
+
+test "going back lifts a dismissal, and the last report counts how often" {
+  set_time_limit(120s)
+  var player = Player { state: App.new(7) }
+  dismissal = player.finish_game()
+  expect dismissal.contains("Report for July") and not dismissal.contains("Months played again")
+
+  expect player.press(left + "by").contains("1 Jun 00:00 paused")
+  expect player.press("r" + right).contains("Report for June, so far")
+  expect not player.press("byr" + left).contains("Months played again")
+  again = player.finish_game()
+  expect again.contains("The board has dismissed you.  Months played again: 2")
+  expect again.lines()[..21] == dismissal.lines()[..21]
+  expect not player.press(left).contains("Months played again")
 }

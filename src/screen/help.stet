@@ -17,7 +17,7 @@ const keys = """
           Tugs       change her station. A short run frees her sooner.
   p     the pilot's policy for ships of equal priority
   t     the tide table for the next 16 days
-  r     the monthly reports
+  r     the monthly reports. On any of them, b plays that month again.
   Space pause. Keys 1 to 4 set the speed.
   """
 

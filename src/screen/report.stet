@@ -72,6 +72,11 @@ fn draw_money(edit frame: Frame, top: Int, accounts: Accounts) {
   }
 }
 
+// How the game ended, if this is its last report.
+fn ending_in(books: Ledger, index: Size) -> ledger.Ending? {
+  if index == books.closed.size - 1 { books.ending() } else { none }
+}
+
 // What the board has to say, in two lines.
 fn outlook(books: Ledger, index: Size) -> (Text, Text) {
   accounts = books.month(index)
@@ -82,7 +87,7 @@ fn outlook(books: Ledger, index: Size) -> (Text, Text) {
     )
   }
 
-  if index == books.closed.size - 1 and books.ending() is some(ending) {
+  if ending_in(books, index) is some(ending) {
     return match ending {
       :dismissed =>
         ("Two months in debt! The board has dismissed you.", "The mud will see to the rest.")
@@ -104,7 +109,7 @@ fn outlook(books: Ledger, index: Size) -> (Text, Text) {
 }
 
 // `index` counts the months from the first, and may be that of the one that's under way.
-pub fn draw(edit frame: Frame, books: Ledger, index: Size) {
+pub fn draw(edit frame: Frame, books: Ledger, index: Size, months_played_again: Size) {
   accounts = books.month(index)
   so_far = if index == books.closed.size { ", so far" } else { "" }
   frame.put(2, 0, "Report for {accounts.month.title}{so_far}", bold(paint.bright))
@@ -122,4 +127,7 @@ pub fn draw(edit frame: Frame, books: Ledger, index: Size) {
   (first, second) = outlook(books, index)
   frame.put(2, 20, first, bold(paint.bright))
   frame.put(2, 21, second, bold(paint.tug))
+  if ending_in(books, index) is not none and months_played_again > 0 {
+    frame.put(52, 20, "Months played again: {months_played_again}", ink(paint.plain))
+  }
 }
