@@ -27,9 +27,9 @@ pub type Game {
   month_starts: List<Frozen<Harbor>>,
 }
 
-pub fn Game.new(seed: Int) -> Game {
+pub fn Game.new(seed: Int, months_played_again: Size = 0) -> Game {
   harbor = Harbor.new(seed)
-  Game { seed, harbor, month_starts: [Frozen.of(harbor)] }
+  Game { seed, harbor, months_played_again, month_starts: [Frozen.of(harbor)] }
 }
 
 pub fn Game.is_over(self) -> Bool { @harbor.ledger.ending() is not none }
@@ -38,8 +38,12 @@ fn Game.find_call(self, ship_id: Size) -> Size? {
   @harbor.calls.find_where(caller => caller.ship.id == ship_id)
 }
 
+pub fn Game.allows(self, order: Order) -> Bool {
+  not @is_over() and not (order is :priority(ship_id, _) and @find_call(ship_id) is none)
+}
+
 pub fn Game.give(edit self, order: Order) {
-  require not @is_over()
+  require @allows(order)
 
   match order {
     :priority(ship_id, chosen) =>
