@@ -2,18 +2,9 @@
 import ./calendar { month }
 import ./fairway { Berth, Channel, Depth }
 import ./game { Game }
+import ./pace { Speed }
 import ./priority { Policy }
 import ./tugs { Station, TugId }
-
-// How often the clock moves on the screen.
-pub const beat = 100ms
-
-pub table Speed | minutes_per_beat: Size | mark: Str {
-  slow          | 2                      | ">"
-  steady        | 6                      | ">>"
-  fast          | 20                     | ">>>"
-  racing        | 90                     | ">>>>"
-}
 
 pub table Tab | title: Str {
   ships       | "Ships"

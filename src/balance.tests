@@ -33,6 +33,9 @@ test "steady dredging and tugs near the work make an Admiral of the Tides" {
   books = play(sensible_depths, sensible_stations)
   expect books.ending() == :year_complete
     and ledger.title_for(books.purse()) == "Admiral of the Tides"
+
+  // If this changes, saved games no longer go on as they would have. Raise save's `this_edition`.
+  expect books.purse() == 726_963
   for accounts in books.closed {
     expect accounts.delay_from(:mud) > 0
       and accounts.delay_from(:berth) > 0

@@ -1,8 +1,9 @@
 // What the screen shows, and what each key does.
 import extra/term_ui as ui
 import extra/tui { Frame }
-import ./app { App, Question, Speed }
+import ./app { App, Question }
 import ./calendar { Month }
+import ./pace { Speed }
 import ./screen/desk
 import ./screen/help
 import ./screen/map
@@ -20,7 +21,7 @@ fn has_room(columns: Int, rows: Int) -> Bool { columns >= least_columns and rows
 pub fn show(edit state: App) {
   ui.with_size((columns, rows) => {
     ui.canvas((edit frame) => draw(edit frame, state))
-    if has_room(columns, rows) and state.is_running() and ui.every("clock", app.beat) {
+    if has_room(columns, rows) and state.is_running() and ui.every("clock", pace.beat) {
       state.run_one_beat()
     }
   })
@@ -166,8 +167,8 @@ fn draw_header(edit frame: Frame, state: App) {
   paint.fill_row(edit frame, 0, paint.panel)
   clock = "{calendar.date(now)} {calendar.time_of_day(now)}"
   frame.put(1, 0, clock.pad_start(12), bold(paint.bright, paint.panel))
-  pace = if state.is_running() { state.speed.mark } else { "paused" }
-  frame.put(14, 0, pace, ink(paint.plain, paint.panel))
+  mark = if state.is_running() { state.speed.mark } else { "paused" }
+  frame.put(14, 0, mark, ink(paint.plain, paint.panel))
 
   trend = if tide.is_rising(now) { "↑" } else { "↓" }
   frame.put(22, 0, "Tide {tide.meters(tide.height(now))} m {trend}", ink(paint.water, paint.panel))

@@ -24,7 +24,7 @@ fn Player.press(edit self, keys: Str) -> Text {
 
 fn Player.wait(edit self, beats: Int) -> Text {
   for _ in 0..beats {
-    @session.advance(app.beat)
+    @session.advance(pace.beat)
     _ = @press("")
   }
 
