@@ -8,7 +8,7 @@ import ./pace { Speed }
 // shows that the past is the same, but it can't show that the rest of the year will be.
 const this_edition = 1
 
-const heading = "Three Tugs and a Tide\n"
+pub const heading = "Three Tugs and a Tide\n"
 const body_start = heading.size + 4
 
 pub data Save { edition: Int, history: History, speed: Speed }
@@ -30,9 +30,14 @@ pub fn Save.to_bytes(self) -> List<u8> { sealed(bytes.encode(self)) }
 
 fn sealed(body: [u8]) -> List<u8> { concat([heading, crc.crc32(0, body).be_bytes(), body]) }
 
-pub fn Save.from_bytes(contents: [u8]) -> Save {
+// It only needs as many of a file's bytes as the heading has.
+pub fn check_heading(contents: [u8]) {
   if contents.is_empty() { fail Flaw.empty }
   if not heading.bytes.starts_with(contents.first_items(heading.size)) { fail Flaw.not_a_save }
+}
+
+pub fn Save.from_bytes(contents: [u8]) -> Save {
+  check_heading(contents)
   checksum = contents.be32(heading.size) else fail Flaw.damaged
   body = contents[body_start..]
   if crc.crc32(0, body) != checksum { fail Flaw.damaged }

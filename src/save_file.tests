@@ -1,0 +1,113 @@
+import system { FakeDisk }
+import ./history { History }
+
+with Fs, Disk, FileInfo, FileControl = FakeDisk.new()
+
+fn game_of(seed: Int) -> Save {
+  Save.new(History { seed, orders: [], now: 0, months_played_again: 0, fingerprint: 0 }, :slow)
+}
+
+fn opened(take path: Path = "game") -> SaveFile { SaveFile.open(path).0 }
+
+fn game_in(take path: Path = "game") -> Save? { SaveFile.open(path).1 }
+
+fn keep(saved: Save, take path: Path = "game") {
+  var file = opened(path)
+  file.write(saved)
+}
+
+test "a missing file has no game until one is written" {
+  expect game_in() is none and not io.exists("game")
+  keep(game_of(1))
+  expect game_in() == game_of(1)
+}
+
+test "a file that isn't a good save is refused with the reason, and left as it was" {
+  (contents, reason) = each(
+    (List<u8>(), "it's empty"),
+    (copy "hello".bytes, "it isn't a saved game"),
+    (copy game_of(1).to_bytes()[..40], "it's damaged or cut short"),
+  )
+
+  Fs.files["game"] = contents
+  expect opened() fails Problem { reason }
+  expect io.read("game") == contents
+}
+
+test "no lock is left beside a file that was named by mistake" {
+  Fs.files["game"] = copy "A shopping list, which is longer than a heading.".bytes
+  expect opened() fails Problem { .. }
+  expect io.list_names(".") == ["game"]
+}
+
+test "a file that can't be read isn't taken for a missing one" {
+  keep(game_of(1))
+  Fs.denied = ["game"]
+  expect opened() fails Problem { reason: "it can't be read: access is denied" }
+  io.make_folders("folder")
+  expect opened("folder") fails Problem { reason: "it can't be read: it's a folder" }
+}
+
+test "a file is in use from before its first save until it's dropped, by any link" {
+  file_details.make_symlink("game", "link")
+  var first = opened()
+  for seed in 0..2 {
+    expect opened() fails Problem { reason: "another running copy is using it" }
+    expect opened("link") fails Problem { reason: "another running copy is using it" }
+    first.write(game_of(seed))
+  }
+
+  expect game_in("other") is none
+  _ = take first
+  expect game_in("link") == game_of(1)
+}
+
+test "a game starts in a missing folder, and is saved once that's there" {
+  var file = opened("games/one")
+  expect file.write(game_of(1)) fails Problem { reason: "no such file or folder" }
+  io.make_folders("games")
+  file.write(game_of(1))
+  expect opened("games/one") fails Problem { reason: "another running copy is using it" }
+}
+
+test "a copy that had no lock doesn't overwrite a game that was saved meanwhile" {
+  var late = opened("games/one")
+  io.make_folders("games")
+  keep(game_of(2), "games/one")
+  expect late.write(game_of(1)) fails Problem { reason: "something else has changed the file" }
+  expect game_in("games/one") == game_of(2)
+}
+
+test "a full disk keeps the last good save, and the next save can work" {
+  var file = opened()
+  file.write(game_of(1))
+  Fs.free_bytes = each(0, 30)
+  expect file.write(game_of(2)) fails Problem { reason: "the disk is full" }
+  expect io.read("game") == game_of(1).to_bytes()
+
+  Fs.free_bytes = 1000
+  file.write(game_of(3))
+  expect io.read("game") == game_of(3).to_bytes()
+}
+
+// Tries to save a second game over the first, and returns whether that was said to have worked.
+fn replace_game() -> Bool {
+  keep(game_of(2)) catch _ { return false }
+  true
+}
+
+test "a disk error at any step of a save leaves the old game or the new" {
+  keep(game_of(1))
+  Fs.failing_changes = [each(0..10)]
+  was_saved = replace_game()
+  Fs.failing_changes = []
+  expect game_in() == game_of(2) or (not was_saved and game_in() == game_of(1))
+}
+
+test "a power cut at any step of a save leaves the old game or the new" {
+  keep(game_of(1))
+  Disk.power_loss_after = each(0..10)
+  was_saved = replace_game()
+  Disk.restart(each(0..10))
+  expect game_in() == game_of(2) or (not was_saved and game_in() == game_of(1))
+}
