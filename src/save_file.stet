@@ -1,4 +1,5 @@
 // The file that a game is kept in, which one running copy has to itself.
+import cores
 import file_details
 import io
 import ./save { Save }
@@ -44,10 +45,12 @@ pub fn SaveFile.write(edit self, saved: Save) {
       @lock = lock
     }
 
-    io.save(@path, saved.to_bytes())
+    // Other tasks carry on meanwhile, even if the disk has stopped answering.
+    cores.without_blocking(() => io.save(@path, saved.to_bytes()))
   } catch e {
     fail match e {
       io.Error(error) => Problem { reason: "{error.reason}" }
+      cores.Interrupted(_) => Problem { reason: "it was stopped" }
       save.Flaw(_) => changed_meanwhile()
       Problem(problem) => problem
     }

@@ -3,11 +3,11 @@ import ./history { History }
 
 with Fs, Disk, FileInfo, FileControl = FakeDisk.new()
 
-fn game_of(seed: Int) -> Save {
+pub fn game_of(seed: Int) -> Save {
   Save.new(History { seed, orders: [], now: 0, months_played_again: 0, fingerprint: 0 }, :slow)
 }
 
-fn opened(take path: Path = "game") -> SaveFile { SaveFile.open(path).0 }
+pub fn opened(take path: Path = "game") -> SaveFile { SaveFile.open(path).0 }
 
 fn game_in(take path: Path = "game") -> Save? { SaveFile.open(path).1 }
 
