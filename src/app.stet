@@ -2,8 +2,11 @@
 import ./calendar { month }
 import ./fairway { Berth, Channel, Depth }
 import ./game { Game }
+import ./history { History }
 import ./pace { Speed }
 import ./priority { Policy }
+import ./save { Save }
+import ./saver { Saver }
 import ./tugs { Station, TugId }
 
 pub table Tab | title: Str {
@@ -35,6 +38,14 @@ pub data App {
 }
 
 pub fn App.new(seed: Int) -> App { App { game: Game.new(seed) } }
+
+pub fn App.resuming(take game: Game, speed: Speed) -> App {
+  page: Page = if game.is_over() { :report(game.harbor.ledger.closed.size - 1) } else { :harbor }
+  App { game, speed, page, is_paused: true }
+}
+
+// This returns at once, and the save is written in the background.
+pub fn App.save(self) { Saver.request(Save.new(History.of(@game), @speed)) }
 
 // Time stands still on every page but the harbor's.
 pub fn App.is_running(self) -> Bool { @page is :harbor and not @is_paused and @question is none }

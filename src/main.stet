@@ -2,29 +2,70 @@
 //
 // Three Tugs and a Tide: a game about running a tidal harbor.
 import cli
+import cores
 import io
 import screen_io { ScreenIo }
+import settings
+import system
+import tasks
 import terminal
 import extra/term_ui as ui
 import ./app { App }
+import ./save { Save }
+import ./save_file { Problem, SaveFile }
+import ./saver
 import ./view
 
 // Run a tidal harbor for a year, with three tugs and a dredger.
 data Options {
-  seed: Int?,  // play the year of ships and weather that has this number
+  seed: Int?,       // play the year of ships and weather that has this number
+  game: cli.File?,  // keep the game in this file, and not in .three-tugs in the home folder
 }
 
-Options is cli.Cli { seed as "--seed N" }
+Options is cli.Cli { seed as "--seed N", game as "--game FILE" }
 
 // How long the program has to finish after a signal such as SIGTERM.
 const time_to_stop = 5s
 
-// Takes over the terminal, runs the view until it ends, and then puts the terminal back.
-fn run_on_screen(edit app: App) -> ui.Ending {
+table exit_code(ending: ui.Ending) -> u8 {
+  :quit        => 0
+  :interrupted => 130  // as a shell reports Ctrl-C
+}
+
+// Runs the view until it ends, and asks for a last save.
+fn play(take start: App) -> ui.Ending {
+  var app = start
+  ending = ui.run(edit app, (edit draft, edit provider) => with ui.View = edit provider {
+    view.show(edit draft)
+  })
+
+  app.save()
+  ending
+}
+
+// Works out the saved game's harbor, which can take some seconds, and then plays on.
+fn resume(saved: Save) -> ui.Ending {
+  (ending, replayed) = tasks.race(
+    () => ui.run_without_undo((edit provider) => with ui.View = edit provider {
+      view.show_working()
+    }),
+    () => cores.compute(() => Frozen.of(saved.history.replay())),
+  )
+
+  if ending is :quit { return ending }
+  found = replayed else return ending
+  game = found.value else fail Problem { reason: save.Flaw.other_edition.reason }
+  play(App.resuming(game, saved.speed))
+}
+
+// Takes over the terminal, plays, and then puts the terminal back.
+fn run_on_screen(found: Save?, options: Options) -> ui.Ending {
   (ending, received) = terminal.full_screen(time_to_stop, screen => with ScreenIo = screen.io() {
-    ui.run(edit app, (edit draft, edit provider) => with ui.View = edit provider {
-      view.show(edit draft)
-    })
+    if found is some(saved) {
+      resume(saved)
+    } else {
+      play(App.new(options.seed else Random.below(100_000)))
+    }
   })
 
   // If a signal stopped the program, it exits by that signal once main has returned.
@@ -32,15 +73,33 @@ fn run_on_screen(edit app: App) -> ui.Ending {
   ending
 }
 
-fn main() -> u8 {
-  options = cli.read<Options>("tugs") catch e { return cli.report(e) }
-  var app = App.new(options.seed else Random.below(100_000))
-  ending = run_on_screen(edit app) catch e {
-    return io.report(1, "tugs: can't use the terminal: {e}")
+fn complain(path: Path, reason: Str) { Log.line("tugs: {path}: {system.unquoted_line(reason)}") }
+
+fn run(path: Path, options: Options) -> u8 {
+  var (file, found) = SaveFile.open(path) catch problem {
+    complain(path, problem.reason)
+    return 1
   }
 
-  match ending {
-    :quit => 0
-    :interrupted => 130  // as a shell reports Ctrl-C
-  }
+  (code, last_save) = saver.run(edit file, () => {
+    exit_code(run_on_screen(found, options)) catch e {
+      match e {
+        Problem(problem) => complain(path, problem.reason)
+        else => Log.line("tugs: can't use the terminal: {e}")
+      }
+
+      1
+    }
+  })
+
+  if last_save is :failed(reason) { complain(path, "can't save: {reason}") }
+  code
+}
+
+pub fn main() -> u8 {
+  options = cli.read<Options>("tugs") catch e { return cli.report(e) }
+  path = options.game?.path()
+    else settings.path("HOME/.three-tugs")
+    else return io.report(1, "tugs: HOME isn't set, so name a file for the game with --game")
+  run(path, options)
 }

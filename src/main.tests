@@ -1,9 +1,10 @@
 // These tests run the real main on a fake terminal. Time is simulated, so waiting takes no time.
 import sockets { FakeSignals }
-import system { FakeEnv, FakeLog, FakeStdin, FakeStdout }
+import system { FakeDisk, FakeEnv, FakeLog, FakeStdin, FakeStdout }
 import unix { FakeTerminal }
 
-with Env = FakeEnv.new(),
+with Env = FakeEnv { arguments: ["--game", "game"] },
+  Fs, Disk, FileInfo, FileControl = FakeDisk.new(),
   Log = FakeLog.new(),
   Signals = FakeSignals.new(),
   Stdin = FakeStdin { input: [], stays_open: true },
@@ -37,7 +38,8 @@ test "it says so if there's no terminal" {
   expect main() == 1 and Log.lines.any(line => line.contains("can't use the terminal"))
 }
 
-test "--seed chooses the year" with Env = FakeEnv { arguments: ["--seed", "-7"] } {
+test "--seed chooses the year"
+    with Env = FakeEnv { arguments: ["--seed", "-7", "--game", "game"] } {
   run_as_written()
   Stdin.after(1s, "qy")
   expect main() == 0 and Stdout.out.contains("seed -7")

@@ -43,6 +43,17 @@ pub fn show(edit state: App) {
   }
 }
 
+// What shows while a saved game is being worked out.
+pub fn show_working() {
+  ui.canvas((edit frame) => {
+    frame.put_frame(0, 0, paint.blank_frame(frame.columns, frame.rows))
+    frame.put(2, 2, "Working out where your game had got to…", ink(paint.plain))
+    draw_keys(edit frame, "q quit")
+  })
+
+  if ui.is_pressed(:char('q')) { ui.quit() }
+}
+
 fn question_keys(edit state: App, question: Question) {
   if ui.is_pressed(:char('n')) or ui.is_pressed(:escape) { state.question = none }
   if ui.is_pressed(:char('y')) {
@@ -126,7 +137,7 @@ fn draw_harbor(edit frame: Frame, state: App) {
 
 fn keys_for_question(question: Question) -> Text {
   match question {
-    :quit => "Quit? The game isn't saved.|y quit|n play on"
+    :quit => "Quit?|y save and quit|n play on"
     :go_back(index) =>
       "Go back to 1 {Month.all[index].title}, and lose all that came after?|y go back|n stay"
   }

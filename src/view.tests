@@ -117,10 +117,10 @@ test "Right and Left change a tug's station" {
   expect player.press(left + left).contains("Bar 0, Box 60, Ore 95, Car 60, Town 95")
 }
 
-test "q asks before it throws a game away" {
+test "q asks before it quits" {
   var player = Player {}
-  expect player.press("q").contains("isn't saved") and not player.session.has_quit()
-  expect not player.press(each("n", escape)).contains("isn't saved")
+  expect player.press("q").contains("Quit?") and not player.session.has_quit()
+  expect not player.press(each("n", escape)).contains("Quit?")
   _ = player.press("y")
   expect not player.session.has_quit()
   _ = player.press("qy")

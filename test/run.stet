@@ -23,6 +23,8 @@ fn main() {
     rows: 24,
     columns: 80,
     input_permit: exec.any_input(),
+    // The game is saved in the script's own empty folder.
+    settings: [exec.EnvVar { name: "HOME", value: "." }],
   }
 
   :started(child) = exec.start(program, options) else panic("it didn't start")

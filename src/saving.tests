@@ -1,0 +1,147 @@
+// Saving and resuming, from the player's side.
+import unix { SignalKind }
+import server/scenarios { read_file_bytes, run_command, write_file }
+import ./game { Game }
+import ./history { History }
+import ./main
+import ./save { Save }
+import ./terminal_player { Player, figure, start, start_seed_7 }
+
+const down = "\x1b[B"
+const right = "\x1b[C"
+
+fn on_a_machine(scene: fn()) {
+  scenarios.run(main.main, autostart: false, settings: ["HOME=/home/pat"], scene)
+}
+
+fn resume(expected: Str) -> Player { start("--game game", expected) }
+
+fn saved_game() -> List<u8> { read_file_bytes("game") else panic("nothing was saved") }
+
+// Orders Long Reach dredged in the first minute, and quits.
+fn save_with_an_order() {
+  var player = start_seed_7()
+  _ = player.press("\t" + down.repeat(3) + right, "7.0m #1")
+  player.quit()
+}
+
+// Plays on from there until Dunlin is coming in, and quits.
+fn save_with_dunlin_coming_in() {
+  save_with_an_order()
+  var player = resume("1 Apr 00:00")
+  _ = player.press(" ", "2 Apr 03:30 >>")
+  player.quit()
+}
+
+test "an order that's given in the minute of the save is kept" with scenarios {
+  on_a_machine(() => {
+    save_with_an_order()
+    var player = resume("1 Apr 00:00 paused")
+    expect player.press("\t", "7.0m #1").contains("$150,000")
+  })
+}
+
+test "a passage that's under way carries on, and the month ends as it would have" with scenarios {
+  set_time_limit(120s)
+  on_a_machine(() => {
+    save_with_dunlin_coming_in()
+    var player = resume("2 Apr 03:30 paused")
+    screen = player.screen()
+    expect screen.contains("$145,802")
+    expect screen.contains("Dunlin     10.4m Ore   coming in")
+    leaving = player.press(" ", "2 Apr 15:54 >>")
+    expect leaving.contains("Dunlin     10.4m Ore   sailing")
+      and leaving.contains("out 2 Apr 15:50")
+
+    april = player.finish_month("April")
+    expect april.contains("92 ships sailed. 19 gave up")
+    expect ["Mud", "Berths", "Busy tugs", "Dredging", "Closing purse"].map(
+      title => figure(april, title)
+    ) == ["1,160", "852", "41", "-$7,777", "$144,599"]
+  })
+}
+
+test "Ctrl-C and signals save the game, with its speed" with scenarios {
+  on_a_machine(() => {
+    var first = start_seed_7()
+    _ = first.press("3", "1 Apr 01:00 >>>")
+    (signal, code) = each((none, 130), (some(SignalKind.term), 143), (some(SignalKind.hup), 129))
+    if signal is some(kind) { first.program.signal(kind) } else { first.program.type_text("\x03") }
+    expect first.exit_code() == code
+    var second = resume("1 Apr 01:00 paused")
+    _ = second.press(" ", "1 Apr 01:20 >>>")
+  })
+}
+
+test "the game is kept in the home folder unless a file is named" with scenarios {
+  on_a_machine(() => {
+    write_file("/home/pat/notes", "")
+    start("--seed 7", "THREE TUGS").quit()
+    expect read_file_bytes("/home/pat/.three-tugs") is not none
+    var player = start("", "1 Apr 00:00 paused")
+    _ = player.press("?", "seed 7")
+  })
+}
+
+fn expect_refusal(reason: Str) {
+  before = saved_game()
+  for arguments in ["--game game", "--game game --seed 3"] {
+    ended = run_command(arguments, has_terminal: true)
+    expect ended.exit_code == 1 and ended.stderr == "tugs: game: {reason}\n"
+    expect saved_game() == before
+  }
+}
+
+test "a file that isn't a good save is refused, and left as it was" with scenarios {
+  on_a_machine(() => {
+    save_with_dunlin_coming_in()
+    good = saved_game()
+    var changed = copy good
+    changed[good.size - 1] ^= 1
+    for (contents, reason) in [
+      (List<u8>(), "it's empty"),
+      (copy good[..good.size - 1], "it's damaged or cut short"),
+      (changed, "it's damaged or cut short"),
+      (copy "hello".bytes, "it isn't a saved game"),
+    ] {
+      write_file("game", contents)
+      expect_refusal(reason)
+    }
+  })
+}
+
+test "a save that would play out differently is refused" with scenarios {
+  on_a_machine(() => {
+    write_file("game", Save.new(History { ..History.of(Game.new(7)), seed: 8 }, :slow).to_bytes())
+    expect_refusal("this version can't continue it exactly")
+  })
+}
+
+test "a file is refused while another copy is playing it, unless that was killed" with scenarios {
+  on_a_machine(() => {
+    save_with_dunlin_coming_in()
+    var first = resume("2 Apr 03:30")
+    expect_refusal("another running copy is using it")
+    _ = first.press(" ", "2 Apr 04:00 >>")
+    first.quit()
+
+    second = resume("2 Apr 04:00 paused")
+    second.program.signal(:kill)
+    _ = second.exit_code()
+    resume("2 Apr 04:00 paused").quit()
+  })
+}
+
+test "a save that fails on the way out says why" with scenarios {
+  on_a_machine(() => {
+    save_with_an_order()
+    var player = resume("1 Apr 00:00")
+    _ = player.press(" ", "1 Apr 01:00 >>")
+    scenarios.set_disk_fault(:full)
+    player.program.type_text("\x03")
+    expect player.exit_code() == 130
+    expect player.program.stderr() == "tugs: game: can't save: the disk is full\n"
+    scenarios.set_disk_fault(:ok)
+    _ = resume("1 Apr 00:00 paused")
+  })
+}
