@@ -19,7 +19,7 @@ pub table Tab | title: Str {
 pub data Query { depth: Depth, berth: Berth }
 
 // A report is known by the number of months before its own.
-pub type Page = help | harbor | report(Size) | tides(Query)
+pub type Page = help | harbor | report(Size) | tides(Query) | replacing(new_seed: Int)
 
 // What the player has been asked, and has yet to answer.
 pub type Question = quit | go_back(Size)
@@ -39,9 +39,15 @@ pub data App {
 
 pub fn App.new(seed: Int) -> App { App { game: Game.new(seed) } }
 
-pub fn App.resuming(take game: Game, speed: Speed) -> App {
-  page: Page = if game.is_over() { :report(game.harbor.ledger.closed.size - 1) } else { :harbor }
-  App { game, speed, page, is_paused: true }
+// If a new game was asked for, it first asks whether that should replace this one.
+pub fn App.resuming(take game: Game, speed: Speed, new_seed: Int?) -> App {
+  var resumed = App { game, speed, is_paused: true }
+  if new_seed is some(seed) { resumed.page = :replacing(seed) } else { resumed.open_game() }
+  resumed
+}
+
+pub fn App.open_game(edit self) {
+  @page = if @game.is_over() { :report(@game.harbor.ledger.closed.size - 1) } else { :harbor }
 }
 
 // This returns at once, and the save is written in the background.

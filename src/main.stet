@@ -19,6 +19,7 @@ import ./view
 // Run a tidal harbor for a year, with three tugs and a dredger.
 data Options {
   seed: Int?,       // play the year of ships and weather that has this number
+  new: Bool,        // start a new game, even if one is saved
   game: cli.File?,  // keep the game in this file, and not in .three-tugs in the home folder
 }
 
@@ -39,12 +40,13 @@ fn play(take start: App) -> ui.Ending {
     view.show(edit draft)
   })
 
-  app.save()
+  // A player who hasn't said whether to replace the saved game leaves the file untouched.
+  if app.page is not :replacing(_) { app.save() }
   ending
 }
 
 // Works out the saved game's harbor, which can take some seconds, and then plays on.
-fn resume(saved: Save) -> ui.Ending {
+fn resume(saved: Save, new_seed: Int?) -> ui.Ending {
   (ending, replayed) = tasks.race(
     () => ui.run_without_undo((edit provider) => with ui.View = edit provider {
       view.show_working()
@@ -55,17 +57,16 @@ fn resume(saved: Save) -> ui.Ending {
   if ending is :quit { return ending }
   found = replayed else return ending
   game = found.value else fail Problem { reason: save.Flaw.other_edition.reason }
-  play(App.resuming(game, saved.speed))
+  play(App.resuming(game, saved.speed, new_seed))
 }
 
 // Takes over the terminal, plays, and then puts the terminal back.
 fn run_on_screen(found: Save?, options: Options) -> ui.Ending {
+  seed = options.seed else Random.below(100_000)
+  is_new_wanted = options.new or options.seed is not none
   (ending, received) = terminal.full_screen(time_to_stop, screen => with ScreenIo = screen.io() {
-    if found is some(saved) {
-      resume(saved)
-    } else {
-      play(App.new(options.seed else Random.below(100_000)))
-    }
+    saved = found else return play(App.new(seed))
+    resume(saved, if is_new_wanted { seed } else { none })
   })
 
   // If a signal stopped the program, it exits by that signal once main has returned.

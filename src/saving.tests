@@ -85,7 +85,7 @@ test "the game is kept in the home folder unless a file is named" with scenarios
 
 fn expect_refusal(reason: Str) {
   before = saved_game()
-  for arguments in ["--game game", "--game game --seed 3"] {
+  for arguments in ["--game game", "--game game --new"] {
     ended = run_command(arguments, has_terminal: true)
     expect ended.exit_code == 1 and ended.stderr == "tugs: game: {reason}\n"
     expect saved_game() == before
@@ -144,4 +144,41 @@ test "a save that fails on the way out says why" with scenarios {
     scenarios.set_disk_fault(:ok)
     _ = resume("1 Apr 00:00 paused")
   })
+}
+
+test "a new game asks before it replaces the saved one" with scenarios {
+  on_a_machine(() => {
+    save_with_dunlin_coming_in()
+    var player = start("--seed 3 --game game", "You have a game of seed 7, at 2 Apr 03:30.")
+    screen = player.press("n", "[Ships]")
+    expect screen.contains("2 Apr 03:30 paused") and screen.contains("$145,802")
+    player.quit()
+
+    player = start("--seed 3 --game game", "Replace it with a new game of seed 3?")
+    expect player.press("y", "THREE TUGS AND A TIDE   seed 3").contains("1 Apr 00:00")
+    player.quit()
+
+    player = resume("1 Apr 00:00 paused")
+    _ = player.press("?", "seed 3")
+  })
+}
+
+test "quitting at that question doesn't write to the file" with scenarios {
+  on_a_machine(() => {
+    save_with_an_order()
+    player = start("--new --game game", "Replace it")
+    changes = scenarios.main_host().edit_disk(disk => disk.changes_tried)
+    if each(some("q"), some("\x03"), none) is some(keys) {
+      player.program.type_text(keys)
+    } else {
+      player.program.signal(:term)
+    }
+
+    expect player.exit_code() is not none
+    expect scenarios.main_host().edit_disk(disk => disk.changes_tried) == changes
+  })
+}
+
+test "--new doesn't ask if there's no saved game" with scenarios {
+  on_a_machine(() => start("--new --game game", "THREE TUGS").quit())
 }

@@ -8,6 +8,7 @@ import ./screen/desk
 import ./screen/help
 import ./screen/map
 import ./screen/paint { bold, ink }
+import ./screen/replacing
 import ./screen/report
 import ./screen/tide_table
 import ./tide
@@ -32,7 +33,11 @@ pub fn show(edit state: App) {
   }
 
   if ui.is_pressed(:char('q')) {
-    if state.game.is_over() { ui.quit() } else { state.question = :quit }
+    if state.game.is_over() or state.page is :replacing(_) {
+      ui.quit()
+    } else {
+      state.question = :quit
+    }
   }
 
   match state.page {
@@ -40,6 +45,10 @@ pub fn show(edit state: App) {
     :tides(_) => tide_table_keys(edit state)
     :harbor => harbor_keys(edit state)
     :report(index) => report_keys(edit state, index)
+    :replacing(new_seed) => {
+      if is_answering_no() { state.open_game() }
+      if ui.is_pressed(:char('y')) { state = App.new(new_seed) }
+    }
   }
 }
 
@@ -54,8 +63,10 @@ pub fn show_working() {
   if ui.is_pressed(:char('q')) { ui.quit() }
 }
 
+fn is_answering_no() -> Bool { ui.is_pressed(:char('n')) or ui.is_pressed(:escape) }
+
 fn question_keys(edit state: App, question: Question) {
-  if ui.is_pressed(:char('n')) or ui.is_pressed(:escape) { state.question = none }
+  if is_answering_no() { state.question = none }
   if ui.is_pressed(:char('y')) {
     state.question = none
     match question {
@@ -117,6 +128,7 @@ fn draw(edit frame: Frame, state: App) {
     match state.page {
       :help => help.draw(edit page, state.game.seed)
       :tides(query) => tide_table.draw(edit page, state.game.harbor, query)
+      :replacing(new_seed) => replacing.draw(edit page, state.game, new_seed)
       :harbor => draw_harbor(edit page, state)
       :report(index) =>
         report.draw(edit page, state.game.harbor.ledger, index, state.game.months_played_again)
@@ -146,6 +158,7 @@ fn keys_for_question(question: Question) -> Text {
 fn keys_for(state: App) -> Text {
   if state.question is some(question) { return keys_for_question(question) }
   match state.page {
+    :replacing(_) => "y replace it|n resume it|q quit"
     :help => "Enter play|q quit"
     :tides(_) => "↑↓ depth|←→ berth|Enter back to the harbor"
     :harbor => {

@@ -336,3 +336,16 @@ test "going back lifts a dismissal, and the last report counts how often" {
   expect again.lines()[..21] == dismissal.lines()[..21]
   expect not player.press(left).contains("Months played again")
 }
+
+test "a finished game resumes on its last report, which says how to start another" {
+  set_time_limit(120s)
+  var player = Player { state: App.new(7) }
+  last_report = player.finish_game()
+  expect last_report.contains("Start again with --new.")
+  player.state = App.resuming(player.state.game, :slow, new_seed: none)
+  expect player.press("") == last_report
+
+  player.state = App.resuming(player.state.game, :slow, new_seed: 3)
+  expect player.press("").contains("seed 7, finished on 1 Aug 00:00")
+  expect player.press("n") == last_report
+}

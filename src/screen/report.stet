@@ -127,7 +127,10 @@ pub fn draw(edit frame: Frame, books: Ledger, index: Size, months_played_again: 
   (first, second) = outlook(books, index)
   frame.put(2, 20, first, bold(paint.bright))
   frame.put(2, 21, second, bold(paint.tug))
-  if ending_in(books, index) is not none and months_played_again > 0 {
+  if ending_in(books, index) is none { return }
+
+  frame.put(52, 21, "Start again with --new.", ink(paint.plain))
+  if months_played_again > 0 {
     frame.put(52, 20, "Months played again: {months_played_again}", ink(paint.plain))
   }
 }
