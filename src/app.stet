@@ -24,11 +24,16 @@ pub type Page = help | harbor | report(Size) | tides(Query) | replacing(new_seed
 // What the player has been asked, and has yet to answer.
 pub type Question = quit | go_back(Size)
 
+// What the screen says about saving. A save that the player didn't ask for only shows if it fails.
+pub type Notice = saving | saved | failed(reason: Text)
+
 pub data App {
   game: Game,
   speed: Speed = :steady,
   is_paused: Bool = false,
   question: Question? = none,
+  is_saving: Bool = false,
+  notice: Notice? = none,
   page: Page = :help,
   tab: Tab = :ships,
   selected_channel: Channel = :bar,
@@ -51,7 +56,25 @@ pub fn App.open_game(edit self) {
 }
 
 // This returns at once, and the save is written in the background.
-pub fn App.save(self) { Saver.request(Save.new(History.of(@game), @speed)) }
+pub fn App.save(edit self) {
+  Saver.request(Save.new(History.of(@game), @speed))
+  @is_saving = true
+}
+
+pub fn App.save_and_say_so(edit self) {
+  @save()
+  @notice = :saving
+}
+
+pub fn App.check_on_save(edit self) {
+  @notice = match Saver.progress() {
+    :under_way => return
+    :done => if @notice is some(:saving) { :saved } else { none }
+    :failed(reason) => :failed(reason)
+  }
+
+  @is_saving = false
+}
 
 // Time stands still on every page but the harbor's.
 pub fn App.is_running(self) -> Bool { @page is :harbor and not @is_paused and @question is none }
@@ -59,7 +82,10 @@ pub fn App.is_running(self) -> Bool { @page is :harbor and not @is_paused and @q
 // The clock stops exactly at the end of a month, for the report.
 pub fn App.run_one_beat(edit self) {
   @game.advance(@speed.minutes_per_beat)
-  if @game.harbor.now % month == 0 { @page = :report(@game.harbor.ledger.closed.size - 1) }
+  if @game.harbor.now % month == 0 {
+    @page = :report(@game.harbor.ledger.closed.size - 1)
+    @save()
+  }
 }
 
 // Shows an earlier or a later report, if there's one.
@@ -73,6 +99,7 @@ pub fn App.turn_report(edit self, months: Int) {
 pub fn App.go_back(edit self, index: Size) {
   @game.go_back(index)
   (@page, @is_paused, @selected_ship) = (:harbor, true, 0)
+  @save()
 }
 
 pub fn App.set_speed(edit self, speed: Speed) { (@speed, @is_paused) = (speed, false) }

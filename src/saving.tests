@@ -8,6 +8,7 @@ import ./save { Save }
 import ./terminal_player { Player, figure, start, start_seed_7 }
 
 const down = "\x1b[B"
+const left = "\x1b[D"
 const right = "\x1b[C"
 
 fn on_a_machine(scene: fn()) {
@@ -181,4 +182,77 @@ test "quitting at that question doesn't write to the file" with scenarios {
 
 test "--new doesn't ask if there's no saved game" with scenarios {
   on_a_machine(() => start("--new --game game", "THREE TUGS").quit())
+}
+
+test "a game that's killed resumes at the month's start, and one that's stopped where it was"
+    with scenarios {
+  set_time_limit(120s)
+  on_a_machine(() => {
+    var player = start_seed_7()
+    _ = player.finish_month("April")
+    _ = player.press("\r", "10 May 00:00 >>>>")
+    (signal, resumes) =
+      each((SignalKind.kill, " 1 May 00:00 paused"), (:term, "10 May 00:00 paused"))
+    player.program.signal(signal)
+    _ = player.exit_code()
+
+    player = resume(resumes)
+    if signal is :kill { expect player.screen().contains("$140,866") }
+    expect player.press("r" + left, "Report for April").contains("90 ships sailed")
+    _ = player.press("\r", "[Ships]")
+    expect figure(player.finish_month("May"), "Closing purse") == "$44,262"
+  })
+}
+
+// Plays from the harbor to the end of the last of these months.
+fn finish_months(edit player: Player, titles: [Str]) -> Text {
+  for title in titles[..titles.size - 1] {
+    _ = player.finish_month(title)
+    player.program.type_text("\r")
+  }
+
+  player.finish_month(titles[titles.size - 1])
+}
+
+test "a dismissal is lifted by playing May again, twice" with scenarios {
+  set_time_limit(240s)
+  on_a_machine(() => {
+    var player = start_seed_7()
+    expect figure(finish_months(edit player, ["April", "May", "June", "July"]), "Closing purse")
+      == "-$240,426"
+    player.program.type_text("q")
+    expect player.exit_code() == 0
+
+    player = resume("Report for July")
+    expect player.press(left + left + "by", "1 May 00:00 paused").contains("$140,866")
+    _ = player.press("r" + right + right, "Report for May, so far")
+    expect player.press(left, "Report for April").contains("90 ships sailed")
+    _ = player.press("\r\t" + down + down + right + right, "6.5m #1")
+    may = player.finish_month("May")
+    expect may.contains("58 ships sailed. 43 gave up")
+    expect figure(may, "Dredging") == "-$2,364" and figure(may, "Closing purse") == "$53,436"
+
+    expect player.press("by", "1 May 00:00 paused").contains("Dredger: idle")
+    expect figure(player.finish_month("May"), "Closing purse") == "$44,262"
+    _ = player.press("\r", "2 Jun 00:00")
+    player.quit()
+
+    player = resume("2 Jun 00:00 paused")
+    july = finish_months(edit player, ["June", "July"])
+    expect july.contains("dismissed you.  Months played again: 2")
+    expect figure(july, "Closing purse") == "-$240,426"
+  })
+}
+
+test "going back is saved at once" with scenarios {
+  on_a_machine(() => {
+    save_with_dunlin_coming_in()
+    var player = resume("2 Apr 03:30")
+    _ = player.press("rby", "1 Apr 00:00 paused")
+    scenarios.wait(100ms)
+    scenarios.power_loss()
+    player = resume("1 Apr 00:00 paused")
+    expect player.screen().contains("Dredger: idle")
+    expect Save.from_bytes(saved_game()).history.months_played_again == 1
+  })
 }

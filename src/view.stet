@@ -1,7 +1,7 @@
 // What the screen shows, and what each key does.
 import extra/term_ui as ui
 import extra/tui { Frame }
-import ./app { App, Question }
+import ./app { App, Notice, Question }
 import ./calendar { Month }
 import ./pace { Speed }
 import ./screen/desk
@@ -16,6 +16,9 @@ import ./tide
 const least_columns = map.columns
 const least_rows = 24
 
+const save_check_interval = 20ms
+const saved_shows_for = 2s
+
 fn has_room(columns: Int, rows: Int) -> Bool { columns >= least_columns and rows >= least_rows }
 
 // This runs again after every key or timer, so the state only changes inside a handler.
@@ -26,6 +29,9 @@ pub fn show(edit state: App) {
       state.run_one_beat()
     }
   })
+
+  if state.is_saving and ui.every("saving", save_check_interval) { state.check_on_save() }
+  if state.notice is some(:saved) and ui.after("saved", saved_shows_for) { state.notice = none }
 
   if state.question is some(question) {
     question_keys(edit state, question)
@@ -39,6 +45,8 @@ pub fn show(edit state: App) {
       state.question = :quit
     }
   }
+
+  if state.page is not :replacing(_) and ui.is_pressed(:char('s')) { state.save_and_say_so() }
 
   match state.page {
     :help => if is_closing('?') { state.page = :harbor }
@@ -137,7 +145,17 @@ fn draw(edit frame: Frame, state: App) {
     frame.put_frame((frame.columns - page.columns) / 2, 1, page)
   }
 
+  if state.notice is some(notice) { draw_notice(edit frame, notice) }
   if frame.rows > 2 { draw_keys(edit frame, keys_for(state)) }
+}
+
+// A reason is too long for the header. Its row is blank on every page but the harbor's.
+fn draw_notice(edit frame: Frame, notice: Notice) {
+  match notice {
+    :saving => frame.put(54, 0, "Saving…", ink(paint.plain, paint.panel))
+    :saved => frame.put(54, 0, "Saved", bold(paint.open, paint.panel))
+    :failed(reason) => frame.put(1, 3, " Can't save: {reason}. ", bold(paint.night, paint.alarm))
+  }
 }
 
 fn draw_harbor(edit frame: Frame, state: App) {
@@ -159,8 +177,8 @@ fn keys_for(state: App) -> Text {
   if state.question is some(question) { return keys_for_question(question) }
   match state.page {
     :replacing(_) => "y replace it|n resume it|q quit"
-    :help => "Enter play|q quit"
-    :tides(_) => "↑↓ depth|←→ berth|Enter back to the harbor"
+    :help => "Enter play|s save|q quit"
+    :tides(_) => "↑↓ depth|←→ berth|s save|Enter back to the harbor"
     :harbor => {
       orders = match state.tab {
         :ships => "←→ priority"
@@ -168,17 +186,19 @@ fn keys_for(state: App) -> Text {
         :tugs => "←→ station"
       }
 
-      "Tab list|{orders}|Space pause|1-4 speed|t tides|r report|? help"
+      "Tab list|{orders}|Space pause|1-4 speed|t tides|r report|s save|? help"
     }
-    :report(_) if state.game.is_over() => "←→ month|b play this month again|q quit"
-    :report(_) => "←→ month|b play this month again|Enter back to the harbor"
+    :report(_) if state.game.is_over() => "←→ month|b play this month again|s save|q quit"
+    :report(_) => "←→ month|b play this month again|s save|Enter back to the harbor"
   }
 }
 
 // Each entry is a key and what it does, and bars separate the entries.
 fn draw_keys(edit frame: Frame, entries: Str) {
   paint.fill_row(edit frame, frame.rows - 1, paint.panel)
-  var column = 1
+
+  // The longest line needs its margin too, in the smallest window.
+  var column = if entries.char_count() + entries.count("|") < frame.columns { 1 } else { 0 }
   for entry in entries.split('|') {
     frame.put(column, frame.rows - 1, entry, ink(paint.faint, paint.panel))
     frame.put(column, frame.rows - 1, entry.cut(' ').0, bold(paint.bright, paint.panel))

@@ -3,6 +3,7 @@ import ./game
 import ./ledger
 import ./pilot { Obstacle }
 import ./samples
+import ./saver { Progress, Saver }
 import ./ships { Ship }
 
 const escape = "\x1b"
@@ -348,4 +349,62 @@ test "a finished game resumes on its last report, which says how to start anothe
   player.state = App.resuming(player.state.game, :slow, new_seed: 3)
   expect player.press("").contains("seed 7, finished on 1 Aug 00:00")
   expect player.press("n") == last_report
+}
+
+// Stands in for the disk, and returns the screen once the outcome has been noticed.
+fn Player.finish_save(edit self, take outcome: Progress) -> Text {
+  expect Saver.take_next() is not none
+  Saver.finish(outcome)
+  @wait(1)
+}
+
+test "s says that the game is saved once it is, on any page, and then stops saying so" {
+  var player = Player {}
+  _ = player.press(each("", "?", "t", "r") + "s")
+  expect not player.wait(5).contains("Saved")
+  expect player.finish_save(:done).contains("Saved")
+  expect not player.wait(20).contains("Saved")
+}
+
+test "play goes on while a save is being written" {
+  var player = Player {}
+  _ = player.press("s")
+  expect player.wait(10).contains("1 Apr 01:00 >>") and player.press("p").contains("deepest first")
+}
+
+test "a save that fails says why, until one works" {
+  var player = Player {}
+  _ = player.press("s")
+  _ = player.finish_save(:done)
+  expect not player.press("s").contains("Saved")
+  screen = player.finish_save(:failed("the disk is full"))
+  expect screen.contains("Can't save: the disk is full.") and not screen.contains("Saved")
+  expect player.wait(30).contains("Can't save") and player.state.is_running()
+
+  _ = player.press("rby")
+  expect not player.finish_save(:done).contains("Can't save")
+}
+
+test "a month's end saves the game, and its report says so only if that fails" {
+  var player = Player {}
+  _ = player.press("4")
+  report = player.finish_month()
+  if each(true, false) {
+    expect player.finish_save(:done) == report
+  } else {
+    lines = player.finish_save(:failed("access is denied")).lines()
+    expect lines[3].trim() == "Can't save: access is denied." and report.lines()[3].is_blank()
+  }
+}
+
+test "the help and each line of keys tell of the new keys, and fit" {
+  var player = Player {}
+  for _ in app.Tab.all {
+    expect player.press("\t").contains("t tides  r report  s save  ? help")
+  }
+
+  expect player.press("r").contains("b play this month again  s save  Enter back to the harbor")
+  help_page = player.press("r?")
+  expect help_page.contains("b plays that month again.") and help_page.contains("when you quit.")
+  expect help_page.contains("Keys 1 to 4") and help_page.contains("x gives up")
 }

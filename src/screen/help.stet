@@ -18,6 +18,7 @@ const keys = """
   p     the pilot's policy for ships of equal priority
   t     the tide table for the next 16 days
   r     the monthly reports. On any of them, b plays that month again.
+  s     save. The game also saves at each month's end, and when you quit.
   Space pause. Keys 1 to 4 set the speed.
   """
 
@@ -30,9 +31,9 @@ pub fn draw(edit frame: Frame, seed: Int) {
     frame.put(2, 8 + row, line.cut(' ').0, bold(paint.tug))
   }
 
-  frame.put(2, 17, "Beside each ship, the tide chart has her coming hours:", ink(paint.plain))
-  chart.draw_legend(edit frame, 4, 18, [:open, :too_muddy, :too_windy])
-  frame.put(4, 19, "> coming in   ═ at her berth   < sailing   x gives up", ink(paint.plain))
+  frame.put(2, 18, "Beside each ship, the tide chart has her coming hours:", ink(paint.plain))
+  chart.draw_legend(edit frame, 4, 19, [:open, :too_muddy, :too_windy])
+  frame.put(4, 20, "> coming in   ═ at her berth   < sailing   x gives up", ink(paint.plain))
   frame.put(
     2,
     21,
