@@ -21,8 +21,9 @@ pub data Query { depth: Depth, berth: Berth }
 // A report is known by the number of months before its own.
 pub type Page = help | harbor | report(Size) | tides(Query) | replacing(new_seed: Int)
 
-// What the player has been asked, and has yet to answer.
-pub type Question = quit | go_back(Size)
+// What the player has been asked, and has yet to answer. While the last save is being written, the
+// only answer is to play on after all.
+pub type Question = quit | saving_to_quit | quit_anyway | go_back(Size)
 
 // What the screen says about saving. A save that the player didn't ask for only shows if it fails.
 pub type Notice = saving | saved | failed(reason: Text)
@@ -66,6 +67,11 @@ pub fn App.save_and_say_so(edit self) {
   @notice = :saving
 }
 
+pub fn App.save_to_quit(edit self) {
+  @save()
+  @question = :saving_to_quit
+}
+
 pub fn App.check_on_save(edit self) {
   @notice = match Saver.progress() {
     :under_way => return
@@ -98,7 +104,7 @@ pub fn App.turn_report(edit self, months: Int) {
 // The ships' ids go back too, so the selection starts again from the top.
 pub fn App.go_back(edit self, index: Size) {
   @game.go_back(index)
-  (@page, @is_paused, @selected_ship) = (:harbor, true, 0)
+  (@page, @question, @is_paused, @selected_ship) = (:harbor, none, true, 0)
   @save()
 }
 

@@ -33,7 +33,7 @@ table exit_code(ending: ui.Ending) -> u8 {
   :interrupted => 130  // as a shell reports Ctrl-C
 }
 
-// Runs the view until it ends, and asks for a last save.
+// Runs the view until it ends, and asks for a last save unless `q` has seen to that.
 fn play(take start: App) -> ui.Ending {
   var app = start
   ending = ui.run(edit app, (edit draft, edit provider) => with ui.View = edit provider {
@@ -41,7 +41,7 @@ fn play(take start: App) -> ui.Ending {
   })
 
   // A player who hasn't said whether to replace the saved game leaves the file untouched.
-  if app.page is not :replacing(_) { app.save() }
+  if ending is :interrupted and app.page is not :replacing(_) { app.save() }
   ending
 }
 

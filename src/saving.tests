@@ -256,3 +256,21 @@ test "going back is saved at once" with scenarios {
     expect Save.from_bytes(saved_game()).history.months_played_again == 1
   })
 }
+
+test "a full disk costs only what came after the last good save" with scenarios {
+  on_a_machine(() => {
+    var player = start_seed_7()
+    _ = player.press("3", "2 Apr 00:00 >>>")
+    _ = player.press("s", "Saved")
+    _ = player.press("", "3 Apr 00:00 >>>")
+    scenarios.set_disk_fault(:full)
+    expect not player.press("s", "Can't save: the disk is full.").contains("Saved")
+    _ = player.press("qy", "Quit anyway")
+
+    // The player chose not to save, so it isn't tried again.
+    scenarios.set_disk_fault(:ok)
+    player.program.type_text("y")
+    expect player.exit_code() == 0
+    _ = resume("2 Apr 00:00 paused")
+  })
+}

@@ -30,7 +30,7 @@ pub fn show(edit state: App) {
     }
   })
 
-  if state.is_saving and ui.every("saving", save_check_interval) { state.check_on_save() }
+  if state.is_saving and ui.every("saving", save_check_interval) { check_on_save(edit state) }
   if state.notice is some(:saved) and ui.after("saved", saved_shows_for) { state.notice = none }
 
   if state.question is some(question) {
@@ -39,10 +39,10 @@ pub fn show(edit state: App) {
   }
 
   if ui.is_pressed(:char('q')) {
-    if state.game.is_over() or state.page is :replacing(_) {
-      ui.quit()
-    } else {
-      state.question = :quit
+    match state.page {
+      :replacing(_) => ui.quit()
+      _ if state.game.is_over() => state.save_to_quit()
+      else => state.question = :quit
     }
   }
 
@@ -71,14 +71,22 @@ pub fn show_working() {
   if ui.is_pressed(:char('q')) { ui.quit() }
 }
 
+fn check_on_save(edit state: App) {
+  state.check_on_save()
+  if state.question is some(:saving_to_quit) and not state.is_saving {
+    if state.notice is some(:failed(_)) { state.question = :quit_anyway } else { ui.quit() }
+  }
+}
+
 fn is_answering_no() -> Bool { ui.is_pressed(:char('n')) or ui.is_pressed(:escape) }
 
 fn question_keys(edit state: App, question: Question) {
   if is_answering_no() { state.question = none }
   if ui.is_pressed(:char('y')) {
-    state.question = none
     match question {
-      :quit => ui.quit()
+      :quit => state.save_to_quit()
+      :saving_to_quit => {}
+      :quit_anyway => ui.quit()
       :go_back(index) => state.go_back(index)
     }
   }
@@ -168,6 +176,8 @@ fn draw_harbor(edit frame: Frame, state: App) {
 fn keys_for_question(question: Question) -> Text {
   match question {
     :quit => "Quit?|y save and quit|n play on"
+    :saving_to_quit => "Saving…|n play on"
+    :quit_anyway => "Quit anyway, and lose all since the last save?|y quit|n play on"
     :go_back(index) =>
       "Go back to 1 {Month.all[index].title}, and lose all that came after?|y go back|n stay"
   }

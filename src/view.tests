@@ -125,6 +125,7 @@ test "q asks before it quits" {
   _ = player.press("y")
   expect not player.session.has_quit()
   _ = player.press("qy")
+  _ = player.finish_save(:done)
   expect player.session.has_quit()
 }
 
@@ -243,6 +244,7 @@ test "a harbor that's left to silt up ends in dismissal, and then only the repor
 
   expect was_warned and player.press("\r r" + right).contains("The board has dismissed you")
   _ = player.press("q")
+  _ = player.finish_save(:done)
   expect player.session.has_quit()
 }
 
@@ -407,4 +409,29 @@ test "the help and each line of keys tell of the new keys, and fit" {
   help_page = player.press("r?")
   expect help_page.contains("b plays that month again.") and help_page.contains("when you quit.")
   expect help_page.contains("Keys 1 to 4") and help_page.contains("x gives up")
+}
+
+test "q waits for its save, and asks whether to quit anyway if that fails" {
+  var player = Player {}
+  _ = player.press("qyy")
+  expect player.wait(5).contains("1 Apr 00:00 paused") and not player.session.has_quit()
+  screen = player.finish_save(:failed("the disk is full"))
+  expect screen.contains("Quit anyway") and screen.contains("the disk is full")
+  expect not player.session.has_quit()
+
+  _ = player.press("n")
+  expect player.wait(10).contains("1 Apr 01:00") and not player.session.has_quit()
+  _ = player.press("qy")
+  _ = player.finish_save(:failed("the disk is full"))
+  _ = player.press("y")
+  expect player.session.has_quit()
+}
+
+test "the screen says that it's working while a game is resumed, and q stops that" {
+  var session = ui.Session.new((80, 24))
+  frame = session.render((edit provider) => with ui.View = edit provider { show_working() })
+  expect frame.text().contains("Working") and not session.has_quit()
+  session.send_keys("q")
+  _ = session.render((edit provider) => with ui.View = edit provider { show_working() })
+  expect session.has_quit()
 }
