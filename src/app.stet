@@ -56,9 +56,16 @@ pub fn App.open_game(edit self) {
   @page = if @game.is_over() { :report(@game.harbor.ledger.closed.size - 1) } else { :harbor }
 }
 
+fn App.to_save(self) -> Save { Save.new(History.of(@game), @speed) }
+
+// A player who leaves without saying whether to replace the saved game leaves the file untouched.
+pub fn App.parting_save(self) -> Save? {
+  if @page is :replacing(_) { none } else { @to_save() }
+}
+
 // This returns at once, and the save is written in the background.
 pub fn App.save(edit self) {
-  Saver.request(Save.new(History.of(@game), @speed))
+  Saver.request(@to_save())
   @is_saving = true
 }
 

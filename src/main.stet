@@ -13,7 +13,7 @@ import extra/term_ui as ui
 import ./app { App }
 import ./save { Save }
 import ./save_file { Problem, SaveFile }
-import ./saver
+import ./saver { Saver }
 import ./view
 
 // Run a tidal harbor for a year, with three tugs and a dredger.
@@ -36,13 +36,15 @@ table exit_code(ending: ui.Ending) -> u8 {
 // Runs the view until it ends, and asks for a last save unless `q` has seen to that.
 fn play(take start: App) -> ui.Ending {
   var app = start
-  ending = ui.run(edit app, (edit draft, edit provider) => with ui.View = edit provider {
-    view.show(edit draft)
-  })
+  saver.with_parting_save(() => {
+    ending = ui.run(edit app, (edit draft, edit provider) => with ui.View = edit provider {
+      view.show(edit draft)
+      Saver.set_parting(draft.parting_save())
+    })
 
-  // A player who hasn't said whether to replace the saved game leaves the file untouched.
-  if ending is :interrupted and app.page is not :replacing(_) { app.save() }
-  ending
+    if ending is :quit { Saver.set_parting(none) }
+    ending
+  })
 }
 
 // Works out the saved game's harbor, which can take some seconds, and then plays on.

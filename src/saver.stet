@@ -8,11 +8,11 @@ import ./save_file { SaveFile }
 // How the latest save that was asked for has gone. It's `done` if there has been none.
 pub type Progress = under_way | done | failed(reason: Text)
 
-pub shared port Saver = Tray { request, progress, take_next, finish }
+pub shared port Saver = Tray { request, progress, take_next, finish, set_parting, request_parting }
 
 default Saver = Tray {}
 
-type Tray { waiting: Save? = none, latest: Progress = :done }
+type Tray { waiting: Save? = none, latest: Progress = :done, parting: Save? = none }
 
 const tray_changed = tasks.Notify.new()
 
@@ -29,6 +29,21 @@ fn Tray.take_next(edit self) -> Save? { @waiting.take() }
 fn Tray.finish(edit self, take outcome: Progress) {
   if @waiting is none { @latest = outcome }
   tray_changed.wake_all()
+}
+
+fn Tray.set_parting(edit self, take saved: Save?) { @parting = saved }
+
+fn Tray.request_parting(edit self) {
+  if @parting.take() is some(saved) { @request(saved) }
+}
+
+// Asks for the save that `play` last gave to `set_parting`, as soon as it ends or is canceled.
+// After a signal, it may be stuck on a terminal that has stopped taking output, and never return.
+pub fn with_parting_save<R: Owned>(play: fn() -> R) -> R {
+  tasks.cancel_when(play, () => {
+    _ = tasks.sleep(forever)
+    Saver.request_parting()
+  })
 }
 
 // Runs `play`, while another task writes the saves that it asks for. Then waits for the last one,
