@@ -1,45 +1,22 @@
-// Types into the built program, PROGRAM, on a terminal of its own, and checks what it draws.
+// Types into the built program, and checks what it draws.
 //
 // Keep this to starting, a key or two and quitting. Test whole screens with a ui.Session.
-import exec
-import net
-import settings
-import tasks
-import extra/tui
-
-// Plays the program's output on `screen`, which is a terminal emulator, until that shows `text`.
-fn wait_for(terminal: net.Conn, edit screen: tui.Pane, text: Str) {
-  while not screen.frame(0).text().contains(text) {
-    output = tasks.limit_waits(10s, () => terminal.next()) catch _ { none }
-    _ = screen.push(output else panic("it didn't show {text}, but {screen.frame(0).text()}"))
-  }
-}
+import ./terminal { Terminal }
 
 fn main() {
-  program = settings.program("PROGRAM") else panic("PROGRAM isn't set")
-  options = exec.Start {
-    input: :terminal,
-    output: :terminal,
-    rows: 24,
-    columns: 80,
-    input_permit: exec.any_input(),
-    // The game is saved in the script's own empty folder.
-    settings: [exec.EnvVar { name: "HOME", value: "." }],
-  }
+  var first = Terminal.new()
+  first.wait_for("THREE TUGS")
+  first.press("\r", "1 Apr 01:")
+  first.press("\t\x1b[C4", "The Bar 7.5")
+  first.press("r", "Report for April, so far")
+  first.quit()
 
-  :started(child) = exec.start(program, options) else panic("it didn't start")
-  terminal = Exec.stream(child, :input) else panic("it has no terminal")
-  var screen = tui.Pane.new(80, 24, 0)
-  wait_for(terminal, edit screen, "THREE TUGS")
-  terminal.add("\r".bytes)
-  wait_for(terminal, edit screen, "1 Apr 01:")
-  terminal.add("\t\x1b[C4".bytes)
-  wait_for(terminal, edit screen, "The Bar 7.5")
-  terminal.add("r".bytes)
-  wait_for(terminal, edit screen, "Report for April, so far")
-  terminal.add("qy".bytes)
+  var second = Terminal.new()
+  second.wait_for("The Bar 7.5")
+  second.press("p", "deepest first")
+  second.close_window()
 
-  // Read to the end, since it can't end while the terminal's buffer is full.
-  while tasks.limit_waits(10s, () => terminal.next()) is not none {}
-  if not exec.wait_for_end(child) is :exited(0) { panic("it didn't end cleanly") }
+  var third = Terminal.new()
+  third.wait_for("deepest first")
+  third.quit()
 }
