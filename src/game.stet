@@ -2,6 +2,7 @@
 //
 // The harbor changes only through this module, so the seed and the orders say all that happened.
 import ./calendar { Minute, month }
+import ./diary { respects_begun }
 import ./fairway { Channel }
 import ./harbor { Harbor }
 import ./priority { Policy, Priority }
@@ -26,6 +27,26 @@ pub type Game {
   // The harbor as each month began, before any order was given in that minute.
   month_starts: List<Frozen<Harbor>>,
 }
+  claim @harbor.ledger.closed.size == @harbor.now / month
+  claim @month_starts.size == @harbor.ledger.closed.size + 1
+  claim every index, start in @month_starts {
+    start.now == index * month
+      and start.ledger.closed.size == index
+      and start.ledger.closed.is_prefix_of(@harbor.ledger.closed)
+  }
+
+  claim every method {
+    @seed == old @seed and @months_played_again >= old @months_played_again
+  }
+
+  // Only going back undoes a passage that has begun or a month that's closed, and it's counted.
+  claim every method {
+    spec was = old @harbor
+    if @months_played_again == old @months_played_again {
+      respects_begun(was.diary.visits, was.now, @harbor.diary.visits, @harbor.now)
+        and was.ledger.closed.is_prefix_of(@harbor.ledger.closed)
+    }
+  }
 
 pub fn Game.new(seed: Int, months_played_again: Size = 0) -> Game {
   harbor = Harbor.new(seed)
@@ -70,6 +91,12 @@ pub fn Game.advance(edit self, minutes: Size) {
 // Goes back to the start of the month that has `index` months before it.
 pub fn Game.go_back(edit self, index: Size) {
   require index <= @harbor.ledger.closed.size
+
+  claim @harbor.now == index * month and @months_played_again == old @months_played_again + 1
+
+  // The earlier books and orders stand, and the rest are gone.
+  claim @harbor.ledger.closed == (old @harbor).ledger.closed[..index]
+  claim @orders == (old @orders).filter(given => given.at < @harbor.now)
 
   @harbor = @month_starts[index].value
   @month_starts.truncate(index + 1)

@@ -35,6 +35,9 @@ pub type Harbor {
     respects_begun((old @diary).visits, old @now, @diary.visits, @now)
   }
 
+  // A month that's closed never changes.
+  claim every method { (old @ledger).closed.is_prefix_of(@ledger.closed) }
+
   // Nothing makes any place shallower than was predicted, or changes the forecast.
   claim every method {
     is_no_shallower(@diary.seabed, (old @diary).seabed) and @diary.weather == (old @diary).weather
@@ -92,6 +95,12 @@ pub fn Harbor.order_shallower(edit self, channel: Channel) {
 pub fn Harbor.hurry_order(edit self, channel: Channel) { @dredger.hurry(channel) }
 
 pub fn Harbor.advance(edit self, minutes: Size) {
+  claim @now == old @now + minutes
+
+  // Each month is closed just as it ends.
+  claim @ledger.closed.size - @now / calendar.month
+    == (old @ledger).closed.size - old @now / calendar.month
+
   for _ in 0..minutes {
     // Time is charged for as it passes, so a month that has just opened has nothing on its books.
     if @now % slot == 0 { @count_delays() }

@@ -32,6 +32,13 @@ pub fn History.of(played: Game) -> History {
 
 // It's none if nobody could have played this, or if it now turns out differently.
 pub fn History.replay(self) -> Game? {
+  claim if result is some(played) {
+    played.seed == @seed
+      and played.orders == @orders
+      and played.harbor.now == @now
+      and played.months_played_again == @months_played_again
+  }
+
   var played = Game.new(@seed, @months_played_again)
   for given in @orders {
     if not (play_until(edit played, given.at) and played.allows(given.order)) { return none }

@@ -17,6 +17,9 @@ pub type SaveFile {
 
 // Also returns the file's game, unless it's missing.
 pub fn SaveFile.open(take path: Path) -> (SaveFile, Save?) {
+  // Whatever it finds, it only reads and takes the lock.
+  claim never uses files except [files.read, io.lock]
+
   {
     // This first look spares a file that was named by mistake from having a lock left beside it.
     _ = read_contents(path)
@@ -38,6 +41,10 @@ pub fn SaveFile.open(take path: Path) -> (SaveFile, Save?) {
 
 // Replaces the file whole, so after a failure or a crash it has either the old game or the new.
 pub fn SaveFile.write(edit self, saved: Save) {
+  // Nothing is written but by `io.save`, and it only succeeds if that has.
+  claim never uses files except [files.read, io.lock, io.save]
+  claim if succeeds { io.save returned _ }
+
   {
     if @lock is none {
       lock = take_lock(@path)
