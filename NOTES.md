@@ -65,6 +65,9 @@ The rest:
 - The report rounds each line to the nearest hour, so its lines may not add up to its total exactly.
 - The clock stops on every page but the harbor's, and while the window is too small.
 - `s` works on every page, but not while a question is waiting. Only a save by `s` says "Saved", for two seconds. The reason for a failure stays until the next save is tried by `s`, or one works.
+- Quitting anyway exits with 0, prints the reason too, and doesn't try to save again.
+- Without `--game`, it's an error for HOME not to be set.
+- Going back is instant, so only resuming has a screen that says it's working. `q` quits there, and leaves the file untouched.
 - Esc answers no to any question.
 - A new game isn't written until its first save, so a game that it replaces is still there if the program is killed before then.
 - A game that's saved on the help, the tide table or a report resumes at the harbor too. The open list and the selected rows aren't saved.

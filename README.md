@@ -3,8 +3,10 @@
 A terminal game. You run a shallow port for a year, with three tugs and a dredger. Deep ships need high water, tall ones need extra tugs in a crosswind, and whatever you dredge silts up again. The pilot books every passage, and only brings in a ship that he can get out again. You decide where to dig, where the tugs wait, and who goes first.
 
     stet build -o tmp/tugs
-    tmp/tugs              # a new year of ships and weather
+    tmp/tugs              # resume your game, or start one if there's none
+    tmp/tugs --new        # a new year of ships and weather
     tmp/tugs --seed 7     # the same year each time
+    tmp/tugs --game FILE  # keep the game in FILE, and not in ~/.three-tugs
 
 It needs a window of at least 80 by 24, and looks best with 256 colors.
 
@@ -18,12 +20,21 @@ It needs a window of at least 80 by 24, and looks best with 256 colors.
 | p | changes the pilot's policy for ships of equal priority |
 | t | shows the tide table for the next 16 days, for any depth and berth |
 | r | shows the monthly reports, with the delays from mud, berths and busy tugs |
+| b | on a report, goes back to play that month again |
+| s | saves |
 | Space, 1 to 4 | pause, and speed |
-| ?, q | help, and quit |
+| ?, q | help, and save and quit |
 
 Beside each ship, the tide chart has a column for each coming hour: `░` enough water, `·` only mud is in the way, `w` too much wind, `>` coming in, `═` at her berth, `<` sailing, and `x` gives up. Her status is red if the pilot can't find her a way in, or a way out, and the line below the list says which.
 
 A ship pays her dues when she has sailed. You pay her for each hour that she waits, and after two days at anchor she leaves. You also pay for dredging, for tugs' runs to and from their jobs, and for upkeep. End two months running in debt and you're dismissed. Last the year, and your purse earns you a title, from Mudlark up to Admiral of the Tides at $700,000.
+
+## Saving, and playing a month again
+The game is saved when you press `s`, at each month's end, and when you quit, even by Ctrl-C, SIGTERM or closing the window. If a save fails, the screen says why, and the last good one is still there. A game resumes paused, which takes a few seconds late in the year. `--new` and `--seed` ask before they replace it.
+
+A file that isn't a good save, or that another copy is playing, is refused and left as it is, even with `--new`. To start afresh then, remove it or name another. The empty FILE.lock beside it is how copies keep out of each other's way.
+
+On any report, `b` takes you back to 00:00 on the 1st of that month, even after a dismissal. The same ships and winds follow, and the books and orders from then on are gone. Your last report counts how often you went back, and your title doesn't depend on it.
 
 ## What's proved
 **Water**
@@ -50,11 +61,18 @@ A ship pays her dues when she has sailed. You pay her for each hour that she wai
 - Each month opens with the starting purse, plus all the dues on the books, less all the costs. Each entry changes the purse by just its own amount, and a closed month never changes.
 - A month's four kinds of cost add up to its costs, and the minutes of its five kinds of delay to its whole delay. The report rounds those to hours.
 
+**Going back, and saved games**
+- Going back puts the clock at the month's first minute, keeps just the earlier months' books and the earlier orders, and adds one to the count. Nothing else in a game undoes a begun passage or a closed month, and the count never falls.
+- A game that's resumed has the seed, orders, minute and count that were read from its file. The file holds no bookings, depths or money, so all of the rules above hold for it, however the file was made.
+- Opening a file only reads it and takes its lock. It's only ever written by the library's all-or-nothing save, and writing doesn't succeed unless that has.
+
 ## Where the proofs stop
 - They take as given the tide, the rate of silting, the routes, the distances that tugs run, and how much of a wind blows across a channel. Those are tested.
 - They're about what's booked. That the tugs on the map follow their bookings, and never jump from one place to another, is only tested.
 - A pilot who booked nothing would keep every rule about bookings. That he finds the earliest passage is only tested, and so is that he names a berth or tugs only when they're in her way. So are his refusing a start for lack of a way out only when there's none, and the cause that he names for that.
 - They're about entries once they're made. That the harbor makes the right ones, for each wait, sailing, tug's run and hour of dredging, is only tested. So is carrying a cause from the pilot to the report and her row.
+- That a resumed game goes on exactly as it would have is only tested, and so is that going back restores the rest of the harbor. Each resume also checks that the books, bookings, ships and depths match a checksum of those that were saved.
+- That bad files are refused, that two copies keep apart, and when a save is made, are only tested.
 - They say nothing of a call that panics. The numbers' ranges, and that the pilot has a reason for every slot that a ship waits, are checked as the game runs.
 
 ## What's only tested
@@ -63,6 +81,8 @@ A lookout in the tests watches harbors minute by minute, through gales, neaps an
 - A purser keeps his own books from what the lookout sees, and compares the dues, each cost and the purse every ten minutes.
 
 Every cell of the tide table, and of the chart of a ship that isn't booked, is compared with the passages that could start in it, for ships, times and winds drawn at random. A tall ship is run twice, with the pilot planning at different times, and her wait has to be charged alike. Other tests check that blame isn't dropped early, read the screens, and play whole years to check that good judgment pays.
+
+Games with random orders are resumed and taken back, and compared with ones that never stopped. A save is cut short at each length, has each byte changed, and meets a disk error or a power cut at each step. The real program is played on a simulated machine through kills, signals and a full disk. test/march.stet times a resume on 30 March with over a thousand orders, which takes under 2 seconds.
 
 ## The code
 | In src/ | What it has |
@@ -73,5 +93,9 @@ Every cell of the tide table, and of the chart of a ship that isn't booked, is c
 | pilot, priority | the search for passages, and its order |
 | tugs, dredger, call, ledger | the harbor's boats, each ship's wait, and the books |
 | harbor | all of those, a minute at a time |
-| app, view, screen/, main | the interface |
+| game, history | the harbor with its orders and month starts, and playing those orders again |
+| save, save_file, saver | a save's bytes, its file and lock, and writing it in the background |
+| app, pace, view, screen/, main | the interface |
 | lookout, second_opinion, purser (.tests) | the tests' own view of a running harbor |
+
+A game is saved as its seed and orders. So any change to how the harbor plays has to raise `this_edition` in save.stet, which refuses the games that were saved before it.
