@@ -62,8 +62,8 @@ On any report, `b` takes you back to 00:00 on the 1st of that month, even after 
 - A month's four kinds of cost add up to its costs, and the minutes of its five kinds of delay to its whole delay. The report rounds those to hours.
 
 **Going back, and saved games**
-- Going back puts the clock at the month's first minute, keeps just the earlier months' books and the earlier orders, and adds one to the count. Nothing else in a game undoes a begun passage or a closed month, and the count never falls.
-- A game that's resumed has the seed, orders, minute and count that were read from its file. The file holds no bookings, depths or money, so all of the rules above hold for it, however the file was made.
+- Going back puts the clock at the month's first minute, keeps just the closed books and the orders from before it, and adds one to the count. The count never falls, and while it stays the same, no begun passage or closed month is undone.
+- When a save is played again, the game has just its seed, orders, minute and count, or else it's refused. A save holds no bookings, depths or money, so all of the rules above hold for it, however its file was made.
 - Opening a file only reads it and takes its lock. It's only ever written by the library's all-or-nothing save, and writing doesn't succeed unless that has.
 
 ## Where the proofs stop
@@ -72,7 +72,7 @@ On any report, `b` takes you back to 00:00 on the 1st of that month, even after 
 - A pilot who booked nothing would keep every rule about bookings. That he finds the earliest passage is only tested, and so is that he names a berth or tugs only when they're in her way. So are his refusing a start for lack of a way out only when there's none, and the cause that he names for that.
 - They're about entries once they're made. That the harbor makes the right ones, for each wait, sailing, tug's run and hour of dredging, is only tested. So is carrying a cause from the pilot to the report and her row.
 - That a resumed game goes on exactly as it would have is only tested, and so is that going back restores the rest of the harbor. Each resume also checks that the books, bookings, ships and depths match a checksum of those that were saved.
-- That bad files are refused, that two copies keep apart, and when a save is made, are only tested.
+- That a good save reads back and a bad file is refused, that two copies keep apart, and when a save is made, are only tested.
 - They say nothing of a call that panics. The numbers' ranges, and that the pilot has a reason for every slot that a ship waits, are checked as the game runs.
 
 ## What's only tested

@@ -18,10 +18,12 @@ fn save_long_game() {
     for index, channel in Channel.all {
       if played.harbor.dredger.order_for(channel) is none
           and played.harbor.diary.seabed.least_depth(channel, played.harbor.now) < depths[index] {
+        // allow(slow-guard): this only sets up the test.
         played.give(:deeper(channel))
       }
     }
 
+    // allow(slow-guard): this only sets up the test.
     for policy in [Policy.deepest, :quickest, :earliest] { played.give(:policy(policy)) }
     played.advance(day)
   }
