@@ -1,7 +1,7 @@
 // The state of the interface, and what the player can do to it.
 import ./calendar { month }
 import ./fairway { Berth, Channel, Depth }
-import ./game { Game }
+import ./game { Game, Order }
 import ./history { History }
 import ./pace { Speed }
 import ./priority { Policy }
@@ -94,6 +94,7 @@ pub fn App.is_running(self) -> Bool { @page is :harbor and not @is_paused and @q
 
 // The clock stops exactly at the end of a month, for the report.
 pub fn App.run_one_beat(edit self) {
+  // allow(slow-guard): it looks at two months' books, once for each beat.
   @game.advance(@speed.minutes_per_beat)
   if @game.harbor.now % month == 0 {
     @page = :report(@game.harbor.ledger.closed.size - 1)
@@ -142,27 +143,30 @@ pub fn App.move_selection(edit self, rows: Int) {
   }
 }
 
+fn App.give(edit self, order: Order) {
+  // allow(slow-guard): it looks at a few ships, once for each key.
+  @game.give(order)
+}
+
 // Gives the order that Right or Left stands for, on the selected row.
 pub fn App.adjust(edit self, is_more: Bool) {
   match @tab {
     :ships => if @selected_call() is some(index) {
       (id, was) = (@game.harbor.calls[index].ship.id, @game.harbor.calls[index].priority)
-      @game.give(:priority(id, if is_more { priority.raised(was) } else { priority.lowered(was) }))
+      @give(:priority(id, if is_more { priority.raised(was) } else { priority.lowered(was) }))
     }
-    :channels if is_more => @game.give(:deeper(@selected_channel))
-    :channels => @game.give(:shallower(@selected_channel))
+    :channels if is_more => @give(:deeper(@selected_channel))
+    :channels => @give(:shallower(@selected_channel))
     :tugs => {
       was = @game.harbor.diary.fleet[@selected_tug].station
-      @game.give(:station(@selected_tug, cycled(Station.all, was, if is_more { 1 } else { -1 })))
+      @give(:station(@selected_tug, cycled(Station.all, was, if is_more { 1 } else { -1 })))
     }
   }
 }
 
-pub fn App.hurry_order(edit self) { @game.give(:hurry(@selected_channel)) }
+pub fn App.hurry_order(edit self) { @give(:hurry(@selected_channel)) }
 
-pub fn App.next_policy(edit self) {
-  @game.give(:policy(cycled(Policy.all, @game.harbor.policy, 1)))
-}
+pub fn App.next_policy(edit self) { @give(:policy(cycled(Policy.all, @game.harbor.policy, 1))) }
 
 // The tide table opens on the selected ship, if there's one.
 pub fn App.open_tide_table(edit self) {

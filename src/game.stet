@@ -64,7 +64,6 @@ pub fn Game.allows(self, order: Order) -> Bool {
 }
 
 pub fn Game.give(edit self, order: Order) {
-  // allow(slow-guard): it looks at a few ships, once for each order.
   require @allows(order)
 
   match order {
@@ -82,7 +81,6 @@ pub fn Game.give(edit self, order: Order) {
 
 // Lets time pass, but stops at the month's end.
 pub fn Game.advance(edit self, minutes: Size) {
-  // allow(slow-guard): it looks at two months' books.
   require not @is_over()
 
   month_end = (@harbor.now / month + 1) * month
