@@ -1,7 +1,7 @@
 # Notes
 
 ## Open questions about the spec
-None.
+- **May I turn away a ship whose tug has already set off to meet her?** The ticket allows any ship that's still expected or at anchor, but her passage has begun by then, and rule 5 says that no order changes one. Rule 5 stands, so it's too late to turn her away, though her row may still say that she's due or waiting. That can be up to 105 minutes before she starts in.
 
 ## Rules that must always hold
 1. **No ship runs aground.** The pilot starts a passage only when the predicted depth is enough at every point, at the time that the ship will be there.
@@ -15,6 +15,8 @@ None.
 9. **A resumed game goes on exactly as if it had never stopped:** the same passages, tugs, delays and money for the same orders.
 10. **A save that fails or is interrupted never costs me the last good one.**
 11. **No file, however it was made, starts a game that breaks the harbor's rules.**
+12. **A ship that I've turned away never comes in, and costs me nothing after her fee.**
+13. **Each fee for turning a ship away is paid exactly once,** and the report's money still adds up.
 
 ## Other rules
 The owner has settled these:
@@ -32,6 +34,10 @@ The owner has settled these:
 - Going back puts the harbor as it was at 00:00 on the 1st, before any order of that minute, and pauses. It works from any report, even after a dismissal.
 - Each going back counts one, and the count never falls. A finished game's last report shows it unless it's 0, and it doesn't affect the title.
 - Resuming or going back takes at most 15 seconds, even in March with a thousand orders given.
+- In the list of ships, `x` asks whether to turn the selected ship away, with her name and the fee. She has to be expected or at anchor, booked or not. Otherwise it says "Too late to turn her away." In the other lists, or with no ships, it does nothing.
+- The fee is a fifth of her dues, paid at once, even in debt. She leaves at once and pays no dues, and later ships come as they would have. What she has waited stays on the books.
+- The report counts ships that were turned away apart from those that gave up, unless there were none. The dues that went elsewhere include theirs.
+- Turning a ship away is an order like any other, so it's saved, and going back undoes it. Games that were saved before there was such an order still resume.
 
 The rest:
 - Every month has 30 days, and the year runs from April to March. Each month has a busy trade, which the report before it announces. Ships get deeper as the year goes on.
@@ -42,7 +48,7 @@ The rest:
 - A ship needs one or two tugs near her berth. A tall one needs one more wherever the wind across the channel is 16 knots or more, and two more from 26.
 - The pilot picks the free tugs that have least running to do, and a tie goes to those that are first in the list. The first stays from when the ship first needs a tug to when she last does, the second likewise for two, and so on. Each goes back to her station after each job.
 - A passage has begun once the ship or any of her tugs has set off. A berth is booked from then until the ship has been swung off it again.
-- The pilot rebooks all that hasn't begun every three hours, and whenever a ship is announced, a point is dredged, or a priority, the policy or a station changes. He books departures before arrivals, and doesn't count on dredging that's only ordered.
+- The pilot rebooks all that hasn't begun every three hours, and whenever a ship is announced or turned away, a point is dredged, or a priority, the policy or a station changes. He books departures before arrivals, and doesn't count on dredging that's only ordered.
 - The policy only ranks ships that are within three hours of arriving. A ship that's marked first is ranked ahead however far off she is.
 - If a start would leave a ship no way out, the pilot tries her later ones. If none will do, she waits at anchor and gives up like any other. A passage out that starts exactly 72 hours after her cargo is done is too late.
 - Rebooking can take the way out from a ship whose passage in has begun. She then holds her berth, and is paid for waiting, until he finds one. He looks three days ahead for it.
@@ -62,8 +68,11 @@ The rest:
 - The line of a ship that isn't booked says "No way out!" if the pilot's latest plan refused a start for lack of one, and that start is still to come. One that was due in this very minute has gone. Otherwise it says "No way in!". Either way, her tide chart shows her water for coming in.
 - A waiting ship's row names the cause that her latest ten minutes were charged to. Its hours are all that she has waited, for any cause.
 - Ten minutes of waiting cost a 600th of the ship's dues, rounded up to a dollar, even if she gives up in the end. That's about 1% an hour, but can be nearly 2% for a coaster. A tug costs $2 for each minute that she runs without a ship, even to a new station. Upkeep is $80,000 at each month's end, and the purse starts at $150,000.
+- Ten minutes of waiting are charged as they begin, so a ship that's turned away partway through them keeps all ten on the books.
+- The report always has its "Turning away" line, even at $0, like the other costs.
+- "Too late to turn her away." takes the place of the line of keys until the next key, or for two seconds. It doesn't stop the clock.
 - The report rounds each line to the nearest hour, so its lines may not add up to its total exactly.
-- The clock stops on every page but the harbor's, and while the window is too small.
+- The clock stops on every page but the harbor's, while a question is waiting, and while the window is too small.
 - `s` works on every page, but not while a question is waiting. Only a save by `s` says "Saved", for two seconds. The reason for a failure stays until the next save is tried by `s`, or one works.
 - Quitting anyway exits with 0, prints the reason too, and doesn't try to save again.
 - Without `--game`, it's an error for HOME not to be set.
