@@ -1,4 +1,5 @@
 // Saving and resuming, from the player's side.
+import codec
 import unix { SignalKind }
 import server/scenarios { read_file_bytes, run_command, write_file }
 import ./game { Game }
@@ -59,6 +60,22 @@ test "a passage that's under way carries on, and the month ends as it would have
     expect ["Mud", "Berths", "Busy tugs", "Dredging", "Closing purse"].map(
       title => figure(april, title)
     ) == ["1,160", "852", "41", "-$7,777", "$144,599"]
+  })
+}
+
+// What `save_with_dunlin_coming_in` wrote, in the last version that couldn't turn a ship away.
+const earlier_save = """
+  5468726565205475677320616e64206120546964650ae643bb5a83190500bcaecb01c0d85c85fb9bb2
+  a446b2e9ecf7fe00a102ad42bb6300c1bf45c0f327197206071bbcfdba19
+  """
+
+test "a game that was saved before ships could be turned away still resumes" with scenarios {
+  set_time_limit(120s)
+  on_a_machine(() => {
+    write_file("game", codec.from_hex(earlier_save.lines().join("")) else panic("it's hex"))
+    var player = resume("2 Apr 03:30 paused")
+    expect player.screen().contains("$145,802")
+    expect figure(player.finish_month("April"), "Closing purse") == "$144,599"
   })
 }
 
