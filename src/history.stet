@@ -64,8 +64,14 @@ fn fingerprint(harbor: Harbor) -> u32 {
   var numbers = List<Int>()
   for accounts in harbor.ledger.closed + [harbor.ledger.current] {
     numbers.extend([accounts.dues, accounts.ships_served, accounts.ships_lost])
-    numbers.extend(Expense.all.map(expense => accounts.spent(expense)))
+    expenses = [Expense.waiting, :fuel, :dredging, :upkeep]
+    numbers.extend(expenses.map(expense => accounts.spent(expense)))
     numbers.extend(Obstacle.all.map(obstacle => accounts.delay_from(obstacle)))
+
+    // Games that were saved before ships could be turned away have no numbers for that.
+    if accounts.ships_turned_away > 0 {
+      numbers.extend([accounts.ships_turned_away, accounts.spent(:turning_away)])
+    }
   }
 
   for visit in harbor.diary.visits {

@@ -22,7 +22,7 @@ pub table obstacle_of(cause: Cause) -> Obstacle {
   :wind     => :wind
 }
 
-pub type Expense = waiting | fuel | dredging | upkeep
+pub type Expense = waiting | fuel | dredging | upkeep | turning_away
 
 pub data Accounts {
   month: Month,
@@ -31,6 +31,8 @@ pub data Accounts {
   expenses: Map<Expense, Int> = Map(),
   ships_served: Int = 0,
   ships_lost: Int = 0,
+  ships_turned_away: Int = 0,
+  // The dues of the ships that gave up, and of those that were turned away.
   dues_lost: Int = 0,
   // The minutes that ships waited.
   delays: Map<Cause, Int> = Map(),
@@ -79,6 +81,7 @@ pub proof fn the_lines_add_up(accounts: Accounts) {
       + accounts.spent(:fuel)
       + accounts.spent(:dredging)
       + accounts.spent(:upkeep)
+      + accounts.spent(:turning_away)
   claim accounts.total_delay()
     == accounts.delay_from(:mud)
       + accounts.delay_from(:berth)
@@ -141,6 +144,16 @@ pub fn Ledger.record_loss(edit self, ship: Ship) {
 
   @current.ships_lost += 1
   @current.dues_lost += ship.dues
+}
+
+pub fn turning_away_fee(ship: Ship) -> Size { ship.dues / 5 }
+
+pub fn Ledger.record_turning_away(edit self, ship: Ship) {
+  claim balance(@current) == balance(old @current) - ship.dues / 5
+
+  @current.ships_turned_away += 1
+  @current.dues_lost += ship.dues
+  @pay(:turning_away, turning_away_fee(ship))
 }
 
 pub fn Ledger.close_month(edit self, next: Month) {

@@ -11,6 +11,16 @@ test "a month's closing balance opens the next" {
   expect books.current == Accounts { month: :may, opening: books.closed[0].closing() }
 }
 
+test "a ship that's turned away costs a fifth of her dues, even in debt" {
+  var books = Ledger.new()
+  books.pay(:fuel, starting_purse + 1)
+  books.record_loss(ship(:ore, :ore_jetty))
+  books.record_turning_away(ship(:ore, :ore_jetty))
+  april = books.current
+  expect books.purse() == -201 and april.spent(:turning_away) == 200
+  expect april.ships_lost == 1 and april.ships_turned_away == 1 and april.dues_lost == 2000
+}
+
 test "the kinds of delay add up to the whole" (causes: List<Cause>) {
   var books = Ledger.new()
   for cause in causes { books.record_wait(ship(:ore, :ore_jetty), cause) }

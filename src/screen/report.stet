@@ -15,13 +15,25 @@ table obstacle_title(obstacle: Obstacle) -> Str {
 }
 
 table expense_title(expense: Expense) -> Str {
-  :waiting  => "Paid for delays"
-  :fuel     => "Tug fuel"
-  :dredging => "Dredging"
-  :upkeep   => "Upkeep"
+  :waiting      => "Paid for delays"
+  :fuel         => "Tug fuel"
+  :dredging     => "Dredging"
+  :upkeep       => "Upkeep"
+  :turning_away => "Turning away"
 }
 
 fn hours(minutes: Int) -> Text { "{((minutes + hour / 2) / hour).with_commas()} h" }
+
+// The ships that went elsewhere. It has to fit on one row, since a failed save may need the next.
+fn losses(accounts: Accounts) -> Text {
+  dues = money(accounts.dues_lost)
+  match (accounts.ships_lost, accounts.ships_turned_away) {
+    (0, 0) => "None gave up"
+    (lost, 0) => "{lost} gave up, taking {dues} in dues elsewhere"
+    (0, turned) => "None gave up, {turned} turned away, taking {dues} elsewhere"
+    (lost, turned) => "{lost} gave up, {turned} turned away, taking {dues} elsewhere"
+  }
+}
 
 // Where a kind of delay was worst, and what the player can do about it.
 fn advice(worst: Cause, minutes: Int) -> Text {
@@ -114,13 +126,7 @@ pub fn draw(edit frame: Frame, books: Ledger, index: Size, months_played_again: 
   so_far = if index == books.closed.size { ", so far" } else { "" }
   frame.put(2, 0, "Report for {accounts.month.title}{so_far}", bold(paint.bright))
   served = accounts.ships_served.with_noun("ship", "ships")
-  lost = "{accounts.ships_lost} gave up, taking {money(accounts.dues_lost)} in dues elsewhere"
-  frame.put(
-    4,
-    1,
-    "{served} sailed. {if accounts.ships_lost > 0 { lost } else { "None gave up" }}.",
-    ink(paint.plain),
-  )
+  frame.put(4, 1, "{served} sailed. {losses(accounts)}.", ink(paint.plain))
   draw_delays(edit frame, 3, accounts)
   draw_money(edit frame, 15, accounts)
 

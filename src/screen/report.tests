@@ -1,5 +1,7 @@
 import ../calendar { Month }
 import ../ledger { Cause }
+import ../samples
+import ../ships { Ship }
 
 // Even 20 ships that wait for a whole month come to less than this.
 type Minutes = Int where 10 <= it <= 15_000 * hour
@@ -39,5 +41,41 @@ test "each kind of delay has its own worst place and advice below it" {
     "Box Quay was worst, at 4 h. Station a tug nearer.",
     "Too little water even over bare rock.",
     "More crosswind than three tugs can hold.",
+  ]
+}
+
+// April's report in the smallest window, if each ship's dues are $4,000.
+fn report_of(sailed: Size, gave_up: Size, turned_away: Size) -> List<Text> {
+  var frame = Frame.new((80, 22)), books = Ledger.new()
+  ship = Ship { ..samples.ship(:ore, :ore_jetty), dues: 4000 }
+  for _ in 0..sailed { books.record_sailing(ship) }
+  for _ in 0..gave_up { books.record_loss(ship) }
+  for _ in 0..turned_away { books.record_turning_away(ship) }
+  books.close_month(:may)
+  draw(edit frame, books, 0, months_played_again: 0)
+  frame.text().lines().map(line => line.words().list().join(" "))
+}
+
+test "ships that were turned away are counted apart, unless there were none" {
+  (gave_up, turned_away, words) = each(
+    (0, 0, "None gave up."),
+    (2, 0, "2 gave up, taking $8,000 in dues elsewhere."),
+    (0, 1, "None gave up, 1 turned away, taking $4,000 elsewhere."),
+    (2, 1, "2 gave up, 1 turned away, taking $12,000 elsewhere."),
+    (0, 150, "None gave up, 150 turned away, taking $600,000 elsewhere."),
+    (150, 150, "150 gave up, 150 turned away, taking $1,200,000 elsewhere."),
+  )
+
+  expect report_of(100, gave_up, turned_away)[1] == "100 ships sailed. {words}"
+}
+
+test "the fees have a line among the costs, which add up" {
+  expect report_of(1, 1, 3)[15..21] == [
+    "Opening purse $150,000 Paid for delays $0",
+    "Harbor dues $4,000 Tug fuel $0",
+    "Costs -$82,400 Dredging $0",
+    "Closing purse $71,600 Upkeep -$80,000",
+    "Turning away -$2,400",
+    "May: A box line tries out the Box Quay.",
   ]
 }
