@@ -74,6 +74,20 @@ pub fn Harbor.set_priority(edit self, index: Size, chosen: Priority) {
   @replan()
 }
 
+// It's too late once her passage in has begun, which may be while she's still expected or at
+// anchor, if a tug has set off to meet her.
+pub fn Harbor.can_turn_away(self, ship: Ship) -> Bool {
+  not (@diary.visit_of(ship) is some(visit) and visit.inbound.begins() <= @now)
+}
+
+// The new plan withdraws her bookings, and only books the ships that are left.
+pub fn Harbor.turn_away(edit self, index: Size) {
+  require index < @calls.size and @can_turn_away(@calls[index].ship)
+
+  @ledger.record_turning_away(@calls.remove(index).ship)
+  @replan()
+}
+
 pub fn Harbor.set_policy(edit self, policy: Policy) {
   @policy = policy
   @replan()

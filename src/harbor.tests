@@ -357,6 +357,64 @@ test "a tug finishes her job before she changes station" {
   expect harbor.ledger.current.spent(:fuel) == (10 + 95) * ledger.fuel_per_minute
 }
 
+test "a ship that's turned away leaves her berth to the next at once, and costs only her fee" {
+  var harbor = harbor_with([ship(:coaster, :town_quay), ship(:coaster, :town_quay, id: 1)])
+  harbor.turn_away(0)
+  expect order_in(harbor) == [1] and harbor.diary.visits[0].inbound.start == 10 * hour
+  harbor.advance(6 * day)
+  expect harbor.ledger.purse() == accounts_after([ship(:coaster, :town_quay)]).closing() - 200
+}
+
+test "the slots that a ship has begun to wait stay on the books when she's turned away" {
+  (waited, charged) = each((0, 0), (1, 10), (9, 10), (10, 10), (2 * day - 1, 2 * day))
+  var harbor = harbor_with([ship(:ore, :ore_jetty, 1200)])
+  harbor.advance(10 * hour + waited)
+  harbor.turn_away(0)
+  harbor.advance(3 * day)
+  april = harbor.ledger.current
+  expect april.total_delay() == charged and april.costs() == 200 + 2 * charged / 10
+  expect april.ships_lost == 0 and april.ships_turned_away == 1 and april.dues_lost == 1000
+}
+
+test "it's too late to turn a ship away from the minute that a tug sets off for her" {
+  // She needs a tug at the Bar. If it blows a gale until 15:00, she waits at anchor for that.
+  tall = ship(:boxes, :box_quay)
+  (gale_hours, stage) = each((0, Stage.expected), (15, Stage.anchored))
+  (gale, breeze) = (Wind { from: :northwest, knots: 40 }, Wind { from: :north, knots: 16 })
+  winds = List.filled_by(48, index => if index < gale_hours { gale } else { breeze })
+  var harbor = harbor_with([tall], Weather.hourly(winds))
+  for tug in 0..tugs.count { harbor.station_tug(tug, :town_quay) }
+  while [0, 1, 2].all(tug => harbor.diary.job_of(tug, harbor.now) is none) {
+    expect harbor.can_turn_away(tall)
+    harbor.advance(1)
+  }
+
+  expect harbor.stage(tall) == stage
+  while not harbor.calls.is_empty() {
+    expect not harbor.can_turn_away(tall)
+    harbor.advance(1)
+  }
+}
+
+// Every ship that's listed in the next week.
+fn Harbor.week_of_ships(edit self) -> Set<Ship> {
+  var seen = Set<Ship>()
+  for _ in 0..7 * 24 {
+    seen.extend(@calls.map(caller => caller.ship))
+    @advance(hour)
+  }
+
+  seen
+}
+
+test "the ships that follow one that's turned away come as they would have" {
+  var harbor = Harbor.new(7), usual = Harbor.new(7)
+  index = each(0, 3, 6)
+  gone = harbor.calls[index].ship
+  harbor.turn_away(index)
+  expect harbor.week_of_ships() == usual.week_of_ships().difference(Set.of([gone]))
+}
+
 type Meddling =
   | station(TugId, Station)
   | prioritize(u8, Priority)
@@ -364,19 +422,29 @@ type Meddling =
   | deeper(Channel)
   | shallower(Channel)
   | hurry(Channel)
+  | turn_away(u8)
 
 fn Harbor.meddle(edit self, order: Meddling, edit lookout: Lookout) {
   match order {
     :station(tug, station) => @station_tug(tug, station)
-    :prioritize(_, _) if @calls.is_empty() => return
+    :prioritize(_, _) | :turn_away(_) if @calls.is_empty() => return
     :prioritize(index, chosen) => @set_priority(index % @calls.size, chosen)
     :policy(policy) => @set_policy(policy)
     :deeper(channel) => @order_deeper(channel)
     :shallower(channel) => @order_shallower(channel)
     :hurry(channel) => @hurry_order(channel)
+    :turn_away(index) => {
+      caller = @calls[index % @calls.size].ship
+      expect @can_turn_away(caller) == not lookout.has_seen_start(self, caller)
+      if not @can_turn_away(caller) { return }
+      @turn_away(index % @calls.size)
+      lookout.note_turning_away(self, caller)
+    }
   }
 
-  if order is :station(_, _) | :prioritize(_, _) | :policy(_) { lookout.note_plan(self) }
+  if order is :station(_, _) | :prioritize(_, _) | :policy(_) | :turn_away(_) {
+    lookout.note_plan(self)
+  }
 }
 
 type Orders = List<(Meddling, u8)> where it.size <= 24
@@ -412,6 +480,20 @@ test "the rules hold through a month of gales and constant meddling" {
   }
 
   expect lookout.sailed.size >= 50
+}
+
+test "the rules hold through a month in which ships are turned away at any minute" {
+  set_time_limit(120s)
+  var rng = random.new(each(1, 2))
+  var harbor = Harbor { ..Harbor.new(rng.below(1000)), diary: Diary.new(blowing(:north, 16)) }
+  harbor.replan()
+  var lookout = Lookout.new(harbor)
+  while harbor.now < 32 * day {
+    harbor.meddle(:turn_away(u8(rng.below(256))), edit lookout)
+    lookout.watch(edit harbor, rng.below(day))
+  }
+
+  expect lookout.turned_away.size >= 30 and lookout.sailed.size >= 30
 }
 
 // Ships this deep have water for only part of a tide, and at neaps many have none.

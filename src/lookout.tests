@@ -24,10 +24,11 @@ pub type Lookout {
   plans: List<Harbor>,
   // The passage that each tug was towing a minute ago.
   tows: List<Passage?> = [],
-  // The ships that have been announced, and have neither sailed nor given up.
+  // The ships that have been announced, and haven't sailed, given up or been turned away.
   callers: Set<Ship> = Set(),
   purser: Purser,
   pub readonly sailed: Set<Size> = Set(),
+  pub readonly turned_away: Set<Size> = Set(),
   pub readonly crosswind_minutes: Int = 0,
 }
 
@@ -39,6 +40,31 @@ pub fn Lookout.new(harbor: Harbor) -> Lookout {
 pub fn Lookout.note_plan(edit self, harbor: Harbor) {
   @plans.retain(plan => plan.now >= harbor.now - 6 * hour)
   @plans.push(harbor)
+}
+
+// Whether he has seen her under way, or a tug setting off for her.
+pub fn Lookout.has_seen_start(self, harbor: Harbor, ship: Ship) -> Bool {
+  @berthed_at.has(ship.id)
+    or [0, 1, 2].any(
+      tug => harbor.diary.job_of(tug, harbor.now) is some((_, helped)) and helped.ship == ship
+    )
+}
+
+pub fn Lookout.note_turning_away(edit self, harbor: Harbor, ship: Ship) {
+  @turned_away.add(ship.id)
+  _ = @callers.swap_remove(ship)
+  @purser.see_turning_away(ship)
+  @check_turned_away(harbor)
+  if harbor.now < ship.arrives { return }
+
+  // He has counted her wait to the end of this minute. The books have each slot that has begun.
+  @waited += harbor.now.round_up(10) - (harbor.now + 1)
+  if harbor.now % 10 is 1..=8 { @purser.see_slot_waited(ship) }
+}
+
+fn Lookout.check_turned_away(self, harbor: Harbor) {
+  expect not harbor.calls.any(caller => @turned_away.has(caller.ship.id))
+  expect not harbor.diary.visits.any(visit => @turned_away.has(visit.ship.id))
 }
 
 pub fn Lookout.watch(edit self, edit harbor: Harbor, minutes: Int) {
@@ -54,6 +80,7 @@ pub fn Lookout.watch(edit self, edit harbor: Harbor, minutes: Int) {
     check_berths(harbor)
     check_ways_out(harbor)
     @check_begun_bookings(harbor)
+    @check_turned_away(harbor)
     @check_delays(harbor)
     if harbor.now % slot == 0 { @check_money(harbor) }
   }

@@ -12,6 +12,7 @@ pub type Purser {
   seabed: Seabed,
   served: List<Ship> = [],
   lost: List<Ship> = [],
+  turned_away: List<Ship> = [],
   waiting: Int = 0,
   fuel: Int = 0,
   dredging: Int = 0,
@@ -22,6 +23,8 @@ pub fn Purser.new(harbor: Harbor) -> Purser { Purser { seabed: harbor.diary.seab
 pub fn Purser.see_sailing(edit self, ship: Ship) { @served.push(ship) }
 
 pub fn Purser.see_loss(edit self, ship: Ship) { @lost.push(ship) }
+
+pub fn Purser.see_turning_away(edit self, ship: Ship) { @turned_away.push(ship) }
 
 // Ten minutes cost a sixth of 1% of her dues.
 pub fn Purser.see_slot_waited(edit self, ship: Ship) { @waiting += (ship.dues + 599) / 600 }
@@ -50,17 +53,21 @@ fn total(harbor: Harbor, amount: fn(Accounts) -> Int) -> Int {
 pub fn Purser.audit(edit self, harbor: Harbor, are_tugs_home: Bool) {
   @sound_channels(harbor)
   dues = @served.sum(ship => ship.dues)
+  fees = @turned_away.sum(ship => ship.dues * 20 / 100)
   upkeep = 80_000 * (harbor.now / month)
   fuel = total(harbor, accounts => accounts.spent(:fuel))
   expect (fuel - @fuel).abs() <= if are_tugs_home { 0 } else { 3 * 10 }
   expect total(harbor, accounts => accounts.dues) == dues
   expect total(harbor, accounts => accounts.ships_served) == @served.size
   expect total(harbor, accounts => accounts.ships_lost) == @lost.size
-  expect total(harbor, accounts => accounts.dues_lost) == @lost.sum(ship => ship.dues)
+  expect total(harbor, accounts => accounts.ships_turned_away) == @turned_away.size
+  expect total(harbor, accounts => accounts.dues_lost)
+    == (@lost + @turned_away).sum(ship => ship.dues)
   expect total(harbor, accounts => accounts.spent(:waiting)) == @waiting
   expect total(harbor, accounts => accounts.spent(:dredging)) == @dredging
   expect total(harbor, accounts => accounts.spent(:upkeep)) == upkeep
-  expect harbor.ledger.purse() == 150_000 + dues - @waiting - fuel - @dredging - upkeep
+  expect total(harbor, accounts => accounts.spent(:turning_away)) == fees
+  expect harbor.ledger.purse() == 150_000 + dues - @waiting - fuel - @dredging - upkeep - fees
 
   // A month opens with nothing on its books, so all of that was put down to the right one.
   expect harbor.ledger.closed.size == harbor.now / month
