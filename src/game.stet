@@ -15,6 +15,7 @@ pub type Order =
   | deeper(Channel)
   | shallower(Channel)
   | hurry(Channel)
+  | turn_away(ship_id: Size)
 
 pub data Given { at: Minute, order: Order }
 
@@ -60,7 +61,12 @@ fn Game.find_call(self, ship_id: Size) -> Size? {
 }
 
 pub fn Game.allows(self, order: Order) -> Bool {
-  not @is_over() and not (order is :priority(ship_id, _) and @find_call(ship_id) is none)
+  not @is_over() and match order {
+    :priority(ship_id, _) => @find_call(ship_id) is not none
+    :turn_away(ship_id) =>
+      @find_call(ship_id) is some(index) and @harbor.can_turn_away(@harbor.calls[index].ship)
+    else => true
+  }
 }
 
 pub fn Game.give(edit self, order: Order) {
@@ -74,6 +80,7 @@ pub fn Game.give(edit self, order: Order) {
     :deeper(channel) => @harbor.order_deeper(channel)
     :shallower(channel) => @harbor.order_shallower(channel)
     :hurry(channel) => @harbor.hurry_order(channel)
+    :turn_away(ship_id) => @harbor.turn_away(@find_call(ship_id) else panic("she's on the list"))
   }
 
   @orders.push(Given { at: @harbor.now, order })

@@ -20,6 +20,29 @@ test "each order is carried out, and recorded with its minute" {
     == [last_ship]
 }
 
+test "a ship can only be turned away once, and only while she's listed and hasn't started in" {
+  var game = Game.new(7)
+  expect game.allows(:turn_away(0)) and not game.allows(:turn_away(7))
+  game.advance(6 * hour)
+  game.give(:turn_away(3))
+  expect game.orders == [Given { at: 6 * hour, order: :turn_away(3) }]
+  expect not game.allows(:turn_away(3)) and not game.allows(:turn_away(0))
+}
+
+test "a fee in a month's first minute is that month's, and going back to it undoes only that one" {
+  var game = Game.new(7)
+  game.give(:turn_away(3))
+  game.advance(month)
+  may = copy game
+  last_ship = game.harbor.calls[game.harbor.calls.size - 1].ship
+  game.give(:turn_away(last_ship.id))
+  expect game.harbor.ledger.closed[0].spent(:turning_away) == 1130
+  expect game.harbor.ledger.current.spent(:turning_away) * 5 == last_ship.dues
+
+  game.go_back(1)
+  expect_same_play(game, may)
+}
+
 test "time stops at the month's end" {
   var game = Game.new(7)
   game.advance(day)
@@ -29,13 +52,15 @@ test "time stops at the month's end" {
 
 fn random_order(edit rng: random.Rng, harbor: Harbor) -> Order {
   channel = Channel.all[rng.below(Channel.all.size)]
-  match rng.below(6) {
+  match rng.below(7) {
     0 if rng.choice(harbor.calls) is some(caller) =>
       :priority(caller.ship.id, Priority.all[rng.below(3)])
     1 => :policy(Policy.all[rng.below(4)])
     2 => :station(rng.below(3), Station.all[rng.below(5)])
     3 => :shallower(channel)
     4 => :hurry(channel)
+    5 if rng.choice(harbor.calls) is some(caller) and harbor.can_turn_away(caller.ship) =>
+      :turn_away(caller.ship.id)
     else => :deeper(channel)
   }
 }

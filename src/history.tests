@@ -63,6 +63,16 @@ test "orders that are out of turn, or for a ship that isn't listed, are refused"
   expect History { ..with_orders, orders }.replay() is none
 }
 
+test "a history that turns a ship away twice, or too late, is refused" {
+  var played = Game.new(7)
+  played.advance(6 * hour)
+  played.give(:turn_away(3))
+  expect_same_play(resumed(played), played)
+
+  orders = played.orders + [Given { at: 6 * hour, order: :turn_away(each(3, 0)) }]
+  expect History { ..History.of(played), orders }.replay() is none
+}
+
 test "a finished game resumes, but no history goes on past its end" {
   set_time_limit(120s)
   var played = Game.new(7)

@@ -2,7 +2,7 @@ import codec
 import ./calendar { day }
 import ./game { Game, Order }
 
-// A game on 3 April that has had one order of each kind.
+// A game on 3 April that has had one order of each kind that the first version knew.
 fn sample() -> Save {
   var played = Game.new(7)
   for order in [
