@@ -7,6 +7,7 @@ import ./pace { Speed }
 import ./priority { Policy }
 import ./save { Save }
 import ./saver { Saver }
+import ./ships { Ship }
 import ./tugs { Station, TugId }
 
 pub table Tab | title: Str {
@@ -23,7 +24,7 @@ pub type Page = help | harbor | report(Size) | tides(Query) | replacing(new_seed
 
 // What the player has been asked, and has yet to answer. While the last save is being written, the
 // only answer is to play on after all.
-pub type Question = quit | saving_to_quit | quit_anyway | go_back(Size)
+pub type Question = quit | saving_to_quit | quit_anyway | go_back(Size) | turn_away(Ship)
 
 // What the screen says about saving. A save that the player didn't ask for only shows if it fails.
 pub type Notice = saving | saved | failed(reason: Text)
@@ -35,6 +36,9 @@ pub data App {
   question: Question? = none,
   is_saving: Bool = false,
   notice: Notice? = none,
+  // Whether the screen is saying that it's too late to turn a ship away, and how often it has.
+  is_saying_too_late: Bool = false,
+  times_too_late: Size = 0,
   page: Page = :help,
   tab: Tab = :ships,
   selected_channel: Channel = :bar,
@@ -162,6 +166,21 @@ pub fn App.adjust(edit self, is_more: Bool) {
       @give(:station(@selected_tug, cycled(Station.all, was, if is_more { 1 } else { -1 })))
     }
   }
+}
+
+pub fn App.ask_to_turn_away(edit self) {
+  ship = @game.harbor.calls[@selected_call() else return].ship
+  if @game.allows(:turn_away(ship.id)) {
+    @question = :turn_away(ship)
+  } else {
+    (@is_saying_too_late, @times_too_late) = (true, @times_too_late + 1)
+  }
+}
+
+// The clock has stood still since the question was asked, so it can't have become too late.
+pub fn App.turn_away(edit self, ship: Ship) {
+  @give(:turn_away(ship.id))
+  @question = none
 }
 
 pub fn App.hurry_order(edit self) { @give(:hurry(@selected_channel)) }

@@ -261,6 +261,28 @@ test "a dismissal is lifted by playing May again, twice" with scenarios {
   })
 }
 
+test "a ship that's turned away stays gone in a resumed game, until going back" with scenarios {
+  set_time_limit(120s)
+  on_a_machine(() => {
+    var player = start_seed_7()
+    _ = player.press("3", "2 Apr 00:00 >>>")
+    _ = player.press(" " + down + "x", "Turn Eider away")
+    _ = player.press("y", "$152,534")
+    player.quit()
+
+    player = resume("2 Apr 00:00 paused")
+    screen = player.screen()
+    expect screen.contains("$152,534")
+      and screen.contains("Gannet")
+      and not screen.contains("Eider")
+    expect figure(player.finish_month("April"), "Closing purse") == "$139,806"
+
+    expect player.press("by", "1 Apr 00:00 paused").contains("$150,000")
+    expect player.press(down.repeat(4), "▸  Eider").contains("Eider       9.1m Box   due 11:20")
+    expect figure(player.finish_month("April"), "Closing purse") == "$140,866"
+  })
+}
+
 test "going back is saved at once" with scenarios {
   on_a_machine(() => {
     save_with_dunlin_coming_in()

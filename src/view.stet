@@ -3,6 +3,7 @@ import extra/term_ui as ui
 import extra/tui { Frame }
 import ./app { App, Notice, Question }
 import ./calendar { Month }
+import ./ledger
 import ./pace { Speed }
 import ./screen/desk
 import ./screen/help
@@ -18,6 +19,7 @@ const least_rows = 24
 
 const save_check_interval = 20ms
 const saved_shows_for = 2s
+const too_late_shows_for = 2s
 
 fn has_room(columns: Int, rows: Int) -> Bool { columns >= least_columns and rows >= least_rows }
 
@@ -32,6 +34,7 @@ pub fn show(edit state: App) {
 
   if state.is_saving and ui.every("saving", save_check_interval) { check_on_save(edit state) }
   if state.notice is some(:saved) and ui.after("saved", saved_shows_for) { state.notice = none }
+  if state.is_saying_too_late { time_out_too_late(edit state) }
 
   if state.question is some(question) {
     question_keys(edit state, question)
@@ -78,6 +81,19 @@ fn check_on_save(edit state: App) {
   }
 }
 
+// Any key ends it early, since that may select another ship. The key still does its own job.
+fn time_out_too_late(edit state: App) {
+  ui.intercept_keys(_ => {
+    state.is_saying_too_late = false
+    false
+  })
+
+  // The count gives each refusal a timer of its own.
+  if ui.after("too late {state.times_too_late}", too_late_shows_for) {
+    state.is_saying_too_late = false
+  }
+}
+
 fn is_answering_no() -> Bool { ui.is_pressed(:char('n')) or ui.is_pressed(:escape) }
 
 fn question_keys(edit state: App, question: Question) {
@@ -88,6 +104,7 @@ fn question_keys(edit state: App, question: Question) {
       :saving_to_quit => {}
       :quit_anyway => ui.quit()
       :go_back(index) => state.go_back(index)
+      :turn_away(ship) => state.turn_away(ship)
     }
   }
 }
@@ -105,6 +122,7 @@ fn harbor_keys(edit state: App) {
   if ui.is_pressed(:right) { state.adjust(true) }
   if ui.is_pressed(:left) { state.adjust(false) }
   if state.tab is :channels and ui.is_pressed(:enter) { state.hurry_order() }
+  if state.tab is :ships and ui.is_pressed(:char('x')) { state.ask_to_turn_away() }
   if ui.is_pressed(:char('p')) { state.next_policy() }
   if ui.is_pressed(:char('t')) { state.open_tide_table() }
   if ui.is_pressed(:char('?')) { state.page = :help }
@@ -180,6 +198,10 @@ fn keys_for_question(question: Question) -> Text {
     :quit_anyway => "Quit anyway, and lose all since the last save?|y quit|n play on"
     :go_back(index) =>
       "Go back to 1 {Month.all[index].title}, and lose all that came after?|y go back|n stay"
+    :turn_away(ship) => {
+      fee = paint.money(ledger.turning_away_fee(ship))
+      "Turn {ship.name()} away, for a fee of {fee}?|y turn her away|n keep her"
+    }
   }
 }
 
@@ -189,6 +211,7 @@ fn keys_for(state: App) -> Text {
     :replacing(_) => "y replace it|n resume it|q quit"
     :help => "Enter play|s save|q quit"
     :tides(_) => "↑↓ depth|←→ berth|s save|Enter back to the harbor"
+    :harbor if state.is_saying_too_late => "Too late to turn her away."
     :harbor => {
       orders = match state.tab {
         :ships => "←→ priority"

@@ -5,6 +5,7 @@ import ./pilot { Obstacle }
 import ./samples
 import ./saver { Progress, Saver }
 import ./ships { Ship }
+import ./terminal_player { figure }
 
 const escape = "\x1b"
 const up = "\x1b[A"
@@ -434,4 +435,137 @@ test "the screen says that it's working while a game is resumed, and q stops tha
   session.send_keys("q")
   _ = session.render((edit provider) => with ui.View = edit provider { show_working() })
   expect session.has_quit()
+}
+
+// A game of seed 7 with no orders, at this minute and with this ship selected.
+fn at_ship(name: Str, minute: calendar.Minute) -> Player {
+  var player = Player { state: App { ..App.new(7), page: :harbor } }
+  player.state.game.advance(minute)
+  while not line_with(player.press(""), "▸").contains(name) { _ = player.press(down) }
+  player
+}
+
+// Plays to the end of April at the top speed, and returns its report.
+fn Player.finish_april(edit self) -> Text {
+  _ = @press("4")
+  @finish_month()
+}
+
+test "x asks with her name and the fee, stops the clock, and changes nothing at n or Esc" {
+  var player = at_ship("Dunlin", 0)
+  before = player.press("")
+  expect line_with(before, "▸").contains("due 04:50") and before.contains("pays $5,650")
+  expect player.press("x")
+    .contains("Turn Dunlin away, for a fee of $1,130?  y turn her away  n keep her")
+  expect player.wait(10).contains("1 Apr 00:00 paused")
+  expect player.press(each("n", escape)) == before and before.contains("$150,000")
+  expect player.state.game.orders.is_empty()
+  expect figure(player.finish_april(), "Closing purse") == "$140,866"
+}
+
+test "y turns her away at once, and the report counts her apart" {
+  var player = at_ship("Dunlin", 0)
+  screen = player.press("xy")
+  expect not screen.contains("Dunlin") and line_with(screen, "▸").contains("Eider")
+  expect screen.contains("$148,870") and player.state.is_running()
+
+  april = player.finish_april()
+  expect april.contains("90 ships sailed. 20 gave up, 1 turned away, taking $91,350 elsewhere.")
+  expect ["Mud", "Berths", "Paid for delays", "Turning away", "Closing purse"].map(
+    title => figure(april, title)
+  ) == ["1,161", "845", "-$76,534", "-$1,130", "$142,616"]
+}
+
+// Whether the map shows a ship at anchor that has this letter.
+fn is_at_anchor(screen: Str, letter: Char) -> Bool {
+  screen.lines()[1..=map.rows].any(line => line.char_list().first_items(12).has(letter))
+}
+
+test "a ship at anchor leaves the map, and her wait so far stays on the books" {
+  var player = at_ship("Dunlin", calendar.day)
+  before = player.press("")
+  expect line_with(before, "▸").contains(" 19h") and before.contains("$153,244")
+  after = player.press("xy")
+  expect after.contains("$152,114") and is_at_anchor(before, 'D') and not is_at_anchor(after, 'D')
+
+  april = player.finish_april()
+  expect ["Mud", "Paid for delays", "Closing purse"].map(title => figure(april, title))
+    == ["1,180", "-$77,684", "$141,466"]
+}
+
+test "another ship gets her berth before the clock moves" {
+  var player = at_ship("Eider", calendar.day)
+  expect player.press("").contains("In 2 Apr 01:30")
+  expect player.press(down + down).contains("In 2 Apr 15:00")
+  expect player.press(up + up + "x").contains("Turn Eider away, for a fee of $710?")
+  screen = player.press("y" + down)
+  expect line_with(screen, "▸").contains("Gannet") and screen.contains("2 Apr 00:00")
+  expect screen.contains("In 2 Apr 01:40, out 2 Apr 15:00.")
+
+  april = player.finish_april()
+  expect april.contains("89 ships sailed. 21 gave up, 1 turned away, taking $94,900 elsewhere.")
+  expect figure(april, "Berths") == "747" and figure(april, "Closing purse") == "$139,806"
+}
+
+const too_late = "Too late to turn her away."
+
+test "it's too late for a ship that's sailing or at her berth" {
+  (name, minute, status) =
+    each(("Fulmar", calendar.day, "sailing"), ("Albatross", 6 * calendar.hour, "at berth"))
+  var player = at_ship(name, minute)
+  screen = player.press("x")
+  expect line_with(screen, "▸").contains(status) and screen.contains(too_late)
+  expect player.state.is_running()
+  _ = player.press("y")
+  expect player.state.game.orders.is_empty()
+  expect figure(player.finish_april(), "Closing purse") == "$140,866"
+}
+
+test "it's too late for a ship that's still due, once a tug has set off for her" {
+  tall = samples.ship(:cars, :car_pier)
+  var port = samples.harbor_with([tall], samples.blowing(:north, 16))
+  port.advance(tall.arrives - 1)
+  var player = Player { state: App { game: game.around(port), page: :harbor } }
+  screen = player.press("x")
+  expect line_with(screen, "▸").contains("due 10:00") and screen.contains(too_late)
+}
+
+test "it says that it's too late for two seconds after the last x, or until another key" {
+  var player = at_ship("Fulmar", calendar.day)
+  _ = player.press(" x")
+  expect player.wait(15).contains(too_late) and player.press("x").contains(too_late)
+  expect player.wait(19).contains(too_late) and player.wait(1).contains("Tab list")
+  screen = player.press("x" + down)
+  expect not screen.contains(too_late) and line_with(screen, "▸").contains("Gannet")
+}
+
+test "saying that it's too late doesn't hide why a save failed" {
+  var player = at_ship("Fulmar", calendar.day)
+  _ = player.press("sx")
+  screen = player.finish_save(:failed("the disk is full"))
+  expect screen.contains(too_late) and screen.contains("Can't save")
+  expect player.wait(30).contains("Can't save")
+}
+
+test "all seven ships can be turned away, and then x does nothing" {
+  var player = at_ship("Albatross", 0)
+  screen = player.press("xy".repeat(7))
+  expect screen.contains("$146,050") and screen.contains("No ships are expected.")
+  expect player.press("x") == screen
+
+  april = player.finish_april()
+  expect april.contains("84 ships sailed. 20 gave up, 7 turned away")
+  expect figure(april, "Turning away") == "-$3,950" and figure(april, "Closing purse") == "$131,417"
+}
+
+test "x does nothing in the other lists, or on the other pages" {
+  var player = at_ship(each("Eider", "Fulmar"), calendar.day)
+  screen = player.press(each("\t", "\t\t", "?", "t", "r"))
+  expect player.press("x") == screen
+}
+
+test "the help tells of x" {
+  var player = Player {}
+  expect player.press("?")
+    .contains("x     turn the selected ship away, for a fee of a fifth of her dues")
 }

@@ -15,6 +15,7 @@ const keys = """
           Ships      book her first or last. Red means she has no passage.
           Channels   dredge deeper or less. The mud will always come back.
           Tugs       change her station. A short run frees her sooner.
+  x     turn the selected ship away, for a fee of a fifth of her dues
   p     the pilot's policy for ships of equal priority
   t     the tide table for the next 16 days
   r     the monthly reports. On any of them, b plays that month again.
