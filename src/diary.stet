@@ -112,6 +112,10 @@ pub spec fn is_booked(visits: [Visit], ship: Ship, way: Way, booking: Booking) -
   any visit in visits { visit.ship == ship and visit.booking(way) == booking }
 }
 
+pub spec fn is_unbooked(visits: [Visit], ship_id: Size) -> Bool {
+  every visit in visits { visit.ship.id != ship_id }
+}
+
 // The ship has stopped, and her tugs are home.
 pub spec fn is_over(ship: Ship, way: Way, booking: Booking, now: Minute) -> Bool {
   Passage { ship, way, start: booking.start }.end() <= now and every job in booking.crew {

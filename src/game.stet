@@ -4,7 +4,8 @@
 import ./calendar { Minute, month }
 import ./diary { respects_begun }
 import ./fairway { Channel }
-import ./harbor { Harbor }
+import ./harbor { Harbor, is_gone }
+import ./ledger { fees_paid }
 import ./priority { Policy, Priority }
 import ./tugs { Station, TugId }
 
@@ -34,6 +35,20 @@ pub type Game {
     start.now == index * month
       and start.ledger.closed.size == index
       and start.ledger.closed.is_prefix_of(@harbor.ledger.closed)
+  }
+
+  // A ship that has been turned away is gone, and was at the start of each month since.
+  claim every given in @orders {
+    if given.order is :turn_away(ship_id) {
+      is_gone(@harbor, ship_id) and every start in @month_starts {
+        if given.at < start.now { is_gone(start.value, ship_id) }
+      }
+    }
+  }
+
+  // No ship is turned away twice.
+  claim every i in 0..@orders.size, j in 0..i {
+    if @orders[i].order is :turn_away(_) { @orders[j].order != @orders[i].order }
   }
 
   claim every method {
@@ -72,6 +87,16 @@ pub fn Game.allows(self, order: Order) -> Bool {
 pub fn Game.give(edit self, order: Order) {
   require @allows(order)
 
+  // Turning a ship away costs a fifth of her dues, and no other order pays such a fee.
+  spec paid = fees_paid((old @harbor).ledger)
+  claim if order is :turn_away(ship_id) {
+    any caller in (old @harbor).calls {
+      caller.ship.id == ship_id and fees_paid(@harbor.ledger) == paid + caller.ship.dues / 5
+    }
+  } else {
+    fees_paid(@harbor.ledger) == paid
+  }
+
   match order {
     :priority(ship_id, chosen) =>
       @harbor.set_priority(@find_call(ship_id) else panic("she's on the list"), chosen)
@@ -89,6 +114,8 @@ pub fn Game.give(edit self, order: Order) {
 // Lets time pass, but stops at the month's end.
 pub fn Game.advance(edit self, minutes: Size) {
   require not @is_over()
+
+  claim fees_paid(@harbor.ledger) == fees_paid((old @harbor).ledger)
 
   month_end = (@harbor.now / month + 1) * month
   @harbor.advance(min(minutes, month_end - @harbor.now))

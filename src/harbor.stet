@@ -2,10 +2,10 @@
 import random
 import ./calendar { Minute, hour }
 import ./call { Call, Stage }
-import ./diary { Diary, respects_begun, strands_nobody }
+import ./diary { Diary, Visit, is_unbooked, respects_begun, strands_nobody }
 import ./dredger { Dredger }
 import ./fairway { Channel, Point, Way }
-import ./ledger { Ledger }
+import ./ledger { Ledger, balance, fees_paid }
 import ./passage { Passage }
 import ./pilot
 import ./priority { Policy, Priority }
@@ -35,6 +35,15 @@ pub type Harbor {
     respects_begun((old @diary).visits, old @now, @diary.visits, @now)
   }
 
+  claim every caller in @calls { @traffic.has_announced(caller.ship.id) }
+
+  // A ship that's gone is never listed or booked again.
+  claim every method {
+    every ship_id: Size {
+      if is_gone(old self, ship_id) { is_gone(self, ship_id) }
+    }
+  }
+
   // A month that's closed never changes.
   claim every method { (old @ledger).closed.is_prefix_of(@ledger.closed) }
 
@@ -42,6 +51,23 @@ pub type Harbor {
   claim every method {
     is_no_shallower(@diary.seabed, (old @diary).seabed) and @diary.weather == (old @diary).weather
   }
+
+// She has been announced, and is now neither listed nor booked.
+pub spec fn is_gone(harbor: Harbor, ship_id: Size) -> Bool {
+  harbor.traffic.has_announced(ship_id)
+    and is_unlisted(harbor.calls, ship_id)
+    and is_unbooked(harbor.diary.visits, ship_id)
+}
+
+spec fn is_unlisted(calls: [Call], ship_id: Size) -> Bool {
+  every caller in calls { caller.ship.id != ship_id }
+}
+
+spec fn has_not_begun(visits: [Visit], ship_id: Size, now: Minute) -> Bool {
+  every visit in visits {
+    if visit.ship.id == ship_id { visit.inbound.begins() > now }
+  }
+}
 
 pub fn Harbor.new(seed: Int) -> Harbor {
   var rng = random.new(seed)
@@ -51,6 +77,8 @@ pub fn Harbor.new(seed: Int) -> Harbor {
 
 // A harbor that these ships will call at, ahead of those that the traffic brings.
 pub fn Harbor.expecting(callers: [Ship], weather: Weather, take traffic: Traffic) -> Harbor {
+  require callers.all(ship => traffic.has_announced(ship.id))
+
   var harbor = Harbor {
     diary: Diary.new(weather),
     traffic,
@@ -84,7 +112,14 @@ pub fn Harbor.can_turn_away(self, ship: Ship) -> Bool {
 pub fn Harbor.turn_away(edit self, index: Size) {
   require index < @calls.size and @can_turn_away(@calls[index].ship)
 
-  @ledger.record_turning_away(@calls.remove(index).ship)
+  spec leaving = (old @calls)[index].ship
+  claim is_gone(self, leaving.id)
+  claim fees_paid(@ledger) == fees_paid(old @ledger) + leaving.dues / 5
+  claim balance(@ledger.current) == balance((old @ledger).current) - leaving.dues / 5
+
+  ship = @calls[index].ship
+  @calls.retain(caller => caller.ship.id != ship.id)
+  @ledger.record_turning_away(ship)
   @replan()
 }
 
@@ -110,6 +145,7 @@ pub fn Harbor.hurry_order(edit self, channel: Channel) { @dredger.hurry(channel)
 
 pub fn Harbor.advance(edit self, minutes: Size) {
   claim @now == old @now + minutes
+  claim fees_paid(@ledger) == fees_paid(old @ledger)
 
   // Each month is closed just as it ends.
   claim @ledger.closed.size - @now / calendar.month
@@ -126,6 +162,8 @@ pub fn Harbor.advance(edit self, minutes: Size) {
 }
 
 fn Harbor.begin_slot(edit self) {
+  claim fees_paid(@ledger) == fees_paid(old @ledger)
+
   @see_ships_off()
   has_new_ships = @announce_ships()
   has_new_depth = @now % hour == 0 and @dredge()
@@ -133,6 +171,8 @@ fn Harbor.begin_slot(edit self) {
 }
 
 fn Harbor.see_ships_off(edit self) {
+  claim fees_paid(@ledger) == fees_paid(old @ledger)
+
   for index in reverse 0..@calls.size {
     ship = @calls[index].ship
     match @stage(ship) {
@@ -148,6 +188,8 @@ fn Harbor.see_ships_off(edit self) {
 }
 
 fn Harbor.count_delays(edit self) {
+  claim fees_paid(@ledger) == fees_paid(old @ledger)
+
   for edit caller in @calls {
     ship = caller.ship
     way: Way = match call.stage(ship, @diary.visit_of(ship), @now) {
@@ -165,6 +207,8 @@ fn Harbor.count_delays(edit self) {
 
 // A ship's dues cover her tugs while they're beside her.
 fn Harbor.burn_fuel(edit self) {
+  claim fees_paid(@ledger) == fees_paid(old @ledger)
+
   for tug in 0..tugs.count {
     is_running = @diary.job_of(tug, @now) is some((job, _)) and not job.is_alongside(@now)
     if is_running or @diary.fleet[tug].is_moving(@now) {
@@ -191,6 +235,15 @@ fn Harbor.announce_ships(edit self) -> Bool {
 // Withdraws every passage that hasn't begun, and books them all again. Departures come first, since
 // they free the berths.
 fn Harbor.replan(edit self) {
+  claim identical(@ledger, old @ledger)
+
+  // He keeps no visit that hasn't begun for a ship that isn't listed.
+  claim every ship_id: Size {
+    if is_unlisted(old @calls, ship_id) and has_not_begun((old @diary).visits, ship_id, @now) {
+      is_unlisted(@calls, ship_id) and is_unbooked(@diary.visits, ship_id)
+    }
+  }
+
   queue = List
     .filled_by(@calls.size, index => index)
     .sorted_by(index => priority.rank(@calls[index].ship, @calls[index].priority, @policy, @now))

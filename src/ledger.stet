@@ -66,6 +66,11 @@ pub spec fn purse_after(months: [Accounts]) -> Int {
   starting_purse + months.sum(accounts => profit(accounts))
 }
 
+// All that has been paid this year for turning ships away.
+pub spec fn fees_paid(books: Ledger) -> Int {
+  books.closed.sum(accounts => accounts.spent(:turning_away)) + books.current.spent(:turning_away)
+}
+
 pub type Ledger { pub readonly current: Accounts, pub readonly closed: List<Accounts> = [] }
   // Each month opens with the starting purse, plus all the dues so far, less all the costs.
   claim every index, accounts in @closed { accounts.opening == purse_after(@closed[..index]) }
@@ -88,6 +93,24 @@ pub proof fn the_lines_add_up(accounts: Accounts) {
       + accounts.delay_from(:tugs)
       + accounts.delay_from(:tide)
       + accounts.delay_from(:wind)
+
+  spent_adds_up(accounts.expenses.entry_list())
+  prove every expense: Expense {
+    spent_on(accounts.expenses.entry_list(), expense) == accounts.spent(expense)
+  }
+}
+
+spec fn spent_on(entries: [MapEntry<Expense, Int>], expense: Expense) -> Int {
+  entries.sum(entry => if entry.key == expense { entry.value } else { 0 })
+}
+
+proof fn spent_adds_up(entries: [MapEntry<Expense, Int>]) {
+  claim entries.sum(entry => entry.value)
+    == spent_on(entries, :waiting)
+      + spent_on(entries, :fuel)
+      + spent_on(entries, :dredging)
+      + spent_on(entries, :upkeep)
+      + spent_on(entries, :turning_away)
 }
 
 pub fn Ledger.new() -> Ledger {

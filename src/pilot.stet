@@ -1,6 +1,8 @@
 // The harbor pilot, who books each ship the earliest passage that's safe and that he has tugs for.
 import ./calendar { Minute, day }
-import ./diary { Booking, Diary, Visit, allows, leaving_time, respects_begun, strands_nobody }
+import ./diary {
+  Booking, Diary, Visit, allows, is_unbooked, leaving_time, respects_begun, strands_nobody,
+}
 import ./fairway { Way }
 import ./passage { Passage, stays_afloat }
 import ./ships { Ship, slot }
@@ -236,6 +238,12 @@ pub fn book_visit(edit book: Diary, ship: Ship, now: Minute, edit reasons: Reaso
 
   claim respects_begun((old book).visits, now, book.visits, now)
 
+  claim every other: Size {
+    if other != ship.id and is_unbooked((old book).visits, other) {
+      is_unbooked(book.visits, other)
+    }
+  }
+
   // He never books her in without booking her out.
   claim every visit in book.visits { (old book).visits.has(visit) or diary.has_way_out(visit) }
 
@@ -261,6 +269,9 @@ pub fn book_visit(edit book: Diary, ship: Ship, now: Minute, edit reasons: Reaso
 pub fn book_departure(edit book: Diary, ship: Ship, now: Minute, edit reasons: Reasons) {
   claim respects_begun((old book).visits, now, book.visits, now)
   claim if strands_nobody((old book).visits, now) { strands_nobody(book.visits, now) }
+  claim every ship_id: Size {
+    if is_unbooked((old book).visits, ship_id) { is_unbooked(book.visits, ship_id) }
+  }
 
   index =
     book.visits.find_where(visit => visit.ship.id == ship.id and visit.outbound is none) else return

@@ -113,6 +113,9 @@ pub fn Traffic.new(take rng: random.Rng) -> Traffic {
   Traffic { rng, upcoming }
 }
 
+// Ships are numbered in turn, so none is announced twice.
+pub fn Traffic.has_announced(self, ship_id: Size) -> Bool { ship_id < @upcoming.id }
+
 // Returns the next ship, if she's near enough to be announced.
 pub fn Traffic.announce(edit self, now: Minute) -> Ship? {
   ship = @upcoming

@@ -25,6 +25,8 @@ fn save_long_game() {
 
     // allow(slow-guard): this only sets up the test.
     for policy in [Policy.deepest, :quickest, :earliest] { played.give(:policy(policy)) }
+
+    // allow(slow-guard): this only sets up the test.
     played.advance(day)
   }
 
