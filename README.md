@@ -17,6 +17,7 @@ It needs a window of at least 80 by 24, and looks best with 256 colors.
 | ↑ ↓ | picks a row |
 | ← → | changes a ship's priority, a channel's dredging order, or a tug's station |
 | Enter | moves a dredging order to the head of the queue |
+| x | turns the selected ship away, for a fifth of her dues |
 | p | changes the pilot's policy for ships of equal priority |
 | t | shows the tide table for the next 16 days, for any depth and berth |
 | r | shows the monthly reports, with the delays from mud, berths and busy tugs |
@@ -28,6 +29,8 @@ It needs a window of at least 80 by 24, and looks best with 256 colors.
 Beside each ship, the tide chart has a column for each coming hour: `░` enough water, `·` only mud is in the way, `w` too much wind, `>` coming in, `═` at her berth, `<` sailing, and `x` gives up. Her status is red if the pilot can't find her a way in, or a way out, and the line below the list says which.
 
 A ship pays her dues when she has sailed. You pay her for each hour that she waits, and after two days at anchor she leaves. You also pay for dredging, for tugs' runs to and from their jobs, and for upkeep. End two months running in debt and you're dismissed. Last the year, and your purse earns you a title, from Mudlark up to Admiral of the Tides at $700,000.
+
+You can turn away a ship that's still expected or at anchor, unless a tug has already set off for her. `x` asks first, and you pay the fee at once, even in debt. She never pays her dues, you stop paying for her wait, and the pilot gives her berth and tugs to others. The report counts her apart from the ships that gave up.
 
 ## Saving, and playing a month again
 The game is saved when you press `s`, at each month's end, and when you quit, even by Ctrl-C, SIGTERM or closing the window. If a save fails, the screen says why, and the last good one is still there. A game resumes paused, which takes a few seconds late in the year. `--new` and `--seed` ask before they replace it.
@@ -59,7 +62,11 @@ On any report, `b` takes you back to 00:00 on the 1st of that month, even after 
 - When the pilot weighs a passage's water and wind, he names the tide only if there'd be too little water even over bare rock, and mud for any other lack of water. If she has water, he names the wind exactly when three tugs wouldn't do.
 - When the cause of a ship's ten minutes of waiting is chosen, it's either what the pilot found in her way, or the cause that she had already, if that's on record as having stopped her less than 13 hours before. Entering it in the books adds ten minutes to that cause, and to no other.
 - Each month opens with the starting purse, plus all the dues on the books, less all the costs. Each entry changes the purse by just its own amount, and a closed month never changes.
-- A month's four kinds of cost add up to its costs, and the minutes of its five kinds of delay to its whole delay. The report rounds those to hours.
+- A month's five kinds of cost add up to its costs, and the minutes of its five kinds of delay to its whole delay. The report rounds those to hours.
+
+**Turning a ship away**
+- A ship that's turned away is off the list and has no bookings, and is never listed or booked again, unless you go back to before that order. No game has two such orders for one ship.
+- That order takes a fifth of her dues from the purse, and enters it as a fee. No other order pays such a fee, and nor does the passing of time.
 
 **Going back, and saved games**
 - Going back puts the clock at the month's first minute, keeps just the closed books and the orders from before it, and adds one to the count. The count never falls, and while it stays the same, no begun passage or closed month is undone.
@@ -71,12 +78,13 @@ On any report, `b` takes you back to 00:00 on the 1st of that month, even after 
 - They're about what's booked. That the tugs on the map follow their bookings, and never jump from one place to another, is only tested.
 - A pilot who booked nothing would keep every rule about bookings. That he finds the earliest passage is only tested, and so is that he names a berth or tugs only when they're in her way. So are his refusing a start for lack of a way out only when there's none, and the cause that he names for that.
 - They're about entries once they're made. That the harbor makes the right ones, for each wait, sailing, tug's run and hour of dredging, is only tested. So is carrying a cause from the pilot to the report and her row.
+- That a ship costs nothing more once she's off the list is only tested. So is that you can turn away any ship whose passage in hasn't begun, and that the ships after her come as they would have.
 - That a resumed game goes on exactly as it would have is only tested, and so is that going back restores the rest of the harbor. Each resume also checks that the books, bookings, ships and depths match a checksum of those that were saved.
 - That a good save reads back and a bad file is refused, that two copies keep apart, and when a save is made, are only tested.
 - They say nothing of a call that panics. The numbers' ranges, and that the pilot has a reason for every slot that a ship waits, are checked as the game runs.
 
 ## What's only tested
-A lookout in the tests watches harbors minute by minute, through gales, neaps and orders given at random. He checks depths, tugs, berths, ways out and delays against what he sees.
+A lookout in the tests watches harbors minute by minute, through gales, neaps and orders given at random. He checks depths, tugs, berths, ways out, delays and who can be turned away against what he sees.
 - For every ten minutes that a ship waits, he gets a second opinion from a slow model of the rules in NOTES.md. It has to find something in her way, and the same thing as the pilot. Her row and the books may only blame what it has found in the last 13 hours. The model shares the pilot's ranking of ships, which has tests of its own.
 - A purser keeps his own books from what the lookout sees, and compares the dues, each cost and the purse every ten minutes.
 
@@ -98,4 +106,4 @@ Games with random orders are resumed and taken back, and compared with ones that
 | app, pace, view, screen/, main | the interface |
 | lookout, second_opinion, purser (.tests) | the tests' own view of a running harbor |
 
-A game is saved as its seed and orders. So any change to how the harbor plays has to raise `this_edition` in save.stet, which refuses the games that were saved before it.
+A game is saved as its seed and orders. So any change to how the harbor plays has to raise `this_edition` in save.stet, which refuses the games that were saved before it. A new kind of order needn't, so long as the games without it keep their checksum in history.stet.
