@@ -40,48 +40,55 @@ A file that isn't a good save, or that another copy is playing, is refused and l
 On any report, `b` takes you back to 00:00 on the 1st of that month, even after a dismissal. The same ships and winds follow, and the books and orders from then on are gone. Your last report counts how often you went back, and your title doesn't depend on it.
 
 ## What's proved
+A passage is a ship's way in or out. It has *begun* once she or one of her tugs has set off. Where a rule says that something never changes, going back to a month's start is the one exception.
+
 **Water**
-- At every minute of every booked passage, the predicted depth where the ship will be is at least what she needs. The pilot never turns a passage down for depth if it has that.
+- At every minute of every booked passage, the predicted depth where the ship will be is at least what she needs.
+- The pilot's check of depth passes every passage that has that much water. He may still keep her at anchor, as when mud would leave her no way out.
 - No dredging or other order ever makes any place shallower, and mud never makes one deeper.
 
 **Tugs and berths**
 - At every minute of every booked passage, as many tugs are booked to be alongside as the ship needs: her own for the half hour nearest her berth, and one or two more if she's tall and that minute's crosswind calls for them. The forecast never changes.
-- Each job is alongside only while its ship is under way, and is booked for the whole run from its station and home again. When it's booked, that's the station that its tug was last sent to.
+- A tug is booked for the whole run from her station to the ship and home again, and is alongside only while the ship is under way. A new booking starts from the station that she was last sent to.
 - No tug is booked for two ships in the same minute, or for any ship while she's changing station. A ship's tugs are all home from her passage in before any sets off for her passage out.
 - No berth is booked for two ships in the same minute, and two ships for one berth are never in port together, from starting in to starting out.
-- No ship has two visits booked, or sails before her cargo is done.
+- No ship is booked in twice at once, or booked to sail before her cargo is done.
 
 **A way out**
-- No ship is booked in without a passage out that starts within three days of when her cargo is done. Whatever order is given, she has one until her passage in begins. After that, rebooking can take it away.
+- A ship is only booked in if she's also booked out, within three days of when her cargo is done.
+- That holds only until her passage in has begun. After that, a change of priority, policy or station can cost her the way out, and she then blocks her berth until the pilot finds another, which may take dredging.
 
 **Passages that have begun**
-- Whatever order is given and however much time passes, a passage that has begun stays booked just as it was, until the ship has stopped and her tugs are home. None is booked that would already have had to begin.
-- Withdrawing bookings and forgetting finished visits both keep the visit of a ship that's at her berth. No visit is forgotten while it has held a berth or a tug in the last 105 minutes, which is the longest run that a tug can have.
+- Whatever you order, a passage that has begun stays booked just as it was, until the ship has stopped and her tugs are home. None is booked to begin in the past.
+- The pilot doesn't drop a ship that's at her berth when he rebooks, or when he clears out old bookings. He only clears one out once its berth and tugs have been free for 105 minutes, which is a tug's longest run.
 
 **Delays and money**
-- When the pilot weighs a passage's water and wind, he names the tide only if there'd be too little water even over bare rock, and mud for any other lack of water. If she has water, he names the wind exactly when three tugs wouldn't do.
-- When the cause of a ship's ten minutes of waiting is chosen, it's either what the pilot found in her way, or the cause that she had already, if that's on record as having stopped her less than 13 hours before. Entering it in the books adds ten minutes to that cause, and to no other.
+- When the pilot's check finds too little water, it names the tide if there'd be too little even over bare rock, and otherwise mud. With enough water, it names the wind exactly when three tugs wouldn't do.
+- Ten minutes of waiting are blamed on what the pilot found in the ship's way, or else on what stopped her less than 13 hours before. Entering them in the books adds ten minutes to that cause, and to no other.
 - Each month opens with the starting purse, plus all the dues on the books, less all the costs. Each entry changes the purse by just its own amount, and a closed month never changes.
 - A month's five kinds of cost add up to its costs, and the minutes of its five kinds of delay to its whole delay. The report rounds those to hours.
 
 **Turning a ship away**
-- A ship that's turned away is off the list and has no bookings, and is never listed or booked again, unless you go back to before that order. No game has two such orders for one ship.
-- That order takes a fifth of her dues from the purse, and enters it as a fee. No other order pays such a fee, and nor does the passing of time.
+- A ship that's turned away is never listed or booked again, and can't be turned away twice.
+- Turning her away takes a fifth of her dues from the purse, and enters it as a fee. No other order pays such a fee, and nor does the passing of time.
 
 **Going back, and saved games**
-- Going back puts the clock at the month's first minute, keeps just the closed books and the orders from before it, and adds one to the count. The count never falls, and while it stays the same, no begun passage or closed month is undone.
-- When a save is played again, the game has just its seed, orders, minute and count, or else it's refused. A save holds no bookings, depths or money, so all of the rules above hold for it, however its file was made.
-- Opening a file only reads it and takes its lock. It's only ever written by the library's all-or-nothing save, and writing doesn't succeed unless that has.
+- Going back puts the clock at the month's first minute, and keeps just the closed months and the orders from before it. It adds one to the count of months played again, which never falls.
+- A save that's accepted gives a game with exactly its seed, orders, minute and count. It holds no bookings, depths or money, so all of the rules above hold for that game, however the file was made.
+- Opening a game's file does no more than read it and take its lock. Saving only ever replaces a file whole, and doesn't count as done unless that worked.
 
 ## Where the proofs stop
-- They take as given the tide, the rate of silting, the routes, the distances that tugs run, and how much of a wind blows across a channel. Those are tested.
-- They're about what's booked. That the tugs on the map follow their bookings, and never jump from one place to another, is only tested.
-- A pilot who booked nothing would keep every rule about bookings. That he finds the earliest passage is only tested, and so is that he names a berth or tugs only when they're in her way. So are his refusing a start for lack of a way out only when there's none, and the cause that he names for that.
-- They're about entries once they're made. That the harbor makes the right ones, for each wait, sailing, tug's run and hour of dredging, is only tested. So is carrying a cause from the pilot to the report and her row.
-- That a ship costs nothing more once she's off the list is only tested. So is that you can turn away any ship whose passage in hasn't begun, and that the ships after her come as they would have.
-- That a resumed game goes on exactly as it would have is only tested, and so is that going back restores the rest of the harbor. Each resume also checks that the books, bookings, ships and depths match a checksum of those that were saved.
-- That a good save reads back and a bad file is refused, that two copies keep apart, and when a save is made, are only tested.
-- They say nothing of a call that panics. The numbers' ranges, and that the pilot has a reason for every slot that a ship waits, are checked as the game runs.
+All of these are only tested:
+- **The world.** The proofs take as given the tide, the rate of silting, the routes, the distances that tugs run, how much of a wind blows across a channel, and the prices of waiting, fuel and dredging.
+- **The screen and the keys.** The proofs are about the bookings and the books. They don't say that the map, the charts and the report show those rightly, or that a key gives the right order for the selected row.
+- **That the pilot books what he could.** One who booked nothing would keep every rule about bookings. It isn't proved that he finds the earliest passage, or finds a way out whenever there is one.
+- **That the report blames the right thing.** It isn't proved that the pilot names a berth or tugs only when they're in the way, or the right cause for a ship with no way out. Nor is it that his finding reaches her row and the report, with the right channel or berth.
+- **That the right entries are made,** for each wait, sailing, tug's run and hour of dredging. That includes making none for a ship after you've turned her away.
+- **The rest of turning away:** that you can do it to any ship whose passage in hasn't begun, and that the ships after her come as they would have.
+- **That you get your game back.** It isn't proved that a resumed game goes on exactly as it would have, or that going back restores the rest of the harbor. Each resume does check the books, bookings, ships and depths against a checksum of those that were saved.
+- **The rest of saving:** when a save is made, that it puts your latest game in the right file, that a good save reads back and a bad file is refused, and that two copies keep apart.
+
+Nor is it proved that the game never hits an internal error. The numbers' ranges, and that the pilot has a reason for every ten minutes that a ship waits, are checked as it runs.
 
 ## What's only tested
 A lookout in the tests watches harbors minute by minute, through gales, neaps and orders given at random. He checks depths, tugs, berths, ways out, delays and who can be turned away against what he sees.
