@@ -12,7 +12,7 @@
    - Should the pilot keep a way out that he can't replace, or the game ask first?
 2. **Some ships at anchor can't be turned away,** though the ticket says that any can. This is the open question in NOTES.md.
    - Play `--seed 7` with no orders to 05:40 on 6 April. Vega is at anchor, her row reads "berth 9h", and she's booked in at 06:50. `x` says "Too late to turn her away", and doesn't say that a tug has set off for her.
-   - In a well-run year, about 150 ships pass through such a spell.
+   - In a well-run year, 120 to 200 ships pass through such a spell.
 3. **A save overwrites whatever has been put in the file since the game began,** with no warning. A copy that holds the lock doesn't look again.
    - Start a game, copy a backup or a text file to its file's name, and quit. What you copied is gone.
    - If FILE.lock is deleted during play, a second copy starts on the same game. Both save, and the first to quit loses its orders.
