@@ -437,11 +437,17 @@ test "the screen says that it's working while a game is resumed, and q stops tha
   expect session.has_quit()
 }
 
-// A game of seed 7 with no orders, at this minute and with this ship selected.
-fn at_ship(name: Str, minute: calendar.Minute) -> Player {
-  var player = Player { state: App { ..App.new(7), page: :harbor } }
+// Moves down the open list to the row that has this name, and returns the screen.
+fn Player.select(edit self, name: Str) -> Text {
+  while not line_with(@press(""), "▸").contains(name) { _ = @press(down) }
+  @press("")
+}
+
+// A game with no orders, at this minute and with this ship selected.
+fn at_ship(name: Str, minute: calendar.Minute, seed: Int = 7) -> Player {
+  var player = Player { state: App { ..App.new(seed), page: :harbor } }
   player.state.game.advance(minute)
-  while not line_with(player.press(""), "▸").contains(name) { _ = player.press(down) }
+  _ = player.select(name)
   player
 }
 
@@ -568,4 +574,65 @@ test "the help tells of x" {
   var player = Player {}
   expect player.press("?")
     .contains("x     turn the selected ship away, for a fee of a fifth of her dues")
+}
+
+fn in_april(date: Size, hours: Size, minutes: Size) -> calendar.Minute {
+  (date - 1) * calendar.day + hours * calendar.hour + minutes
+}
+
+test "a routine plan doesn't take a ship's way out, under a standing policy" {
+  var player = at_ship("Bonny Kate", 0, seed: 85)
+  expect player.press(" ppp").contains("shortest stay first")
+  while not line_with(player.press(""), "▸").contains("sailing") {
+    expect player.press("").contains(", out ")
+    player.state.game.advance(10)
+  }
+
+  expect player.press("").contains("2 Apr 16:20 paused")
+  april = player.finish_april()
+  expect april.contains("89 ships sailed. 19 gave up")
+  expect hours_in(april) == ["952", "649", "81", "15", "0"]
+  expect figure(april, "Closing purse") == "$149,998"
+}
+
+test "a ship that's marked last keeps her way out" {
+  var player = at_ship("Nereid", in_april(20, 13, 10), seed: 3)
+  expect player.press(left).contains("▸- Nereid")
+  for (name, time) in [("Nereid", "18:20"), ("Quest", "19:30"), ("Redshank", "16:20")] {
+    expect player.select(name).contains("out 20 Apr {time}.")
+  }
+
+  april = player.finish_april()
+  expect april.contains("98 ships sailed. 10 gave up")
+  expect figure(april, "Closing purse") == "$180,538"
+  _ = player.press("\r")
+  expect figure(player.finish_month(), "Closing purse") == "$91,000"
+}
+
+const not_now = "Not now: Nereid could lose her way out."
+
+test "a change of station that would shut a ship in is refused, and changes nothing" {
+  var player = at_ship("Nereid", in_april(20, 16, 40), seed: 3)
+  before = copy player.state.game
+  screen = player.press("\t\t" + left)
+  expect screen.contains(not_now) and line_with(screen, "▸").contains("Hector  The Bar")
+  expect player.state.is_running()
+  game.expect_same_play(player.state.game, before)
+  expect figure(player.finish_april(), "Closing purse") == "$180,538"
+}
+
+test "it says so for two seconds after the last try, or until another key" {
+  var player = at_ship("Nereid", in_april(20, 16, 40), seed: 3)
+  _ = player.press(" \t\t" + left)
+  expect player.wait(15).contains(not_now) and player.press(left).contains(not_now)
+  expect player.wait(19).contains(not_now) and player.wait(1).contains("Tab list")
+  screen = player.press(left + down)
+  expect not screen.contains(not_now) and line_with(screen, "▸").contains("Mabel")
+}
+
+test "the same change of station is made while there's time for it" {
+  var player = at_ship("Nereid", in_april(20, 13, 10), seed: 3)
+  screen = player.press("\t\t" + left)
+  expect not screen.contains("Not now") and line_with(screen, "▸").contains("Hector  Town Quay")
+  expect figure(player.finish_april(), "Closing purse") == "$177,347"
 }
