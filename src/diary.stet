@@ -88,7 +88,11 @@ pub spec fn has_way_out(visit: Visit) -> Bool {
   visit.outbound is some(out) and out.start < arrival.end() + visit.ship.stay + 3 * day
 }
 
-// Only a ship whose passage in has begun can be without a way out.
+pub spec fn books_all_out(visits: [Visit]) -> Bool {
+  every visit in visits { visit.outbound is not none }
+}
+
+// Only a ship whose passage in has begun can be kept for longer than those three days.
 pub spec fn strands_nobody(visits: [Visit], now: Minute) -> Bool {
   every visit in visits { has_way_out(visit) or visit.inbound.begins() <= now }
 }

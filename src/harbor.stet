@@ -2,7 +2,7 @@
 import random
 import ./calendar { Minute, hour }
 import ./call { Call, Stage }
-import ./diary { Diary, Visit, is_unbooked, respects_begun, strands_nobody }
+import ./diary { Diary, Visit, books_all_out, is_unbooked, respects_begun, strands_nobody }
 import ./dredger { Dredger }
 import ./fairway { Channel, Point, Way }
 import ./ledger { Ledger, balance, fees_paid }
@@ -27,7 +27,10 @@ pub type Harbor {
   pub readonly policy: Policy = :earliest,
   traffic: Traffic,
 }
-  // No ship is booked in without being booked out. She can only lose that once she's on her way.
+  // A ship that's booked in is always booked out too.
+  claim books_all_out(@diary.visits)
+
+  // Until her passage in has begun, that's within three days of when her cargo will be done.
   claim strands_nobody(@diary.visits, @now)
 
   // A passage that has begun is never changed, by any order or by the passing of time.

@@ -513,6 +513,34 @@ test "the rules hold for deep ships as the neaps come on" (wind: weather.Wind, d
   lookout.watch(edit harbor, 9 * day)
 }
 
+// Her last water before the neaps is at 19:20. Ships at the other berths are ready at about then.
+test "the rules hold whatever is ordered as a ship's last water comes" (seed: Int) {
+  set_time_limit(120s)
+  var rng = random.new(seed), callers: List<Ship> = [samples.last_before_neaps()]
+  for berth in [fairway.Berth.ore_jetty, :car_pier, :town_quay] {
+    rival = ship(ships.Kind.all[rng.below(ships.Kind.all.size)], berth, id: callers.size)
+    stay = 8 * hour + slot * rng.below(12)
+    callers.push(Ship { ..rival, arrives: 5 * day + 8 * hour, stay })
+  }
+
+  var harbor = harbor_with(callers)
+  harbor.advance(5 * day - 3 * hour)
+  var lookout = Lookout.new(harbor)
+  lookout.watch(edit harbor, 19 * hour)
+  while harbor.now < 5 * day + 20 * hour {
+    order: Meddling = match rng.below(5) {
+      0 => :policy(Policy.all[rng.below(4)])
+      1 | 2 => :prioritize(u8(rng.below(256)), Priority.all[rng.below(3)])
+      else => :station(rng.below(3), Station.all[rng.below(5)])
+    }
+
+    harbor.meddle(order, edit lookout)
+    lookout.watch(edit harbor, rng.below(30))
+  }
+
+  expect lookout.sailed.has(0)
+}
+
 // A tall ship in a crosswind needs a tug at the Bar, which may have to set off long before she
 // does.
 data Crossing { berth: fairway.Berth, depth: Deep, stations: [Station; 3], rival_slot: u8 }

@@ -153,12 +153,13 @@ fn check_berths(harbor: Harbor) {
   expect Set.of(users).size == users.size
 }
 
-// Any ship that could still be left at anchor is booked to sail within three days of her cargo.
+// Every ship that's booked in is booked out. If she could still be left at anchor, that's within
+// three days of her cargo.
 fn check_ways_out(harbor: Harbor) {
   for visit in harbor.diary.visits {
-    if visit.inbound.begins() <= harbor.now { continue }
     ship = visit.ship
     out = visit.outbound else panic("{ship.name()} is booked in with no way out")
+    if visit.inbound.begins() <= harbor.now { continue }
     berthed = visit.inbound.start + 5 * fairway.route(ship.berth, :inbound).size
     expect 0 <= out.start - (berthed + ship.stay) < 3 * day
   }
