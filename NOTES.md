@@ -17,6 +17,7 @@
 11. **No file, however it was made, starts a game that breaks the harbor's rules.**
 12. **A ship that I've turned away never comes in, and costs me nothing after her fee.**
 13. **Each fee for turning a ship away is paid exactly once,** and the report's money still adds up.
+14. **A ship that's booked in is always booked out too,** whatever I order and whenever the pilot plans.
 
 ## Other rules
 The owner has settled these:
@@ -38,6 +39,8 @@ The owner has settled these:
 - The fee is a fifth of her dues, paid at once, even in debt. She leaves at once and pays no dues, and later ships come as they would have. What she has waited stays on the books.
 - The report counts ships that were turned away apart from those that gave up, unless there were none. The dues that went elsewhere include theirs.
 - Turning a ship away is an order like any other, so it's saved, and going back undoes it. Games that were saved before there was such an order still resume.
+- A ship is *inside* from when her passage in has begun until her passage out has. A plan that gives every ship inside a way out stands. Otherwise every ship inside holds the passage out that she had. Then, in the pilot's usual order, each swaps hers for the earliest that fits around the others', with tugs picked as usual, and arrivals are booked afterward.
+- A change of station is refused instead, if the plan after it would leave a ship inside with no way out. Nothing changes, and no order is saved. It says "Not now: Nereid could lose her way out.", naming the first such ship in the list.
 
 The rest:
 - Every month has 30 days, and the year runs from April to March. Each month has a busy trade, which the report before it announces. Ships get deeper as the year goes on.
@@ -51,10 +54,10 @@ The rest:
 - The pilot rebooks all that hasn't begun every three hours, and whenever a ship is announced or turned away, a point is dredged, or a priority, the policy or a station changes. He books departures before arrivals, and doesn't count on dredging that's only ordered.
 - The policy only ranks ships that are within three hours of arriving. A ship that's marked first is ranked ahead however far off she is.
 - If a start would leave a ship no way out, the pilot tries her later ones. If none will do, she waits at anchor and gives up like any other. A passage out that starts exactly 72 hours after her cargo is done is too late.
-- Rebooking can take the way out from a ship whose passage in has begun. She then holds her berth, and is paid for waiting, until he finds one. He looks three days ahead for it.
+- The pilot looks three days ahead for the way out of a ship that's inside, or three days from when her cargo will be done. So a plan that stands can put her off beyond the three days that she came in for.
 - A tug finishes the jobs that have begun before she changes station.
 - Dredging is ordered in half meters, down to the rock at most, and costs more the deeper it goes. It's paid for by the hour, even in debt.
-- What stops a ship is what the pilot found when he last planned for her, among the bookings that had begun or that he made before hers. So a half-dug point, or a ship that he books after her, only counts from his next plan.
+- What stops a ship is what the pilot found when he last planned for her, among the bookings that had begun, that he made before hers, or that other ships were holding. So a half-dug point, or a ship that he books after her, only counts from his next plan.
 - A wait at anchor is charged to the berth if that's booked at any time in the shortest stay that she could make, from starting in to being swung off. So it may be empty while she waits, or hold a ship that mud is keeping there.
 - Otherwise a wait is charged to the tide if there'd be too little water over bare rock, and then to mud or wind, in that order.
 - Otherwise, if she'd have no way out, it goes to what keeps her from sailing, even if the tugs are too busy to bring her in. That's tugs if some passage out in the three days lacks only tugs, else wind if one has water, else mud if one would have water over bare rock, and else the tide. Such mud is put down to the shallowest channel on her route, as it is when she'd have come in.
@@ -70,7 +73,7 @@ The rest:
 - Ten minutes of waiting cost a 600th of the ship's dues, rounded up to a dollar, even if she gives up in the end. That's about 1% an hour, but can be nearly 2% for a coaster. A tug costs $2 for each minute that she runs without a ship, even to a new station. Upkeep is $80,000 at each month's end, and the purse starts at $150,000.
 - Ten minutes of waiting are charged as they begin, so a ship that's turned away partway through them keeps all ten on the books.
 - The report always has its "Turning away" line, even at $0, like the other costs.
-- "Too late to turn her away." takes the place of the line of keys until the next key, or for two seconds. It doesn't stop the clock.
+- A refusal to turn a ship away or to change a station takes the place of the line of keys until the next key, or for two seconds. It doesn't stop the clock.
 - The report rounds each line to the nearest hour, so its lines may not add up to its total exactly.
 - The clock stops on every page but the harbor's, while a question is waiting, and while the window is too small.
 - `s` works on every page, but not while a question is waiting. Only a save by `s` says "Saved", for two seconds. The reason for a failure stays until the next save is tried by `s`, or one works.

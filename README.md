@@ -30,6 +30,8 @@ Beside each ship, the tide chart has a column for each coming hour: `░` enough
 
 A ship pays her dues when she has sailed. You pay her for each hour that she waits, and after two days at anchor she leaves. You also pay for dredging, for tugs' runs to and from their jobs, and for upkeep. End two months running in debt and you're dismissed. Last the year, and your purse earns you a title, from Mudlark up to Admiral of the Tides at $700,000.
 
+A ship that's inside always has a way out. If a new plan would leave one without, they all hold the passages that they had, and each then looks for an earlier one. A change of station that would do so is refused.
+
 You can turn away a ship that's still expected or at anchor, unless a tug has already set off for her. `x` asks first, and you pay the fee at once, even in debt. She never pays her dues, you stop paying for her wait, and the pilot gives her berth and tugs to others. The report counts her apart from the ships that gave up.
 
 ## Saving, and playing a month again
@@ -55,8 +57,8 @@ A passage is a ship's way in or out. It has *begun* once she or one of her tugs 
 - No ship is booked in twice at once, or booked to sail before her cargo is done.
 
 **A way out**
-- A ship is only booked in if she's also booked out, within three days of when her cargo is done.
-- That holds only until her passage in has begun. After that, a change of priority, policy or station can cost her the way out, and she then blocks her berth until the pilot finds another, which may take dredging.
+- A ship that's booked in is always booked out too, whatever you order and whenever the pilot plans.
+- Until her passage in has begun, that's within three days of when her cargo will be done. After that, a new plan may put her off for longer.
 
 **Passages that have begun**
 - Whatever you order, a passage that has begun stays booked just as it was, until the ship has stopped and her tugs are home. None is booked to begin in the past.
@@ -81,7 +83,7 @@ A passage is a ship's way in or out. It has *begun* once she or one of her tugs 
 All of these are only tested:
 - **The world.** The proofs take as given the tide, the rate of silting, the routes, the distances that tugs run, how much of a wind blows across a channel, and the prices of waiting, fuel and dredging.
 - **The screen and the keys.** The proofs are about the bookings and the books. They don't say that the map, the charts and the report show those rightly, or that a key gives the right order for the selected row.
-- **That the pilot books what he could.** One who booked nothing would keep every rule about bookings. It isn't proved that he finds the earliest passage, or finds a way out whenever there is one.
+- **That the pilot books what he could.** One who booked nothing would keep every rule about bookings. It isn't proved that he finds the earliest passage, or finds a way out whenever there is one. Nor is it that he only refuses a change of station when he has to.
 - **That the report blames the right thing.** It isn't proved that the pilot names a berth or tugs only when they're in the way, or the right cause for a ship with no way out. Nor is it that his finding reaches her row and the report, with the right channel or berth.
 - **That the right entries are made,** for each wait, sailing, tug's run and hour of dredging. That includes making none for a ship after you've turned her away.
 - **The rest of turning away:** that you can do it to any ship whose passage in hasn't begun, and that the ships after her come as they would have.
@@ -93,6 +95,7 @@ Nor is it proved that the game never hits an internal error. The numbers' ranges
 ## What's only tested
 A lookout in the tests watches harbors minute by minute, through gales, neaps and orders given at random. He checks depths, tugs, berths, ways out, delays and who can be turned away against what he sees.
 - For every ten minutes that a ship waits, he gets a second opinion from a slow model of the rules in NOTES.md. It has to find something in her way, and the same thing as the pilot. Her row and the books may only blame what it has found in the last 13 hours. The model shares the pilot's ranking of ships, which has tests of its own.
+- The same model works out every plan's departures, with their tugs, and which changes of station have to be refused. The pilot has to agree.
 - A purser keeps his own books from what the lookout sees, and compares the dues, each cost and the purse every ten minutes.
 
 Every cell of the tide table, and of the chart of a ship that isn't booked, is compared with the passages that could start in it, for ships, times and winds drawn at random. A tall ship is run twice, with the pilot planning at different times, and her wait has to be charged alike. Other tests check that blame isn't dropped early, read the screens, and play whole years to check that good judgment pays.

@@ -29,6 +29,9 @@ pub type Question = quit | saving_to_quit | quit_anyway | go_back(Size) | turn_a
 // What the screen says about saving. A save that the player didn't ask for only shows if it fails.
 pub type Notice = saving | saved | failed(reason: Text)
 
+// Why an order wasn't given.
+pub type Refusal = too_late | would_shut_in(Ship)
+
 pub data App {
   game: Game,
   speed: Speed = :steady,
@@ -36,9 +39,9 @@ pub data App {
   question: Question? = none,
   is_saving: Bool = false,
   notice: Notice? = none,
-  // Whether the screen is saying that it's too late to turn a ship away, and how often it has.
-  is_saying_too_late: Bool = false,
-  times_too_late: Size = 0,
+  // The refusal that the screen is showing, and how many there have been.
+  refusal: Refusal? = none,
+  times_refused: Size = 0,
   page: Page = :help,
   tab: Tab = :ships,
   selected_channel: Channel = :bar,
@@ -148,8 +151,13 @@ pub fn App.move_selection(edit self, rows: Int) {
 }
 
 fn App.give(edit self, order: Order) {
-  // allow(slow-guard): it looks at a few ships, once for each key.
+  // allow(slow-guard): at most it plans for a few ships, once for each key.
   @game.give(order)
+}
+
+fn App.refuse(edit self, refusal: Refusal) {
+  @refusal = refusal
+  @times_refused += 1
 }
 
 // Gives the order that Right or Left stands for, on the selected row.
@@ -163,18 +171,18 @@ pub fn App.adjust(edit self, is_more: Bool) {
     :channels => @give(:shallower(@selected_channel))
     :tugs => {
       was = @game.harbor.diary.fleet[@selected_tug].station
-      @give(:station(@selected_tug, cycled(Station.all, was, if is_more { 1 } else { -1 })))
+      station = cycled(Station.all, was, if is_more { 1 } else { -1 })
+      match @game.harbor.shut_in_by(@selected_tug, station) {
+        some(ship) => @refuse(:would_shut_in(ship))
+        none => @give(:station(@selected_tug, station))
+      }
     }
   }
 }
 
 pub fn App.ask_to_turn_away(edit self) {
   ship = @game.harbor.calls[@selected_call() else return].ship
-  if @game.allows(:turn_away(ship.id)) {
-    @question = :turn_away(ship)
-  } else {
-    (@is_saying_too_late, @times_too_late) = (true, @times_too_late + 1)
-  }
+  if @game.allows(:turn_away(ship.id)) { @question = :turn_away(ship) } else { @refuse(:too_late) }
 }
 
 // The clock has stood still since the question was asked, so it can't have become too late.

@@ -34,7 +34,7 @@ pub fn Booking.begins(self) -> Minute {
 // A berth stays booked while the departing ship is swung off it.
 pub const leaving_time = fairway.swinging_steps * minutes_per_step
 
-// A ship's passage in, and her passage out if the pilot has found one.
+// A ship's passages in and out. She's only without one out while the pilot is drafting a plan.
 pub data Visit { ship: Ship, inbound: Booking, outbound: Booking? = none }
 
 pub fn Visit.booking(self, way: Way) -> Booking? {
@@ -92,6 +92,10 @@ pub spec fn books_all_out(visits: [Visit]) -> Bool {
   every visit in visits { visit.outbound is not none }
 }
 
+pub spec fn have_all_begun(visits: [Visit], now: Minute) -> Bool {
+  every visit in visits { visit.inbound.begins() <= now }
+}
+
 // Only a ship whose passage in has begun can be kept for longer than those three days.
 pub spec fn strands_nobody(visits: [Visit], now: Minute) -> Bool {
   every visit in visits { has_way_out(visit) or visit.inbound.begins() <= now }
@@ -133,6 +137,12 @@ pub spec fn keeps_begun(was: [Visit], then: Minute, visits: [Visit], now: Minute
     if visit.booking(way) is some(booking) and booking.begins() <= then {
       is_booked(visits, visit.ship, way, booking) or is_over(visit.ship, way, booking, now)
     }
+  }
+}
+
+pub spec fn keeps_ships_inside(was: [Visit], visits: [Visit], now: Minute) -> Bool {
+  every visit in was {
+    if visit.inbound.begins() <= now { is_booked(visits, visit.ship, :inbound, visit.inbound) }
   }
 }
 
@@ -225,6 +235,13 @@ pub fn Diary.new(weather: Weather, fleet: Fleet = tugs.starting_fleet()) -> Diar
 
 pub fn Diary.visit_of(self, ship: Ship) -> Visit? {
   @visits.first_where(visit => visit.ship.id == ship.id)
+}
+
+// Of the ships that have no passage out, the first that was announced.
+pub fn Diary.first_shut_in(self) -> Ship? {
+  claim (result is none) == books_all_out(@visits)
+
+  @visits.filter(visit => visit.outbound is none).min_by(visit => visit.ship.id)?.ship
 }
 
 // The job that a tug is out on, and the passage that it's for.
@@ -345,7 +362,7 @@ pub fn Diary.book_outbound(edit self, index: Size, outbound: Booking) {
 
 // Withdraws every booking that hasn't begun, so that the pilot can plan afresh.
 pub fn Diary.withdraw_unbegun(edit self, now: Minute) {
-  claim @seabed == old @seabed
+  claim @seabed == old @seabed and have_all_begun(@visits, now)
   claim respects_begun(old @visits, now, @visits, now)
 
   // A passage that has begun is kept as it was.
@@ -369,6 +386,25 @@ pub fn Diary.withdraw_unbegun(edit self, now: Minute) {
   }
 
   @visits = begun.map(visit => visit.as_begun(now))
+}
+
+// Withdraws the visits that haven't begun. The ships that are inside hold their passages out.
+pub fn Diary.withdraw_arrivals(edit self, now: Minute) {
+  claim respects_begun(old @visits, now, @visits, now)
+
+  @visits.retain(visit => visit.inbound.begins() <= now)
+}
+
+// Withdraws one ship's passage out, unless it has begun.
+pub fn Diary.withdraw_departure(edit self, index: Size, now: Minute) {
+  require index < @visits.size
+
+  // Otherwise her berth might be booked for another ship after her.
+  proved require have_all_begun(@visits, now)
+
+  claim respects_begun(old @visits, now, @visits, now)
+
+  @visits[index] = @visits[index].as_begun(now)
 }
 
 fn Visit.as_begun(self, now: Minute) -> Visit {

@@ -50,3 +50,13 @@ test "a visit is kept until her tugs have been home for as long as a tug's longe
   diary.forget_finished(705)
   expect diary.visits.is_empty()
 }
+
+test "of the ships with no passage out, the first announced is named, and not the first booked" {
+  var diary = with_one_visit()
+  expect diary.first_shut_in() is none
+  for (berth, id) in [(Berth.car_pier, 2), (:town_quay, 1), (:ore_jetty, 3)] {
+    diary.book(Visit { ship: ship(:coaster, berth, id: id), inbound: booking(700, 690, 800) })
+  }
+
+  expect diary.first_shut_in()?.id == 1
+}

@@ -78,6 +78,7 @@ fn Game.find_call(self, ship_id: Size) -> Size? {
 pub fn Game.allows(self, order: Order) -> Bool {
   not @is_over() and match order {
     :priority(ship_id, _) => @find_call(ship_id) is not none
+    :station(tug, station) => @harbor.shut_in_by(tug, station) is none
     :turn_away(ship_id) =>
       @find_call(ship_id) is some(index) and @harbor.can_turn_away(@harbor.calls[index].ship)
     else => true
@@ -101,6 +102,7 @@ pub fn Game.give(edit self, order: Order) {
     :priority(ship_id, chosen) =>
       @harbor.set_priority(@find_call(ship_id) else panic("she's on the list"), chosen)
     :policy(policy) => @harbor.set_policy(policy)
+    // allow(slow-guard): it plans a few departures, once for each change of station.
     :station(tug, station) => @harbor.station_tug(tug, station)
     :deeper(channel) => @harbor.order_deeper(channel)
     :shallower(channel) => @harbor.order_shallower(channel)

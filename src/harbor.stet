@@ -2,7 +2,9 @@
 import random
 import ./calendar { Minute, hour }
 import ./call { Call, Stage }
-import ./diary { Diary, Visit, books_all_out, is_unbooked, respects_begun, strands_nobody }
+import ./diary {
+  Diary, Visit, books_all_out, is_unbooked, keeps_ships_inside, respects_begun, strands_nobody,
+}
 import ./dredger { Dredger }
 import ./fairway { Channel, Point, Way }
 import ./ledger { Ledger, balance, fees_paid }
@@ -64,6 +66,12 @@ pub spec fn is_gone(harbor: Harbor, ship_id: Size) -> Bool {
 
 spec fn is_unlisted(calls: [Call], ship_id: Size) -> Bool {
   every caller in calls { caller.ship.id != ship_id }
+}
+
+spec fn lists_no_more(calls: [Call], was: [Call]) -> Bool {
+  every ship_id: Size {
+    if is_unlisted(was, ship_id) { is_unlisted(calls, ship_id) }
+  }
 }
 
 spec fn has_not_begun(visits: [Visit], ship_id: Size, now: Minute) -> Bool {
@@ -131,9 +139,18 @@ pub fn Harbor.set_policy(edit self, policy: Policy) {
   @replan()
 }
 
+// The first ship in the list that this change of station would leave with no way out. She can't
+// hold the one that she has, as in other plans, since it may need the tug at her old station.
+pub fn Harbor.shut_in_by(self, tug: TugId, station: Station) -> Ship? {
+  var trial = copy self
+  trial.draft_for_station(tug, station).first_shut_in()
+}
+
 pub fn Harbor.station_tug(edit self, tug: TugId, station: Station) {
-  @diary.station_tug(tug, station, @now)
-  @replan()
+  require @shut_in_by(tug, station) is none
+
+  @diary = @draft_for_station(tug, station)
+  @book_arrivals()
 }
 
 pub fn Harbor.order_deeper(edit self, channel: Channel) {
@@ -235,10 +252,12 @@ fn Harbor.announce_ships(edit self) -> Bool {
   @calls.size > known
 }
 
-// Withdraws every passage that hasn't begun, and books them all again. Departures come first, since
-// they free the berths.
+// Books again every passage that hasn't begun. Departures come first, since they free the berths.
 fn Harbor.replan(edit self) {
   claim identical(@ledger, old @ledger)
+
+  // He drops no ship whose passage in has begun, even if that's over.
+  claim keeps_ships_inside((old @diary).visits, @diary.visits, @now)
 
   // He keeps no visit that hasn't begun for a ship that isn't listed.
   claim every ship_id: Size {
@@ -247,17 +266,67 @@ fn Harbor.replan(edit self) {
     }
   }
 
-  queue = List
+  var draft = copy @diary
+  draft.withdraw_unbegun(@now)
+  @book_departures(edit draft)
+  if draft.first_shut_in() is none { @diary = draft } else { @swap_departures() }
+  @book_arrivals()
+}
+
+// The calls' places in the list, in the order that the pilot takes them.
+fn Harbor.queue(self) -> List<Int> {
+  List
     .filled_by(@calls.size, index => index)
     .sorted_by(index => priority.rank(@calls[index].ship, @calls[index].priority, @policy, @now))
+}
 
-  @diary.withdraw_unbegun(@now)
-  for index in queue {
-    edit caller = @calls[index]
-    pilot.book_departure(edit @diary, caller.ship, @now, edit caller.reasons)
+// A ship may find that those ahead of her have left her no way out, so this is done in a draft.
+fn Harbor.book_departures(edit self, edit draft: Diary) {
+  claim @diary == old @diary and lists_no_more(@calls, old @calls)
+  claim respects_begun((old draft).visits, @now, draft.visits, @now)
+  claim keeps_ships_inside((old draft).visits, draft.visits, @now)
+  claim every ship_id: Size {
+    if is_unbooked((old draft).visits, ship_id) { is_unbooked(draft.visits, ship_id) }
   }
 
-  for index in queue {
+  for index in @queue() {
+    edit caller = @calls[index]
+    pilot.book_departure(edit draft, caller.ship, @now, edit caller.reasons)
+  }
+}
+
+fn Harbor.draft_for_station(edit self, tug: TugId, station: Station) -> Diary {
+  var draft = copy @diary
+  draft.station_tug(tug, station, @now)
+  @book_departures(edit draft)
+  draft
+}
+
+// Every ship inside holds her passage out, and then each in turn looks for an earlier one.
+fn Harbor.swap_departures(edit self) {
+  claim lists_no_more(@calls, old @calls)
+  claim keeps_ships_inside((old @diary).visits, @diary.visits, @now)
+  claim every ship_id: Size {
+    if has_not_begun((old @diary).visits, ship_id, @now) { is_unbooked(@diary.visits, ship_id) }
+  }
+
+  @diary.withdraw_arrivals(@now)
+  for index in @queue() {
+    edit caller = @calls[index]
+    pilot.swap_departure(edit @diary, caller.ship, @now, edit caller.reasons)
+  }
+}
+
+fn Harbor.book_arrivals(edit self) {
+  claim lists_no_more(@calls, old @calls)
+  claim keeps_ships_inside((old @diary).visits, @diary.visits, @now)
+  claim every ship_id: Size {
+    if is_unlisted(old @calls, ship_id) and is_unbooked((old @diary).visits, ship_id) {
+      is_unbooked(@diary.visits, ship_id)
+    }
+  }
+
+  for index in @queue() {
     edit caller = @calls[index]
     if @diary.visit_of(caller.ship) is none {
       caller.last_dead_end = pilot.book_visit(edit @diary, caller.ship, @now, edit caller.reasons)

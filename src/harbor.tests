@@ -2,6 +2,7 @@ import ./calendar { day }
 import ./lookout { Lookout }
 import ./pilot { Obstacle }
 import ./samples { blowing, calm, harbor_with, ship }
+import ./second_opinion
 import ./weather { Wind }
 
 // Each stage that a ship goes through, and the minute when it starts.
@@ -234,44 +235,46 @@ fn Harbor.charged_in_next(edit self, minutes: Size, obstacle: Obstacle) -> Int {
   @ledger.current.delay_from(obstacle) - before
 }
 
-test "a ship that mud shuts in is charged to tugs for only 13 hours after they last stopped her" {
-  var harbor = samples.shut_in()
+test "a ship that mud keeps in is charged to tugs for only 13 hours after they last stopped her" {
+  var harbor = samples.kept_by_mud()
   expect harbor.charged_in_next(70, :tugs) == 0
   reasons = harbor.calls[0].reasons
   expect reasons[harbor.now] == :tugs and reasons[harbor.now + slot] == :mud
   expect harbor.charged_in_next(13 * hour, :tugs) == 13 * hour
-  expect harbor.charged_in_next(5 * day, :mud) == 5 * day
+  expect harbor.charged_in_next(2 * day, :mud) == 2 * day
 }
 
-test "a ship that loses her way out keeps her berth, and sails when there's water again" {
-  deep = samples.last_before_neaps()
+test "a ship that's put off keeps her berth, and sails when there's water again" {
+  deep = samples.nearly_neaped()
   var harbor = harbor_with([deep]), lookout = Lookout.new(harbor)
-  lookout.watch(edit harbor, samples.shut_in().now)
+  lookout.watch(edit harbor, samples.kept_by_mud().now)
   harbor.meddle(:station(0, :ore_jetty), edit lookout)
   harbor.meddle(:station(2, :bar), edit lookout)
-  lookout.watch(edit harbor, 8 * day)
+  lookout.watch(edit harbor, 11 * day - harbor.now)
   expect harbor.stage(deep) is :ready and not harbor.diary.has_berth(:box_quay, 0, harbor.now)
-  lookout.watch(edit harbor, day)
+  lookout.watch(edit harbor, hour)
   expect lookout.sailed.has(deep.id)
 }
 
-test "a gale that costs a ship her last high water isn't charged with the days of mud after it" {
-  // She comes in a tide sooner than this sample does, and it blows on the sample's last chance.
-  tall = Ship { ..samples.last_before_neaps(), arrives: 4 * day + 12 * hour }
-  last_chance = 5 * day + 19 * hour + 20
-
-  // She loses the tide that she's booked out on, since her tugs are sent elsewhere.
-  var harbor = harbor_with([tall], samples.gale_between(last_chance - 6 * hour, last_chance + 1))
-  harbor.advance(5 * day + 5 * hour + 20)
+test "the tugs that a ship needs for her last water can't be sent away" {
+  deep = samples.last_before_neaps()
+  var harbor = harbor_with([deep])
+  harbor.advance(5 * day + 18 * hour + 10)
   harbor.station_tug(0, :ore_jetty)
-  harbor.station_tug(2, :bar)
-  harbor.advance(last_chance - harbor.now)
+  expect harbor.shut_in_by(2, :bar) == deep
+}
+
+test "a gale that costs a ship her last high water isn't charged with the days of mud after it" {
+  tall = samples.nearly_neaped()
+  last_chance = 8 * day + 9 * hour + 40
+  var harbor = harbor_with([tall], samples.gale_between(last_chance - 6 * hour, last_chance + 1))
+  harbor.advance(last_chance)
   expect harbor.stage(tall) is :ready and harbor.charged_in_next(slot, :wind) == slot
   expect harbor.charged_in_next(13 * hour - slot, :wind) == 13 * hour - slot
 
   var twin = copy harbor
-  expect harbor.charged_in_next(5 * day, :wind) == 0 and harbor.stage(tall) is :ready
-  expect twin.charged_in_next(5 * day, :mud) == 5 * day
+  expect harbor.charged_in_next(2 * day, :wind) == 0 and harbor.stage(tall) is :ready
+  expect twin.charged_in_next(2 * day, :mud) == 2 * day
 }
 
 test "the books close after 30 days" {
@@ -426,7 +429,12 @@ type Meddling =
 
 fn Harbor.meddle(edit self, order: Meddling, edit lookout: Lookout) {
   match order {
-    :station(tug, station) => @station_tug(tug, station)
+    :station(tug, station) => {
+      shut_in = @shut_in_by(tug, station)
+      expect shut_in == second_opinion.shut_in_by(self, tug, station)
+      if shut_in is not none { return }
+      @station_tug(tug, station)
+    }
     :prioritize(_, _) | :turn_away(_) if @calls.is_empty() => return
     :prioritize(index, chosen) => @set_priority(index % @calls.size, chosen)
     :policy(policy) => @set_policy(policy)

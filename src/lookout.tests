@@ -9,7 +9,7 @@ import ./passage { Passage }
 import ./pilot { Obstacle }
 import ./purser { Purser }
 import ./samples { calm }
-import ./second_opinion
+import ./second_opinion { Plan }
 import ./ships { Ship, slot }
 import ./tugs
 
@@ -21,7 +21,7 @@ pub type Lookout {
   waited: Int = 0,
   last_stopped: Map<(Size, Obstacle), Minute> = Map(),
   // The harbor as it was each time that the pilot planned lately, oldest first.
-  plans: List<Harbor>,
+  plans: List<Plan>,
   // The passage that each tug was towing a minute ago.
   tows: List<Passage?> = [],
   // The ships that have been announced, and haven't sailed, given up or been turned away.
@@ -33,13 +33,13 @@ pub type Lookout {
 }
 
 pub fn Lookout.new(harbor: Harbor) -> Lookout {
-  Lookout { plans: [harbor], purser: Purser.new(harbor) }
+  Lookout { plans: [Plan.checked(harbor, held: harbor.diary)], purser: Purser.new(harbor) }
 }
 
 // Tells him that the pilot must have planned again, as after an order. He sees the other times.
 pub fn Lookout.note_plan(edit self, harbor: Harbor) {
-  @plans.retain(plan => plan.now >= harbor.now - 6 * hour)
-  @plans.push(harbor)
+  @plans.push(Plan.checked(harbor, held: @plans[@plans.size - 1].harbor.diary))
+  @plans.retain(plan => plan.harbor.now >= harbor.now - 6 * hour)
 }
 
 // Whether he has seen her under way, or a tug setting off for her.
@@ -256,9 +256,9 @@ fn Lookout.watch_planning(edit self, edit harbor: Harbor) {
 // What stops a ship from starting now. It was settled by the last plan that could have sent her.
 fn Lookout.obstacle(self, ship: Ship, way: Way, now: Minute) -> Obstacle {
   plan = @plans.last_where(plan => {
-    plan.now < now
-      and not (plan.diary.visit_of(ship)?.booking(way) is some(booked)
-        and booked.begins() <= plan.now)
+    plan.harbor.now < now
+      and not (plan.harbor.diary.visit_of(ship)?.booking(way) is some(booked)
+        and booked.begins() <= plan.harbor.now)
   }) else panic("the pilot plans every three hours")
 
   second_opinion.obstacle(plan, ship, way, now) else panic("{ship.name()} could have gone at {now}")

@@ -1,7 +1,8 @@
 // The harbor pilot, who books each ship the earliest passage that's safe and that he has tugs for.
 import ./calendar { Minute, day }
 import ./diary {
-  Booking, Diary, Visit, allows, is_unbooked, leaving_time, respects_begun, strands_nobody,
+  Booking, Diary, Visit, allows, books_all_out, have_all_begun, is_unbooked, leaving_time,
+  respects_begun, strands_nobody,
 }
 import ./fairway { Way }
 import ./passage { Passage, stays_afloat }
@@ -18,8 +19,7 @@ pub type Reasons = Map<Minute, Obstacle>
 // A start that he refuses because she'd have no way out, and what would keep her from sailing.
 type NoWayOut { obstacle: Obstacle }
 
-// How far he looks for a passage out. He brings a ship in only if he finds one. If she then loses
-// it to rebooking, she waits at her berth until he finds another.
+// How far he looks for a passage out. He brings a ship in only if he finds one.
 const outlook = 3 * day
 
 spec fn can_be_held(wanted: Passage, book: Diary) -> Bool {
@@ -280,4 +280,24 @@ pub fn book_departure(edit book: Diary, ship: Ship, now: Minute, edit reasons: R
   found = find_outbound(visit.ship, visit.inbound.start, book, now, edit refused)
   for start, obstacle in refused { reasons[start] = obstacle }
   if found is some(outbound) { book.book_outbound(index, outbound) }
+}
+
+// Swaps a ship's passage out for the earliest that fits around the others', unless it has begun.
+// She only gives up the one that she holds once she has the other.
+pub fn swap_departure(edit book: Diary, ship: Ship, now: Minute, edit reasons: Reasons) {
+  proved require have_all_begun(book.visits, now)
+
+  claim have_all_begun(book.visits, now)
+  claim diary.keeps_ships_inside((old book).visits, book.visits, now)
+  claim respects_begun((old book).visits, now, book.visits, now)
+  claim if books_all_out((old book).visits) { books_all_out(book.visits) }
+  claim every ship_id: Size {
+    if is_unbooked((old book).visits, ship_id) { is_unbooked(book.visits, ship_id) }
+  }
+
+  index = book.visits.find_where(visit => visit.ship.id == ship.id) else return
+  var draft = copy book
+  draft.withdraw_departure(index, now)
+  book_departure(edit draft, ship, now, edit reasons)
+  if draft.first_shut_in() is none { book = draft }
 }

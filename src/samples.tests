@@ -31,11 +31,17 @@ pub fn harbor_with(callers: [Ship], weather: Weather = calm()) -> Harbor {
 // She starts in at 05:30 on 6 April. Her only water to sail before the 15th is at 19:20 that day.
 pub fn last_before_neaps() -> Ship { Ship { ..ship(:boxes, :box_quay, 990), arrives: 5 * day } }
 
-// A harbor at 18:10 on 6 April, where that ship has just lost her passage out. Two tugs have been
-// sent to new stations, and can't reach her in time.
-pub fn shut_in() -> Harbor {
-  var harbor = harbor_with([last_before_neaps()])
-  harbor.advance(5 * day + 18 * hour + 10)
+// She starts in at 19:40 on 8 April. She has water to sail at 09:40 on the 9th, and then none until
+// 00:30 on the 12th.
+pub fn nearly_neaped() -> Ship {
+  Ship { ..ship(:boxes, :box_quay, 936), arrives: 7 * day + 14 * hour + 10 }
+}
+
+// A harbor at 08:30 on 9 April, where that ship has just been put off until the 12th. Two tugs have
+// been sent to new stations, and can't reach her in time.
+pub fn kept_by_mud() -> Harbor {
+  var harbor = harbor_with([nearly_neaped()])
+  harbor.advance(8 * day + 8 * hour + 30)
   harbor.station_tug(0, :ore_jetty)
   harbor.station_tug(2, :bar)
   harbor

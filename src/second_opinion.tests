@@ -1,13 +1,14 @@
 // What stops a ship, worked out slowly from the rules in NOTES.md. The lookout compares the pilot's
 // word with this, so it mustn't use the pilot's tests of water, tugs or berths, or his jobs' times.
 import ./calendar { Minute, day }
-import ./diary { Booking, Visit }
+import ./call { Call }
+import ./diary { Booking, Diary, Visit }
 import ./fairway { Point, Way, places }
 import ./harbor { Harbor }
 import ./pilot { Obstacle }
 import ./priority
 import ./ships { Ship }
-import ./tugs { TugId }
+import ./tugs { Crew, Job, TugId }
 import ./weather { Wind }
 
 pub fn tugs_wanted(ship: Ship, point: Point, wind: Wind) -> Int {
@@ -17,49 +18,113 @@ pub fn tugs_wanted(ship: Ship, point: Point, wind: Wind) -> Int {
   extra + if is_near_berth { ship.kind.tugs } else { 0 }
 }
 
-// The harbor just after the pilot planned, and what he had booked when he came to this ship. A tug
-// can only set off after she's `told`.
-data Inquiry { plan: read Harbor, ship: Ship, ahead: List<Visit>, told: Minute }
+// The harbor just after the pilot planned, and what was booked when he came to each ship inside.
+pub type Plan { pub readonly harbor: Harbor, ahead_of_departure: Map<Size, List<Visit>> }
+
+// Works out the departures, and checks that they're the pilot's. `held` is his plan before this.
+pub fn Plan.checked(harbor: Harbor, held: Diary) -> Plan {
+  var round = fresh_round(harbor, harbor.diary)
+  if round.visits.any(visit => visit.outbound is none) {
+    holding = round.visits.map(visit => held.visit_of(visit.ship) else panic("she had begun"))
+    round = take_turns(harbor, harbor.diary, holding)
+  }
+
+  expect round.visits == harbor.diary.visits.filter(visit => visit.inbound.begins() <= harbor.now)
+  Plan { harbor, ahead_of_departure: round.ahead }
+}
+
+// The first ship in the list that would have no way out after a change of station.
+pub fn shut_in_by(harbor: Harbor, tug: TugId, station: tugs.Station) -> Ship? {
+  var moved = copy harbor.diary
+  moved.station_tug(tug, station, harbor.now)
+  visits = fresh_round(harbor, moved).visits
+  harbor.calls.first_where(caller => {
+    visits.any(visit => visit.ship == caller.ship and visit.outbound is none)
+  })?.ship
+}
+
+// The visits once each ship inside has had her turn, and the others' as each turn came.
+data Round { visits: List<Visit>, ahead: Map<Size, List<Visit>> = Map() }
+
+// A round that starts from only the passages that have begun.
+fn fresh_round(harbor: Harbor, diary: Diary) -> Round {
+  var visits = diary.visits.filter(visit => visit.inbound.begins() <= harbor.now)
+  for edit visit in visits {
+    if not is_sailing(visit, harbor.now) { visit.outbound = none }
+  }
+
+  take_turns(harbor, diary, visits)
+}
+
+fn is_sailing(visit: Visit, now: Minute) -> Bool {
+  visit.outbound is some(out) and out.begins() <= now
+}
+
+// By rank, each ship inside takes the earliest passage out that fits around all the others'.
+fn take_turns(harbor: Harbor, diary: Diary, take visits: List<Visit>) -> Round {
+  var round = Round { visits }
+  for caller in harbor.calls.sorted_by(caller => rank(harbor, caller)) {
+    ship = caller.ship
+    index = round.visits.find_where(visit => visit.ship == ship) else continue
+    if is_sailing(round.visits[index], harbor.now) { continue }
+    ahead = round.visits.filter(visit => visit.ship != ship)
+    inquiry = Inquiry { diary, ship, ahead, told: harbor.now }
+    round.visits[index].outbound = inquiry.first_way_out(round.visits[index].inbound.start)
+    round.ahead[ship.id] = ahead
+  }
+
+  round
+}
+
+fn rank(harbor: Harbor, caller: Call) -> (Int, Bool, Int, Int) {
+  priority.rank(caller.ship, caller.priority, harbor.policy, harbor.now)
+}
+
+// The seabed, weather and fleet that the pilot planned for, and what was booked when he came to
+// this ship. A tug can only set off after she's `told`.
+data Inquiry { diary: read Diary, ship: Ship, ahead: List<Visit>, told: Minute }
 
 // What stood in the way of a passage at `start` when `plan` was made, or none if she could have
 // gone.
-pub fn obstacle(plan: Harbor, ship: Ship, way: Way, start: Minute) -> Obstacle? {
-  inquiry = Inquiry { plan, ship, ahead: booked_ahead(plan, ship, way), told: plan.now }
+pub fn obstacle(plan: Plan, ship: Ship, way: Way, start: Minute) -> Obstacle? {
+  ahead = match way {
+    :inbound => ahead_of_arrival(plan.harbor, ship)
+    :outbound => copy plan.ahead_of_departure[ship.id]
+  }
+
+  inquiry = Inquiry { diary: plan.harbor.diary, ship, ahead, told: plan.harbor.now }
   found = inquiry.against(way, start)
   if way is :outbound { return found }
   if inquiry.is_berth_booked(start, inquiry.cargo_done(start) + 20) { return :berth }
   if found is some(:tide | :mud | :wind) { return found }
 
   until = inquiry.berth_cleared(start) catch shut_in_by { return shut_in_by }
-  set_off = inquiry.set_off_time(way, start) catch _ {
+  picked = inquiry.picked_crew(way, start) catch _ {
     // It's the berth if that would have stopped the crew that he'd pick with time enough.
-    in_good_time = Inquiry { ..inquiry, told: 0 }.set_off_time(way, start) catch _ { return :tugs }
-    return if inquiry.is_berth_booked(in_good_time, until) { :berth } else { :tugs }
+    in_good_time = Inquiry { ..inquiry, told: 0 }.picked_crew(way, start) catch _ { return :tugs }
+    return if inquiry.is_berth_booked(in_good_time.sets_off, until) { :berth } else { :tugs }
   }
 
-  if inquiry.is_berth_booked(set_off, until) { :berth } else { none }
+  if inquiry.is_berth_booked(picked.sets_off, until) { :berth } else { none }
 }
 
-// First comes all that has begun, then the departures by rank, and then whole visits by rank.
-fn booked_ahead(plan: Harbor, ship: Ship, way: Way) -> List<Visit> {
-  ranks = Map.of(plan.calls, caller => {
-    (caller.ship.id, priority.rank(caller.ship, caller.priority, plan.policy, plan.now))
+// First come the visits that have begun, with their departures, and then the others by rank.
+fn ahead_of_arrival(harbor: Harbor, ship: Ship) -> List<Visit> {
+  ranks = Map.of(harbor.calls, caller => (caller.ship.id, rank(harbor, caller)))
+  harbor.diary.visits.filter(visit => {
+    visit.inbound.begins() <= harbor.now or ranks[visit.ship.id] < ranks[ship.id]
   })
+}
 
-  plan.diary.visits.filter_map(visit => {
-    if visit.ship == ship { return none }
-    outranks = ranks.get(visit.ship.id) is some(rank) and rank < ranks[ship.id]
-    if visit.inbound.begins() > plan.now {
-      return if way is :inbound and outranks { visit } else { none }
-    }
+// The first passage out in the next three days, or in the three after her cargo is done.
+fn Inquiry.first_way_out(self, start_in: Minute) -> Booking? {
+  from = max(@cargo_done(start_in), (@told + 1).round_up(10))
+  for start in from..from + 3 * day by 10 {
+    picked = @picked_crew(:outbound, start) catch _ { continue }
+    return Booking { start, crew: picked.jobs }
+  }
 
-    is_sailing = visit.outbound is some(out) and out.begins() <= plan.now
-    if way is :inbound or outranks or is_sailing {
-      visit
-    } else {
-      Visit { ..visit, outbound: none }
-    }
-  })
+  none
 }
 
 fn Inquiry.cargo_done(self, start: Minute) -> Minute {
@@ -76,7 +141,7 @@ fn Inquiry.is_berth_booked(self, from: Int, until: Int) -> Bool {
 
 // What there is against a passage, apart from the berth.
 fn Inquiry.against(self, way: Way, start: Minute) -> Obstacle? {
-  _ = @set_off_time(way, start) catch found { return found }
+  _ = @picked_crew(way, start) catch found { return found }
   none
 }
 
@@ -93,29 +158,28 @@ fn Inquiry.berth_cleared(self, start: Minute) -> Int {
   fail if seen.has(:mud) { Obstacle.mud } else { Obstacle.tide }
 }
 
-// When the passage would begin, with the free crew that has least running to do. A tie goes to the
-// tugs that come first in the list. It fails with what there is against it, apart from the berth.
-fn Inquiry.set_off_time(self, way: Way, start: Minute) -> Int {
+// The free crew that has least running to do. A tie goes to the tugs that come first in the list.
+// It fails with what there is against the passage, apart from the berth.
+fn Inquiry.picked_crew(self, way: Way, start: Minute) -> FreeCrew {
   track = fairway.route(@ship.berth, way).flat_map(point => List.filled(5, point))
   var is_muddy = false, needs = List<Int>()
   for offset, point in track {
     wanted = @ship.depth - fairway.tide_at(point, start + offset)
     if places[point].channel.rock < wanted { fail Obstacle.tide }
-    if @plan.diary.seabed.depth(point, start + offset) < wanted { is_muddy = true }
+    if @diary.seabed.depth(point, start + offset) < wanted { is_muddy = true }
   }
 
   if is_muddy { fail Obstacle.mud }
   for offset, point in track {
-    needs.push(tugs_wanted(@ship, point, @plan.diary.weather.wind(start + offset)))
+    needs.push(tugs_wanted(@ship, point, @diary.weather.wind(start + offset)))
   }
 
   if needs.any(need => need > 3) { fail Obstacle.wind }
   crews = @free_crews(track, needs, start)
-  picked = crews.min_by(crew => (crew.running, crew.members[..])) else fail Obstacle.tugs
-  picked.sets_off
+  crews.min_by(crew => (crew.running, crew.members[..])) else fail Obstacle.tugs
 }
 
-data FreeCrew { members: List<TugId>, running: Int, sets_off: Int }
+data FreeCrew { members: List<TugId>, running: Int, sets_off: Int, jobs: Crew = [none; 3] }
 
 // Adds each free tug to each crew so far, until the crews are as large as the greatest need.
 fn Inquiry.free_crews(self, track: [Point], needs: [Int], start: Minute) -> List<FreeCrew> {
@@ -125,16 +189,20 @@ fn Inquiry.free_crews(self, track: [Point], needs: [Int], start: Minute) -> List
     last = needs.find_last_where(need => need >= size) else break
     var larger = List<FreeCrew>()
     for tug in 0..3 {
-      home = tugs.mooring(@plan.diary.fleet[tug].station)
+      station = @diary.fleet[tug].station
+      home = tugs.mooring(station)
       out = 5 * fairway.steps_between(home, track[first])
       back = 5 * fairway.steps_between(track[last], home)
-      leaves = start + first - out
-      if not @is_free(tug, leaves, start + last + 1 + back) { continue }
+      (leaves, parts) = (start + first - out, start + last + 1)
+      if not @is_free(tug, leaves, parts + back) { continue }
       for crew in crews.filter(crew => not crew.members.has(tug)) {
+        var jobs = crew.jobs
+        jobs[tug] = Job { station, leaves, joins: start + first, parts, back: parts + back }
         larger.push(FreeCrew {
           members: crew.members + [TugId(tug)],
           running: crew.running + out + back,
           sets_off: min(crew.sets_off, leaves),
+          jobs,
         })
       }
     }
@@ -147,7 +215,7 @@ fn Inquiry.free_crews(self, track: [Point], needs: [Int], start: Minute) -> List
 
 fn Inquiry.is_free(self, tug: TugId, from: Int, until: Int) -> Bool {
   if from <= @told { return false }
-  for move in @plan.diary.fleet[tug].moves {
+  for move in @diary.fleet[tug].moves {
     run = 5 * fairway.steps_between(tugs.mooring(move.from), tugs.mooring(move.to))
     if from < move.leaves + run { return false }
   }

@@ -1,7 +1,7 @@
 // What the screen shows, and what each key does.
 import extra/term_ui as ui
 import extra/tui { Frame }
-import ./app { App, Notice, Question }
+import ./app { App, Notice, Question, Refusal }
 import ./calendar { Month }
 import ./ledger
 import ./pace { Speed }
@@ -19,7 +19,7 @@ const least_rows = 24
 
 const save_check_interval = 20ms
 const saved_shows_for = 2s
-const too_late_shows_for = 2s
+const refusal_shows_for = 2s
 
 fn has_room(columns: Int, rows: Int) -> Bool { columns >= least_columns and rows >= least_rows }
 
@@ -34,7 +34,7 @@ pub fn show(edit state: App) {
 
   if state.is_saving and ui.every("saving", save_check_interval) { check_on_save(edit state) }
   if state.notice is some(:saved) and ui.after("saved", saved_shows_for) { state.notice = none }
-  if state.is_saying_too_late { time_out_too_late(edit state) }
+  if state.refusal is not none { time_out_refusal(edit state) }
 
   if state.question is some(question) {
     question_keys(edit state, question)
@@ -82,16 +82,14 @@ fn check_on_save(edit state: App) {
 }
 
 // Any key ends it early, since that may select another ship. The key still does its own job.
-fn time_out_too_late(edit state: App) {
+fn time_out_refusal(edit state: App) {
   ui.intercept_keys(_ => {
-    state.is_saying_too_late = false
+    state.refusal = none
     false
   })
 
   // The count gives each refusal a timer of its own.
-  if ui.after("too late {state.times_too_late}", too_late_shows_for) {
-    state.is_saying_too_late = false
-  }
+  if ui.after("refusal {state.times_refused}", refusal_shows_for) { state.refusal = none }
 }
 
 fn is_answering_no() -> Bool { ui.is_pressed(:char('n')) or ui.is_pressed(:escape) }
@@ -205,13 +203,20 @@ fn keys_for_question(question: Question) -> Text {
   }
 }
 
+fn words_for_refusal(refusal: Refusal) -> Text {
+  match refusal {
+    :too_late => "Too late to turn her away."
+    :would_shut_in(ship) => "Not now: {ship.name()} could lose her way out."
+  }
+}
+
 fn keys_for(state: App) -> Text {
   if state.question is some(question) { return keys_for_question(question) }
   match state.page {
     :replacing(_) => "y replace it|n resume it|q quit"
     :help => "Enter play|s save|q quit"
     :tides(_) => "↑↓ depth|←→ berth|s save|Enter back to the harbor"
-    :harbor if state.is_saying_too_late => "Too late to turn her away."
+    :harbor if state.refusal is some(refusal) => words_for_refusal(refusal)
     :harbor => {
       orders = match state.tab {
         :ships => "←→ priority"

@@ -216,17 +216,17 @@ test "the report leaves the blame with a cause for the one tide that follows" {
 }
 
 test "a ship's row names the cause that's being charged, with all the hours that she has waited" {
-  var player = Player { state: App { game: game.around(samples.shut_in()), page: :harbor } }
+  var player = Player { state: App { game: game.around(samples.kept_by_mud()), page: :harbor } }
   player.state.game.advance(14 * calendar.hour + 9)
   expect line_with(player.press(""), "Albatross ").contains(" tugs ")
   player.state.game.advance(2)
   expect line_with(player.press(""), "Albatross ").contains(" mud ")
 
-  // She waited 5 h 30 min at anchor, and has been ready to sail since noon on 6 April.
-  player.state.game.advance(9 * calendar.day - player.state.game.harbor.now)
+  // She waited 5 h 30 min at anchor, and has been ready to sail since 02:10 on 9 April.
+  player.state.game.advance(11 * calendar.day - player.state.game.harbor.now)
   screen = player.press("")
-  expect screen.contains("10 Apr 00:00") and line_with(screen, "Albatross ").contains(" mud 89h")
-  expect screen.contains("In 6 Apr 05:30, but no way out yet!")
+  expect screen.contains("12 Apr 00:00") and line_with(screen, "Albatross ").contains(" mud 75h")
+  expect screen.contains("In 8 Apr 19:40, out 12 Apr 00:30.")
 }
 
 test "a report with no delays yet can be read" {

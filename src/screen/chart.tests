@@ -1,4 +1,4 @@
-import ../samples { blowing, calm, harbor_with, ship, shut_in }
+import ../samples { blowing, calm, harbor_with, kept_by_mud, ship }
 import ../weather { Weather }
 
 // The chart's row for a ship that arrives in its eleventh hour.
@@ -44,9 +44,9 @@ test "mud isn't shown as all that's in a ship's way, if a gale would stop her to
   expect row.contains("w") and not row.contains("·")
 }
 
-test "a ship that's shut in at her berth doesn't give up, and her chances out go on" {
-  var port = shut_in(), frame = Frame.new((left + 25, 1))
-  port.advance(4 * day)
+test "a ship that's kept at her berth doesn't give up, and her chances out go on" {
+  var port = kept_by_mud(), frame = Frame.new((left + 25, 1))
+  port.advance(36 * hour)
   caller = port.calls[0]
   draw_ship(edit frame, 0, port, caller)
   expect port.stage(caller.ship) is :ready and port.now > caller.ship.gives_up_at()

@@ -14,11 +14,7 @@ pub const heading = "  Ship       Needs Berth Now"
 // A few words for what she's doing. They're red if the pilot has found no passage for her.
 fn status(harbor: Harbor, caller: Call) -> (Text, Color) {
   stage = harbor.stage(caller.ship)
-  is_stuck = match harbor.diary.visit_of(caller.ship) {
-    none => true
-    some(visit) => visit.outbound is none
-  }
-
+  is_stuck = harbor.diary.visit_of(caller.ship) is none
   if stage is :anchored | :ready and caller.held_by is some(cause) {
     obstacle = ledger.obstacle_of(cause)
     color = if is_stuck { paint.alarm } else { paint.obstacle(obstacle) }
@@ -71,9 +67,10 @@ pub fn detail(state: App) -> Text {
     none if caller.last_dead_end is some(start) and start > state.game.harbor.now =>
       "No way out! She gives up {when(ship.gives_up_at())}."
     none => "No way in! She gives up {when(ship.gives_up_at())}."
-    some(visit) if visit.outbound is some(out) =>
+    some(visit) => {
+      out = visit.outbound else panic("a ship that's booked in is booked out")
       "In {when(visit.inbound.start)}, out {when(out.start)}."
-    some(visit) => "In {when(visit.inbound.start)}, but no way out yet!"
+    }
   }
 
   height = if ship.kind.is_tall { ", tall" } else { "" }

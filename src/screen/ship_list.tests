@@ -1,6 +1,6 @@
 import ../game
 import ../calendar { day, hour }
-import ../samples { gale_between, harbor_with, ship, shut_in }
+import ../samples { gale_between, harbor_with, kept_by_mud, ship }
 import ../ships { Ship }
 
 fn is_red(caller: Ship, now: Minute) -> Bool {
@@ -15,10 +15,10 @@ test "a ship is red if she has no way in, and not if she only has to wait" {
   expect not is_red(ship(:ore, :ore_jetty, 1000), now)
 }
 
-test "a ship that's booked in is red if she has no way out" {
-  var port = shut_in()
-  port.advance(each(0, 4 * day))
-  expect port.stage(port.calls[0].ship) is :ready and status(port, port.calls[0]).1 == paint.alarm
+test "a ship that mud keeps at her berth isn't red, since she's booked out" {
+  var port = kept_by_mud()
+  port.advance(each(0, 2 * day))
+  expect port.stage(port.calls[0].ship) is :ready and status(port, port.calls[0]).1 != paint.alarm
 }
 
 fn line_for(port: Harbor, id: Size) -> Text {
