@@ -41,6 +41,7 @@ The owner has settled these:
 - Turning a ship away is an order like any other, so it's saved, and going back undoes it. Games that were saved before there was such an order still resume.
 - A ship is *inside* from when her passage in has begun until her passage out has. A plan that gives every ship inside a way out stands. Otherwise every ship inside holds the passage out that she had. Then, in the pilot's usual order, each swaps hers for the earliest that fits around the others', with tugs picked as usual, and arrivals are booked afterward.
 - A change of station is refused instead, if the plan after it would leave a ship inside with no way out. Nothing changes, and no order is saved. It says "Not now: Nereid could lose her way out.", naming the first such ship in the list.
+- A game that was saved while ships could be shut in resumes, under today's rules, if its orders still lead to the same harbor.
 
 The rest:
 - Every month has 30 days, and the year runs from April to March. Each month has a busy trade, which the report before it announces. Ships get deeper as the year goes on.
@@ -83,5 +84,6 @@ The rest:
 - Esc answers no to any question.
 - A new game isn't written until its first save, so a game that it replaces is still there if the program is killed before then.
 - A game that's saved on the help, the tide table or a report resumes at the harbor too. The open list and the selected rows aren't saved.
+- If a saved game has a change of station that's now refused, that order is dropped. It still resumes if it comes to the same harbor, with each tug where she was last sent, as when the next key undid the change.
 - Going back keeps the speed and the open list.
 - A running copy locks FILE.lock, an empty file beside the game's that's left there afterward. If that can't be made, as in a folder that's missing or read-only, the game still starts. Each save then tries for the lock again, and fails if it can't get it, or if the game's file has changed meanwhile.

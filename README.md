@@ -76,7 +76,7 @@ A passage is a ship's way in or out. It has *begun* once she or one of her tugs 
 
 **Going back, and saved games**
 - Going back puts the clock at the month's first minute, and keeps just the closed months and the orders from before it. It adds one to the count of months played again, which never falls.
-- A save that's accepted gives a game with exactly its seed, orders, minute and count. It holds no bookings, depths or money, so all of the rules above hold for that game, however the file was made.
+- A save that's accepted gives a game with exactly its seed, minute and count. It has the same orders too, except that it may lack changes of station. It holds no bookings, depths or money, so all of the rules above hold for that game, however the file was made.
 - Opening a game's file does no more than read it and take its lock. Saving only ever replaces a file whole, and doesn't count as done unless that worked.
 
 ## Where the proofs stop
@@ -87,7 +87,7 @@ All of these are only tested:
 - **That the report blames the right thing.** It isn't proved that the pilot names a berth or tugs only when they're in the way, or the right cause for a ship with no way out. Nor is it that his finding reaches her row and the report, with the right channel or berth.
 - **That the right entries are made,** for each wait, sailing, tug's run and hour of dredging. That includes making none for a ship after you've turned her away.
 - **The rest of turning away:** that you can do it to any ship whose passage in hasn't begun, and that the ships after her come as they would have.
-- **That you get your game back.** It isn't proved that a resumed game goes on exactly as it would have, or that going back restores the rest of the harbor. Each resume does check the books, bookings, ships and depths against a checksum of those that were saved.
+- **That you get your game back.** It isn't proved that a resumed game goes on exactly as it would have, or that going back restores the rest of the harbor. It's only tested that a change of station is left out just when it's refused, as one from an earlier version may be. Each resume does check the books, bookings, ships and depths against a checksum of those that were saved.
 - **The rest of saving:** when a save is made, that it puts your latest game in the right file, that a good save reads back and a bad file is refused, and that two copies keep apart.
 
 Nor is it proved that the game never hits an internal error. The numbers' ranges, and that the pilot has a reason for every ten minutes that a ship waits, are checked as it runs.
@@ -116,4 +116,4 @@ Games with random orders are resumed and taken back, and compared with ones that
 | app, pace, view, screen/, main | the interface |
 | lookout, second_opinion, purser (.tests) | the tests' own view of a running harbor |
 
-A game is saved as its seed and orders. So any change to how the harbor plays has to raise `this_edition` in save.stet, which refuses the games that were saved before it. A new kind of order needn't, so long as the games without it keep their checksum in history.stet.
+A game is saved as its seed and orders. So any change to how the harbor plays has to raise `this_edition` in save.stet, which refuses the games that were saved before it. A new kind of order needn't, so long as the games without it keep their checksum in history.stet. Nor need a rule that saved games are meant to go on under, since the checksum refuses those whose past it changes.

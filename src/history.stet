@@ -10,6 +10,7 @@ import ./game { Game, Given }
 import ./harbor { Harbor }
 import ./ledger { Expense }
 import ./pilot { Obstacle }
+import ./tugs
 
 pub data History {
   seed: Int,
@@ -31,22 +32,47 @@ pub fn History.of(played: Game) -> History {
 }
 
 // It's none if nobody could have played this, or if it now turns out differently.
+//
+// An earlier version made, and saved, changes of station that are now refused. Those are left out,
+// and the game still resumes if later orders undid them.
 pub fn History.replay(self) -> Game? {
   claim if result is some(played) {
     played.seed == @seed
-      and played.orders == @orders
       and played.harbor.now == @now
       and played.months_played_again == @months_played_again
   }
 
-  var played = Game.new(@seed, @months_played_again)
-  for given in @orders {
-    if not (play_until(edit played, given.at) and played.allows(given.order)) { return none }
-    played.give(given.order)
+  claim if result is some(played) {
+    without_stations(played.orders) == without_stations(@orders)
+      and every given in played.orders { @orders.has(given) }
   }
 
-  if not play_until(edit played, @now) or fingerprint(played.harbor) != @fingerprint { return none }
+  var played = Game.new(@seed, @months_played_again)
+  for given in @orders {
+    if not play_until(edit played, given.at) or played.is_over() { return none }
+    if played.allows(given.order) {
+      played.give(given.order)
+    } else if given.order is not :station(_, _) {
+      return none
+    }
+  }
+
+  if not play_until(edit played, @now) or not @leads_to(played.harbor) { return none }
   played
+}
+
+spec fn without_stations(orders: [Given]) -> [Given] {
+  orders.filter(given => given.order is not :station(_, _))
+}
+
+// The fingerprint leaves out the tugs' stations, so those are checked against the orders.
+fn History.leads_to(self, harbor: Harbor) -> Bool {
+  var stations = tugs.starting_fleet().map(tug => tug.station)
+  for given in @orders {
+    if given.order is :station(tug, station) { stations[tug] = station }
+  }
+
+  fingerprint(harbor) == @fingerprint and harbor.diary.fleet.map(tug => tug.station) == stations
 }
 
 // Returns false if that minute has gone, or the game ends before it.

@@ -73,6 +73,17 @@ test "a history that turns a ship away twice, or too late, is refused" {
   expect History { ..History.of(played), orders }.replay() is none
 }
 
+test "a change of station that's now refused is left out, but only if a later one undid it" {
+  var played = Game.new(3)
+  played.advance(19 * day + 16 * hour + 40)
+  sent = Given { at: played.harbor.now, order: :station(0, :town_quay) }
+  expect History { ..History.of(played), orders: [sent] }.replay() is none
+
+  played.give(:station(0, :bar))
+  again = History { ..History.of(played), orders: [sent] + played.orders }.replay()
+  expect_same_play(again else panic("it was refused"), played)
+}
+
 test "a finished game resumes, but no history goes on past its end" {
   set_time_limit(120s)
   var played = Game.new(7)
@@ -84,8 +95,9 @@ test "a finished game resumes, but no history goes on past its end" {
   overtime.advance(hour)
   expect History { ..finished, now: overtime.now, fingerprint: fingerprint(overtime) }.replay()
     is none
-  expect History { ..finished, orders: [Given { at: 4 * month, order: :hurry(:bar) }] }.replay()
-    is none
+  for order in [Order.hurry(:bar), :station(0, :bar)] {
+    expect History { ..finished, orders: [Given { at: 4 * month, order }] }.replay() is none
+  }
 }
 
 type Forged = List<(u8, Order)> where it.size <= 12

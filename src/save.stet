@@ -5,7 +5,8 @@ import ./history { History }
 import ./pace { Speed }
 
 // Raise this whenever the same seed and orders could play out differently. A history's fingerprint
-// shows that the past is the same, but it can't show that the rest of the year will be.
+// shows that the past is the same, but it can't show that the rest of the year will be. It may stay
+// if the owner wants saved games to go on under a new rule.
 const this_edition = 1
 
 pub const heading = "Three Tugs and a Tide\n"

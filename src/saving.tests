@@ -7,6 +7,7 @@ import ./history { History }
 import ./main
 import ./save { Save }
 import ./terminal_player { Player, figure, start, start_seed_7 }
+import ./calendar
 
 const down = "\x1b[B"
 const left = "\x1b[D"
@@ -19,6 +20,10 @@ fn on_a_machine(scene: fn()) {
 fn resume(expected: Str) -> Player { start("--game game", expected) }
 
 fn saved_game() -> List<u8> { read_file_bytes("game") else panic("nothing was saved") }
+
+fn from_hex(lines: Str) -> List<u8> {
+  codec.from_hex(lines.lines().join("")) else panic("it's hex")
+}
 
 // Orders Long Reach dredged in the first minute, and quits.
 fn save_with_an_order() {
@@ -72,7 +77,7 @@ const earlier_save = """
 test "a game that was saved before ships could be turned away still resumes" with scenarios {
   set_time_limit(120s)
   on_a_machine(() => {
-    write_file("game", codec.from_hex(earlier_save.lines().join("")) else panic("it's hex"))
+    write_file("game", from_hex(earlier_save))
     var player = resume("2 Apr 03:30 paused")
     expect player.screen().contains("$145,802")
     expect figure(player.finish_month("April"), "Closing purse") == "$144,599"
@@ -311,5 +316,78 @@ test "a full disk costs only what came after the last good save" with scenarios 
     player.program.type_text("y")
     expect player.exit_code() == 0
     _ = resume("2 Apr 00:00 paused")
+  })
+}
+
+// These were written by the last version that could shut a ship in.
+// Seed 7 with no orders, at 00:00 on 2 April.
+const idle_day = """
+  5468726565205475677320616e64206120546964650a6959ba0683190500bcaecb01c0d85c85fb9bb2
+  a446b2e9ecf7fe006019a005071ba69610f8
+  """
+
+// Seed 85 with "shortest stay first", at 12:00 on 1 April, and then at 00:00 on the 3rd.
+const before_bonny_kate_was_shut_in = """
+  5468726565205475677320616e64206120546964650abb245ee283190500bcaecb01c0d85c85fb9bb2
+  a446b2e9ecf7fe00a302ad42bb6300c1bf34c081a400c1bf34c06d3400c1bf34c036db19d00218551b
+  facbc218
+  """
+
+const with_bonny_kate_shut_in = """
+  5468726565205475677320616e64206120546964650a73a8dd9c83190500bcaecb01c0d85c85fb9bb2
+  a446b2e9ecf7fe00a302ad42bb6300c1bf34c081a400c1bf34c06d3400c1bf34c036db19400b18551b
+  2f6917e3
+  """
+
+// Seed 3 at 16:40 on 20 April, with Hector sent to the Town Quay, and then sent back.
+const with_nereid_shut_in = """
+  5468726565205475677320616e64206120546964650aba522b2c83190500bcaecb01c0d85c85fb9bb2
+  a446b2e9ecf7fe00a102ad42bb6319c86ec2c48200c0e7d419c86e031b4425a431
+  """
+
+const with_nereid_let_out_again = """
+  5468726565205475677320616e64206120546964650aee6ed08383190500bcaecb01c0d85c85fb9bb2
+  a446b2e9ecf7fe00a202ad42bb6319c86ec2c48200c0e7d419c86ec2c48200c0ad0b19c86e031b39eb
+  42c8
+  """
+
+test "a game from when ships could be shut in resumes, if it leads to the same harbor"
+    with scenarios {
+  set_time_limit(120s)
+  (written, header, purse, closing) = each(
+    (idle_day, "2 Apr 00:00 paused", "$153,244", "$140,866"),
+    (before_bonny_kate_was_shut_in, "1 Apr 12:00 paused", "$149,198", "$149,998"),
+    (with_nereid_let_out_again, "20 Apr 16:40 paused", "$229,662", "$180,538"),
+  )
+
+  on_a_machine(() => {
+    write_file("game", from_hex(written))
+    var player = resume(header)
+    expect player.screen().contains(purse)
+    expect figure(player.finish_month("April"), "Closing purse") == closing
+  })
+}
+
+test "a game that was saved with a ship shut in is refused" with scenarios {
+  on_a_machine(() => {
+    write_file("game", from_hex(each(with_bonny_kate_shut_in, with_nereid_shut_in)))
+    expect_refusal("this version can't continue it exactly")
+  })
+}
+
+test "a change of station that's refused isn't saved" with scenarios {
+  set_time_limit(120s)
+  on_a_machine(() => {
+    var played = Game.new(3)
+    played.advance(19 * calendar.day + 16 * calendar.hour + 40)
+    before = Save.new(History.of(played), :steady).to_bytes()
+    write_file("game", before)
+    var player = resume("20 Apr 16:40 paused")
+    _ = player.press("\t\t" + left, "Not now: Nereid could lose her way out.")
+    player.quit()
+    expect saved_game() == before
+
+    player = resume("20 Apr 16:40 paused")
+    expect figure(player.finish_month("April"), "Closing purse") == "$180,538"
   })
 }
