@@ -1,7 +1,7 @@
 // Saving and resuming, from the player's side.
 import codec
 import unix { SignalKind }
-import server/scenarios { read_file_bytes, run_command, write_file }
+import server/scenarios { read_file_bytes, remove_file, run_command, write_file }
 import ./game { Game }
 import ./history { History }
 import ./main
@@ -389,5 +389,46 @@ test "a change of station that's refused isn't saved" with scenarios {
 
     player = resume("20 Apr 16:40 paused")
     expect figure(player.finish_month("April"), "Closing purse") == "$180,538"
+  })
+}
+
+fn resume_idle_day() -> Player {
+  write_file("game", from_hex(idle_day))
+  resume("2 Apr 00:00 paused")
+}
+
+const file_changed = "Can't save: something else has changed the file."
+
+test "a save leaves alone what I've put in the game's file, until I move it away" with scenarios {
+  on_a_machine(() => {
+    var player = resume_idle_day()
+    mine = each(copy "my notes".bytes, from_hex(earlier_save))
+    write_file("game", mine)
+    _ = player.press("s", file_changed)
+    _ = player.press("qy", "Quit anyway")
+    _ = player.press("n", "Tab list")
+    expect saved_game() == mine
+
+    remove_file("game")
+    for _ in 0..2 {
+      _ = player.press("s", "Saved")
+      scenarios.wait(3s)
+      expect not player.screen().contains("Saved") and saved_game() == from_hex(idle_day)
+    }
+  })
+}
+
+test "if the lock is deleted, the last copy to quit doesn't wipe out the other's" with scenarios {
+  on_a_machine(() => {
+    var first = resume_idle_day()
+    remove_file("game.lock")
+    var second = resume("2 Apr 00:00 paused")
+    _ = first.press("4", "5 Apr 00:00 >>>>")
+    first.quit()
+
+    expect second.press("qy", "Quit anyway").contains(file_changed)
+    second.program.type_text("y")
+    expect second.exit_code() == 0
+    _ = resume("5 Apr 00:00 paused")
   })
 }
