@@ -111,3 +111,60 @@ test "a power cut at any step of a save leaves the old game or the new" {
   Disk.restart(each(0..10))
   expect game_in() == game_of(2) or (not was_saved and game_in() == game_of(1))
 }
+
+// What can happen to the file while a copy has it open. A backup is anything that it has held.
+type Event = save | save_with_error(Step) | remove | put(List<u8>) | put_save | put_backup(u8)
+type Step = Int where 0 <= it <= 6
+
+fn on_disk() -> List<u8>? {
+  io.read("game") catch io.Error { reason: :missing, .. } { none }
+}
+
+fn why_not_saved(edit file: SaveFile, saved: Save) -> Text? {
+  file.write(saved) catch problem { return problem.reason }
+  none
+}
+
+test "a save replaces this copy's own game, and nothing else" (is_new: Bool, events: List<Event>) {
+  if not is_new { keep(game_of(-1)) }
+  var file = opened(), own = on_disk(), backups = List<List<u8>>()
+  for index, event in events {
+    before = on_disk()
+    if before is some(held) { backups.push_unique(held) }
+    match event {
+      :save | :save_with_error(_) if before is not none and before != own => {
+        expect why_not_saved(edit file, game_of(index)) == "something else has changed the file"
+        expect on_disk() == before
+      }
+      :save => {
+        file.write(game_of(index))
+        own = game_of(index).to_bytes()
+        expect on_disk() == own
+      }
+      :save_with_error(step) => {
+        Fs.failing_changes = [step]
+        expect why_not_saved(edit file, game_of(index)) != "something else has changed the file"
+        Fs.failing_changes = []
+        if on_disk() != before { own = on_disk() }
+      }
+      :remove => io.remove("game")
+      :put(contents) => io.save("game", contents)
+      :put_save => io.save("game", game_of(index).to_bytes())
+      :put_backup(_) if backups.is_empty() => {}
+      :put_backup(choice) => io.save("game", backups[choice % backups.size])
+    }
+  }
+}
+
+test "saves that fail partway aren't taken for a change, even if the disk can't be read then" {
+  var file = opened()
+  file.write(game_of(1))
+  for seed, calls in [each(0..40), each(0..40)] {
+    Fs.failing_calls = [calls] + List.filled(20, 0)
+    _ = why_not_saved(edit file, game_of(2 + seed))
+  }
+
+  Fs.failing_calls = []
+  file.write(game_of(4))
+  expect on_disk() == game_of(4).to_bytes()
+}
