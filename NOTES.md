@@ -18,6 +18,7 @@
 12. **A ship that I've turned away never comes in, and costs me nothing after her fee.**
 13. **Each fee for turning a ship away is paid exactly once,** and the report's money still adds up.
 14. **A ship that's booked in is always booked out too,** whatever I order and whenever the pilot plans.
+15. **No save replaces what something else put in the file before that save began.**
 
 ## Other rules
 The owner has settled these:
@@ -29,6 +30,7 @@ The owner has settled these:
 - A game lasts one year. The prices below and the titles stand.
 - A game is saved at `s`, at each month's end, on going back, and on quitting by any means but SIGKILL. Saving doesn't hold up play.
 - A save that fails says why, and play goes on. After `q` it asks whether to quit anyway, and on any other exit it prints why.
+- If the file holds anything but what this copy found or last put there, a save fails with "something else has changed the file", and leaves it untouched. A missing file is simply written. This copy's own saves never count as a change, even ones that failed partway.
 - A game resumes at the harbor, paused, with its minute and speed. A finished one opens on its last report, which mentions `--new`.
 - `--new` and `--seed` ask before they replace a saved game. Quitting at that question leaves the file untouched.
 - A file is refused, even with `--new`, if it's empty, cut short, damaged, unreadable, not a saved game, one that this version can't continue exactly, or in use by another running copy. That prints one line, exits with 1, and leaves it untouched.
@@ -86,4 +88,5 @@ The rest:
 - A game that's saved on the help, the tide table or a report resumes at the harbor too. The open list and the selected rows aren't saved.
 - If a saved game has a change of station that's now refused, that order is dropped. It still resumes if it comes to the same harbor, with each tug where she was last sent, as when the next key undid the change.
 - Going back keeps the speed and the open list.
-- A running copy locks FILE.lock, an empty file beside the game's that's left there afterward. If that can't be made, as in a folder that's missing or read-only, the game still starts. Each save then tries for the lock again, and fails if it can't get it, or if the game's file has changed meanwhile.
+- A running copy locks FILE.lock, an empty file beside the game's that's left there afterward. If that can't be made, as in a folder that's missing or read-only, the game still starts. Each save then tries for the lock again, and fails if it can't get it.
+- Once a copy has saved, what it found at first is no longer its own. So putting back a backup of that counts as a change, unless the bytes are those of its last save.

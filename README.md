@@ -39,6 +39,8 @@ The game is saved when you press `s`, at each month's end, and when you quit, ev
 
 A file that isn't a good save, or that another copy is playing, is refused and left as it is, even with `--new`. To start afresh then, remove it or name another. The empty FILE.lock beside it is how copies keep out of each other's way.
 
+If something else changes the file while you play, each save fails with "something else has changed the file", and leaves it as it is. Move it away, and the next save works. A change that's made during a save may be missed.
+
 On any report, `b` takes you back to 00:00 on the 1st of that month, even after a dismissal. The same ships and winds follow, and the books and orders from then on are gone. Your last report counts how often you went back, and your title doesn't depend on it.
 
 ## What's proved
@@ -78,6 +80,7 @@ A passage is a ship's way in or out. It has *begun* once she or one of her tugs 
 - Going back puts the clock at the month's first minute, and keeps just the closed months and the orders from before it. It adds one to the count of months played again, which never falls.
 - A save that's accepted gives a game with exactly its seed, minute and count. It has the same orders too, except that it may lack changes of station. It holds no bookings, depths or money, so all of the rules above hold for that game, however the file was made.
 - Opening a game's file does no more than read it and take its lock. Saving only ever replaces a file whole, and doesn't count as done unless that worked.
+- Each save reads the file first, and only goes ahead if it's missing or holds what this copy has noted as its own.
 
 ## Where the proofs stop
 All of these are only tested:
@@ -88,7 +91,7 @@ All of these are only tested:
 - **That the right entries are made,** for each wait, sailing, tug's run and hour of dredging. That includes making none for a ship after you've turned her away.
 - **The rest of turning away:** that you can do it to any ship whose passage in hasn't begun, and that the ships after her come as they would have.
 - **That you get your game back.** It isn't proved that a resumed game goes on exactly as it would have, or that going back restores the rest of the harbor. It's only tested that a change of station is left out just when it's refused, as one from an earlier version may be. Each resume does check the books, bookings, ships and depths against a checksum of those that were saved.
-- **The rest of saving:** when a save is made, that it puts your latest game in the right file, that a good save reads back and a bad file is refused, and that two copies keep apart.
+- **The rest of saving:** when a save is made, that it puts your latest game in the right file, that a good save reads back and a bad file is refused, that two copies keep apart, and that a copy notes as its own just what it found or last wrote.
 
 Nor is it proved that the game never hits an internal error. The numbers' ranges, and that the pilot has a reason for every ten minutes that a ship waits, are checked as it runs.
 
@@ -100,7 +103,7 @@ A lookout in the tests watches harbors minute by minute, through gales, neaps an
 
 Every cell of the tide table, and of the chart of a ship that isn't booked, is compared with the passages that could start in it, for ships, times and winds drawn at random. A tall ship is run twice, with the pilot planning at different times, and her wait has to be charged alike. Other tests check that blame isn't dropped early, read the screens, and play whole years to check that good judgment pays.
 
-Games with random orders are resumed and taken back, and compared with ones that never stopped. A save is cut short at each length, has each byte changed, and meets a disk error or a power cut at each step. The real program is played on a simulated machine through kills, signals and a full disk. test/march.stet times a resume on 30 March with over a thousand orders, which takes a few seconds.
+Games with random orders are resumed and taken back, and compared with ones that never stopped. A save is cut short at each length, has each byte changed, and meets a disk error or a power cut at each step. Saves are mixed at random with other changes to the file. The real program is played on a simulated machine through kills, signals and a full disk. test/march.stet times a resume on 30 March with over a thousand orders, which takes a few seconds.
 
 ## The code
 | In src/ | What it has |

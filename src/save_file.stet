@@ -11,8 +11,9 @@ pub type SaveFile {
   path: Path,
   // The system lets go of this if the program is killed. It's none until it could be had.
   lock: io.Lock?,
-  // What the file held when it was opened.
-  first_contents: List<u8>?,
+  // What this copy found in the file, or last put there. After a save that failed partway, it may
+  // not know which of several that is.
+  own_contents: List<List<u8>>,
 }
 
 // Also returns the file's game, unless it's missing.
@@ -27,9 +28,10 @@ pub fn SaveFile.open(take path: Path) -> (SaveFile, Save?) {
     // A folder that's missing or can't be written to is no reason not to play. Each save will say
     // what's wrong.
     lock: io.Lock? = take_lock(path) catch io.Error(_) { none }
-    contents = read_contents(path)
-    found: Save? = if contents is some(held) { Save.from_bytes(held) } else { none }
-    (SaveFile { path, lock, first_contents: contents }, found)
+    match read_contents(path) {
+      none => (SaveFile { path, lock, own_contents: [] }, none)
+      some(held) => (SaveFile { path, lock, own_contents: [held] }, Save.from_bytes(held))
+    }
   } catch e {
     fail match e {
       io.Error(error) => Problem { reason: "it can't be read: {error.reason}" }
@@ -40,20 +42,31 @@ pub fn SaveFile.open(take path: Path) -> (SaveFile, Save?) {
 }
 
 // Replaces the file whole, so after a failure or a crash it has either the old game or the new.
+// It leaves alone anything that something else has put there.
 pub fn SaveFile.write(edit self, saved: Save) {
   // Nothing is written but by `io.save`, and it only succeeds if that has.
   claim never uses files except [files.read, io.lock, io.save]
   claim if succeeds { io.save returned _ }
 
+  claim before io.save(_, _, _) { last SaveFile.check_unchanged returned _ }
+
   {
-    if @lock is none {
-      lock = take_lock(@path)
-      if read_contents(@path) != @first_contents { fail changed_meanwhile() }
-      @lock = lock
-    }
+    new_lock: io.Lock? = if @lock is none { take_lock(@path) } else { none }
+    @check_unchanged()
+    if new_lock is not none { @lock = new_lock }
+
+    contents = saved.to_bytes()
+    @own_contents.push_unique(contents)
 
     // Other tasks carry on meanwhile, even if the disk has stopped answering.
-    cores.without_blocking(() => io.save(@path, saved.to_bytes()))
+    cores.without_blocking(() => io.save(@path, contents)) catch e {
+      // This finds out whether it got as far as replacing the file. If it can't, the next save
+      // will.
+      @check_unchanged() catch _ {}
+      fail e
+    }
+
+    @own_contents = [contents]
   } catch e {
     fail match e {
       io.Error(error) => Problem { reason: "{error.reason}" }
@@ -62,6 +75,19 @@ pub fn SaveFile.write(edit self, saved: Save) {
       Problem(problem) => problem
     }
   }
+}
+
+// Fails unless the file is missing or is this copy's own. In that case, it now knows which it is.
+fn SaveFile.check_unchanged(edit self) {
+  claim if succeeds {
+    any read_contents(_) returned found {
+      if found is some(held) { (old @own_contents).has(held) }
+    }
+  }
+
+  contents = cores.without_blocking(() => read_contents(@path)) else return
+  if not @own_contents.has(contents) { fail changed_meanwhile() }
+  @own_contents = [contents]
 }
 
 fn changed_meanwhile() -> Problem { Problem { reason: "something else has changed the file" } }
