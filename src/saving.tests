@@ -432,3 +432,38 @@ test "if the lock is deleted, the last copy to quit doesn't wipe out the other's
     _ = resume("5 Apr 00:00 paused")
   })
 }
+
+fn resume_and_turn_dunlin_away() -> Player {
+  var player = resume_idle_day()
+  _ = player.press("x", "Turn Dunlin away, for a fee of $1,130?")
+  _ = player.press("y", "$152,114")
+  player
+}
+
+test "SIGTERM waits for a slow disk, and no longer" with scenarios {
+  on_a_machine(() => {
+    var player = resume_and_turn_dunlin_away()
+    scenarios.set_disk_fault(:slow(6s))
+    player.program.signal(:term)
+    expect player.program.wait_for_exit(13s) == 143 and player.program.stderr() == ""
+
+    scenarios.set_disk_fault(:ok)
+    player = resume("$152,114")
+    expect not player.screen().contains("Dunlin")
+  })
+}
+
+const disk_too_slow = "tugs: game: can't save: the disk took too long\n"
+
+test "SIGTERM gives up on a disk that never answers after 30 seconds, and says so" with scenarios {
+  on_a_machine(() => {
+    player = resume_and_turn_dunlin_away()
+    scenarios.set_disk_fault(:stalled("game"))
+    player.program.signal(:term)
+    expect player.program.wait_for_exit(29.9s) is none
+    expect player.program.wait_for_exit(200ms) == 143 and player.program.stderr() == disk_too_slow
+
+    scenarios.set_disk_fault(:ok)
+    expect saved_game() == from_hex(idle_day)
+  })
+}
