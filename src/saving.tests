@@ -467,3 +467,35 @@ test "SIGTERM gives up on a disk that never answers after 30 seconds, and says s
     expect saved_game() == from_hex(idle_day)
   })
 }
+
+// What the player has just done when the signal comes.
+table Lead     | keys: Str {
+  nothing      | ""
+  saving       | "s"
+  quitting     | "qy"
+  interrupting | "\x03"
+}
+
+test "whichever signal stops the game, and when, it saves the last order or says that it couldn't"
+    with scenarios {
+  set_time_limit(120s)
+  (signal, lead) = (each(SignalKind.term, :int, :hup, :quit), each(Lead.all))
+  (is_repeated, does_disk_answer) = (each(false, true), each(true, false))
+  on_a_machine(() => {
+    player = resume_and_turn_dunlin_away()
+    scenarios.set_disk_fault(:stalled("game"))
+    player.program.type_text(lead.keys)
+    scenarios.wait(2s)
+    player.program.signal(signal)
+    scenarios.wait(10s)
+    if is_repeated { player.program.signal(signal) }
+    expect player.program.wait_for_exit(19.5s) is none
+
+    if does_disk_answer { scenarios.set_disk_fault(:ok) }
+    expect player.program.wait_for_exit(if does_disk_answer { 100ms } else { 600ms })
+      == Int(signal.exit_code())
+    expect player.program.stderr() == if does_disk_answer { "" } else { disk_too_slow }
+    scenarios.set_disk_fault(:ok)
+    expect Save.from_bytes(saved_game()).history.orders.size == if does_disk_answer { 1 } else { 0 }
+  })
+}
