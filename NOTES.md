@@ -19,6 +19,7 @@
 13. **Each fee for turning a ship away is paid exactly once,** and the report's money still adds up.
 14. **A ship that's booked in is always booked out too,** whatever I order and whenever the pilot plans.
 15. **No save replaces what something else put in the file before that save began.**
+16. **When a signal stops the game, it saves my last order or says that it couldn't.**
 
 ## Other rules
 The owner has settled these:
@@ -30,6 +31,7 @@ The owner has settled these:
 - A game lasts one year. The prices below and the titles stand.
 - A game is saved at `s`, at each month's end, on going back, and on quitting by any means but SIGKILL. Saving doesn't hold up play.
 - A save that fails says why, and play goes on. After `q` it asks whether to quit anyway, and on any other exit it prints why.
+- After any signal that saves the game, it waits up to 30 seconds for the save, and exits as soon as that's done. Otherwise it prints one line that it can't save, with "the disk took too long". It exits by that signal either way.
 - If the file holds anything but what this copy found or last put there, a save fails with "something else has changed the file", and leaves it untouched. A missing file is simply written. This copy's own saves never count as a change, even ones that failed partway.
 - A game resumes at the harbor, paused, with its minute and speed. A finished one opens on its last report, which mentions `--new`.
 - `--new` and `--seed` ask before they replace a saved game. Quitting at that question leaves the file untouched.
@@ -81,6 +83,7 @@ The rest:
 - The clock stops on every page but the harbor's, while a question is waiting, and while the window is too small.
 - `s` works on every page, but not while a question is waiting. Only a save by `s` says "Saved", for two seconds. The reason for a failure stays until the next save is tried by `s`, or one works.
 - Quitting anyway exits with 0, prints the reason too, and doesn't try to save again.
+- `q` and the Ctrl-C key aren't signals, and wait for as long as the save takes. A signal in that wait, such as a second Ctrl-C, starts the 30 seconds. Once the screen has closed, further signals change nothing.
 - Without `--game`, it's an error for HOME not to be set.
 - Going back is instant, so only resuming has a screen that says it's working. `q` quits there, and leaves the file untouched.
 - Esc answers no to any question.

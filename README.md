@@ -37,6 +37,8 @@ You can turn away a ship that's still expected or at anchor, unless a tug has al
 ## Saving, and playing a month again
 The game is saved when you press `s`, at each month's end, and when you quit, even by Ctrl-C, SIGTERM or closing the window. If a save fails, the screen says why, and the last good one is still there. A game resumes paused, which takes a few seconds late in the year. `--new` and `--seed` ask before they replace it.
 
+After SIGTERM, SIGINT, SIGHUP or SIGQUIT, it waits up to 30 seconds for the save, and then exits by that signal. If that's not enough, it prints "can't save: the disk took too long".
+
 A file that isn't a good save, or that another copy is playing, is refused and left as it is, even with `--new`. To start afresh then, remove it or name another. The empty FILE.lock beside it is how copies keep out of each other's way.
 
 If something else changes the file while you play, each save fails with "something else has changed the file", and leaves it as it is. Move it away, and the next save works. A change that's made during a save may be missed.
@@ -103,7 +105,7 @@ A lookout in the tests watches harbors minute by minute, through gales, neaps an
 
 Every cell of the tide table, and of the chart of a ship that isn't booked, is compared with the passages that could start in it, for ships, times and winds drawn at random. A tall ship is run twice, with the pilot planning at different times, and her wait has to be charged alike. Other tests check that blame isn't dropped early, read the screens, and play whole years to check that good judgment pays.
 
-Games with random orders are resumed and taken back, and compared with ones that never stopped. A save is cut short at each length, has each byte changed, and meets a disk error or a power cut at each step. Saves are mixed at random with other changes to the file. The real program is played on a simulated machine through kills, signals and a full disk. test/march.stet times a resume on 30 March with over a thousand orders, which takes a few seconds.
+Games with random orders are resumed and taken back, and compared with ones that never stopped. A save is cut short at each length, has each byte changed, and meets a disk error or a power cut at each step. Saves are mixed at random with other changes to the file. The real program is played on a simulated machine through kills, signals and a disk that's full, slow or never answers. test/march.stet times a resume on 30 March with over a thousand orders, which takes a few seconds.
 
 ## The code
 | In src/ | What it has |

@@ -6,9 +6,11 @@ import cores
 import io
 import screen_io { ScreenIo }
 import settings
+import sockets
 import system
 import tasks
 import terminal
+import unix { SignalKind }
 import extra/term_ui as ui
 import ./app { App }
 import ./save { Save }
@@ -25,8 +27,14 @@ data Options {
 
 Options is cli.Cli { seed as "--seed N", game as "--game FILE" }
 
-// How long the program has to finish after a signal such as SIGTERM.
-const time_to_stop = 5s
+const stop_signals = [SignalKind.term, :int, :hup, :quit]
+
+// After one of those, the screen has this long to close, and the save this long to be written.
+const time_to_close = 1s
+const time_to_save = 30s
+
+// If the program hasn't ended itself by then, the signal does, with no word about the save.
+const time_to_stop = time_to_save + 5s
 
 table exit_code(ending: ui.Ending) -> u8 {
   :quit        => 0
@@ -66,17 +74,36 @@ fn resume(saved: Save, new_seed: Int?) -> ui.Ending {
 fn run_on_screen(found: Save?, options: Options) -> ui.Ending {
   seed = options.seed else Random.below(100_000)
   is_new_wanted = options.new or options.seed is not none
-  (ending, received) = terminal.full_screen(time_to_stop, screen => with ScreenIo = screen.io() {
+  (ending, _) = terminal.full_screen(time_to_stop, screen => with ScreenIo = screen.io() {
     saved = found else return play(App.new(seed))
     resume(saved, if is_new_wanted { seed } else { none })
   })
 
-  // If a signal stopped the program, it exits by that signal once main has returned.
-  if received is some(signal) { Signals.exit_with_signal(signal) }
   ending
 }
 
 fn complain(path: Path, reason: Str) { Log.line("tugs: {path}: {system.unquoted_line(reason)}") }
+
+// Waits for the last save, and says so unless it worked. If a signal stopped the game, the program
+// will exit by that.
+fn finish(path: Path, received: SignalKind?, limit: Duration) {
+  if saver.wait_for_last(limit) is :failed(reason) { complain(path, "can't save: {reason}") }
+  if received is some(signal) { Signals.exit_with_signal(signal) }
+}
+
+// Runs `show`, and also returns the signal that stopped it, if one did. It can't close a screen
+// whose terminal has stopped taking output, so in that case the program is ended from here.
+fn watching_for_signal(path: Path, show: fn() -> u8) -> (u8, SignalKind?) {
+  :held(level, _) = Signals.catch(stop_signals, false, time_to_stop.ms()) else return (show(), none)
+  code = tasks.cancel_when(show, () => {
+    :ok(signal) = Signals.received(level, forever.ms()) else return
+    if tasks.sleep(time_to_close) is not :woke { return }
+    tasks.uncanceled(forever, () => finish(path, signal, time_to_save - time_to_close))
+    tasks.quit(signal.exit_code())
+  })
+
+  (code, Signals.release(level, false))
+}
 
 fn run(path: Path, options: Options) -> u8 {
   var (file, found) = SaveFile.open(path) catch problem {
@@ -84,19 +111,24 @@ fn run(path: Path, options: Options) -> u8 {
     return 1
   }
 
-  (code, last_save) = saver.run(edit file, () => {
-    exit_code(run_on_screen(found, options)) catch e {
-      match e {
-        Problem(problem) => complain(path, problem.reason)
-        else => Log.line("tugs: can't use the terminal: {e}")
+  // Once the screen has closed, signals are only queued, so that none cuts the last save short.
+  sockets.receive_signals(stop_signals, later => saver.run(edit file, () => {
+    (code, on_screen) = watching_for_signal(path, () => {
+      exit_code(run_on_screen(found, options)) catch e {
+        match e {
+          Problem(problem) => complain(path, problem.reason)
+          else => Log.line("tugs: can't use the terminal: {e}")
+        }
+
+        1
       }
+    })
 
-      1
-    }
-  })
-
-  if last_save is :failed(reason) { complain(path, "can't save: {reason}") }
-  code
+    // Until there's a signal, the save has as long as it takes.
+    received = on_screen else tasks.race(() => later.next(), () => saver.wait_for_last()).0
+    finish(path, received, time_to_save)
+    code
+  }))
 }
 
 pub fn main() -> u8 {

@@ -42,7 +42,8 @@ pub fn SaveFile.open(take path: Path) -> (SaveFile, Save?) {
 }
 
 // Replaces the file whole, so after a failure or a crash it has either the old game or the new.
-// It leaves alone anything that something else has put there.
+// It leaves alone anything that something else has put there. Other tasks carry on meanwhile, even
+// if the disk has stopped answering.
 pub fn SaveFile.write(edit self, saved: Save) {
   // Nothing is written but by `io.save`, and it only succeeds if that has.
   claim never uses files except [files.read, io.lock, io.save]
@@ -51,14 +52,17 @@ pub fn SaveFile.write(edit self, saved: Save) {
   claim before io.save(_, _, _) { last SaveFile.check_unchanged returned _ }
 
   {
-    new_lock: io.Lock? = if @lock is none { take_lock(@path) } else { none }
+    new_lock: io.Lock? = if @lock is none {
+      cores.without_blocking(() => take_lock(@path))
+    } else {
+      none
+    }
+
     @check_unchanged()
     if new_lock is not none { @lock = new_lock }
 
     contents = saved.to_bytes()
     @own_contents.push_unique(contents)
-
-    // Other tasks carry on meanwhile, even if the disk has stopped answering.
     cores.without_blocking(() => io.save(@path, contents)) catch e {
       // This finds out whether it got as far as replacing the file. If it can't, the next save
       // will.

@@ -46,18 +46,19 @@ pub fn with_parting_save<R: Owned>(play: fn() -> R) -> R {
   })
 }
 
-// Runs `play`, while another task writes the saves that it asks for. Then waits for the last one,
-// and returns how that went.
-pub fn run<R: Owned>(edit file: SaveFile, play: fn() -> R) -> (R, Progress) {
-  tasks.cancel_when_with(
-    edit file,
-    () => {
-      result = play()
-      _ = tray_changed.wait_until(() => Saver.progress() is not :under_way)
-      (result, Saver.progress())
-    },
-    lent => keep_writing(edit lent),
-  )
+// Runs `play`, while another task writes the saves that it asks for. One that isn't done when
+// `play` returns is abandoned, so end with `wait_for_last`.
+pub fn run<R: Owned>(edit file: SaveFile, play: fn() -> R) -> R {
+  tasks.cancel_when_with(edit file, play, lent => keep_writing(edit lent))
+}
+
+// Waits for the latest save that was asked for, and returns how it went.
+pub fn wait_for_last(limit: Duration = forever) -> Progress {
+  _ = tray_changed.wait_until(limit, () => Saver.progress() is not :under_way)
+  match Saver.progress() {
+    :under_way => :failed("the disk took too long")
+    outcome => outcome
+  }
 }
 
 fn keep_writing(edit file: SaveFile) {

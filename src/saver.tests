@@ -8,12 +8,14 @@ test "however saves overlap and fail, a good one is kept, and the last if it's s
   var file = opened(), outcome = Progress.under_way
   file.write(game_of(0))
   simulate(() => {
-    (_, outcome) = run(edit file, () => {
+    outcome = run(edit file, () => {
       for seed in 1..=4 {
         Saver.request(game_of(seed))
         expect Saver.progress() is :under_way
         _ = tasks.sleep(0s)
       }
+
+      wait_for_last()
     })
   })
 
@@ -33,12 +35,13 @@ test "a save isn't said to be done while a newer one is waiting" {
 test "a failure is reported, and doesn't stop the next save" {
   var file = opened()
   Fs.free_bytes = 0
-  (_, outcome) = run(edit file, () => {
+  outcome = run(edit file, () => {
     Saver.request(game_of(1))
     _ = tasks.sleep(1s)
     expect Saver.progress() == :failed("the disk is full")
     Fs.free_bytes = 1000
     Saver.request(game_of(2))
+    wait_for_last()
   })
 
   expect outcome is :done and io.read("game") == game_of(2).to_bytes()
@@ -46,7 +49,7 @@ test "a failure is reported, and doesn't stop the next save" {
 
 test "nothing is written unless it's asked for" {
   var file = opened()
-  expect run(edit file, () => 5) == (5, :done) and not io.exists("game")
+  expect run(edit file, () => (5, wait_for_last())) == (5, :done) and not io.exists("game")
 }
 
 test "the parting save is written at a cancel, though play is stuck" {
