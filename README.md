@@ -105,7 +105,7 @@ A lookout in the tests watches harbors minute by minute, through gales, neaps an
 
 Every cell of the tide table, and of the chart of a ship that isn't booked, is compared with the passages that could start in it, for ships, times and winds drawn at random. A tall ship is run twice, with the pilot planning at different times, and her wait has to be charged alike. Other tests check that blame isn't dropped early, read the screens, and play whole years to check that good judgment pays.
 
-Games with random orders are resumed and taken back, and compared with ones that never stopped. A save is cut short at each length, has each byte changed, and meets a disk error or a power cut at each step. Saves are mixed at random with other changes to the file. The real program is played on a simulated machine through kills, signals and a disk that's full, slow or never answers. test/march.stet times a resume on 30 March with over a thousand orders, which takes a few seconds.
+Games with random orders are resumed and taken back, and compared with ones that never stopped. A save is cut short at each length, has each byte changed, and meets a disk error or a power cut at each step. Saves are mixed at random with other changes to the file. The real program is played on a simulated machine through kills, signals and a disk that's full, slow or never answers. test/frozen.py signals the built program on a terminal that takes no output. test/march.stet times a resume on 30 March with over a thousand orders, which takes a few seconds.
 
 ## The code
 | In src/ | What it has |

@@ -16,6 +16,7 @@ import ./app { App }
 import ./save { Save }
 import ./save_file { Problem, SaveFile }
 import ./saver { Saver }
+import ./screen/output
 import ./view
 
 // Run a tidal harbor for a year, with three tugs and a dredger.
@@ -70,16 +71,20 @@ fn resume(saved: Save, new_seed: Int?) -> ui.Ending {
   play(App.resuming(game, saved.speed, new_seed))
 }
 
-// Takes over the terminal, plays, and then puts the terminal back.
-fn run_on_screen(found: Save?, options: Options) -> ui.Ending {
+fn start_or_resume(found: Save?, options: Options) -> ui.Ending {
   seed = options.seed else Random.below(100_000)
   is_new_wanted = options.new or options.seed is not none
-  (ending, _) = terminal.full_screen(time_to_stop, screen => with ScreenIo = screen.io() {
-    saved = found else return play(App.new(seed))
-    resume(saved, if is_new_wanted { seed } else { none })
-  })
+  saved = found else return play(App.new(seed))
+  resume(saved, if is_new_wanted { seed } else { none })
+}
 
-  ending
+// Takes over the terminal, plays, and then puts the terminal back.
+fn run_on_screen(found: Save?, options: Options) -> ui.Ending {
+  terminal.full_screen(time_to_stop, screen => with ScreenIo = screen.io() {
+    ending = with ScreenIo = output.QuietOnceCanceled {} { start_or_resume(found, options) }
+    output.wait_for_terminal()
+    ending
+  }).0
 }
 
 fn complain(path: Path, reason: Str) { Log.line("tugs: {path}: {system.unquoted_line(reason)}") }
