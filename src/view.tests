@@ -514,6 +514,7 @@ test "another ship gets her berth before the clock moves" {
 }
 
 const too_late = "Too late to turn her away."
+const tug_has_set_off = "Too late to turn her away: a tug has set off for her."
 
 test "it's too late for a ship that's sailing or at her berth" {
   (name, minute, status) =
@@ -533,7 +534,15 @@ test "it's too late for a ship that's still due, once a tug has set off for her"
   port.advance(tall.arrives - 1)
   var player = Player { state: App { game: game.around(port), page: :harbor } }
   screen = player.press("x")
-  expect line_with(screen, "▸").contains("due 10:00") and screen.contains(too_late)
+  expect line_with(screen, "▸").contains("due 10:00") and screen.contains(tug_has_set_off)
+}
+
+test "it says why it's too late for a ship at anchor, and not for one that's coming in" {
+  var player = at_ship("Vega", in_april(6, 5, 40))
+  screen = player.press("x")
+  expect screen.contains("In 6 Apr 06:50") and screen.contains(tug_has_set_off)
+  expect line_with(player.select("Whimbrel"), "▸").contains("coming in")
+  expect player.press("x").contains(too_late)
 }
 
 test "it says that it's too late for two seconds after the last x, or until another key" {
