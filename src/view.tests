@@ -6,6 +6,9 @@ import ./samples
 import ./saver { Progress, Saver }
 import ./ships { Ship }
 import ./terminal_player { figure }
+import ./weather
+import ./fairway
+import ./tugs
 
 const escape = "\x1b"
 const up = "\x1b[A"
@@ -543,6 +546,28 @@ test "it says why it's too late for a ship at anchor, and not for one that's com
   expect screen.contains("In 6 Apr 06:50") and screen.contains(tug_has_set_off)
   expect line_with(player.select("Whimbrel"), "▸").contains("coming in")
   expect player.press("x").contains(too_late)
+}
+
+test "x speaks of a tug just when one is out for a ship that hasn't moved" (
+  wind: weather.Wind,
+  berth: fairway.Berth,
+  station: tugs.Station,
+  is_deep: Bool,
+) {
+  tall = samples.ship(:cars, berth, if is_deep { 850 } else { 400 })
+  var port = samples.harbor_with([tall], weather.Weather.steady(wind))
+  for tug in 0..tugs.count { port.station_tug(tug, station) }
+  var state = App { game: game.around(port), page: :harbor }, has_moved = false
+  while not state.game.harbor.calls.is_empty() {
+    (book, now) = (state.game.harbor.diary, state.game.harbor.now)
+    if book.visit_of(tall)?.position(now) is not none { has_moved = true }
+    is_tug_out = [0, 1, 2].any(tug => book.job_of(tug, now) is not none)
+    state.ask_to_turn_away()
+    expect (keys_for(state) == too_late) == has_moved
+    expect (keys_for(state) == tug_has_set_off) == (is_tug_out and not has_moved)
+    (state.question, state.refusal) = (none, none)
+    state.game.advance(1)
+  }
 }
 
 test "it says that it's too late for two seconds after the last x, or until another key" {
