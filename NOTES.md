@@ -1,7 +1,7 @@
 # Notes
 
 ## Open questions about the spec
-- **May I turn away a ship whose tug has already set off to meet her?** The ticket allows any ship that's still expected or at anchor, but her passage has begun by then, and rule 5 says that no order changes one. Rule 5 stands, so it's too late to turn her away, though her row may still say that she's due or waiting. That can be up to 105 minutes before she starts in.
+None.
 
 ## Rules that must always hold
 1. **No ship runs aground.** The pilot starts a passage only when the predicted depth is enough at every point, at the time that the ship will be there.
@@ -39,7 +39,7 @@ The owner has settled these:
 - Going back puts the harbor as it was at 00:00 on the 1st, before any order of that minute, and pauses. It works from any report, even after a dismissal.
 - Each going back counts one, and the count never falls. A finished game's last report shows it unless it's 0, and it doesn't affect the title.
 - Resuming or going back takes at most 15 seconds, even in March with a thousand orders given.
-- In the list of ships, `x` asks whether to turn the selected ship away, with her name and the fee. She has to be expected or at anchor, booked or not. Otherwise it says "Too late to turn her away." In the other lists, or with no ships, it does nothing.
+- In the list of ships, `x` asks whether to turn the selected ship away, with her name and the fee. She has to be expected or at anchor, booked or not, and no tug may have set off for her. If one has, it says "Too late to turn her away: a tug has set off for her." Once she has started in, it says "Too late to turn her away." In the other lists, or with no ships, it does nothing.
 - The fee is a fifth of her dues, paid at once, even in debt. She leaves at once and pays no dues, and later ships come as they would have. What she has waited stays on the books.
 - The report counts ships that were turned away apart from those that gave up, unless there were none. The dues that went elsewhere include theirs.
 - Turning a ship away is an order like any other, so it's saved, and going back undoes it. Games that were saved before there was such an order still resume.

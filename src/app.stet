@@ -30,7 +30,7 @@ pub type Question = quit | saving_to_quit | quit_anyway | go_back(Size) | turn_a
 pub type Notice = saving | saved | failed(reason: Text)
 
 // Why an order wasn't given.
-pub type Refusal = too_late | would_shut_in(Ship)
+pub type Refusal = too_late | tug_has_set_off | would_shut_in(Ship)
 
 pub data App {
   game: Game,
@@ -182,7 +182,13 @@ pub fn App.adjust(edit self, is_more: Bool) {
 
 pub fn App.ask_to_turn_away(edit self) {
   ship = @game.harbor.calls[@selected_call() else return].ship
-  if @game.allows(:turn_away(ship.id)) { @question = :turn_away(ship) } else { @refuse(:too_late) }
+  if @game.allows(:turn_away(ship.id)) {
+    @question = :turn_away(ship)
+  } else if @game.harbor.stage(ship) is :expected | :anchored {
+    @refuse(:tug_has_set_off)
+  } else {
+    @refuse(:too_late)
+  }
 }
 
 // The clock has stood still since the question was asked, so it can't have become too late.

@@ -206,6 +206,7 @@ fn keys_for_question(question: Question) -> Text {
 fn words_for_refusal(refusal: Refusal) -> Text {
   match refusal {
     :too_late => "Too late to turn her away."
+    :tug_has_set_off => "Too late to turn her away: a tug has set off for her."
     :would_shut_in(ship) => "Not now: {ship.name()} could lose her way out."
   }
 }
