@@ -232,6 +232,14 @@ test "a ship's row names the cause that's being charged, with all the hours that
   expect screen.contains("In 8 Apr 19:40, out 12 Apr 00:30.")
 }
 
+test "a cause that shows no hours has nothing after it or below it" {
+  april = report_when_idle(23)
+  lines = april.lines().map(line => line.words().list().join(" "))
+  expect lines[11..15]
+    == ["Low tide 15 h ▆ 1%", "Too little water even over bare rock.", "Wind 0 h", ""]
+  expect figure(april, "Closing purse") == "$180,787"
+}
+
 test "a report with no delays yet can be read" {
   var player = Player {}
   expect player.press("r").contains("Ships waited 0 h in all")
