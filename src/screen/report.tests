@@ -18,6 +18,22 @@ test "every line about delays fits the smallest window" (delays: List<(Cause, Mi
   for line in delay_lines(delays) { expect line.char_count() <= 80 }
 }
 
+type Slots = Int where 1 <= it <= 6
+
+test "a cause has a bar, a share and advice just when it shows some hours" (
+  waits: List<(Cause, Slots)>,
+) {
+  lines = delay_lines(waits.map(((cause, slots)) => (cause, Minutes(10 * slots))))
+  for row in 1..=9 by 2 {
+    (figure, some(rest)) = lines[row].cut_text(" h") else panic("it has no hours")
+    if figure.ends_with(" 0") {
+      expect rest.is_empty() and lines[row + 1].is_empty()
+    } else {
+      expect rest.starts_with(" ▆") and rest.ends_with("%") and not lines[row + 1].is_empty()
+    }
+  }
+}
+
 test "the advice is whole, even after a thousand hours at one berth" {
   var frame = Frame.new((80, 12)), accounts = Accounts { month: Month.april, opening: 0 }
   accounts.delays[:berth(:ore_jetty)] = 1153 * hour
