@@ -28,6 +28,7 @@ The owner has settled these:
 - The 52 names and 26 letters are used in turn, even if two ships in port then share one.
 - There are always three tugs, and none can be bought.
 - There are five causes of delay. Beside mud, berths and tugs, the report lists a tide that no dredging would spare a ship, and a wind that three tugs can't hold.
+- A cause that shows 0 h in the report gets no bar, share or advice. Its minutes stay on the books.
 - A game lasts one year. The prices below and the titles stand.
 - A game is saved at `s`, at each month's end, on going back, and on quitting by any means but SIGKILL. Saving doesn't hold up play.
 - A save that fails says why, and play goes on. After `q` it asks whether to quit anyway, and on any other exit it prints why.

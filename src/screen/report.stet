@@ -22,7 +22,9 @@ table expense_title(expense: Expense) -> Str {
   :turning_away => "Turning away"
 }
 
-fn hours(minutes: Int) -> Text { "{((minutes + hour / 2) / hour).with_commas()} h" }
+fn nearest_hours(minutes: Int) -> Int { (minutes + hour / 2) / hour }
+
+fn hours(minutes: Int) -> Text { "{nearest_hours(minutes).with_commas()} h" }
 
 // The ships that went elsewhere. It has to fit on one row, since a failed save may need the next.
 fn losses(accounts: Accounts) -> Text {
@@ -57,7 +59,8 @@ fn draw_delays(edit frame: Frame, top: Int, accounts: Accounts) {
     color = paint.obstacle(obstacle)
     frame.put(4, row, obstacle_title(obstacle), bold(color))
     frame.put(14, row, hours(minutes).pad_start(8), ink(paint.plain))
-    worst = accounts.worst(obstacle) else continue
+    if nearest_hours(minutes) == 0 { continue }
+    worst = accounts.worst(obstacle) else panic("some ship waited for it")
     bar = "▆".repeat((minutes * bar_columns).ceil_div(total))
     frame.put(23, row, "{bar} {(200 * minutes + total) / (2 * total)}%", ink(color))
     frame.put(23, row + 1, advice(worst, accounts.delays[worst]), ink(paint.faint))
