@@ -48,7 +48,10 @@ pub fn History.replay(self) -> Game? {
   }
 
   var played = Game.new(@seed, @months_played_again)
-  for given in @orders {
+  for index, given in @orders {
+    // The prover needs a long search without this.
+    invariant without_stations(played.orders) == without_stations(@orders[..index])
+
     if not play_until(edit played, given.at) or played.is_over() { return none }
     if played.allows(given.order) {
       played.give(given.order)
