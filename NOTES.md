@@ -84,7 +84,7 @@ The rest:
 - The clock stops on every page but the harbor's, while a question is waiting, and while the window is too small.
 - `s` works on every page, but not while a question is waiting. Only a save by `s` says "Saved", for two seconds. The reason for a failure stays until the next save is tried by `s`, or one works.
 - Quitting anyway exits with 0, prints the reason too, and doesn't try to save again.
-- `q` and the Ctrl-C key aren't signals, and wait for as long as the save takes. A signal in that wait, such as a second Ctrl-C, starts the 30 seconds. Once the screen has closed, further signals change nothing.
+- `q` and the Ctrl-C key aren't signals, and wait for as long as the save takes. A signal in that wait, such as a second Ctrl-C, starts the 30 seconds. Further signals change nothing, except that a second SIGINT ends the program at once if a stuck terminal is keeping the screen from closing.
 - Without `--game`, it's an error for HOME not to be set.
 - Going back is instant, so only resuming has a screen that says it's working. `q` quits there, and leaves the file untouched.
 - Esc answers no to any question.

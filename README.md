@@ -30,7 +30,7 @@ Beside each ship, the tide chart has a column for each coming hour: `░` enough
 
 A ship pays her dues when she has sailed. You pay her for each hour that she waits, and after two days at anchor she leaves. You also pay for dredging, for tugs' runs to and from their jobs, and for upkeep. End two months running in debt and you're dismissed. Last the year, and your purse earns you a title, from Mudlark up to Admiral of the Tides at $700,000.
 
-A ship that's inside always has a way out. If a new plan would leave one without, they all hold the passages that they had, and each then looks for an earlier one. A change of station that would do so is refused.
+A ship that's on her way in, or at her berth, always has a way out. If a new plan would leave one without, all such ships hold the passages out that they had, and each then looks for an earlier one. A change of station that would leave one without is refused.
 
 You can turn away a ship that's still expected or at anchor, unless a tug has already set off for her. `x` asks first, and you pay the fee at once, even in debt. She never pays her dues, you stop paying for her wait, and the pilot gives her berth and tugs to others. The report counts her apart from the ships that gave up.
 
@@ -93,7 +93,7 @@ All of these are only tested:
 - **That the right entries are made,** for each wait, sailing, tug's run and hour of dredging. That includes making none for a ship after you've turned her away.
 - **The rest of turning away:** that you can do it to any ship whose passage in hasn't begun, and that the ships after her come as they would have.
 - **That you get your game back.** It isn't proved that a resumed game goes on exactly as it would have, or that going back restores the rest of the harbor. It's only tested that a change of station is left out just when it's refused, as one from an earlier version may be. Each resume does check the books, bookings, ships and depths against a checksum of those that were saved.
-- **The rest of saving:** when a save is made, that it puts your latest game in the right file, that a good save reads back and a bad file is refused, that two copies keep apart, and that a copy notes as its own just what it found or last wrote.
+- **The rest of saving:** when a save is made, that a signal waits for it, that it puts your latest game in the right file, that a good save reads back and a bad file is refused, that two copies keep apart, and that a copy notes as its own just what it found or last wrote.
 
 Nor is it proved that the game never hits an internal error. The numbers' ranges, and that the pilot has a reason for every ten minutes that a ship waits, are checked as it runs.
 
