@@ -499,3 +499,40 @@ test "whichever signal stops the game, and when, it saves the last order or says
     expect Save.from_bytes(saved_game()).history.orders.size == if does_disk_answer { 1 } else { 0 }
   })
 }
+
+test "with no HOME, a file has to be named" with scenarios {
+  scenarios.run(main.main, autostart: false, () => {
+    ended = run_command("", has_terminal: true)
+    expect ended.exit_code == 1 and ended.stdout == ""
+    expect ended.stderr == "tugs: HOME isn't set, so name a file for the game with --game\n"
+  })
+}
+
+test "quitting anyway prints why the save failed, and is a success" with scenarios {
+  on_a_machine(() => {
+    write_file("g", from_hex(idle_day))
+    var player = start("--game g", "2 Apr 00:00 paused")
+    write_file("g", "my notes")
+    _ = player.press("qy", "Quit anyway")
+    player.program.type_text("y")
+    expect player.exit_code() == 0
+    expect player.program.stderr() == "tugs: g: can't save: something else has changed the file\n"
+    expect scenarios.read_file("g") == "my notes"
+  })
+}
+
+test "n plays on while q is waiting for its save, and that save is still made" with scenarios {
+  on_a_machine(() => {
+    var player = resume_and_turn_dunlin_away()
+    scenarios.set_disk_fault(:slow(2s))
+    expect player.press("qy", "Saving…").lines()[23].trim() == "Saving…  n play on"
+    player.program.type_text("n")
+    expect player.program.wait_for_exit(6s) is none
+    expect player.screen().lines()[23].trim()
+      == "Tab list  ←→ priority  Space pause  1-4 speed  t tides  r report  s save  ? help"
+
+    player.program.signal(:kill)
+    _ = player.exit_code()
+    _ = resume("$152,114")
+  })
+}

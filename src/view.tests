@@ -11,6 +11,7 @@ import ./fairway
 import ./tugs
 
 const escape = "\x1b"
+const shift_tab = "\x1b[Z"
 const up = "\x1b[A"
 const down = "\x1b[B"
 const right = "\x1b[C"
@@ -677,4 +678,58 @@ test "the same change of station is made while there's time for it" {
   screen = player.press("\t\t" + left)
   expect not screen.contains("Not now") and line_with(screen, "▸").contains("Hector  Town Quay")
   expect figure(player.finish_april(), "Closing purse") == "$177,347"
+}
+
+test "Shift-Tab goes round the lists backward" {
+  var player = at_ship("Albatross", 0)
+  expect player.press(" ").contains("[Ships]")
+  for title in ["[Tugs]", "[Channels]", "[Ships]"] {
+    expect player.press(shift_tab).contains(title)
+  }
+}
+
+test "each channel's row says how fast it silts" {
+  var player = at_ship("Albatross", 0)
+  rates = player.press(" \t").words().filter(word => word.ends_with("/mo")).join(" ")
+  expect rates == "1.1/mo 0.3/mo 0.7/mo 0.5/mo 0.9/mo 0.6/mo"
+}
+
+test "the report of a month that's under way has its news, and the upkeep that's due" {
+  var player = at_ship("Albatross", 0)
+  screen = player.press(" r")
+  expect screen.contains("Report for April, so far")
+  expect screen.contains(" 0 ships sailed. None gave up.")
+  expect screen.lines()[21].trim() == "Coasters crowd in after the winter."
+  expect screen.lines()[22].trim() == "Upkeep of $80,000 is due at the month's end."
+}
+
+test "with no ships, the tide table opens on 9 m for the Ore Jetty, and stops at 20 m" {
+  var player = at_ship("Albatross", 0)
+  expect player.press(" " + "xy".repeat(7) + "t")
+    .contains("When a ship that needs 9.0m can start in for the Ore Jetty")
+  expect player.press(up.repeat(115)).contains("needs 20.0m")
+  expect player.press(down).contains("needs 19.9m")
+}
+
+// The rows of the list of ships, in the smallest window.
+fn ship_rows(screen: Str) -> List<Text> { screen.lines()[14..22].map(line => "{line}") }
+
+test "a long list scrolls with the selection, and an arrow shows where there's more" {
+  var player = at_ship("Nereid", in_april(20, 13, 10), seed: 3)
+  expect player.state.game.harbor.calls.size == 9
+  top = ship_rows(player.press(""))
+  expect top[0].contains("▸  Nereid") and top[7].contains("Vega") and top[7].contains("↓")
+  expect not top.any(row => row.contains("↑"))
+
+  bottom = ship_rows(player.press(up))
+  expect bottom[0].contains("Petrel") and bottom[0].contains("↑")
+  expect bottom[7].contains("▸  Whimbrel") and not bottom.any(row => row.contains("↓"))
+}
+
+test "each tug's row says what she's doing" {
+  var player = at_ship("Vega", in_april(6, 5, 40))
+  screen = player.press("\t\t")
+  for (name, doing) in [("Hector", " towing U "), ("Mabel", " run to V "), ("Titch", " idle ")] {
+    expect line_with(screen, name).contains(doing)
+  }
 }
