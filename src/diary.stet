@@ -83,11 +83,12 @@ pub spec fn has_done_her_cargo(visit: Visit, minute: Minute) -> Bool {
 }
 
 // She's booked to sail within the three days after her cargo is done.
-pub spec fn has_way_out(visit: Visit) -> Bool {
+pub spec fn sails_within_three_days(visit: Visit) -> Bool {
   arrival = Passage { ship: visit.ship, way: :inbound, start: visit.inbound.start }
   visit.outbound is some(out) and out.start < arrival.end() + visit.ship.stay + 3 * day
 }
 
+// Nobody is stranded.
 pub spec fn books_all_out(visits: [Visit]) -> Bool {
   every visit in visits { visit.outbound is not none }
 }
@@ -97,8 +98,10 @@ pub spec fn have_all_begun(visits: [Visit], now: Minute) -> Bool {
 }
 
 // Only a ship whose passage in has begun can be kept for longer than those three days.
-pub spec fn strands_nobody(visits: [Visit], now: Minute) -> Bool {
-  every visit in visits { has_way_out(visit) or visit.inbound.begins() <= now }
+pub spec fn arrivals_sail_within_three_days(visits: [Visit], now: Minute) -> Bool {
+  every visit in visits {
+    sails_within_three_days(visit) or visit.inbound.begins() <= now
+  }
 }
 
 pub spec fn share_no_tug(a: Visit, b: Visit) -> Bool {
@@ -122,6 +125,14 @@ pub spec fn is_booked(visits: [Visit], ship: Ship, way: Way, booking: Booking) -
 
 pub spec fn is_unbooked(visits: [Visit], ship_id: Size) -> Bool {
   every visit in visits { visit.ship.id != ship_id }
+}
+
+pub spec fn stays_unbooked(was: [Visit], visits: [Visit], ship_id: Size) -> Bool {
+  if is_unbooked(was, ship_id) { is_unbooked(visits, ship_id) }
+}
+
+pub spec fn books_no_new_ship(was: [Visit], visits: [Visit]) -> Bool {
+  every ship_id: Size { stays_unbooked(was, visits, ship_id) }
 }
 
 // The ship has stopped, and her tugs are home.
@@ -333,7 +344,7 @@ pub spec fn allows(diary: Diary, ship: Ship, way: Way, booking: Booking) -> Bool
 
 pub spec fn allows_visit(diary: Diary, visit: Visit) -> Bool {
   diary.has_berth_for(visit)
-    and has_way_out(visit)
+    and sails_within_three_days(visit)
     and allows(diary, visit.ship, :inbound, visit.inbound)
     and if visit.outbound is some(out) {
       allows(diary, visit.ship, :outbound, out) and has_done_her_cargo(visit, out.start)

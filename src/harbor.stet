@@ -3,7 +3,8 @@ import random
 import ./calendar { Minute, hour }
 import ./call { Call, Stage }
 import ./diary {
-  Diary, Visit, books_all_out, is_unbooked, keeps_ships_inside, respects_begun, strands_nobody,
+  Diary, Visit, arrivals_sail_within_three_days, books_all_out, books_no_new_ship, is_unbooked,
+  keeps_ships_inside, respects_begun, stays_unbooked,
 }
 import ./dredger { Dredger }
 import ./fairway { Channel, Point, Way }
@@ -33,7 +34,7 @@ pub type Harbor {
   claim books_all_out(@diary.visits)
 
   // Until her passage in has begun, that's within three days of when her cargo will be done.
-  claim strands_nobody(@diary.visits, @now)
+  claim arrivals_sail_within_three_days(@diary.visits, @now)
 
   // A passage that has begun is never changed, by any order or by the passing of time.
   claim every method {
@@ -285,9 +286,7 @@ fn Harbor.book_departures(edit self, edit draft: Diary) {
   claim @diary == old @diary and lists_no_more(@calls, old @calls)
   claim respects_begun((old draft).visits, @now, draft.visits, @now)
   claim keeps_ships_inside((old draft).visits, draft.visits, @now)
-  claim every ship_id: Size {
-    if is_unbooked((old draft).visits, ship_id) { is_unbooked(draft.visits, ship_id) }
-  }
+  claim books_no_new_ship((old draft).visits, draft.visits)
 
   for index in @queue() {
     edit caller = @calls[index]
@@ -321,8 +320,8 @@ fn Harbor.book_arrivals(edit self) {
   claim lists_no_more(@calls, old @calls)
   claim keeps_ships_inside((old @diary).visits, @diary.visits, @now)
   claim every ship_id: Size {
-    if is_unlisted(old @calls, ship_id) and is_unbooked((old @diary).visits, ship_id) {
-      is_unbooked(@diary.visits, ship_id)
+    if is_unlisted(old @calls, ship_id) {
+      stays_unbooked((old @diary).visits, @diary.visits, ship_id)
     }
   }
 

@@ -1,8 +1,9 @@
 // The harbor pilot, who books each ship the earliest passage that's safe and that he has tugs for.
 import ./calendar { Minute, day }
 import ./diary {
-  Booking, Diary, Visit, allows, books_all_out, have_all_begun, is_unbooked, leaving_time,
-  respects_begun, strands_nobody,
+  Booking, Diary, Visit, allows, allows_visit, arrivals_sail_within_three_days, books_all_out,
+  books_no_new_ship, have_all_begun, keeps_ships_inside, leaving_time, respects_begun,
+  sails_within_three_days, stays_unbooked,
 }
 import ./fairway { Way }
 import ./passage { Passage, stays_afloat }
@@ -22,9 +23,10 @@ type NoWayOut { obstacle: Obstacle }
 // How far he looks for a passage out. He brings a ship in only if he finds one.
 const outlook = 3 * day
 
-spec fn can_be_held(wanted: Passage, book: Diary) -> Bool {
-  wanted.start % slot == 0
-    and every minute: Minute { passage.tugs_due(wanted, book.weather, minute) <= tugs.count }
+spec fn can_be_held(wanted: Passage, diary: Diary) -> Bool {
+  wanted.start % slot == 0 and every minute: Minute {
+    passage.tugs_due(wanted, diary.weather, minute) <= tugs.count
+  }
 }
 
 spec fn sets_off_after(crew: Crew, now: Minute) -> Bool {
@@ -34,28 +36,28 @@ spec fn sets_off_after(crew: Crew, now: Minute) -> Bool {
 }
 
 // Whether she'd need more tugs than the harbor has.
-pub fn is_too_windy(wanted: Passage, book: Diary) -> Bool {
-  wanted.tugs_needed(book.weather).any(need => need > tugs.count)
+pub fn is_too_windy(wanted: Passage, diary: Diary) -> Bool {
+  wanted.tugs_needed(diary.weather).any(need => need > tugs.count)
 }
 
 // What the water and the wind have against a passage, whatever else is booked.
-pub fn natural_obstacle(wanted: Passage, book: Diary) -> Obstacle? {
+pub fn natural_obstacle(wanted: Passage, diary: Diary) -> Obstacle? {
   // She's turned down for depth if, and only if, she'd run aground.
-  claim (result is some(:mud | :tide)) == not stays_afloat(wanted, book.seabed)
+  claim (result is some(:mud | :tide)) == not stays_afloat(wanted, diary.seabed)
 
   // That's put down to the tide only if no dredging would do, and otherwise to mud.
   claim if result is some(:mud | :tide) { (result == :mud) == passage.clears_the_rock(wanted) }
 
   // If she has water, she's turned down only for a wind that all the tugs together couldn't hold.
-  claim if stays_afloat(wanted, book.seabed) and wanted.start % slot == 0 {
-    if can_be_held(wanted, book) { result is none } else { result == :wind }
+  claim if stays_afloat(wanted, diary.seabed) and wanted.start % slot == 0 {
+    if can_be_held(wanted, diary) { result is none } else { result == :wind }
   }
 
-  if not wanted.has_water(book.seabed) {
+  if not wanted.has_water(diary.seabed) {
     return if wanted.has_tide() { :mud } else { :tide }
   }
 
-  if is_too_windy(wanted, book) { return :wind }
+  if is_too_windy(wanted, diary) { return :wind }
   none
 }
 
@@ -72,19 +74,19 @@ const pecking_orders: [PeckingOrder; 6] = [
 
 // The first tug in `order` attends from the first step that needs a tug to the last, the second
 // from the first that needs two to the last, and so on. It's none if one can't get there in time.
-fn crew_in_order(wanted: Passage, order: PeckingOrder, book: Diary, now: Minute) -> Crew? {
+fn crew_in_order(wanted: Passage, order: PeckingOrder, diary: Diary, now: Minute) -> Crew? {
   claim if result is some(crew) {
-    tugs.starts_on_station(crew, book.fleet) and sets_off_after(crew, now)
+    tugs.starts_on_station(crew, diary.fleet) and sets_off_after(crew, now)
   }
 
-  claim if result is some(crew) and can_be_held(wanted, book) {
-    is_crewed(wanted, crew, book.weather)
+  claim if result is some(crew) and can_be_held(wanted, diary) {
+    is_crewed(wanted, crew, diary.weather)
   }
 
-  needs = wanted.tugs_needed(book.weather)
+  needs = wanted.tugs_needed(diary.weather)
   var crew: Crew = [none; tugs.count]
   for rank, tug in order {
-    invariant tugs.starts_on_station(crew, book.fleet) and sets_off_after(crew, now)
+    invariant tugs.starts_on_station(crew, diary.fleet) and sets_off_after(crew, now)
     invariant every job in crew {
       if job is some(booked) { tugs.fits(booked, wanted) }
     }
@@ -99,8 +101,8 @@ fn crew_in_order(wanted: Passage, order: PeckingOrder, book: Diary, now: Minute)
 
     first = needs.find_where(need => need > rank) else break
     last = needs.find_last_where(need => need > rank) else panic("there's a first")
-    job = try Job.helping(wanted, first, last, book.fleet[tug].station)
-    if job.leaves <= now or job.leaves < book.fleet[tug].ready_at() { return none }
+    job = try Job.helping(wanted, first, last, diary.fleet[tug].station)
+    if job.leaves <= now or job.leaves < diary.fleet[tug].ready_at() { return none }
     crew[tug] = job
   }
 
@@ -112,34 +114,34 @@ fn running_minutes(crew: Crew) -> Int {
 }
 
 // Of the crews that are free, this is the one with the least running to do.
-fn best_crew(wanted: Passage, book: Diary, now: Minute) -> Crew? {
-  proved require can_be_held(wanted, book)
+fn best_crew(wanted: Passage, diary: Diary, now: Minute) -> Crew? {
+  proved require can_be_held(wanted, diary)
 
   claim if result is some(crew) {
-    book.has_tugs_for(crew)
+    diary.has_tugs_for(crew)
       and sets_off_after(crew, now)
-      and tugs.starts_on_station(crew, book.fleet)
-      and is_crewed(wanted, crew, book.weather)
+      and tugs.starts_on_station(crew, diary.fleet)
+      and is_crewed(wanted, crew, diary.weather)
   }
 
   pecking_orders
-    .filter_map(order => crew_in_order(wanted, order, book, now))
-    .filter(crew => book.has_tugs_for(crew))
+    .filter_map(order => crew_in_order(wanted, order, diary, now))
+    .filter(crew => diary.has_tugs_for(crew))
     .min_by(crew => running_minutes(crew))
 }
 
 // Fails with the obstacle, if there's one.
-fn arrange(wanted: Passage, book: Diary, now: Minute) -> Booking {
+fn arrange(wanted: Passage, diary: Diary, now: Minute) -> Booking {
   proved require wanted.start % slot == 0 and wanted.start > now
 
   claim if succeeds {
     result.start == wanted.start
       and result.begins() > now
-      and allows(book, wanted.ship, wanted.way, result)
+      and allows(diary, wanted.ship, wanted.way, result)
   }
 
-  if natural_obstacle(wanted, book) is some(obstacle) { fail obstacle }
-  crew = best_crew(wanted, book, now) else fail Obstacle.tugs
+  if natural_obstacle(wanted, diary) is some(obstacle) { fail obstacle }
+  crew = best_crew(wanted, diary, now) else fail Obstacle.tugs
   Booking { start: wanted.start, crew }
 }
 
@@ -155,21 +157,21 @@ pub fn ready_to_sail(ship: Ship, start: Minute) -> Minute {
 fn find_outbound(
   ship: Ship,
   start_in: Minute,
-  book: Diary,
+  diary: Diary,
   now: Minute,
   edit refused: Reasons,
 ) -> Booking? {
   spec earliest = first_slot(ready_to_sail(ship, start_in), now)
   claim if result is some(found) {
     found.begins() > now
-      and allows(book, ship, :outbound, found)
+      and allows(diary, ship, :outbound, found)
       and earliest <= found.start <= earliest + outlook - slot
   }
 
   first = first_slot(ready_to_sail(ship, start_in), now)
   for start in first..first + outlook by slot {
     if refused.has(start) { continue }
-    return arrange(Passage { ship, way: :outbound, start }, book, now) catch obstacle {
+    return arrange(Passage { ship, way: :outbound, start }, diary, now) catch obstacle {
       refused[start] = obstacle
       continue
     }
@@ -187,25 +189,25 @@ fn what_shuts_her_in(ready: Minute, refused: Reasons) -> Obstacle {
 
 // What to blame when he can't get tugs for a passage in. If free ones are only too late to reach
 // her, it's the berth if that would have stopped the crew that he'd have picked with time enough.
-fn blame_for_no_crew(wanted: Passage, outbound: Booking, book: Diary) -> Obstacle {
-  proved require can_be_held(wanted, book)
+fn blame_for_no_crew(wanted: Passage, outbound: Booking, diary: Diary) -> Obstacle {
+  proved require can_be_held(wanted, diary)
 
-  crew = best_crew(wanted, book, now: 0) else return :tugs
+  crew = best_crew(wanted, diary, now: 0) else return :tugs
   visit = Visit { ship: wanted.ship, inbound: Booking { start: wanted.start, crew }, outbound }
-  if book.has_berth_for(visit) { :tugs } else { :berth }
+  if diary.has_berth_for(visit) { :tugs } else { :berth }
 }
 
 // A visit that starts in at `start`. It has to be over before the berth's next booking.
 fn arrange_visit(
   ship: Ship,
   start: Minute,
-  book: Diary,
+  diary: Diary,
   now: Minute,
   edit refused_out: Reasons,
 ) -> Visit {
   proved require start % slot == 0 and start > now
 
-  claim if succeeds { result.ship == ship and diary.allows_visit(book, result) }
+  claim if succeeds { result.ship == ship and allows_visit(diary, result) }
   claim if succeeds {
     every way: Way {
       if result.booking(way) is some(booked) { booked.begins() > now }
@@ -214,18 +216,18 @@ fn arrange_visit(
 
   // A taken berth is reported ahead of any other obstacle, since nothing else would help her.
   ready = ready_to_sail(ship, start)
-  if not book.has_berth(ship.berth, start, ready + leaving_time) { fail Obstacle.berth }
+  if not diary.has_berth(ship.berth, start, ready + leaving_time) { fail Obstacle.berth }
 
   wanted = Passage { ship, way: :inbound, start }
-  if natural_obstacle(wanted, book) is some(obstacle) { fail obstacle }
+  if natural_obstacle(wanted, diary) is some(obstacle) { fail obstacle }
 
   // This comes before her tugs in, since free ones wouldn't help a ship that has no way out.
-  outbound = find_outbound(ship, start, book, now, edit refused_out)
+  outbound = find_outbound(ship, start, diary, now, edit refused_out)
     else fail NoWayOut { obstacle: what_shuts_her_in(ready, refused_out) }
 
-  crew = best_crew(wanted, book, now) else fail blame_for_no_crew(wanted, outbound, book)
+  crew = best_crew(wanted, diary, now) else fail blame_for_no_crew(wanted, outbound, diary)
   visit = Visit { ship, inbound: Booking { start, crew }, outbound }
-  if not book.has_berth_for(visit) { fail Obstacle.berth }
+  if not diary.has_berth_for(visit) { fail Obstacle.berth }
   visit
 }
 
@@ -233,23 +235,23 @@ fn arrange_visit(
 // reasons for her wait at anchor. Those for her wait to sail come from his later plans.
 //
 // Returns the last start that he refused for lack of a way out.
-pub fn book_visit(edit book: Diary, ship: Ship, now: Minute, edit reasons: Reasons) -> Minute? {
-  proved require book.visit_of(ship) is none
+pub fn book_visit(edit diary: Diary, ship: Ship, now: Minute, edit reasons: Reasons) -> Minute? {
+  proved require diary.visit_of(ship) is none
 
-  claim respects_begun((old book).visits, now, book.visits, now)
+  claim respects_begun((old diary).visits, now, diary.visits, now)
 
   claim every other: Size {
-    if other != ship.id and is_unbooked((old book).visits, other) {
-      is_unbooked(book.visits, other)
-    }
+    if other != ship.id { stays_unbooked((old diary).visits, diary.visits, other) }
   }
 
   // He never books her in without booking her out.
-  claim every visit in book.visits { (old book).visits.has(visit) or diary.has_way_out(visit) }
+  claim every visit in diary.visits {
+    (old diary).visits.has(visit) or sails_within_three_days(visit)
+  }
 
   var refused_out = Reasons(), last_dead_end: Minute? = none
   for start in first_slot(ship.arrives, now)..ship.gives_up_at() by slot {
-    visit = arrange_visit(ship, start, book, now, edit refused_out) catch refusal {
+    visit = arrange_visit(ship, start, diary, now, edit refused_out) catch refusal {
       match refusal {
         Obstacle(obstacle) => reasons[start] = obstacle
         NoWayOut(found) => (reasons[start], last_dead_end) = (found.obstacle, start)
@@ -258,7 +260,7 @@ pub fn book_visit(edit book: Diary, ship: Ship, now: Minute, edit reasons: Reaso
       continue
     }
 
-    book.book(visit)
+    diary.book(visit)
     break
   }
 
@@ -266,38 +268,37 @@ pub fn book_visit(edit book: Diary, ship: Ship, now: Minute, edit reasons: Reaso
 }
 
 // Books a passage out, if the ship has one in and none out.
-pub fn book_departure(edit book: Diary, ship: Ship, now: Minute, edit reasons: Reasons) {
-  claim respects_begun((old book).visits, now, book.visits, now)
-  claim if strands_nobody((old book).visits, now) { strands_nobody(book.visits, now) }
-  claim every ship_id: Size {
-    if is_unbooked((old book).visits, ship_id) { is_unbooked(book.visits, ship_id) }
+pub fn book_departure(edit diary: Diary, ship: Ship, now: Minute, edit reasons: Reasons) {
+  claim respects_begun((old diary).visits, now, diary.visits, now)
+  claim if arrivals_sail_within_three_days((old diary).visits, now) {
+    arrivals_sail_within_three_days(diary.visits, now)
   }
 
-  index =
-    book.visits.find_where(visit => visit.ship.id == ship.id and visit.outbound is none) else return
-  visit = book.visits[index]
+  claim books_no_new_ship((old diary).visits, diary.visits)
+
+  index = diary.visits.find_where(visit => visit.ship.id == ship.id and visit.outbound is none)
+    else return
+  visit = diary.visits[index]
   var refused = Reasons()
-  found = find_outbound(visit.ship, visit.inbound.start, book, now, edit refused)
+  found = find_outbound(visit.ship, visit.inbound.start, diary, now, edit refused)
   for start, obstacle in refused { reasons[start] = obstacle }
-  if found is some(outbound) { book.book_outbound(index, outbound) }
+  if found is some(outbound) { diary.book_outbound(index, outbound) }
 }
 
 // Swaps a ship's passage out for the earliest that fits around the others', unless it has begun.
 // She only gives up the one that she holds once she has the other.
-pub fn swap_departure(edit book: Diary, ship: Ship, now: Minute, edit reasons: Reasons) {
-  proved require have_all_begun(book.visits, now)
+pub fn swap_departure(edit diary: Diary, ship: Ship, now: Minute, edit reasons: Reasons) {
+  proved require have_all_begun(diary.visits, now)
 
-  claim have_all_begun(book.visits, now)
-  claim diary.keeps_ships_inside((old book).visits, book.visits, now)
-  claim respects_begun((old book).visits, now, book.visits, now)
-  claim if books_all_out((old book).visits) { books_all_out(book.visits) }
-  claim every ship_id: Size {
-    if is_unbooked((old book).visits, ship_id) { is_unbooked(book.visits, ship_id) }
-  }
+  claim have_all_begun(diary.visits, now)
+  claim keeps_ships_inside((old diary).visits, diary.visits, now)
+  claim respects_begun((old diary).visits, now, diary.visits, now)
+  claim if books_all_out((old diary).visits) { books_all_out(diary.visits) }
+  claim books_no_new_ship((old diary).visits, diary.visits)
 
-  index = book.visits.find_where(visit => visit.ship.id == ship.id) else return
-  var draft = copy book
+  index = diary.visits.find_where(visit => visit.ship.id == ship.id) else return
+  var draft = copy diary
   draft.withdraw_departure(index, now)
   book_departure(edit draft, ship, now, edit reasons)
-  if draft.first_shut_in() is none { book = draft }
+  if draft.first_shut_in() is none { diary = draft }
 }

@@ -568,9 +568,9 @@ test "x speaks of a tug just when one is out for a ship that hasn't moved" (
   for tug in 0..tugs.count { port.station_tug(tug, station) }
   var state = App { game: game.around(port), page: :harbor }, has_moved = false
   while not state.game.harbor.calls.is_empty() {
-    (book, now) = (state.game.harbor.diary, state.game.harbor.now)
-    if book.visit_of(tall)?.position(now) is not none { has_moved = true }
-    is_tug_out = [0, 1, 2].any(tug => book.job_of(tug, now) is not none)
+    (diary, now) = (state.game.harbor.diary, state.game.harbor.now)
+    if diary.visit_of(tall)?.position(now) is not none { has_moved = true }
+    is_tug_out = [0, 1, 2].any(tug => diary.job_of(tug, now) is not none)
     state.ask_to_turn_away()
     expect (keys_for(state) == too_late) == has_moved
     expect (keys_for(state) == tug_has_set_off) == (is_tug_out and not has_moved)
