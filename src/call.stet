@@ -21,6 +21,16 @@ pub data Call {
   minutes_waited: Size = 0,
 }
 
+pub spec fn is_unlisted(calls: [Call], ship_id: Size) -> Bool {
+  every caller in calls { caller.ship.id != ship_id }
+}
+
+pub spec fn lists_no_more(calls: [Call], was: [Call]) -> Bool {
+  every ship_id: Size {
+    if is_unlisted(was, ship_id) { is_unlisted(calls, ship_id) }
+  }
+}
+
 // A ship is `ready` when her cargo is done and she's waiting to sail.
 pub type Stage = expected | anchored | inbound | working | ready | outbound | sailed | gave_up
 

@@ -151,6 +151,7 @@ pub spec fn keeps_begun(was: [Visit], then: Minute, visits: [Visit], now: Minute
   }
 }
 
+// No ship whose passage in has begun is dropped, even if that passage is over.
 pub spec fn keeps_ships_inside(was: [Visit], visits: [Visit], now: Minute) -> Bool {
   every visit in was {
     if visit.inbound.begins() <= now { is_booked(visits, visit.ship, :inbound, visit.inbound) }

@@ -1,24 +1,20 @@
 // The whole harbor, and what happens in it from one minute to the next.
 import random
 import ./calendar { Minute, hour }
-import ./call { Call, Stage }
+import ./call { Call, Stage, is_unlisted }
 import ./diary {
-  Diary, Visit, arrivals_sail_within_three_days, books_all_out, books_no_new_ship, is_unbooked,
-  keeps_ships_inside, respects_begun, stays_unbooked,
+  Diary, arrivals_sail_within_three_days, books_all_out, is_unbooked, respects_begun,
 }
 import ./dredger { Dredger }
 import ./fairway { Channel, Point, Way }
 import ./ledger { Ledger, balance, fees_paid }
 import ./passage { Passage }
-import ./pilot
+import ./plan { StationChange }
 import ./priority { Policy, Priority }
 import ./seabed { is_no_shallower }
 import ./ships { Ship, Traffic, slot }
 import ./tugs { Station, TugId }
 import ./weather { Weather }
-
-// The pilot plans again at least this often, so that each ship is ranked before she arrives.
-const planning_interval = priority.nearly_here
 
 pub type Harbor {
   pub readonly now: Minute = 0,
@@ -63,22 +59,6 @@ pub spec fn is_gone(harbor: Harbor, ship_id: Size) -> Bool {
   harbor.traffic.has_announced(ship_id)
     and is_unlisted(harbor.calls, ship_id)
     and is_unbooked(harbor.diary.visits, ship_id)
-}
-
-spec fn is_unlisted(calls: [Call], ship_id: Size) -> Bool {
-  every caller in calls { caller.ship.id != ship_id }
-}
-
-spec fn lists_no_more(calls: [Call], was: [Call]) -> Bool {
-  every ship_id: Size {
-    if is_unlisted(was, ship_id) { is_unlisted(calls, ship_id) }
-  }
-}
-
-spec fn has_not_begun(visits: [Visit], ship_id: Size, now: Minute) -> Bool {
-  every visit in visits {
-    if visit.ship.id == ship_id { visit.inbound.begins() > now }
-  }
 }
 
 pub fn Harbor.new(seed: Int) -> Harbor {
@@ -140,18 +120,15 @@ pub fn Harbor.set_policy(edit self, policy: Policy) {
   @replan()
 }
 
-// The first ship in the list that this change of station would leave with no way out. She can't
-// hold the one that she has, as in other plans, since it may need the tug at her old station.
+// The first ship in the list that this change of station would leave with no way out.
 pub fn Harbor.shut_in_by(self, tug: TugId, station: Station) -> Ship? {
-  var trial = copy self
-  trial.draft_for_station(tug, station).first_shut_in()
+  plan.shut_in_by(@diary, @calls, @policy, @now, StationChange { tug, station })
 }
 
 pub fn Harbor.station_tug(edit self, tug: TugId, station: Station) {
   require @shut_in_by(tug, station) is none
 
-  @diary = @draft_for_station(tug, station)
-  @book_arrivals()
+  @replan(StationChange { tug, station })
 }
 
 pub fn Harbor.order_deeper(edit self, channel: Channel) {
@@ -188,7 +165,7 @@ fn Harbor.begin_slot(edit self) {
   @see_ships_off()
   has_new_ships = @announce_ships()
   has_new_depth = @now % hour == 0 and @dredge()
-  if has_new_ships or has_new_depth or @now % planning_interval == 0 { @replan() }
+  if has_new_ships or has_new_depth or @now % plan.interval == 0 { @replan() }
 }
 
 fn Harbor.see_ships_off(edit self) {
@@ -253,82 +230,9 @@ fn Harbor.announce_ships(edit self) -> Bool {
   @calls.size > known
 }
 
-// Books again every passage that hasn't begun. Departures come first, since they free the berths.
-fn Harbor.replan(edit self) {
+// Has the pilot book again every passage that hasn't begun.
+fn Harbor.replan(edit self, change: StationChange? = none) {
   claim identical(@ledger, old @ledger)
 
-  // He drops no ship whose passage in has begun, even if that's over.
-  claim keeps_ships_inside((old @diary).visits, @diary.visits, @now)
-
-  // He keeps no visit that hasn't begun for a ship that isn't listed.
-  claim every ship_id: Size {
-    if is_unlisted(old @calls, ship_id) and has_not_begun((old @diary).visits, ship_id, @now) {
-      is_unlisted(@calls, ship_id) and is_unbooked(@diary.visits, ship_id)
-    }
-  }
-
-  var draft = copy @diary
-  draft.withdraw_unbegun(@now)
-  @book_departures(edit draft)
-  if draft.first_shut_in() is none { @diary = draft } else { @swap_departures() }
-  @book_arrivals()
-}
-
-// The calls' places in the list, in the order that the pilot takes them.
-fn Harbor.queue(self) -> List<Int> {
-  List
-    .filled_by(@calls.size, index => index)
-    .sorted_by(index => priority.rank(@calls[index].ship, @calls[index].priority, @policy, @now))
-}
-
-// A ship may find that those ahead of her have left her no way out, so this is done in a draft.
-fn Harbor.book_departures(edit self, edit draft: Diary) {
-  claim @diary == old @diary and lists_no_more(@calls, old @calls)
-  claim respects_begun((old draft).visits, @now, draft.visits, @now)
-  claim keeps_ships_inside((old draft).visits, draft.visits, @now)
-  claim books_no_new_ship((old draft).visits, draft.visits)
-
-  for index in @queue() {
-    edit caller = @calls[index]
-    pilot.book_departure(edit draft, caller.ship, @now, edit caller.reasons)
-  }
-}
-
-fn Harbor.draft_for_station(edit self, tug: TugId, station: Station) -> Diary {
-  var draft = copy @diary
-  draft.station_tug(tug, station, @now)
-  @book_departures(edit draft)
-  draft
-}
-
-// Every ship inside holds her passage out, and then each in turn looks for an earlier one.
-fn Harbor.swap_departures(edit self) {
-  claim lists_no_more(@calls, old @calls)
-  claim keeps_ships_inside((old @diary).visits, @diary.visits, @now)
-  claim every ship_id: Size {
-    if has_not_begun((old @diary).visits, ship_id, @now) { is_unbooked(@diary.visits, ship_id) }
-  }
-
-  @diary.withdraw_arrivals(@now)
-  for index in @queue() {
-    edit caller = @calls[index]
-    pilot.swap_departure(edit @diary, caller.ship, @now, edit caller.reasons)
-  }
-}
-
-fn Harbor.book_arrivals(edit self) {
-  claim lists_no_more(@calls, old @calls)
-  claim keeps_ships_inside((old @diary).visits, @diary.visits, @now)
-  claim every ship_id: Size {
-    if is_unlisted(old @calls, ship_id) {
-      stays_unbooked((old @diary).visits, @diary.visits, ship_id)
-    }
-  }
-
-  for index in @queue() {
-    edit caller = @calls[index]
-    if @diary.visit_of(caller.ship) is none {
-      caller.last_dead_end = pilot.book_visit(edit @diary, caller.ship, @now, edit caller.reasons)
-    }
-  }
+  plan.make(edit @diary, edit @calls, @policy, @now, change)
 }

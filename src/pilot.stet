@@ -1,4 +1,5 @@
 // The harbor pilot, who books each ship the earliest passage that's safe and that he has tugs for.
+// plan.stet says which ships he books, and in what order.
 import ./calendar { Minute, day }
 import ./diary {
   Booking, Diary, Visit, allows, allows_visit, arrivals_sail_within_three_days, books_all_out,
