@@ -31,19 +31,11 @@ fn Tray.finish(edit self, take outcome: Progress) {
   tray_changed.wake_all()
 }
 
+// The parting save is the one to make if the game is stopped now. See stopping.stet.
 fn Tray.set_parting(edit self, take saved: Save?) { @parting = saved }
 
 fn Tray.request_parting(edit self) {
   if @parting.take() is some(saved) { @request(saved) }
-}
-
-// Asks for the save that `play` last gave to `set_parting`, as soon as it ends or is canceled.
-// After a signal, it may be stuck on a terminal that has stopped taking output, and never return.
-pub fn with_parting_save<R: Owned>(play: fn() -> R) -> R {
-  tasks.cancel_when(play, () => {
-    _ = tasks.sleep(forever)
-    Saver.request_parting()
-  })
 }
 
 // Runs `play`, while another task writes the saves that it asks for. One that isn't done when

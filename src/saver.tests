@@ -51,17 +51,3 @@ test "nothing is written unless it's asked for" {
   var file = opened()
   expect run(edit file, () => (5, wait_for_last())) == (5, :done) and not io.exists("game")
 }
-
-test "the parting save is written at a cancel, though play is stuck" {
-  var file = opened()
-  _ = run(edit file, () => {
-    _ = tasks.within(1s, () => with_parting_save(() => {
-      Saver.set_parting(game_of(1))
-      Saver.set_parting(game_of(2))
-      tasks.uncanceled(forever, () => {
-        _ = tasks.sleep(2s)
-        expect (io.read("game") catch _ { [] }) == game_of(2).to_bytes()
-      })
-    }))
-  })
-}
