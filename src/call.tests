@@ -1,5 +1,5 @@
 import ./calendar { hour, month }
-import ./samples { ship }
+import ./testing/samples { ship }
 
 // What's in a ship's way, and for how many slots running. A tide is 78 of them.
 type Spell = (Obstacle, Slots)

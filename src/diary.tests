@@ -1,4 +1,4 @@
-import ./samples { calm, ship }
+import ./testing/samples { calm, ship }
 import ./tugs { Job }
 
 // A booking in which the first tug is out from `leaves` to just before `back`.

@@ -1,8 +1,8 @@
 import ./calendar { day }
-import ./lookout { Lookout }
 import ./pilot { Obstacle }
-import ./samples { blowing, calm, harbor_with, ship }
-import ./second_opinion
+import ./testing/lookout { Lookout }
+import ./testing/samples { blowing, calm, harbor_with, ship }
+import ./testing/second_opinion
 import ./weather { Wind }
 
 // Each stage that a ship goes through, and the minute when it starts.

@@ -1,4 +1,4 @@
-import ./samples { ship }
+import ./testing/samples { ship }
 
 test "a month's closing balance opens the next" {
   var books = Ledger.new()

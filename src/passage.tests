@@ -1,5 +1,5 @@
 import ./calendar { day, month }
-import ./samples { blowing, calm, ship }
+import ./testing/samples { blowing, calm, ship }
 
 fn ore_carrier(depth: Int, way: Way, start: Minute) -> Passage {
   Passage { ship: ship(:ore, :ore_jetty, depth), way, start }

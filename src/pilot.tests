@@ -1,6 +1,6 @@
 import ./calendar { hour }
 import ./fairway { Channel }
-import ./samples { blowing, calm, gale_between, last_before_neaps, ship }
+import ./testing/samples { blowing, calm, gale_between, last_before_neaps, ship }
 import ./tugs { Fleet, Station, Tug }
 import ./weather { Weather }
 

@@ -2,12 +2,12 @@
 import codec
 import unix { SignalKind }
 import server/scenarios { read_file_bytes, remove_file, run_command, write_file }
+import ./calendar
 import ./game { Game }
 import ./history { History }
 import ./main
 import ./save { Save }
-import ./terminal_player { Player, figure, start, start_seed_7 }
-import ./calendar
+import ./testing/terminal_player { Player, figure, start, start_seed_7 }
 
 const down = "\x1b[B"
 const left = "\x1b[D"

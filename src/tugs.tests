@@ -1,4 +1,4 @@
-import ./samples { ship }
+import ./testing/samples { ship }
 
 fn ore_inbound(start: Minute) -> Passage {
   Passage { ship: ship(:ore, :ore_jetty), way: :inbound, start }

@@ -1,14 +1,14 @@
 // A Session runs the view with no terminal.
+import ./fairway
 import ./game
 import ./ledger
 import ./pilot { Obstacle }
-import ./samples
 import ./saver { Progress, Saver }
 import ./ships { Ship }
-import ./terminal_player { figure }
-import ./weather
-import ./fairway
+import ./testing/samples
+import ./testing/terminal_player { figure }
 import ./tugs
+import ./weather
 
 const escape = "\x1b"
 const shift_tab = "\x1b[Z"

@@ -1,4 +1,4 @@
-import ../samples { blowing, calm, harbor_with, kept_by_mud, ship }
+import ../testing/samples { blowing, calm, harbor_with, kept_by_mud, ship }
 import ../weather { Weather }
 
 // The chart's row for a ship that arrives in its eleventh hour.

@@ -1,7 +1,7 @@
 import ../calendar { Month }
 import ../ledger { Cause }
-import ../samples
 import ../ships { Ship }
+import ../testing/samples
 
 // Even 20 ships that wait for a whole month come to less than this.
 type Minutes = Int where 10 <= it <= 15_000 * hour

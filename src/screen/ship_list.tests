@@ -1,7 +1,7 @@
-import ../game
 import ../calendar { day, hour }
-import ../samples { gale_between, harbor_with, kept_by_mud, ship }
+import ../game
 import ../ships { Ship }
+import ../testing/samples { gale_between, harbor_with, kept_by_mud, ship }
 
 fn is_red(caller: Ship, now: Minute) -> Bool {
   var port = harbor_with([caller])

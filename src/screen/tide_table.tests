@@ -1,5 +1,5 @@
 import ../fairway
-import ../samples { harbor_with }
+import ../testing/samples { harbor_with }
 
 // The table's cells for each day, as it's drawn at `now`.
 fn cells_at(now: Minute, query: Query) -> List<List<Char>> {

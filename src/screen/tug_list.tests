@@ -1,5 +1,5 @@
 import ../game
-import ../samples { blowing, harbor_with, ship }
+import ../testing/samples { blowing, harbor_with, ship }
 
 test "each tug's and berth's row shows the ship that has booked it" {
   port = harbor_with([ship(:coaster, :town_quay), ship(:coaster, :box_quay, id: 1)])

@@ -1,10 +1,10 @@
 // Ships, weather and harbors for the other tests to use.
 import random
-import ./calendar { Minute, day, hour }
-import ./fairway { Berth, Depth }
-import ./harbor { Harbor }
-import ./ships { Kind, Ship, Traffic }
-import ./weather { Compass, Knots, Weather, Wind }
+import ../calendar { Minute, day, hour }
+import ../fairway { Berth, Depth }
+import ../harbor { Harbor }
+import ../ships { Kind, Ship, Traffic }
+import ../weather { Compass, Knots, Weather, Wind }
 
 pub fn ship(kind: Kind, berth: Berth, depth: Depth = 400, id: Size = 0) -> Ship {
   Ship { id, kind, depth, berth, arrives: 10 * hour, stay: 5 * hour, dues: 1000 }

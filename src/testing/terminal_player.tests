@@ -1,7 +1,7 @@
 // A player who runs the real main on a simulated machine, and reads its terminal.
 import extra/tui
 import server/scenarios { HostProcess, start_command }
-import ./pace
+import ../pace
 
 pub type Player { pub readonly program: HostProcess, pane: tui.Pane, bytes_read: Size = 0 }
 

@@ -1,17 +1,17 @@
 // A lookout watches a harbor minute by minute, and checks the rules against what he sees happen. He
 // doesn't use the pilot's tests of water, tugs or berths.
-import ./calendar { Minute, day, hour }
-import ./diary { Booking }
-import ./fairway { Berth, Point, Way, places }
-import ./harbor { Harbor }
-import ./ledger
-import ./passage { Passage }
-import ./pilot { Obstacle }
+import ../calendar { Minute, day, hour }
+import ../diary { Booking }
+import ../fairway { Berth, Point, Way, places }
+import ../harbor { Harbor }
+import ../ledger
+import ../passage { Passage }
+import ../pilot { Obstacle }
+import ../ships { Ship, slot }
+import ../tugs
 import ./purser { Purser }
 import ./samples { calm }
 import ./second_opinion { Plan }
-import ./ships { Ship, slot }
-import ./tugs
 
 pub type Lookout {
   ship_points: Map<Size, Point> = Map(),

@@ -1,11 +1,11 @@
 // The purser keeps his own books from what the lookout sees, and compares them with the harbor's.
 // His prices are written out here, so that he doesn't share a slip with the ledger.
-import ./calendar { month }
-import ./fairway { places }
-import ./harbor { Harbor }
-import ./ledger { Accounts }
-import ./seabed { Seabed }
-import ./ships { Ship }
+import ../calendar { month }
+import ../fairway { places }
+import ../harbor { Harbor }
+import ../ledger { Accounts }
+import ../seabed { Seabed }
+import ../ships { Ship }
 
 // The sums are for the whole game so far.
 pub type Purser {

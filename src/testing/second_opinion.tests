@@ -1,15 +1,15 @@
 // What stops a ship, worked out slowly from the rules in NOTES.md. The lookout compares the pilot's
 // word with this, so it mustn't use the pilot's tests of water, tugs or berths, or his jobs' times.
-import ./calendar { Minute, day }
-import ./call { Call }
-import ./diary { Booking, Diary, Visit }
-import ./fairway { Point, Way, places }
-import ./harbor { Harbor }
-import ./pilot { Obstacle }
-import ./priority
-import ./ships { Ship }
-import ./tugs { Crew, Job, TugId }
-import ./weather { Wind }
+import ../calendar { Minute, day }
+import ../call { Call }
+import ../diary { Booking, Diary, Visit }
+import ../fairway { Point, Way, places }
+import ../harbor { Harbor }
+import ../pilot { Obstacle }
+import ../priority
+import ../ships { Ship }
+import ../tugs { Crew, Job, TugId }
+import ../weather { Wind }
 
 pub fn tugs_wanted(ship: Ship, point: Point, wind: Wind) -> Int {
   crosswind = if ship.kind.is_tall { wind.across(places[point].channel) } else { 0 }
