@@ -1,7 +1,7 @@
 import ./calendar { day }
 import ./pilot { Obstacle }
 import ./testing/lookout { Lookout }
-import ./testing/samples { blowing, calm, harbor_with, ship }
+import ./testing/samples { blowing, calm, harbor_with, in_april, ship }
 import ./testing/second_opinion
 import ./weather { Wind }
 
@@ -77,7 +77,7 @@ test "her wait goes to the mud that would shut her in, unless her berth is taken
 test "mud that would shut a ship in is put down to the shallowest channel on her route" {
   var harbor = Harbor.new(7)
   dunlin = harbor.ship_named("Dunlin")
-  start = day + 3 * hour + 20
+  start = in_april(2, 3, 20)
   expect Passage { ship: dunlin, way: :inbound, start }.has_water(harbor.diary.seabed)
   depths = [Channel.bar, :narrows, :north_cut, :long_reach].map(channel => {
     harbor.diary.seabed.least_depth(channel, start)
@@ -103,9 +103,9 @@ test "once dredging has opened a way out, the next plan books her" {
   while harbor.diary.visit_of(dunlin) is none and harbor.now < 2 * day { harbor.advance(1) }
 
   visit = harbor.diary.visit_of(dunlin) else panic("she wasn't booked")
-  expect harbor.now == day + 3 * hour and visit.inbound.start == day + 3 * hour + 20
+  expect harbor.now == in_april(2, 3, 0) and visit.inbound.start == in_april(2, 3, 20)
   harbor.advance(13 * hour)
-  expect harbor.diary.visit_of(dunlin)?.outbound?.start == day + 15 * hour + 50
+  expect harbor.diary.visit_of(dunlin)?.outbound?.start == in_april(2, 15, 50)
 }
 
 test "the rules hold in a busy harbor, in a stiff crosswind" {
@@ -184,7 +184,7 @@ test "free tugs aren't blamed for not setting off while her berth was still take
   // Her berth is free from 16:00 on 3 April, but a tug would have had to set off before that. At
   // 17:20 the tugs are really busy, with Kittiwake and Nereid.
   var harbor = Harbor.new(1)
-  freed = 2 * day + 16 * hour
+  freed = in_april(3, 16, 0)
   harbor.advance(freed)
   lodestar = harbor.ship_named("Lodestar")
   charges = harbor.wait_at_anchor(lodestar).values()
@@ -250,7 +250,7 @@ test "a ship that's put off keeps her berth, and sails when there's water again"
   lookout.watch(edit harbor, samples.kept_by_mud().now)
   harbor.meddle(:station(0, :ore_jetty), edit lookout)
   harbor.meddle(:station(2, :bar), edit lookout)
-  lookout.watch(edit harbor, 11 * day - harbor.now)
+  lookout.watch(edit harbor, in_april(12, 0, 0) - harbor.now)
   expect harbor.stage(deep) is :ready and not harbor.diary.has_berth(:box_quay, 0, harbor.now)
   lookout.watch(edit harbor, hour)
   expect lookout.sailed.has(deep.id)
@@ -259,14 +259,14 @@ test "a ship that's put off keeps her berth, and sails when there's water again"
 test "the tugs that a ship needs for her last water can't be sent away" {
   deep = samples.last_before_neaps()
   var harbor = harbor_with([deep])
-  harbor.advance(5 * day + 18 * hour + 10)
+  harbor.advance(in_april(6, 18, 10))
   harbor.station_tug(0, :ore_jetty)
   expect harbor.shut_in_by(2, :bar) == deep
 }
 
 test "a gale that costs a ship her last high water isn't charged with the days of mud after it" {
   tall = samples.nearly_neaped()
-  last_chance = 8 * day + 9 * hour + 40
+  last_chance = in_april(9, 9, 40)
   var harbor = harbor_with([tall], samples.gale_between(last_chance - 6 * hour, last_chance + 1))
   harbor.advance(last_chance)
   expect harbor.stage(tall) is :ready and harbor.charged_in_next(slot, :wind) == slot
@@ -505,8 +505,8 @@ test "the rules hold through a month in which ships are turned away at any minut
 }
 
 // Ships this deep have water for only part of a tide, and at neaps many have none.
-data DeepCaller { kind: ships.Kind, berth: fairway.Berth, depth: Deep, arrival_slot: u8 }
-type Deep = Int where 850 <= it <= 1050
+data DeepCaller { kind: ships.Kind, berth: fairway.Berth, depth: Neapable, arrival_slot: u8 }
+type Neapable = Int where 850 <= it <= 1050
 type DeepCallers = List<DeepCaller> where it.size <= 5
 
 test "the rules hold for deep ships as the neaps come on" (wind: weather.Wind, deep: DeepCallers) {
@@ -528,14 +528,14 @@ test "the rules hold whatever is ordered as a ship's last water comes" (seed: In
   for berth in [fairway.Berth.ore_jetty, :car_pier, :town_quay] {
     rival = ship(ships.Kind.all[rng.below(ships.Kind.all.size)], berth, id: callers.size)
     stay = 8 * hour + slot * rng.below(12)
-    callers.push(Ship { ..rival, arrives: 5 * day + 8 * hour, stay })
+    callers.push(Ship { ..rival, arrives: in_april(6, 8, 0), stay })
   }
 
   var harbor = harbor_with(callers)
-  harbor.advance(5 * day - 3 * hour)
+  harbor.advance(in_april(5, 21, 0))
   var lookout = Lookout.new(harbor)
   lookout.watch(edit harbor, 19 * hour)
-  while harbor.now < 5 * day + 20 * hour {
+  while harbor.now < in_april(6, 20, 0) {
     order: Meddling = match rng.below(5) {
       0 => :policy(Policy.all[rng.below(4)])
       1 | 2 => :prioritize(u8(rng.below(256)), Priority.all[rng.below(3)])
@@ -551,7 +551,7 @@ test "the rules hold whatever is ordered as a ship's last water comes" (seed: In
 
 // A tall ship in a crosswind needs a tug at the Bar, which may have to set off long before she
 // does.
-data Crossing { berth: fairway.Berth, depth: Deep, stations: [Station; 3], rival_slot: u8 }
+data Crossing { berth: fairway.Berth, depth: Neapable, stations: [Station; 3], rival_slot: u8 }
 
 test "the rules hold for a tall ship whose berth is kept for another" (crossing: Crossing) {
   set_time_limit(120s)

@@ -1,5 +1,6 @@
 import ./calendar { day, hour, month, year }
 import ./game { Order, expect_same_play, meddle }
+import ./testing/samples { in_april }
 
 fn resumed(played: Game) -> Game { History.of(played).replay() else panic("it was refused") }
 
@@ -75,7 +76,7 @@ test "a history that turns a ship away twice, or too late, is refused" {
 
 test "a change of station that's now refused is left out, but only if a later one undid it" {
   var played = Game.new(3)
-  played.advance(19 * day + 16 * hour + 40)
+  played.advance(in_april(20, 16, 40))
   sent = Given { at: played.harbor.now, order: :station(0, :town_quay) }
   expect History { ..History.of(played), orders: [sent] }.replay() is none
 

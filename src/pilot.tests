@@ -1,24 +1,24 @@
 import ./calendar { hour }
 import ./fairway { Channel }
-import ./testing/samples { blowing, calm, gale_between, last_before_neaps, ship }
+import ./testing/samples { blowing, calm, gale_between, in_april, last_before_neaps, ship }
 import ./tugs { Fleet, Station, Tug }
 import ./weather { Weather }
 
 // The sample ships all arrive at this minute, near low water.
 const arrival = 600
 
-type Desk { book: Diary, now: Minute = 0, reasons: Reasons = Map() }
+type Desk { diary: Diary, now: Minute = 0, reasons: Reasons = Map() }
 
 fn desk(weather: Weather = calm(), fleet: Fleet = tugs.starting_fleet()) -> Desk {
-  Desk { book: Diary.new(weather, fleet) }
+  Desk { diary: Diary.new(weather, fleet) }
 }
 
 fn all_at(station: Station) -> Fleet { [Tug(station); tugs.count] }
 
 fn Desk.ask(edit self, caller: Ship) -> Visit? {
   @reasons = Map()
-  _ = book_visit(edit @book, caller, @now, edit @reasons)
-  @book.visit_of(caller)
+  _ = book_visit(edit @diary, caller, @now, edit @reasons)
+  @diary.visit_of(caller)
 }
 
 fn Desk.booked(edit self, caller: Ship) -> Visit { @ask(caller) else panic("she wasn't booked") }
@@ -38,9 +38,9 @@ test "a deep ship waits for the first slot that has water" {
   ore = ship(:ore, :ore_jetty, 1000)
   start = office.booked(ore).inbound.start
   expect start > arrival
-    and Passage { ship: ore, way: :inbound, start }.has_water(office.book.seabed)
+    and Passage { ship: ore, way: :inbound, start }.has_water(office.diary.seabed)
   for earlier in arrival..start by slot {
-    expect not Passage { ship: ore, way: :inbound, start: earlier }.has_water(office.book.seabed)
+    expect not Passage { ship: ore, way: :inbound, start: earlier }.has_water(office.diary.seabed)
   }
 
   expect office.reasons[arrival] == :tide and office.reasons[start - slot] == :mud
@@ -52,7 +52,7 @@ test "a ship that no tide can bring in isn't booked, until the channel is dredge
   expect office.ask(grain) is none and office.reasons.size == ships.patience / slot
 
   for point in Channel.south_cut.points() + Channel.town_reach.points() {
-    office.book.dredge(point, 700, 0)
+    office.diary.dredge(point, 700, 0)
   }
 
   expect office.ask(grain) is not none
@@ -118,9 +118,9 @@ test "a withdrawn passage out is booked again" {
   var office = desk()
   visit = office.booked(ship(:coaster, :town_quay))
   office.now = 800
-  office.book.withdraw_unbegun(800)
-  book_departure(edit office.book, visit.ship, office.now, edit office.reasons)
-  expect office.book.visits == [visit]
+  office.diary.withdraw_unbegun(800)
+  book_departure(edit office.diary, visit.ship, office.now, edit office.reasons)
+  expect office.diary.visits == [visit]
 }
 
 test "a ship waits at anchor until her cargo would be done within three days of a way out" {
@@ -158,8 +158,11 @@ test "the tide shuts a ship in only if no passage out would have water over bare
   // The tides are falling off. She has water to come in at 7530, with all the channels just dug.
   (depth, obstacle) = each((1091, Obstacle.mud), (1092, Obstacle.tide))
   var office = desk()
-  deep = Ship { ..ship(:grain, :town_quay, depth), arrives: 5 * day, stay: day }
-  for point, place in fairway.places { office.book.dredge(point, place.channel.rock, 5 * day) }
-  expect Passage { ship: deep, way: :inbound, start: 7530 }.has_water(office.book.seabed)
+  deep = Ship { ..ship(:grain, :town_quay, depth), arrives: in_april(6, 0, 0), stay: day }
+  for point, place in fairway.places {
+    office.diary.dredge(point, place.channel.rock, in_april(6, 0, 0))
+  }
+
+  expect Passage { ship: deep, way: :inbound, start: 7530 }.has_water(office.diary.seabed)
   expect office.ask(deep) is none and office.reasons[7530] == obstacle
 }

@@ -1,6 +1,6 @@
-import codec
 import ./calendar { day }
 import ./game { Game, Order }
+import ./testing/saved_games { from_hex }
 
 // A game on 3 April that has had one order of each kind that the first version knew.
 fn sample() -> Save {
@@ -65,7 +65,6 @@ const first_edition_sample = """
 
 // If this fails, players' games won't resume. Mend that, or raise `this_edition` to disown them.
 test "a game that this edition has saved still resumes" {
-  written = codec.from_hex(first_edition_sample.lines().join("")) else panic("it's hex")
-  saved = Save.from_bytes(written)
+  saved = Save.from_bytes(from_hex(first_edition_sample))
   expect saved == sample() and saved.history.replay() is not none
 }

@@ -1,43 +1,19 @@
 // Saving and resuming, from the player's side.
-import codec
 import unix { SignalKind }
 import server/scenarios { read_file_bytes, remove_file, run_command, write_file }
-import ./calendar
 import ./game { Game }
 import ./history { History }
 import ./main
 import ./save { Save }
-import ./testing/terminal_player { Player, figure, start, start_seed_7 }
-
-const down = "\x1b[B"
-const left = "\x1b[D"
-const right = "\x1b[C"
-
-fn on_a_machine(scene: fn()) {
-  scenarios.run(main.main, autostart: false, settings: ["HOME=/home/pat"], scene)
+import ./testing/keystrokes { down, left, right }
+import ./testing/reading { figure, figures }
+import ./testing/samples { in_april }
+import ./testing/saved_games {
+  dunlin_coming_in, from_hex, idle_day, resume_and_turn_dunlin_away, resume_idle_day,
+  save_with_an_order, save_with_dunlin_coming_in,
 }
-
-fn resume(expected: Str) -> Player { start("--game game", expected) }
-
-fn saved_game() -> List<u8> { read_file_bytes("game") else panic("nothing was saved") }
-
-fn from_hex(lines: Str) -> List<u8> {
-  codec.from_hex(lines.lines().join("")) else panic("it's hex")
-}
-
-// Orders Long Reach dredged in the first minute, and quits.
-fn save_with_an_order() {
-  var player = start_seed_7()
-  _ = player.press("\t" + down.repeat(3) + right, "7.0m #1")
-  player.quit()
-}
-
-// Plays on from there until Dunlin is coming in, and quits.
-fn save_with_dunlin_coming_in() {
-  save_with_an_order()
-  var player = resume("1 Apr 00:00")
-  _ = player.press(" ", "2 Apr 03:30 >>")
-  player.quit()
+import ./testing/terminal_player {
+  expect_refusal, on_a_machine, resume, saved_game, start, start_seed_7,
 }
 
 test "an order that's given in the minute of the save is kept" with scenarios {
@@ -62,22 +38,15 @@ test "a passage that's under way carries on, and the month ends as it would have
 
     april = player.finish_month("April")
     expect april.contains("92 ships sailed. 19 gave up")
-    expect ["Mud", "Berths", "Busy tugs", "Dredging", "Closing purse"].map(
-      title => figure(april, title)
-    ) == ["1,160", "852", "41", "-$7,777", "$144,599"]
+    expect figures(april, ["Mud", "Berths", "Busy tugs", "Dredging", "Closing purse"])
+      == ["1,160", "852", "41", "-$7,777", "$144,599"]
   })
 }
-
-// What `save_with_dunlin_coming_in` wrote, in the last version that couldn't turn a ship away.
-const earlier_save = """
-  5468726565205475677320616e64206120546964650ae643bb5a83190500bcaecb01c0d85c85fb9bb2
-  a446b2e9ecf7fe00a102ad42bb6300c1bf45c0f327197206071bbcfdba19
-  """
 
 test "a game that was saved before ships could be turned away still resumes" with scenarios {
   set_time_limit(120s)
   on_a_machine(() => {
-    write_file("game", from_hex(earlier_save))
+    write_file("game", from_hex(dunlin_coming_in))
     var player = resume("2 Apr 03:30 paused")
     expect player.screen().contains("$145,802")
     expect figure(player.finish_month("April"), "Closing purse") == "$144,599"
@@ -104,15 +73,6 @@ test "the game is kept in the home folder unless a file is named" with scenarios
     var player = start("", "1 Apr 00:00 paused")
     _ = player.press("?", "seed 7")
   })
-}
-
-fn expect_refusal(reason: Str) {
-  before = saved_game()
-  for arguments in ["--game game", "--game game --new"] {
-    ended = run_command(arguments, has_terminal: true)
-    expect ended.exit_code == 1 and ended.stderr == "tugs: game: {reason}\n"
-    expect saved_game() == before
-  }
 }
 
 test "a file that isn't a good save is refused, and left as it was" with scenarios {
@@ -226,21 +186,11 @@ test "a game that's killed resumes at the month's start, and one that's stopped 
   })
 }
 
-// Plays from the harbor to the end of the last of these months.
-fn finish_months(edit player: Player, titles: [Str]) -> Text {
-  for title in titles[..titles.size - 1] {
-    _ = player.finish_month(title)
-    player.program.type_text("\r")
-  }
-
-  player.finish_month(titles[titles.size - 1])
-}
-
 test "a dismissal is lifted by playing May again, twice" with scenarios {
   set_time_limit(240s)
   on_a_machine(() => {
     var player = start_seed_7()
-    expect figure(finish_months(edit player, ["April", "May", "June", "July"]), "Closing purse")
+    expect figure(player.finish_months(["April", "May", "June", "July"]), "Closing purse")
       == "-$240,426"
     player.program.type_text("q")
     expect player.exit_code() == 0
@@ -260,7 +210,7 @@ test "a dismissal is lifted by playing May again, twice" with scenarios {
     player.quit()
 
     player = resume("2 Jun 00:00 paused")
-    july = finish_months(edit player, ["June", "July"])
+    july = player.finish_months(["June", "July"])
     expect july.contains("dismissed you.  Months played again: 2")
     expect figure(july, "Closing purse") == "-$240,426"
   })
@@ -319,13 +269,7 @@ test "a full disk costs only what came after the last good save" with scenarios 
   })
 }
 
-// These were written by the last version that could shut a ship in.
-// Seed 7 with no orders, at 00:00 on 2 April.
-const idle_day = """
-  5468726565205475677320616e64206120546964650a6959ba0683190500bcaecb01c0d85c85fb9bb2
-  a446b2e9ecf7fe006019a005071ba69610f8
-  """
-
+// These four were saved by a version that could shut a ship in.
 // Seed 85 with "shortest stay first", at 12:00 on 1 April, and then at 00:00 on the 3rd.
 const before_bonny_kate_was_shut_in = """
   5468726565205475677320616e64206120546964650abb245ee283190500bcaecb01c0d85c85fb9bb2
@@ -379,7 +323,7 @@ test "a change of station that's refused isn't saved" with scenarios {
   set_time_limit(120s)
   on_a_machine(() => {
     var played = Game.new(3)
-    played.advance(19 * calendar.day + 16 * calendar.hour + 40)
+    played.advance(in_april(20, 16, 40))
     before = Save.new(History.of(played), :steady).to_bytes()
     write_file("game", before)
     var player = resume("20 Apr 16:40 paused")
@@ -392,17 +336,12 @@ test "a change of station that's refused isn't saved" with scenarios {
   })
 }
 
-fn resume_idle_day() -> Player {
-  write_file("game", from_hex(idle_day))
-  resume("2 Apr 00:00 paused")
-}
-
 const file_changed = "Can't save: something else has changed the file."
 
 test "a save leaves alone what I've put in the game's file, until I move it away" with scenarios {
   on_a_machine(() => {
     var player = resume_idle_day()
-    mine = each(copy "my notes".bytes, from_hex(earlier_save))
+    mine = each(copy "my notes".bytes, from_hex(dunlin_coming_in))
     write_file("game", mine)
     _ = player.press("s", file_changed)
     _ = player.press("qy", "Quit anyway")
@@ -431,13 +370,6 @@ test "if the lock is deleted, the last copy to quit doesn't wipe out the other's
     expect second.exit_code() == 0
     _ = resume("5 Apr 00:00 paused")
   })
-}
-
-fn resume_and_turn_dunlin_away() -> Player {
-  var player = resume_idle_day()
-  _ = player.press("x", "Turn Dunlin away, for a fee of $1,130?")
-  _ = player.press("y", "$152,114")
-  player
 }
 
 test "SIGTERM waits for a slow disk, and no longer" with scenarios {

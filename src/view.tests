@@ -1,44 +1,17 @@
 // A Session runs the view with no terminal.
 import ./fairway
 import ./game
-import ./ledger
 import ./pilot { Obstacle }
-import ./saver { Progress, Saver }
 import ./ships { Ship }
-import ./testing/samples
-import ./testing/terminal_player { figure }
+import ./testing/keystrokes { down, escape, left, right, shift_tab, up }
+import ./testing/reading { causes, figure, figures, line_with }
+import ./testing/samples { in_april }
+import ./testing/view_player { ViewPlayer, at_ship }
 import ./tugs
 import ./weather
 
-const escape = "\x1b"
-const shift_tab = "\x1b[Z"
-const up = "\x1b[A"
-const down = "\x1b[B"
-const right = "\x1b[C"
-const left = "\x1b[D"
-
-type Player {
-  state: App = App { ..App.new(1), page: :harbor },
-  session: ui.Session = ui.Session.new((80, 24)),
-}
-
-// Types the keys, and returns the text on the screen.
-fn Player.press(edit self, keys: Str) -> Text {
-  @session.send_keys(keys)
-  @session.render((edit provider) => with ui.View = edit provider { show(edit @state) }).text()
-}
-
-fn Player.wait(edit self, beats: Int) -> Text {
-  for _ in 0..beats {
-    @session.advance(pace.beat)
-    _ = @press("")
-  }
-
-  @press("")
-}
-
 test "the clock runs at the chosen speed, and Space stops it" {
-  var player = Player {}
+  var player = ViewPlayer {}
   expect player.press("").contains("1 Apr 00:00")
   expect player.wait(10).contains("1 Apr 01:00")
   expect player.press(" ").contains("paused")
@@ -48,14 +21,14 @@ test "the clock runs at the chosen speed, and Space stops it" {
 }
 
 test "the map names each channel with its depth, and each berth" {
-  var player = Player {}
+  var player = ViewPlayer {}
   screen = player.press("")
   expect screen.contains("The Bar 7.0") and screen.contains("Town Reach 5.0")
   expect screen.contains("Ore Jetty [ ]")
 }
 
 test "the map follows a ship in, to her berth and out again" {
-  var player = Player {}, seen = List<Text>()
+  var player = ViewPlayer {}, seen = List<Text>()
   for _ in 0..300 {
     player.state.game.advance(10)
     screen = player.press("")
@@ -67,12 +40,8 @@ test "the map follows a ship in, to her berth and out again" {
   expect seen == [" A>", "[A]", "<A "]
 }
 
-fn line_with(screen: Str, words: Str) -> Text {
-  screen.lines().first_where(line => line.contains(words)) else panic("no {words} in\n{screen}")
-}
-
 test "the arrows move round the list of ships" {
-  var player = Player {}
+  var player = ViewPlayer {}
   expect line_with(player.press(""), "▸").contains("Albatross")
   expect line_with(player.press(down), "▸").contains("Bonny Kate")
   _ = player.press(up + up)
@@ -80,7 +49,7 @@ test "the arrows move round the list of ships" {
 }
 
 test "the selection stays on a ship when one above her leaves" {
-  var player = Player {}
+  var player = ViewPlayer {}
   _ = player.press(up)
   name = player.state.game.harbor.calls[player.state.game.harbor.calls.size - 1].ship.name()
   known = player.state.game.harbor.calls[0].ship
@@ -89,14 +58,14 @@ test "the selection stays on a ship when one above her leaves" {
 }
 
 test "a window that's too small says so, and stops the clock" {
-  var player = Player { session: ui.Session.new(each((79, 24), (80, 23), (12, 1))) }
+  var player = ViewPlayer { session: ui.Session.new(each((79, 24), (80, 23), (12, 1))) }
   expect player.press("").contains("Needs 80x24")
   _ = player.wait(5)
   expect player.state.game.harbor.now == 0
 }
 
 test "Right and Left set a ship's priority, and p changes the policy" {
-  var player = Player {}
+  var player = ViewPlayer {}
   expect player.press(down + right).contains("▸+ Bonny Kate")
   expect player.press(left + left).contains("▸- Bonny Kate")
   expect player.press("p").contains("deepest first")
@@ -104,7 +73,7 @@ test "Right and Left set a ship's priority, and p changes the policy" {
 }
 
 test "Right orders a channel dredged, Enter hurries it, and Left cancels it" {
-  var player = Player {}
+  var player = ViewPlayer {}
   expect player.press("\t").contains("Dredging to 7.5m takes 24 h")
   expect line_with(player.press(right + right), "▸").contains("8.0m #1")
   expect line_with(player.press(down + right), "▸").contains("7.5m #2")
@@ -117,14 +86,14 @@ test "Right orders a channel dredged, Enter hurries it, and Left cancels it" {
 }
 
 test "Right and Left change a tug's station" {
-  var player = Player {}
+  var player = ViewPlayer {}
   expect line_with(player.press("\t\t" + down), "▸").contains("Mabel   Box Quay   idle")
   expect line_with(player.press(right), "▸").contains("Mabel   Ore Jetty  moving")
   expect player.press(left + left).contains("Bar 0, Box 60, Ore 95, Car 60, Town 95")
 }
 
 test "q asks before it quits" {
-  var player = Player {}
+  var player = ViewPlayer {}
   expect player.press("q").contains("Quit?") and not player.session.has_quit()
   expect not player.press(each("n", escape)).contains("Quit?")
   _ = player.press("y")
@@ -134,26 +103,20 @@ test "q asks before it quits" {
   expect player.session.has_quit()
 }
 
-// Lets the clock run until it stops by itself.
-fn Player.finish_month(edit self) -> Text {
-  while @state.is_running() { @state.run_one_beat() }
-  @press("")
-}
-
 test "the clock stops at the month's end for a report, which has each kind of delay" {
-  var player = Player {}
+  var player = ViewPlayer {}
   _ = player.press("4")
   screen = player.finish_month()
   expect screen.contains("1 May 00:00") and screen.contains("Report for April\n")
 
   april = player.state.game.harbor.ledger.closed[0]
-  for (title, obstacle) in [("Mud  ", Obstacle.mud), ("Berths", :berth), ("Busy tugs", :tugs)] {
+  for (title, obstacle) in [("Mud", Obstacle.mud), ("Berths", :berth), ("Busy tugs", :tugs)] {
     hours = (april.delay_from(obstacle) + 30) / 60
-    expect hours > 0 and line_with(screen, title).contains(" {hours.with_commas()} h ")
+    expect hours > 0 and figure(screen, title) == hours.with_commas()
+    expect screen.contains(" {hours.with_commas()} h ")
   }
 
-  expect line_with(screen, "Closing purse")
-    .contains(paint.money(player.state.game.harbor.ledger.purse()))
+  expect figure(screen, "Closing purse") == paint.money(player.state.game.harbor.ledger.purse())
   expect player.wait(5).contains("1 May 00:00")
   expect player.press(right + right).contains("Report for May, so far")
   expect player.press(left + left).contains("Report for April")
@@ -162,7 +125,7 @@ test "the clock stops at the month's end for a report, which has each kind of de
 }
 
 test "the report shows each sum of money beside its own title" {
-  var player = Player {}
+  var player = ViewPlayer {}
   player.state.game.give(:deeper(:bar))
   _ = player.press("4")
   screen = player.finish_month()
@@ -178,56 +141,48 @@ test "the report shows each sum of money beside its own title" {
     ("Upkeep", -80_000),
   )
 
-  shown = line_with(screen, title).cut_text(title).1?.words().first()
-  expect amount != 0 and shown == paint.money(amount)
+  expect amount != 0 and figure(screen, title) == paint.money(amount)
 }
 
 // April's report, for a player who gives no orders.
 fn report_when_idle(seed: Int) -> Text {
-  var player = Player { state: App.new(seed) }
+  var player = ViewPlayer { state: App.new(seed) }
   _ = player.press("\r4")
   player.finish_month()
 }
 
-// The hours that a report gives to mud, berths, busy tugs, low tide and wind.
-fn hours_in(screen: Str) -> List<Text> {
-  ["Mud  ", "Berths  ", "Busy tugs  ", "Low tide  ", "Wind  "].map(title => {
-    "{line_with(screen, title).trim().trim_prefix(title).trim().cut(' ').0}"
-  })
-}
-
 test "April's report has no weeks of waiting behind a ship that was brought in with no way out" {
   (seed, ships, hours, purse) = each(
-    (7, "90 ships sailed. 21 gave up", "1,204 849 39 18 15", " $140,866"),
-    (6, "79 ships sailed. 18 gave up", "785 607 45 29 25", " $143,530"),
+    (7, "90 ships sailed. 21 gave up", "1,204 849 39 18 15", "$140,866"),
+    (6, "79 ships sailed. 18 gave up", "785 607 45 29 25", "$143,530"),
   )
 
   april = report_when_idle(seed)
-  expect april.contains(ships) and hours_in(april).join(" ") == hours
-  expect line_with(april, "Closing purse").contains(purse)
+  expect april.contains(ships) and figures(april, causes).join(" ") == hours
+  expect figure(april, "Closing purse") == purse
 }
 
 test "the report doesn't blame busy tugs for a ship that mud would have shut in" {
   april = report_when_idle(2)
-  expect hours_in(april) == ["1,269", "639", "94", "11", "0"]
-  expect line_with(april, "Closing purse").contains(" $151,595")
+  expect figures(april, causes) == ["1,269", "639", "94", "11", "0"]
+  expect figure(april, "Closing purse") == "$151,595"
 }
 
 test "the report leaves the blame with a cause for the one tide that follows" {
   april = report_when_idle(1)
-  expect hours_in(april) == ["899", "677", "135", "5", "1"]
-  expect line_with(april, "Closing purse").contains(" $172,212")
+  expect figures(april, causes) == ["899", "677", "135", "5", "1"]
+  expect figure(april, "Closing purse") == "$172,212"
 }
 
 test "a ship's row names the cause that's being charged, with all the hours that she has waited" {
-  var player = Player { state: App { game: game.around(samples.kept_by_mud()), page: :harbor } }
+  var player = ViewPlayer { state: App { game: game.around(samples.kept_by_mud()), page: :harbor } }
   player.state.game.advance(14 * calendar.hour + 9)
   expect line_with(player.press(""), "Albatross ").contains(" tugs ")
   player.state.game.advance(2)
   expect line_with(player.press(""), "Albatross ").contains(" mud ")
 
   // She waited 5 h 30 min at anchor, and has been ready to sail since 02:10 on 9 April.
-  player.state.game.advance(11 * calendar.day - player.state.game.harbor.now)
+  player.state.game.advance(in_april(12, 0, 0) - player.state.game.harbor.now)
   screen = player.press("")
   expect screen.contains("12 Apr 00:00") and line_with(screen, "Albatross ").contains(" mud 75h")
   expect screen.contains("In 8 Apr 19:40, out 12 Apr 00:30.")
@@ -242,13 +197,13 @@ test "a cause that shows no hours has nothing after it or below it" {
 }
 
 test "a report with no delays yet can be read" {
-  var player = Player {}
+  var player = ViewPlayer {}
   expect player.press("r").contains("Ships waited 0 h in all")
 }
 
 test "a harbor that's left to silt up ends in dismissal, and then only the reports can be read" {
   set_time_limit(120s)
-  var player = Player {}, was_warned = false
+  var player = ViewPlayer {}, was_warned = false
   while not player.state.game.is_over() {
     was_warned = player.press("").contains("You're in debt")
     _ = player.press("\r4")
@@ -262,14 +217,14 @@ test "a harbor that's left to silt up ends in dismissal, and then only the repor
 }
 
 test "the game opens on its help, with the clock stopped" {
-  var player = Player { state: App.new(42) }
+  var player = ViewPlayer { state: App.new(42) }
   expect player.wait(5).contains("seed 42") and player.state.game.harbor.now == 0
   expect player.press("\r").contains("The Bar")
   expect player.press("?").contains("THREE TUGS AND A TIDE")
 }
 
 test "the tide table opens on the selected ship, and can be asked about others" {
-  var player = Player {}
+  var player = ViewPlayer {}
   ship = player.state.game.harbor.calls[1].ship
   asked = "needs {tide.meters(ship.depth)}m can start in for the {ship.berth.title}"
   expect player.press(down + "t").contains(asked)
@@ -278,7 +233,7 @@ test "the tide table opens on the selected ship, and can be asked about others" 
 }
 
 test "the tide table shows a deep ship's chances at springs, and none at neaps" {
-  var player = Player {}
+  var player = ViewPlayer {}
   player.state.page = :tides(app.Query { depth: 1000, berth: :ore_jetty })
   screen = player.press("")
   expect line_with(screen, "springs").contains("·░") and line_with(screen, "springs").contains("░·")
@@ -289,7 +244,7 @@ type Choices = List<u8> where it.size <= 30
 
 test "no run of keys makes the screen fail, at any size" (choices: Choices, columns: u8, rows: u8) {
   set_time_limit(120s)
-  var player = Player {}
+  var player = ViewPlayer {}
   for choice in choices {
     _ = player.wait(1)
     events = player.session.active_events()
@@ -316,7 +271,7 @@ test "the twelfth report gives the board's verdict" {
 }
 
 test "b asks before it goes back, and n changes nothing" {
-  var player = Player {}
+  var player = ViewPlayer {}
   _ = player.press("\t" + right)
   _ = player.wait(10)
   report = player.press("r")
@@ -328,19 +283,9 @@ test "b asks before it goes back, and n changes nothing" {
   expect screen.contains("1 Apr 00:00 paused") and screen.contains("Dredger: idle")
 }
 
-// Plays with no orders until the game ends, and returns the last report.
-fn Player.finish_game(edit self) -> Text {
-  while not @state.game.is_over() {
-    _ = @press("\r4")
-    _ = @finish_month()
-  }
-
-  @press("")
-}
-
 test "going back lifts a dismissal, and the last report counts how often" {
   set_time_limit(120s)
-  var player = Player { state: App.new(7) }
+  var player = ViewPlayer { state: App.new(7) }
   dismissal = player.finish_game()
   expect dismissal.contains("Report for July") and not dismissal.contains("Months played again")
 
@@ -355,7 +300,7 @@ test "going back lifts a dismissal, and the last report counts how often" {
 
 test "a finished game resumes on its last report, which says how to start another" {
   set_time_limit(120s)
-  var player = Player { state: App.new(7) }
+  var player = ViewPlayer { state: App.new(7) }
   last_report = player.finish_game()
   expect last_report.contains("Start again with --new.")
   player.state = App.resuming(player.state.game, :slow, new_seed: none)
@@ -366,15 +311,8 @@ test "a finished game resumes on its last report, which says how to start anothe
   expect player.press("n") == last_report
 }
 
-// Stands in for the disk, and returns the screen once the outcome has been noticed.
-fn Player.finish_save(edit self, take outcome: Progress) -> Text {
-  expect Saver.take_next() is not none
-  Saver.finish(outcome)
-  @wait(1)
-}
-
 test "s says that the game is saved once it is, on any page, and then stops saying so" {
-  var player = Player {}
+  var player = ViewPlayer {}
   _ = player.press(each("", "?", "t", "r") + "s")
   expect not player.wait(5).contains("Saved")
   expect player.finish_save(:done).contains("Saved")
@@ -382,13 +320,13 @@ test "s says that the game is saved once it is, on any page, and then stops sayi
 }
 
 test "play goes on while a save is being written" {
-  var player = Player {}
+  var player = ViewPlayer {}
   _ = player.press("s")
   expect player.wait(10).contains("1 Apr 01:00 >>") and player.press("p").contains("deepest first")
 }
 
 test "a save that fails says why, until one works" {
-  var player = Player {}
+  var player = ViewPlayer {}
   _ = player.press("s")
   _ = player.finish_save(:done)
   expect not player.press("s").contains("Saved")
@@ -401,7 +339,7 @@ test "a save that fails says why, until one works" {
 }
 
 test "a month's end saves the game, and its report says so only if that fails" {
-  var player = Player {}
+  var player = ViewPlayer {}
   _ = player.press("4")
   report = player.finish_month()
   if each(true, false) {
@@ -413,7 +351,7 @@ test "a month's end saves the game, and its report says so only if that fails" {
 }
 
 test "the help and each line of keys tell of the new keys, and fit" {
-  var player = Player {}
+  var player = ViewPlayer {}
   for _ in app.Tab.all {
     expect player.press("\t").contains("t tides  r report  s save  ? help")
   }
@@ -425,7 +363,7 @@ test "the help and each line of keys tell of the new keys, and fit" {
 }
 
 test "q waits for its save, and asks whether to quit anyway if that fails" {
-  var player = Player {}
+  var player = ViewPlayer {}
   _ = player.press("qyy")
   expect player.wait(5).contains("1 Apr 00:00 paused") and not player.session.has_quit()
   screen = player.finish_save(:failed("the disk is full"))
@@ -449,26 +387,6 @@ test "the screen says that it's working while a game is resumed, and q stops tha
   expect session.has_quit()
 }
 
-// Moves down the open list to the row that has this name, and returns the screen.
-fn Player.select(edit self, name: Str) -> Text {
-  while not line_with(@press(""), "▸").contains(name) { _ = @press(down) }
-  @press("")
-}
-
-// A game with no orders, at this minute and with this ship selected.
-fn at_ship(name: Str, minute: calendar.Minute, seed: Int = 7) -> Player {
-  var player = Player { state: App { ..App.new(seed), page: :harbor } }
-  player.state.game.advance(minute)
-  _ = player.select(name)
-  player
-}
-
-// Plays to the end of April at the top speed, and returns its report.
-fn Player.finish_april(edit self) -> Text {
-  _ = @press("4")
-  @finish_month()
-}
-
 test "x asks with her name and the fee, stops the clock, and changes nothing at n or Esc" {
   var player = at_ship("Dunlin", 0)
   before = player.press("")
@@ -489,9 +407,8 @@ test "y turns her away at once, and the report counts her apart" {
 
   april = player.finish_april()
   expect april.contains("90 ships sailed. 20 gave up, 1 turned away, taking $91,350 elsewhere.")
-  expect ["Mud", "Berths", "Paid for delays", "Turning away", "Closing purse"].map(
-    title => figure(april, title)
-  ) == ["1,161", "845", "-$76,534", "-$1,130", "$142,616"]
+  expect figures(april, ["Mud", "Berths", "Paid for delays", "Turning away", "Closing purse"])
+    == ["1,161", "845", "-$76,534", "-$1,130", "$142,616"]
 }
 
 // Whether the map shows a ship at anchor that has this letter.
@@ -500,19 +417,19 @@ fn is_at_anchor(screen: Str, letter: Char) -> Bool {
 }
 
 test "a ship at anchor leaves the map, and her wait so far stays on the books" {
-  var player = at_ship("Dunlin", calendar.day)
+  var player = at_ship("Dunlin", in_april(2, 0, 0))
   before = player.press("")
   expect line_with(before, "▸").contains(" 19h") and before.contains("$153,244")
   after = player.press("xy")
   expect after.contains("$152,114") and is_at_anchor(before, 'D') and not is_at_anchor(after, 'D')
 
   april = player.finish_april()
-  expect ["Mud", "Paid for delays", "Closing purse"].map(title => figure(april, title))
+  expect figures(april, ["Mud", "Paid for delays", "Closing purse"])
     == ["1,180", "-$77,684", "$141,466"]
 }
 
 test "another ship gets her berth before the clock moves" {
-  var player = at_ship("Eider", calendar.day)
+  var player = at_ship("Eider", in_april(2, 0, 0))
   expect player.press("").contains("In 2 Apr 01:30")
   expect player.press(down + down).contains("In 2 Apr 15:00")
   expect player.press(up + up + "x").contains("Turn Eider away, for a fee of $710?")
@@ -530,7 +447,7 @@ const tug_has_set_off = "Too late to turn her away: a tug has set off for her."
 
 test "it's too late for a ship that's sailing or at her berth" {
   (name, minute, status) =
-    each(("Fulmar", calendar.day, "sailing"), ("Albatross", 6 * calendar.hour, "at berth"))
+    each(("Fulmar", in_april(2, 0, 0), "sailing"), ("Albatross", in_april(1, 6, 0), "at berth"))
   var player = at_ship(name, minute)
   screen = player.press("x")
   expect line_with(screen, "▸").contains(status) and screen.contains(too_late)
@@ -544,7 +461,7 @@ test "it's too late for a ship that's still due, once a tug has set off for her"
   tall = samples.ship(:cars, :car_pier)
   var port = samples.harbor_with([tall], samples.blowing(:north, 16))
   port.advance(tall.arrives - 1)
-  var player = Player { state: App { game: game.around(port), page: :harbor } }
+  var player = ViewPlayer { state: App { game: game.around(port), page: :harbor } }
   screen = player.press("x")
   expect line_with(screen, "▸").contains("due 10:00") and screen.contains(tug_has_set_off)
 }
@@ -580,7 +497,7 @@ test "x speaks of a tug just when one is out for a ship that hasn't moved" (
 }
 
 test "it says that it's too late for two seconds after the last x, or until another key" {
-  var player = at_ship("Fulmar", calendar.day)
+  var player = at_ship("Fulmar", in_april(2, 0, 0))
   _ = player.press(" x")
   expect player.wait(15).contains(too_late) and player.press("x").contains(too_late)
   expect player.wait(19).contains(too_late) and player.wait(1).contains("Tab list")
@@ -589,7 +506,7 @@ test "it says that it's too late for two seconds after the last x, or until anot
 }
 
 test "saying that it's too late doesn't hide why a save failed" {
-  var player = at_ship("Fulmar", calendar.day)
+  var player = at_ship("Fulmar", in_april(2, 0, 0))
   _ = player.press("sx")
   screen = player.finish_save(:failed("the disk is full"))
   expect screen.contains(too_late) and screen.contains("Can't save")
@@ -608,19 +525,15 @@ test "all seven ships can be turned away, and then x does nothing" {
 }
 
 test "x does nothing in the other lists, or on the other pages" {
-  var player = at_ship(each("Eider", "Fulmar"), calendar.day)
+  var player = at_ship(each("Eider", "Fulmar"), in_april(2, 0, 0))
   screen = player.press(each("\t", "\t\t", "?", "t", "r"))
   expect player.press("x") == screen
 }
 
 test "the help tells of x" {
-  var player = Player {}
+  var player = ViewPlayer {}
   expect player.press("?")
     .contains("x     turn the selected ship away, for a fee of a fifth of her dues")
-}
-
-fn in_april(date: Size, hours: Size, minutes: Size) -> calendar.Minute {
-  (date - 1) * calendar.day + hours * calendar.hour + minutes
 }
 
 test "a routine plan doesn't take a ship's way out, under a standing policy" {
@@ -634,7 +547,7 @@ test "a routine plan doesn't take a ship's way out, under a standing policy" {
   expect player.press("").contains("2 Apr 16:20 paused")
   april = player.finish_april()
   expect april.contains("89 ships sailed. 19 gave up")
-  expect hours_in(april) == ["952", "649", "81", "15", "0"]
+  expect figures(april, causes) == ["952", "649", "81", "15", "0"]
   expect figure(april, "Closing purse") == "$149,998"
 }
 

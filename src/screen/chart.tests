@@ -1,4 +1,4 @@
-import ../testing/samples { blowing, calm, harbor_with, kept_by_mud, ship }
+import ../testing/samples { Deep, Early, blowing, calm, harbor_with, kept_by_mud, ship }
 import ../weather { Weather }
 
 // The chart's row for a ship that arrives in its eleventh hour.
@@ -53,11 +53,8 @@ test "a ship that's kept at her berth doesn't give up, and her chances out go on
   expect frame.text().count("·") > 12
 }
 
-// A ship that isn't booked, and how long the game has run. Ships this deep are short of water for
-// part of a tide.
+// A ship that isn't booked, and how long the game has run.
 data Unbooked { kind: ships.Kind, berth: fairway.Berth, depth: Deep, arrival_slot: u8, now: Early }
-type Deep = Int where 700 <= it <= 1250
-type Early = Int where 0 <= it < 2 * day
 type Winds = List<weather.Wind> where 1 <= it.size <= 6
 
 // What an hour's cell has to show, going by the passages that she could still start in it.

@@ -1,5 +1,5 @@
 import ../fairway
-import ../testing/samples { harbor_with }
+import ../testing/samples { Deep, Early, harbor_with }
 
 // The table's cells for each day, as it's drawn at `now`.
 fn cells_at(now: Minute, query: Query) -> List<List<Char>> {
@@ -16,10 +16,7 @@ test "water that has gone isn't shown as a chance" {
   expect cells_at(16 * hour + 20, query)[0][32] == '·'
 }
 
-// Ships this deep are short of water for part of a tide.
 data Reading { depth: Deep, berth: fairway.Berth, now: Early }
-type Deep = Int where 700 <= it <= 1250
-type Early = Int where 0 <= it < 2 * day
 
 test "each half hour shows the best of the passages that could still start in it" (drawn: Reading) {
   caller = samples.ship(:coaster, drawn.berth, drawn.depth)
