@@ -211,7 +211,7 @@ fn words_for_refusal(refusal: Refusal) -> Text {
   }
 }
 
-fn keys_for(state: App) -> Text {
+pub fn keys_for(state: App) -> Text {
   if state.question is some(question) { return keys_for_question(question) }
   match state.page {
     :replacing(_) => "y replace it|n resume it|q quit"

@@ -1,5 +1,4 @@
 import ../calendar { Month }
-import ../ledger { Cause }
 import ../ships { Ship }
 import ../testing/samples
 
@@ -94,4 +93,19 @@ test "the fees have a line among the costs, which add up" {
     "Turning away -$2,400",
     "May: A box line tries out the Box Quay.",
   ]
+}
+
+test "the twelfth report gives the board's verdict" {
+  var books = ledger.Ledger.new()
+  for month in calendar.Month.all[1..] + [calendar.Month.april] {
+    books.record_sailing(Ship { ..samples.ship(:ore, :ore_jetty), dues: 130_000 })
+    books.close_month(month)
+  }
+
+  var frame = Frame.new((80, 22))
+  draw(edit frame, books, 11, months_played_again: 12)
+  expect frame.text().contains("Report for March")
+    and frame.text().contains("with $750,000 in the purse")
+  expect frame.text().contains("Admiral of the Tides")
+  expect frame.text().contains("Months played again: 12")
 }

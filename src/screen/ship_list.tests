@@ -1,7 +1,10 @@
 import ../calendar { day, hour }
 import ../game
 import ../ships { Ship }
-import ../testing/samples { gale_between, harbor_with, kept_by_mud, ship }
+import ../testing/keystrokes { up }
+import ../testing/reading { line_with }
+import ../testing/samples { gale_between, harbor_with, in_april, kept_by_mud, ship }
+import ../testing/view_player { ViewPlayer, at_ship }
 
 fn is_red(caller: Ship, now: Minute) -> Bool {
   var port = harbor_with([caller])
@@ -54,4 +57,33 @@ test "her line goes by the pilot's latest plan" {
   expect line_for(port, 0).contains("No way out!")
   port.set_priority(1, :first)
   expect line_for(port, 0).contains("No way in!")
+}
+
+test "a ship's row names the cause that's being charged, with all the hours that she has waited" {
+  var player = ViewPlayer { state: App { game: game.around(samples.kept_by_mud()), page: :harbor } }
+  player.state.game.advance(14 * calendar.hour + 9)
+  expect line_with(player.press(""), "Albatross ").contains(" tugs ")
+  player.state.game.advance(2)
+  expect line_with(player.press(""), "Albatross ").contains(" mud ")
+
+  // She waited 5 h 30 min at anchor, and has been ready to sail since 02:10 on 9 April.
+  player.state.game.advance(in_april(12, 0, 0) - player.state.game.harbor.now)
+  screen = player.press("")
+  expect screen.contains("12 Apr 00:00") and line_with(screen, "Albatross ").contains(" mud 75h")
+  expect screen.contains("In 8 Apr 19:40, out 12 Apr 00:30.")
+}
+
+// The rows of the list of ships, in the smallest window.
+fn ship_rows(screen: Str) -> List<Text> { screen.lines()[14..22].map(line => "{line}") }
+
+test "a long list scrolls with the selection, and an arrow shows where there's more" {
+  var player = at_ship("Nereid", in_april(20, 13, 10), seed: 3)
+  expect player.state.game.harbor.calls.size == 9
+  top = ship_rows(player.press(""))
+  expect top[0].contains("▸  Nereid") and top[7].contains("Vega") and top[7].contains("↓")
+  expect not top.any(row => row.contains("↑"))
+
+  bottom = ship_rows(player.press(up))
+  expect bottom[0].contains("Petrel") and bottom[0].contains("↑")
+  expect bottom[7].contains("▸  Whimbrel") and not bottom.any(row => row.contains("↓"))
 }

@@ -1,5 +1,7 @@
 import ../fairway
+import ../testing/reading { line_with }
 import ../testing/samples { Deep, Early, harbor_with }
+import ../testing/view_player { ViewPlayer }
 
 // The table's cells for each day, as it's drawn at `now`.
 fn cells_at(now: Minute, query: Query) -> List<List<Char>> {
@@ -33,4 +35,12 @@ test "each half hour shows the best of the passages that could still start in it
       if passages.any(wanted => wanted.has_tide()) { '·' } else { ' ' }
     })
   }
+}
+
+test "the tide table shows a deep ship's chances at springs, and none at neaps" {
+  var player = ViewPlayer {}
+  player.state.page = :tides(app.Query { depth: 1000, berth: :ore_jetty })
+  screen = player.press("")
+  expect line_with(screen, "springs").contains("·░") and line_with(screen, "springs").contains("░·")
+  expect line_with(screen, "neaps").contains("·") and not line_with(screen, "neaps").contains("░")
 }

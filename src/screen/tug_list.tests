@@ -1,5 +1,7 @@
 import ../game
-import ../testing/samples { blowing, harbor_with, ship }
+import ../testing/reading { line_with }
+import ../testing/samples { blowing, harbor_with, in_april, ship }
+import ../testing/view_player { at_ship }
 
 test "each tug's and berth's row shows the ship that has booked it" {
   port = harbor_with([ship(:coaster, :town_quay), ship(:coaster, :box_quay, id: 1)])
@@ -22,4 +24,12 @@ test "a ship's bookings go from the rows once she has sailed and her tugs are ho
   var frame = Frame.new((chart.left + 25, 8))
   draw(edit frame, App { game: game.around(port) })
   expect frame.text().lines()[0].trim_end().ends_with(" A") == is_shown
+}
+
+test "each tug's row says what she's doing" {
+  var player = at_ship("Vega", in_april(6, 5, 40))
+  screen = player.press("\t\t")
+  for (name, doing) in [("Hector", " towing U "), ("Mabel", " run to V "), ("Titch", " idle ")] {
+    expect line_with(screen, name).contains(doing)
+  }
 }
