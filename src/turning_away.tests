@@ -1,4 +1,5 @@
 // Turning a ship away.
+import server/scenarios
 import ./app { App }
 import ./calendar { day, hour }
 import ./call { Stage }
@@ -10,6 +11,7 @@ import ./ships { Ship }
 import ./testing/keystrokes { down, escape, up }
 import ./testing/reading { figure, figures, line_with }
 import ./testing/samples { harbor_with, in_april, ship }
+import ./testing/terminal_player { on_a_machine, resume, start_seed_7 }
 import ./testing/view_player { ViewPlayer, at_ship }
 import ./testing/watching { accounts_after, order_in }
 import ./tugs
@@ -215,4 +217,26 @@ test "saying that it's too late doesn't hide why a save failed" {
   screen = player.finish_save(:failed("the disk is full"))
   expect screen.contains(too_late) and screen.contains("Can't save")
   expect player.wait(30).contains("Can't save")
+}
+
+test "a ship that's turned away stays gone in a resumed game, until going back" with scenarios {
+  set_time_limit(120s)
+  on_a_machine(() => {
+    var player = start_seed_7()
+    _ = player.press("3", "2 Apr 00:00 >>>")
+    _ = player.press(" " + down + "x", "Turn Eider away")
+    _ = player.press("y", "$152,534")
+    player.quit()
+
+    player = resume("2 Apr 00:00 paused")
+    screen = player.screen()
+    expect screen.contains("$152,534")
+      and screen.contains("Gannet")
+      and not screen.contains("Eider")
+    expect figure(player.finish_month("April"), "Closing purse") == "$139,806"
+
+    expect player.press("by", "1 Apr 00:00 paused").contains("$150,000")
+    expect player.press(down.repeat(4), "▸  Eider").contains("Eider       9.1m Box   due 11:20")
+    expect figure(player.finish_month("April"), "Closing purse") == "$140,866"
+  })
 }

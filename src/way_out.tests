@@ -1,14 +1,18 @@
 // A ship is only brought in if she has a way out, and no order or plan takes that from her.
+import server/scenarios { write_file }
 import ./calendar { day, hour }
-import ./game
+import ./game { Game }
 import ./harbor { Harbor }
+import ./history { History }
 import ./priority { Policy, Priority }
+import ./save { Save }
 import ./ships { slot }
 import ./testing/keystrokes { down, left }
 import ./testing/lookout { Lookout }
 import ./testing/meddler { meddle }
 import ./testing/reading { causes, figure, figures, line_with }
 import ./testing/samples { harbor_with, in_april }
+import ./testing/terminal_player { on_a_machine, resume, saved_game }
 import ./testing/view_player { at_ship }
 import ./testing/watching { ship_named, wait_at_anchor }
 
@@ -120,4 +124,21 @@ test "a tug that a ship will need is still sent away, while there's time for it"
   screen = player.press("\t\t" + left)
   expect not screen.contains("Not now") and line_with(screen, "▸").contains("Hector  Town Quay")
   expect figure(player.finish_april(), "Closing purse") == "$177,347"
+}
+
+test "a change of station that's refused isn't saved" with scenarios {
+  set_time_limit(120s)
+  on_a_machine(() => {
+    var played = Game.new(3)
+    played.advance(in_april(20, 16, 40))
+    before = Save.new(History.of(played), :steady).to_bytes()
+    write_file("game", before)
+    var player = resume("20 Apr 16:40 paused")
+    _ = player.press("\t\t" + left, "Not now: Nereid could lose her way out.")
+    player.quit()
+    expect saved_game() == before
+
+    player = resume("20 Apr 16:40 paused")
+    expect figure(player.finish_month("April"), "Closing purse") == "$180,538"
+  })
 }
