@@ -36,6 +36,10 @@ pub fn time_of_day(minute: Minute) -> Text {
   "{(minute % day / hour).zero_pad(2)}:{(minute % hour).zero_pad(2)}"
 }
 
+// For example, "3 Apr 07:05".
+pub fn date_and_time(minute: Minute) -> Text { "{date(minute)} {time_of_day(minute)}" }
+
 expect date(0) == "1 Apr" and date(month - 1) == "30 Apr" and date(month) == "1 May"
 expect date(year - 1) == "30 Mar" and date(year) == "1 Apr"
 expect time_of_day(day + 7 * hour + 5) == "07:05"
+expect date_and_time(2 * day + 7 * hour + 5) == "3 Apr 07:05"

@@ -6,6 +6,7 @@ import ./call { Stage }
 import ./fairway
 import ./game
 import ./harbor { Harbor }
+import ./screen/bottom_line
 import ./screen/map
 import ./ships { Ship }
 import ./testing/keystrokes { down, escape, up }
@@ -15,7 +16,6 @@ import ./testing/terminal_player { on_a_machine, resume, start_seed_7 }
 import ./testing/view_player { ViewPlayer, at_ship }
 import ./testing/watching { accounts_after, order_in }
 import ./tugs
-import ./view
 import ./weather { Weather, Wind }
 
 // Every ship that's listed in the next week.
@@ -195,8 +195,9 @@ test "x speaks of a tug just when one is out for a ship that hasn't moved" (
     if diary.visit_of(tall)?.position(now) is not none { has_moved = true }
     is_tug_out = [0, 1, 2].any(tug => diary.job_of(tug, now) is not none)
     state.ask_to_turn_away()
-    expect (view.keys_for(state) == too_late) == has_moved
-    expect (view.keys_for(state) == tug_has_set_off) == (is_tug_out and not has_moved)
+    said = bottom_line.line_for(state).message
+    expect (said == too_late) == has_moved
+    expect (said == tug_has_set_off) == (is_tug_out and not has_moved)
     (state.question, state.refusal) = (none, none)
     state.game.advance(1)
   }

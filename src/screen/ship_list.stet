@@ -1,7 +1,7 @@
 // The list of ships, each with her chances and her bookings.
 import extra/tui { Color, Frame }
 import ../app { App }
-import ../calendar { Minute }
+import ../calendar { date_and_time }
 import ../call { Call }
 import ../harbor { Harbor }
 import ../ledger
@@ -57,19 +57,17 @@ pub fn draw(edit frame: Frame, state: App) {
   }
 }
 
-fn when(minute: Minute) -> Text { "{calendar.date(minute)} {calendar.time_of_day(minute)}" }
-
 // A line about the selected ship, and the pilot's plan for her.
 pub fn detail(state: App) -> Text {
   caller = state.game.harbor.calls[state.selected_call() else return "No ships are expected."]
   ship = caller.ship
   plan = match state.game.harbor.diary.visit_of(ship) {
     none if caller.last_dead_end is some(start) and start > state.game.harbor.now =>
-      "No way out! She gives up {when(ship.gives_up_at())}."
-    none => "No way in! She gives up {when(ship.gives_up_at())}."
+      "No way out! She gives up {date_and_time(ship.gives_up_at())}."
+    none => "No way in! She gives up {date_and_time(ship.gives_up_at())}."
     some(visit) => {
       out = visit.outbound else panic("a ship that's booked in is booked out")
-      "In {when(visit.inbound.start)}, out {when(out.start)}."
+      "In {date_and_time(visit.inbound.start)}, out {date_and_time(out.start)}."
     }
   }
 

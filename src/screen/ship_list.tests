@@ -1,4 +1,4 @@
-import ../calendar { day, hour }
+import ../calendar { Minute, day, hour }
 import ../game
 import ../ships { Ship }
 import ../testing/keystrokes { up }
