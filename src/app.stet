@@ -6,6 +6,7 @@ import ./history { History }
 import ./pace { Speed }
 import ./priority { Policy }
 import ./save { Save }
+import ./save_status { Purpose, SaveStatus }
 import ./saver { Saver }
 import ./ships { Ship }
 import ./tugs { Station, TugId }
@@ -22,12 +23,8 @@ pub data Query { depth: Depth, berth: Berth }
 // A report is known by the number of months before its own.
 pub type Page = help | harbor | report(Size) | tides(Query) | replacing(new_seed: Int)
 
-// What the player has been asked, and has yet to answer. While the last save is being written, the
-// only answer is to play on after all.
-pub type Question = quit | saving_to_quit | quit_anyway | go_back(Size) | turn_away(Ship)
-
-// What the screen says about saving. A save that the player didn't ask for only shows if it fails.
-pub type Notice = saving | saved | failed(reason: Text)
+// What the player has been asked, and has yet to answer.
+pub type Question = quit | quit_anyway | go_back(Size) | turn_away(Ship)
 
 // Why an order wasn't given.
 pub type Refusal = too_late | tug_has_set_off | would_shut_in(Ship)
@@ -37,8 +34,7 @@ pub data App {
   speed: Speed = :steady,
   is_paused: Bool = false,
   question: Question? = none,
-  is_saving: Bool = false,
-  notice: Notice? = none,
+  saving: SaveStatus = SaveStatus.new(),
   // The refusal that the screen is showing, and how many there have been.
   refusal: Refusal? = none,
   times_refused: Size = 0,
@@ -71,33 +67,21 @@ pub fn App.parting_save(self) -> Save? {
 }
 
 // This returns at once, and the save is written in the background.
-pub fn App.save(edit self) {
+pub fn App.save(edit self, purpose: Purpose) {
   Saver.request(@to_save())
-  @is_saving = true
+  @saving.begin(purpose)
 }
 
-pub fn App.save_and_say_so(edit self) {
-  @save()
-  @notice = :saving
-}
-
-pub fn App.save_to_quit(edit self) {
-  @save()
-  @question = :saving_to_quit
-}
-
-pub fn App.check_on_save(edit self) {
-  @notice = match Saver.progress() {
-    :under_way => return
-    :done => if @notice is some(:saving) { :saved } else { none }
-    :failed(reason) => :failed(reason)
-  }
-
-  @is_saving = false
+// The view quits once the save is done.
+pub fn App.save_and_quit(edit self) {
+  @question = none
+  @save(:quitting)
 }
 
 // Time stands still on every page but the harbor's.
-pub fn App.is_running(self) -> Bool { @page is :harbor and not @is_paused and @question is none }
+pub fn App.is_running(self) -> Bool {
+  @page is :harbor and not @is_paused and @question is none and not @saving.is_quitting()
+}
 
 // The clock stops exactly at the end of a month, for the report.
 pub fn App.run_one_beat(edit self) {
@@ -105,7 +89,7 @@ pub fn App.run_one_beat(edit self) {
   @game.advance(@speed.minutes_per_beat)
   if @game.harbor.now % month == 0 {
     @page = :report(@game.harbor.ledger.closed.size - 1)
-    @save()
+    @save(:automatic)
   }
 }
 
@@ -120,7 +104,7 @@ pub fn App.turn_report(edit self, months: Int) {
 pub fn App.go_back(edit self, index: Size) {
   @game.go_back(index)
   (@page, @question, @is_paused, @selected_ship) = (:harbor, none, true, 0)
-  @save()
+  @save(:automatic)
 }
 
 pub fn App.set_speed(edit self, speed: Speed) { (@speed, @is_paused) = (speed, false) }

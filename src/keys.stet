@@ -4,6 +4,12 @@ import ./app { App, Question }
 import ./pace { Speed }
 
 pub fn handle(edit state: App) {
+  // While the last save is being written, all that the player can do is play on after all.
+  if state.saving.is_quitting() {
+    if is_answering_no() { state.saving.call_off_quitting() }
+    return
+  }
+
   if state.question is some(question) {
     handle_question(edit state, question)
     return
@@ -12,12 +18,12 @@ pub fn handle(edit state: App) {
   if ui.is_pressed(:char('q')) {
     match state.page {
       :replacing(_) => ui.quit()
-      _ if state.game.is_over() => state.save_to_quit()
+      _ if state.game.is_over() => state.save_and_quit()
       else => state.question = :quit
     }
   }
 
-  if state.page is not :replacing(_) and ui.is_pressed(:char('s')) { state.save_and_say_so() }
+  if state.page is not :replacing(_) and ui.is_pressed(:char('s')) { state.save(:asked_for) }
 
   match state.page {
     :help => if is_closing('?') { state.page = :harbor }
@@ -37,8 +43,7 @@ fn handle_question(edit state: App, question: Question) {
   if is_answering_no() { state.question = none }
   if ui.is_pressed(:char('y')) {
     match question {
-      :quit => state.save_to_quit()
-      :saving_to_quit => {}
+      :quit => state.save_and_quit()
       :quit_anyway => ui.quit()
       :go_back(index) => state.go_back(index)
       :turn_away(ship) => state.turn_away(ship)

@@ -3,6 +3,7 @@ import extra/term_ui as ui
 import ./app { App }
 import ./keys
 import ./pace
+import ./saver { Saver }
 import ./screen/window
 
 const save_check_interval = 20ms
@@ -18,8 +19,7 @@ pub fn show(edit state: App) {
     }
   })
 
-  if state.is_saving and ui.every("saving", save_check_interval) { check_on_save(edit state) }
-  if state.notice is some(:saved) and ui.after("saved", saved_shows_for) { state.notice = none }
+  follow_save(edit state)
   if state.refusal is not none { time_out_refusal(edit state) }
   keys.handle(edit state)
 }
@@ -30,10 +30,17 @@ pub fn show_working() {
   if ui.is_pressed(:char('q')) { ui.quit() }
 }
 
-fn check_on_save(edit state: App) {
-  state.check_on_save()
-  if state.question is some(:saving_to_quit) and not state.is_saving {
-    if state.notice is some(:failed(_)) { state.question = :quit_anyway } else { ui.quit() }
+fn follow_save(edit state: App) {
+  if state.saving.is_under_way() and ui.every("saving", save_check_interval) {
+    match state.saving.follow(Saver.progress()) {
+      :carry_on => {}
+      :quit => ui.quit()
+      :ask_to_quit_anyway => state.question = :quit_anyway
+    }
+  }
+
+  if state.saving.notice is some(:saved) and ui.after("saved", saved_shows_for) {
+    state.saving.clear_notice()
   }
 }
 

@@ -11,6 +11,10 @@ pub type Hint = (Str, Str)
 pub data Line { message: Text? = none, hints: List<Hint> = [] }
 
 pub fn line_for(state: App) -> Line {
+  if state.saving.is_quitting() {
+    return Line { message: "Saving…", hints: [("n", "play on")] }
+  }
+
   if state.question is some(question) { return asking(question) }
   if state.page is :harbor and state.refusal is some(refusal) {
     return Line { message: words_for(refusal) }
@@ -22,7 +26,6 @@ pub fn line_for(state: App) -> Line {
 fn asking(question: Question) -> Line {
   match question {
     :quit => yes_or_no("Quit?", "save and quit", "play on")
-    :saving_to_quit => Line { message: "Saving…", hints: [("n", "play on")] }
     :quit_anyway => yes_or_no("Quit anyway, and lose all since the last save?", "quit", "play on")
     :go_back(index) => {
       month = Month.all[index].title

@@ -1,7 +1,8 @@
 // The top of the screen: the clock, tide, wind and purse, and any word about saving.
 import extra/tui { Frame }
-import ../app { App, Notice }
+import ../app { App }
 import ../calendar
+import ../save_status { Notice }
 import ../tide
 import ./paint { bold, ink }
 

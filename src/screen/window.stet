@@ -39,7 +39,7 @@ pub fn draw(edit frame: Frame, state: App) {
     frame.put_frame((frame.columns - page.columns) / 2, 1, page)
   }
 
-  if state.notice is some(notice) { header.draw_notice(edit frame, notice) }
+  if state.saving.notice is some(notice) { header.draw_notice(edit frame, notice) }
   if frame.rows > 2 { bottom_line.draw(edit frame, bottom_line.line_for(state)) }
 }
 
