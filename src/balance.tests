@@ -34,7 +34,7 @@ test "steady dredging and tugs near the work make an Admiral of the Tides" {
   expect books.ending() == :year_complete
     and ledger.title_for(books.purse()) == "Admiral of the Tides"
 
-  // If this changes, saved games no longer go on as they would have. Raise save's `this_edition`.
+  // If this changes, see compatibility.stet.
   expect books.purse() == 726_963
   for accounts in books.closed {
     expect accounts.delay_from(:mud) > 0

@@ -1,11 +1,23 @@
-// Games that other versions have saved.
+// Games that this version and older ones have saved. If one fails, see compatibility.stet.
 import server/scenarios { write_file }
 import ./game { Game }
 import ./history { History }
 import ./save { Save }
 import ./testing/reading { figure }
+import ./testing/samples { in_april }
 import ./testing/saved_games { dunlin_coming_in, from_hex, idle_day }
 import ./testing/terminal_player { expect_refusal, on_a_machine, resume }
+
+const first_edition_sample = """
+  5468726565205475677320616e64206120546964650a3514e0a283190500bcaecb01c03b0085fb9bb2
+  a446b2e9ecf7fe00a702ad42bb6300c1bf45c0ad0b181ec1bf45c0f327183cc18cb1c0f327185ac1df
+  03c0ad0b1878c2ed7704c0c0901896c1bf34c06d3418b4c2c48200c03ba419120c071b1ce38dc4
+  """
+
+test "a game that this edition has saved still resumes" {
+  saved = Save.from_bytes(from_hex(first_edition_sample))
+  expect saved == save.sample() and saved.history.replay() is not none
+}
 
 test "a game that was saved before ships could be turned away still resumes" with scenarios {
   set_time_limit(120s)
@@ -65,6 +77,17 @@ test "a game that was saved with a ship shut in is refused" with scenarios {
     write_file("game", from_hex(each(with_bonny_kate_shut_in, with_nereid_shut_in)))
     expect_refusal("this version can't continue it exactly")
   })
+}
+
+test "a change of station that's now refused is left out, but only if a later one undid it" {
+  var played = Game.new(3)
+  played.advance(in_april(20, 16, 40))
+  sent = Given { at: played.harbor.now, order: :station(0, :town_quay) }
+  expect History { ..History.of(played), orders: [sent] }.replay() is none
+
+  played.give(:station(0, :bar))
+  again = History { ..History.of(played), orders: [sent] + played.orders }.replay()
+  game.expect_same_play(again else panic("it was refused"), played)
 }
 
 test "a save that would play out differently is refused" with scenarios {

@@ -2,15 +2,9 @@
 //
 // A history holds no bookings, depths or money. Those come from running the harbor, so no history
 // can make them break its rules.
-import bytes
-import crc
 import ./calendar { Minute }
-import ./fairway { Way }
+import ./compatibility { fingerprint, is_same_harbor, may_drop }
 import ./game { Game, Given }
-import ./harbor { Harbor }
-import ./ledger { Expense }
-import ./pilot { Obstacle }
-import ./tugs
 
 pub data History {
   seed: Int,
@@ -32,9 +26,7 @@ pub fn History.of(played: Game) -> History {
 }
 
 // It's none if nobody could have played this, or if it now turns out differently.
-//
-// An earlier version made, and saved, changes of station that are now refused. Those are left out,
-// and the game still resumes if later orders undid them.
+// compatibility.stet says what's allowed for in a game that an older version saved.
 pub fn History.replay(self) -> Game? {
   claim if result is some(played) {
     played.seed == @seed
@@ -55,27 +47,17 @@ pub fn History.replay(self) -> Game? {
     if not play_until(edit played, given.at) or played.is_over() { return none }
     if played.allows(given.order) {
       played.give(given.order)
-    } else if given.order is not :station(_, _) {
+    } else if not may_drop(given.order) {
       return none
     }
   }
 
-  if not play_until(edit played, @now) or not @leads_to(played.harbor) { return none }
-  played
+  if not play_until(edit played, @now) { return none }
+  if is_same_harbor(played.harbor, @fingerprint, @orders) { played } else { none }
 }
 
 spec fn without_stations(orders: [Given]) -> [Given] {
   orders.filter(given => given.order is not :station(_, _))
-}
-
-// The fingerprint leaves out the tugs' stations, so those are checked against the orders.
-fn History.leads_to(self, harbor: Harbor) -> Bool {
-  var stations = tugs.starting_fleet().map(tug => tug.station)
-  for given in @orders {
-    if given.order is :station(tug, station) { stations[tug] = station }
-  }
-
-  fingerprint(harbor) == @fingerprint and harbor.diary.fleet.map(tug => tug.station) == stations
 }
 
 // Returns false if that minute has gone, or the game ends before it.
@@ -85,37 +67,4 @@ fn play_until(edit played: Game, minute: Minute) -> Bool {
   }
 
   played.harbor.now == minute
-}
-
-// A checksum of the books, bookings, ships and depths. It's of plain numbers, so that renaming or
-// adding a field doesn't disown the games that are saved.
-fn fingerprint(harbor: Harbor) -> u32 {
-  var numbers = List<Int>()
-  for accounts in harbor.ledger.closed + [harbor.ledger.current] {
-    numbers.extend([accounts.dues, accounts.ships_served, accounts.ships_lost])
-    expenses = [Expense.waiting, :fuel, :dredging, :upkeep]
-    numbers.extend(expenses.map(expense => accounts.spent(expense)))
-    numbers.extend(Obstacle.all.map(obstacle => accounts.delay_from(obstacle)))
-
-    // Games that were saved before ships could be turned away have no numbers for that.
-    if accounts.ships_turned_away > 0 {
-      numbers.extend([accounts.ships_turned_away, accounts.spent(:turning_away)])
-    }
-  }
-
-  for visit in harbor.diary.visits {
-    for way in Way.all {
-      booking = visit.booking(way) else continue
-      numbers.extend([visit.ship.id, booking.start])
-      for job in booking.crew { numbers.extend([job?.leaves else 0, job?.back else 0]) }
-    }
-  }
-
-  for caller in harbor.calls {
-    ship = caller.ship
-    numbers.extend([ship.id, ship.depth, ship.arrives, ship.stay, ship.dues, caller.minutes_waited])
-  }
-
-  for point in 0..fairway.point_count { numbers.push(harbor.diary.seabed.depth(point, harbor.now)) }
-  crc.crc32(0, bytes.encode(numbers))
 }

@@ -1,6 +1,5 @@
 import ./calendar { day, hour, month, year }
 import ./game { Order, expect_same_play, meddle }
-import ./testing/samples { in_april }
 
 fn resumed(played: Game) -> Game { History.of(played).replay() else panic("it was refused") }
 
@@ -72,17 +71,6 @@ test "a history that turns a ship away twice, or too late, is refused" {
 
   orders = played.orders + [Given { at: 6 * hour, order: :turn_away(each(3, 0)) }]
   expect History { ..History.of(played), orders }.replay() is none
-}
-
-test "a change of station that's now refused is left out, but only if a later one undid it" {
-  var played = Game.new(3)
-  played.advance(in_april(20, 16, 40))
-  sent = Given { at: played.harbor.now, order: :station(0, :town_quay) }
-  expect History { ..History.of(played), orders: [sent] }.replay() is none
-
-  played.give(:station(0, :bar))
-  again = History { ..History.of(played), orders: [sent] + played.orders }.replay()
-  expect_same_play(again else panic("it was refused"), played)
 }
 
 test "a finished game resumes, but no history goes on past its end" {

@@ -1,13 +1,9 @@
 // A saved game, and its bytes: a heading, a checksum, and then the Save.
 import bytes { Bytes }
 import crc
+import ./compatibility { this_edition }
 import ./history { History }
 import ./pace { Speed }
-
-// Raise this whenever the same seed and orders could play out differently. A history's fingerprint
-// shows that the past is the same, but it can't show that the rest of the year will be. It may stay
-// if the owner wants saved games to go on under a new rule.
-const this_edition = 1
 
 pub const heading = "Three Tugs and a Tide\n"
 const body_start = heading.size + 4

@@ -1,9 +1,8 @@
 import ./calendar { day }
 import ./game { Game, Order }
-import ./testing/saved_games { from_hex }
 
-// A game on 3 April that has had one order of each kind that the first version knew.
-fn sample() -> Save {
+// A game on 3 April that has had one order of each kind but turning away.
+pub fn sample() -> Save {
   var played = Game.new(7)
   for order in [
     Order.deeper(:bar),
@@ -55,16 +54,4 @@ test "other files are refused" {
   expect Save.from_bytes("hello") fails Flaw.not_a_save
   expect Save.from_bytes(Save { ..sample(), edition: 2 }.to_bytes()) fails Flaw.other_edition
   expect Save.from_bytes(sealed(bytes.encode([1, 2, 3]))) fails Flaw.other_edition
-}
-
-const first_edition_sample = """
-  5468726565205475677320616e64206120546964650a3514e0a283190500bcaecb01c03b0085fb9bb2
-  a446b2e9ecf7fe00a702ad42bb6300c1bf45c0ad0b181ec1bf45c0f327183cc18cb1c0f327185ac1df
-  03c0ad0b1878c2ed7704c0c0901896c1bf34c06d3418b4c2c48200c03ba419120c071b1ce38dc4
-  """
-
-// If this fails, players' games won't resume. Mend that, or raise `this_edition` to disown them.
-test "a game that this edition has saved still resumes" {
-  saved = Save.from_bytes(from_hex(first_edition_sample))
-  expect saved == sample() and saved.history.replay() is not none
 }
