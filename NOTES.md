@@ -36,7 +36,7 @@ These are the ones that neither SPEC.md nor README.md gives.
 ### Passages, tugs and berths
 - Passages start on the ten minutes. Ships pass each other and the dredger freely, and tugs can run at any tide.
 - A ship needs one or two tugs near her berth. A tall one needs one more wherever the wind across the channel is 16 knots or more, and two more from 26. No more tugs can be bought.
-- The pilot picks the free tugs that have least running to do, and a tie goes to those that are first in the list. The first stays from when the ship first needs a tug to when she last does, the second likewise for two, and so on.
+- The pilot picks the free tugs that have least running to do, and a tie goes to those that are first in the list. The first stays from when the ship first needs a tug to when she last does, the second likewise for two, and so on. Each goes back to her station after each job.
 - A tug finishes the jobs that have begun before she changes station.
 - A berth is booked from when a ship's passage in begins until she has been swung off it again. So it must be free before her first tug sets off, and she can wait for an empty berth.
 
@@ -89,7 +89,7 @@ These are the ones that neither SPEC.md nor README.md gives.
 ### Saving and quitting
 - Saving doesn't hold up play. `s` works on every page, but not while a question is waiting. Only a save by `s` says "Saved", for two seconds.
 - Play goes on after a save fails. The reason stays on the screen until the next save is tried by `s`, or one works.
-- Quitting by any means but SIGKILL saves the game. If that save fails after `q`, it asks whether to quit anyway, which exits with 0 and doesn't try again. Any exit after a failed save prints the reason, in one line.
+- Quitting by any means but SIGKILL saves the game. If that save fails after `q`, it asks whether to quit anyway, which exits with 0 and doesn't try again. If the last save has failed, any exit prints the reason, in one line.
 - `q` and the Ctrl-C key aren't signals, and wait for as long as the save takes. A signal in that wait, such as a second Ctrl-C, starts the 30 seconds. The program exits as soon as the save is done, and further signals change nothing, apart from the limit in rule 12.
 
 ### Resuming

@@ -1,38 +1,64 @@
 # Three Tugs and a Tide
 
-A terminal game. You run a shallow port for a year, with three tugs and a dredger. Deep ships need high water, tall ones need extra tugs in a crosswind, and whatever you dredge silts up again. The pilot books every passage, and only brings in a ship that he can get out again. You decide where to dig, where the tugs wait, and who goes first.
+This is a terminal game in which you run a shallow port for a year, with three tugs and a dredger. Your aim is to end the year with as much money as you can, by getting ships in and out before they tire of waiting.
+
+Deep ships need high water, tall ones need extra tugs in a crosswind, and whatever you dredge silts up again. The harbor pilot books every passage for you, and only brings in a ship that he can get out again. You decide where to dig, where the tugs wait, and who goes first.
+
+## A first game
+The game needs a window of at least 80 by 24, and looks best with 256 colors. Build it, and start a game in a file of its own:
 
     stet build -o tmp/tugs
-    tmp/tugs              # resume your game, or start one if there's none
-    tmp/tugs --new        # a new year of ships and weather
-    tmp/tugs --seed 7     # the same year each time
-    tmp/tugs --game FILE  # keep the game in FILE, and not in ~/.three-tugs
+    tmp/tugs --seed 7 --game tmp/first-game
 
-It needs a window of at least 80 by 24, and looks best with 256 colors.
+1. It opens on its help, which says "THREE TUGS AND A TIDE" and "seed 7". Press Enter to see the harbor, and then `4` for the top speed.
+2. Watch April go by, which takes about 50 seconds. The clock stops at the month's report, which says "90 ships sailed. 21 gave up". Mud kept ships waiting for 1,204 h, and the closing purse is $140,866.
+3. Press `b` and then `y` to play that month again. The top line says "1 Apr 00:00 paused".
+4. Press ↓ three times to select Dunlin. The line below the list says "No way out! She gives up 3 Apr 04:50." Mud would keep her from sailing, so the pilot won't bring her in.
+5. Press Tab for the list of channels, ↓ three times for Long Reach, and → to have it dredged. Its row says "7.0m #1", which is the depth that you've ordered and its place in the dredger's queue.
+6. Press `4`, and wait for the report. This time it says "92 ships sailed. 19 gave up", and the closing purse is $144,599.
+7. Press `q` and then `y` to save and quit.
+
+This command resumes that game, and the top line then says "1 May 00:00 paused":
+
+    tmp/tugs --game tmp/first-game
 
 ## Playing
-| Key | What it does |
+With no options, `tmp/tugs` resumes the game in ~/.three-tugs, or starts one if there's none. `--new` starts a new year of ships and weather, and `--seed N` starts the year that has that number, which is the same each time. `--game FILE` keeps the game in another file.
+
+| Press | To |
 |-|-|
-| Tab | switches between the lists of ships, channels and tugs |
-| ↑ ↓ | picks a row |
-| ← → | changes a ship's priority, a channel's dredging order, or a tug's station |
-| Enter | moves a dredging order to the head of the queue |
-| x | turns the selected ship away, for a fifth of her dues |
-| p | changes the pilot's policy for ships of equal priority |
-| t | shows the tide table for the next 16 days, for any depth and berth |
-| r | shows the monthly reports, with the delays from mud, berths and busy tugs |
-| b | on a report, goes back to play that month again |
-| s | saves |
-| Space, 1 to 4 | pause, and speed |
-| ?, q | help, and save and quit |
+| Tab, Shift-Tab | switch between the lists of ships, channels and tugs |
+| ↑ ↓ | pick a row |
+| ← → | change a ship's priority, a channel's dredging order, or a tug's station |
+| Enter | move a dredging order to the head of the queue |
+| x | turn the selected ship away, for a fifth of her dues |
+| p | change the pilot's policy for ships of equal priority |
+| t | see the tide table for the next 16 days, for any depth and berth |
+| r | see the monthly reports, with the delays from mud, berths and busy tugs |
+| b | play a month again, from its report |
+| Space | pause, or play on |
+| 1 to 4 | set the speed |
+| s | save |
+| ? | see the help |
+| q | save and quit |
 
-Beside each ship, the tide chart has a column for each coming hour: `░` enough water, `·` only mud is in the way, `w` too much wind, `>` coming in, `═` at her berth, `<` sailing, and `x` gives up. Her status is red if the pilot can't find her a way in, or a way out, and the line below the list says which.
+A ship pays her dues when she has sailed. You pay her for each hour that she waits, and after two days at anchor she leaves. You also pay for dredging, for tugs' runs to and from their jobs, and for upkeep. If you end two months running in debt, you're dismissed. If you last the year, your purse earns you a title, from Mudlark up to Admiral of the Tides at $700,000.
 
-A ship pays her dues when she has sailed. You pay her for each hour that she waits, and after two days at anchor she leaves. You also pay for dredging, for tugs' runs to and from their jobs, and for upkeep. End two months running in debt and you're dismissed. Last the year, and your purse earns you a title, from Mudlark up to Admiral of the Tides at $700,000.
+Beside each ship, the tide chart has a column for each coming hour.
 
-A ship that's on her way in, or at her berth, always has a way out. If a new plan would leave one without, all such ships hold the passages out that they had, and each then looks for an earlier one. A change of station that would leave one without is refused.
+| Mark | In that hour |
+|-|-|
+| `░` | She has enough water. |
+| `·` | Only mud is in her way. |
+| `w` | There's too much wind. |
+| `>` | She's coming in. |
+| `═` | She's at her berth. |
+| `<` | She's sailing. |
+| `x` | She has given up. |
 
-You can turn away a ship that's still expected or at anchor, unless a tug has already set off for her. `x` asks first, and you pay the fee at once, even in debt. She never pays her dues, you stop paying for her wait, and the pilot gives her berth and tugs to others. The report counts her apart from the ships that gave up.
+A ship's status is red if the pilot can't find her a way in, or a way out, and the line below the list says which. Once she's on her way in, she always has a way out. A change of station that would leave her without one is refused.
+
+You can turn away a ship that's still expected or at anchor, unless a tug has already set off for her. `x` asks first, and you pay the fee at once, even in debt. She never pays her dues, you stop paying for her wait, and the pilot gives her berth and tugs to others. Later ships come as they would have. The report counts her apart from the ships that gave up.
 
 ## Saving, and playing a month again
 The game is saved when you press `s`, at each month's end, and when you quit, even by Ctrl-C, SIGTERM or closing the window. If a save fails, the screen says why, and the last good one is still there. A game resumes paused, which takes a few seconds late in the year. `--new` and `--seed` ask before they replace it.
@@ -46,7 +72,7 @@ If something else changes the file while you play, each save fails with "somethi
 On any report, `b` takes you back to 00:00 on the 1st of that month, even after a dismissal. The same ships and winds follow, and the books and orders from then on are gone. Your last report counts how often you went back, and your title doesn't depend on it.
 
 ## What's proved
-A passage is a ship's way in or out. It has *begun* once she or one of her tugs has set off. Where a rule says that something never changes, going back to a month's start is the one exception.
+Stet's prover checks these rules for every game that could be played. A passage is a ship's way in or out. It has *begun* once she or one of her tugs has set off. Where a rule says that something never changes, going back to a month's start is the one exception.
 
 **Water**
 - At every minute of every booked passage, the predicted depth where the ship will be is at least what she needs.
@@ -84,41 +110,38 @@ A passage is a ship's way in or out. It has *begun* once she or one of her tugs 
 - Opening a game's file does no more than read it and take its lock. Saving only ever replaces a file whole, and doesn't count as done unless that worked.
 - Each save reads the file first, and only goes ahead if it's missing or holds what this copy has noted as its own.
 
-## Where the proofs stop
-All of these are only tested:
-- **The world.** The proofs take as given the tide, the rate of silting, the routes, the distances that tugs run, how much of a wind blows across a channel, and the prices of waiting, fuel and dredging.
-- **The screen and the keys.** The proofs are about the bookings and the books. They don't say that the map, the charts and the report show those rightly, or that a key gives the right order for the selected row.
-- **That the pilot books what he could.** One who booked nothing would keep every rule about bookings. It isn't proved that he finds the earliest passage, or finds a way out whenever there is one. Nor is it that he only refuses a change of station when he has to.
-- **That the report blames the right thing.** It isn't proved that the pilot names a berth or tugs only when they're in the way, or the right cause for a ship with no way out. Nor is it that his finding reaches her row and the report, with the right channel or berth.
-- **That the right entries are made,** for each wait, sailing, tug's run and hour of dredging. That includes making none for a ship after you've turned her away.
-- **The rest of turning away:** that you can do it to any ship whose passage in hasn't begun, and that the ships after her come as they would have.
-- **That you get your game back.** It isn't proved that a resumed game goes on exactly as it would have, or that going back restores the rest of the harbor. It's only tested that a change of station is left out just when it's refused, as one from an earlier version may be. Each resume does check the books, bookings, ships and depths against a checksum of those that were saved.
-- **The rest of saving:** when a save is made, that a signal waits for it, that it puts your latest game in the right file, that a good save reads back and a bad file is refused, that two copies keep apart, and that a copy notes as its own just what it found or last wrote.
-
-Nor is it proved that the game never hits an internal error. The numbers' ranges, and that the pilot has a reason for every ten minutes that a ship waits, are checked as it runs.
-
 ## What's only tested
-A lookout in the tests watches harbors minute by minute, through gales, neaps and orders given at random. He checks depths, tugs, berths, ways out, delays and who can be turned away against what he sees.
-- For every ten minutes that a ship waits, he gets a second opinion from a slow model of the rules in NOTES.md. It has to find something in her way, and the same thing as the pilot. Her row and the books may only blame what it has found in the last 13 hours. The model shares the pilot's ranking of ships, which has tests of its own.
-- The same model works out every plan's departures, with their tugs, and which changes of station have to be refused. The pilot has to agree.
-- A purser keeps his own books from what the lookout sees, and compares the dues, each cost and the purse every ten minutes.
+Everything else is only tested. Much of that is done by a *lookout*, who watches harbors minute by minute, through gales, neaps and orders given at random. He checks depths, tugs, berths and ways out against what he sees.
 
-Every cell of the tide table, and of the chart of a ship that isn't booked, is compared with the passages that could start in it, for ships, times and winds drawn at random. A tall ship is run twice, with the pilot planning at different times, and her wait has to be charged alike. Other tests check that blame isn't dropped early, read the screens, and play whole years to check that good judgment pays.
-
-Games with random orders are resumed and taken back, and compared with ones that never stopped. A save is cut short at each length, has each byte changed, and meets a disk error or a power cut at each step. Saves are mixed at random with other changes to the file. The real program is played on a simulated machine through kills, signals and a disk that's full, slow or never answers. test/frozen.py signals the built program on a terminal that takes no output. test/march.stet times a resume on 30 March with over a thousand orders, which takes a few seconds.
+- **The world.** The proofs take as given the tide, the rate of silting, the routes, the distances that tugs run, how much of a wind blows across a channel, and the prices of waiting, fuel and dredging. Tests check examples of those, and play whole years to see that good judgment pays.
+- **That the pilot books what he could.** One who booked nothing would keep every proved rule about bookings. It isn't proved that he finds the earliest passage, finds a way out whenever there is one, or only refuses a change of station when he has to. The lookout gets a *second opinion* from a slow model of the rules in NOTES.md, which works out every plan's departures, with their tugs, and which changes have to be refused. The model shares the pilot's ranking of ships, which has tests of its own.
+- **That the report blames the right thing.** It isn't proved that the pilot names a berth or tugs only when they're in the way, or the right cause for a ship with no way out. Nor is it that his finding reaches her row and the report, with the right channel or berth. For every ten minutes that a ship waits, the second opinion has to find the same thing in her way as the pilot, and her row and the books may only blame what it has found in the last 13 hours. Other tests check that blame isn't dropped early, and that a tall ship's wait is charged alike whenever the pilot plans.
+- **That the right entries are made,** for each wait, sailing, tug's run and hour of dredging, and none for a ship after you've turned her away. A *purser* keeps his own books from what the lookout sees, and compares the dues, each cost and the purse every ten minutes.
+- **The rest of turning away.** Tests check that you can do it to any ship whose passage in hasn't begun, and that the ships after her come as they would have.
+- **The screen and the keys.** The proofs don't say that the map, the charts and the report show the bookings and the books rightly, or that a key gives the right order for the selected row. Tests press the keys and read the screens. Every cell of the tide table, and of the chart of a ship that isn't booked, is compared with the passages that could start in it, for ships, times and winds drawn at random.
+- **That you get your game back.** It isn't proved that a resumed game goes on exactly as it would have, that going back restores the rest of the harbor, or that a saved change of station is left out just when it's now refused. Games with random orders are resumed and taken back, and compared with ones that never stopped. Real saves from older versions are tried too. Each resume also checks the books, bookings, ships and depths against a checksum of those that were saved. test/march.stet times a resume on 30 March with over a thousand orders.
+- **The rest of saving.** Tests check when a save is made, that it puts your latest game in the right file, and that two copies keep apart. A good save has to read back, and be refused if it's cut short at any length or has any byte changed. Saves meet a disk error or a power cut at each step. They're mixed at random with other changes to the file, to check that a copy notes as its own just what it found or last wrote.
+- **That a signal waits for the save.** The real program is played on a simulated machine through kills, signals and a disk that's full, slow or never answers. test/frozen.py signals the built program on a terminal that takes no output.
+- **That the game never hits an internal error.** The numbers' ranges, and that the pilot has a reason for every ten minutes that a ship waits, are checked as it runs.
 
 ## The code
+NOTES.md has the rules that the code must keep. Before you change how the harbor plays, read src/compatibility.stet, which says what that does to saved games. To check a change, run `stet prove --thorough` and then `stet test --thorough --scripts`.
+
 | In src/ | What it has |
 |-|-|
 | calendar, tide, weather, fairway, seabed, ships | the world |
 | passage | the water and the tugs that a passage needs |
 | diary | the bookings, the seabed, weather and tugs that they're for, and the claims about them |
-| pilot, priority | the search for passages, and its order |
+| pilot | the search for one ship's passages |
+| plan, priority | booking all the ships again, and their order |
 | tugs, dredger, call, ledger | the harbor's boats, each ship's wait, and the books |
 | harbor | all of those, a minute at a time |
 | game, history | the harbor with its orders and month starts, and playing those orders again |
+| compatibility | which saved games can be resumed |
 | save, save_file, saver | a save's bytes, its file and lock, and writing it in the background |
-| app, pace, view, screen/, main | the interface |
-| lookout, second_opinion, purser (.tests) | the tests' own view of a running harbor |
+| app, save_status, pace | the state of the interface |
+| view, keys, screen/ | its timers, its keys and what it draws |
+| main, opening, stopping | the options, starting or resuming a game, and how it stops |
+| testing/ | the lookout, the second opinion, the purser, and the helpers that tests share |
 
-A game is saved as its seed and orders. So any change to how the harbor plays has to raise `this_edition` in save.stet, which refuses the games that were saved before it. A new kind of order needn't, so long as the games without it keep their checksum in history.stet. Nor need a rule that saved games are meant to go on under, since the checksum refuses those whose past it changes.
+A module's own tests are beside it. A subject that crosses several modules has a file to itself, such as way_out.tests or turning_away.tests.
