@@ -67,7 +67,7 @@ These are the ones that neither SPEC.md nor README.md gives.
 - Dredging is ordered in half meters, down to the rock at most, and costs more the deeper it goes. It's paid for by the hour, even in debt.
 
 ### Turning a ship away
-- `x` asks with the selected ship's name and the fee, whether she's booked or not, and she leaves at once. In the other lists, or with no ships, it does nothing.
+- `x` asks with the selected ship's name and the fee, whether she's booked or not, and she leaves at once. In the other lists, or with no ships, it does nothing. It's an order like any other, so it's saved, and going back undoes it.
 - If a tug has set off for her, it says "Too late to turn her away: a tug has set off for her." Once she has started in, it says "Too late to turn her away."
 
 ### The report
@@ -93,7 +93,7 @@ These are the ones that neither SPEC.md nor README.md gives.
 - `q` and the Ctrl-C key aren't signals, and wait for as long as the save takes. A signal in that wait, such as a second Ctrl-C, starts the 30 seconds. The program exits as soon as the save is done, and further signals change nothing, apart from the limit in rule 12.
 
 ### Resuming
-- Resuming or going back takes at most 15 seconds, even in March with a thousand orders given. Only resuming has a screen that says it's working.
+- Resuming or going back takes at most 15 seconds, even in March with a thousand orders given. Going back is instant, so only resuming has a screen that says it's working.
 - A game resumes at the harbor with its minute and speed, whichever page it was saved on. A finished one opens on its last report. The open list and the selected rows aren't saved.
 - Quitting leaves the file untouched while a game is being resumed, and at the question about replacing it. A new game isn't written until its first save, so one that it replaces is still there if the program is killed before then.
 - A game that was saved before ships could be turned away, or while they could be shut in, resumes under today's rules if its orders still lead to the same harbor, with each tug where she was last sent. A change of station that's now refused is dropped, so such a game can resume if the next key undid the change.
